@@ -1,0 +1,14 @@
+# Notes
+
+## Open questions
+- **What does the size limit count?** SPEC.md doesn't say. Some systems cap the clauses and others the leaves, so a `Limit` has both, and a form has to meet both.
+- **Does the limit apply to a form with helpers?** Here it does, so no call returns more than its caller allowed. A caller who wants helpers well before that limit gives a second, smaller one.
+- **What is an or of ands with helpers?** No short one can force its helpers' values, as an and of ors can. So it comes with a definition for each helper, and the extension that's meant is the one that meets those definitions.
+
+## Rules that must always hold
+1. A form without helpers is true exactly when my formula is, under every assignment.
+2. With helpers, an assignment that satisfies my formula extends in exactly one way, and any other in none.
+3. I never get a form that's over my limit, or one that's cut short. I'm told that it's too large.
+4. The prediction is never too low, and if it's within my limit then the expansion succeeds.
+5. No clause that I get is absorbed by another, repeats a condition, or has one both ways.
+6. I only get helpers when the expansion is too large, and then the form grows in proportion to my formula.
