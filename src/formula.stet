@@ -1,0 +1,81 @@
+// The formulas that users pass in.
+
+// A freely nested formula over conditions of type T. An empty all_of is true, and an empty any_of
+// is false.
+pub type Formula<T: Owned> =
+  | condition(T)
+  | constant(Bool)
+  | negation(Formula<T>)
+  | all_of(List<Formula<T>>)
+  | any_of(List<Formula<T>>)
+  | implies(Formula<T>, Formula<T>)
+  | xor(Formula<T>, Formula<T>)
+
+// Says whether the formula holds, given a way to test each condition.
+pub fn Formula.evaluate(self, is_true: fn(T) -> Bool) -> Bool {
+  match self {
+    :condition(condition) => is_true(condition)
+    :constant(value) => value
+    :negation(inner) => not inner.evaluate(is_true)
+    :all_of(parts) => parts.all(part => part.evaluate(is_true))
+    :any_of(parts) => parts.any(part => part.evaluate(is_true))
+    :implies(premise, conclusion) => not premise.evaluate(is_true) or conclusion.evaluate(is_true)
+    :xor(left, right) => left.evaluate(is_true) != right.evaluate(is_true)
+  }
+}
+
+// Prints as in "a and (not b or c)".
+Formula<T: Owned + Shown> is Shown {
+  fn text(self) -> Text {
+    var out = ""
+    write(self, edit out, is_nested: false)
+    out
+  }
+}
+
+fn write<T: Owned + Shown>(formula: Formula<T>, edit out: Text, is_nested: Bool) {
+  match formula {
+    :condition(condition) => out.add("{condition}")
+    :constant(value) => out.add("{value}")
+    :negation(inner) => {
+      out.add("not ")
+      write(inner, edit out, is_nested: true)
+    }
+    :all_of([]) => out.add("true")
+    :any_of([]) => out.add("false")
+    :all_of([only]) | :any_of([only]) => write(only, edit out, is_nested)
+    :all_of(parts) => write_list(parts, " and ", edit out, is_nested)
+    :any_of(parts) => write_list(parts, " or ", edit out, is_nested)
+    :implies(left, right) => write_pair(left, " implies ", right, edit out, is_nested)
+    :xor(left, right) => write_pair(left, " xor ", right, edit out, is_nested)
+  }
+}
+
+fn write_list<T: Owned + Shown>(
+  parts: [Formula<T>],
+  operator: Str,
+  edit out: Text,
+  is_nested: Bool,
+) {
+  if is_nested { out.add("(") }
+  for at, part in parts {
+    if at > 0 { out.add(operator) }
+    write(part, edit out, is_nested: true)
+  }
+
+  if is_nested { out.add(")") }
+}
+
+fn write_pair<T: Owned + Shown>(
+  left: Formula<T>,
+  operator: Str,
+  right: Formula<T>,
+  edit out: Text,
+  is_nested: Bool,
+) {
+  if is_nested { out.add("(") }
+  write(left, edit out, is_nested: true)
+  out.add(operator)
+  write(right, edit out, is_nested: true)
+  if is_nested { out.add(")") }
+}

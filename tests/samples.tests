@@ -1,0 +1,70 @@
+// Formulas for the other tests, and a plain model of what they mean.
+import normalforms { Formula }
+import random
+
+// With so few conditions they often repeat, and a test can try every assignment.
+pub type Letter = a | b | c | d | e
+
+pub const a: Formula<Letter> = :condition(:a)
+pub const b: Formula<Letter> = :condition(:b)
+pub const c: Formula<Letter> = :condition(:c)
+pub const d: Formula<Letter> = :condition(:d)
+pub const e: Formula<Letter> = :condition(:e)
+
+// An assignment is a number with one bit for each letter.
+pub const assignment_count = 32
+
+pub fn is_set(assignment: Int, letter: Letter) -> Bool { ((assignment >> Int(letter)) & 1) == 1 }
+
+// Works on whole truth tables, whose bit n is the value under assignment n.
+pub fn truth_table(formula: Formula<Letter>) -> u32 {
+  match formula {
+    :condition(letter) => table_where(assignment => is_set(assignment, letter))
+    :constant(value) => if value { 0xffff_ffff } else { 0 }
+    :negation(inner) => ~truth_table(inner)
+    :all_of(parts) => {
+      var rows: u32 = 0xffff_ffff
+      for part in parts { rows &= truth_table(part) }
+      rows
+    }
+    :any_of(parts) => {
+      var rows: u32 = 0
+      for part in parts { rows |= truth_table(part) }
+      rows
+    }
+    :implies(premise, conclusion) => ~truth_table(premise) | truth_table(conclusion)
+    :xor(left, right) => truth_table(left) ^ truth_table(right)
+  }
+}
+
+pub fn table_where(holds: fn(Int) -> Bool) -> u32 {
+  var rows: u32 = 0
+  for assignment in 0..assignment_count {
+    if holds(assignment) { rows |= u32(1) << assignment }
+  }
+
+  rows
+}
+
+// Generated formulas are mostly tiny or collapse to a constant, so these are bushier, and have few
+// constants.
+pub fn random_formulas(count: Size, depth: Int) -> List<Formula<Letter>> {
+  var rng = random.new(2027)
+  List.filled_by(count, _ => random_formula(edit rng, depth))
+}
+
+fn random_formula(edit rng: random.Rng, depth: Int) -> Formula<Letter> {
+  if rng.below(40) == 0 { return :constant(rng.below(2) == 0) }
+  if depth == 0 { return :condition(Letter.all[rng.below(Letter.all.size)]) }
+
+  below = depth - 1
+  match rng.below(9) {
+    0 => random_formula(edit rng, 0)
+    1 => :negation(random_formula(edit rng, below))
+    2 | 3 => :all_of(List.filled_by(1 + rng.below(3), _ => random_formula(edit rng, below)))
+    4 | 5 => :any_of(List.filled_by(1 + rng.below(3), _ => random_formula(edit rng, below)))
+    6 => :implies(random_formula(edit rng, below), random_formula(edit rng, below))
+    7 => :negation(random_formula(edit rng, depth))
+    else => :xor(random_formula(edit rng, below), random_formula(edit rng, below))
+  }
+}
