@@ -68,3 +68,15 @@ fn random_formula(edit rng: random.Rng, depth: Int) -> Formula<Letter> {
     else => :xor(random_formula(edit rng, below), random_formula(edit rng, below))
   }
 }
+
+// "(0 and 1) or (2 and 3) or ...", whose and of ors has 2^count clauses.
+pub fn any_pair(count: Size) -> Formula<Int> {
+  :any_of(List.filled_by(count, n => :all_of([:condition(2 * n), :condition(2 * n + 1)])))
+}
+
+// "((0 xor 1) xor 2) xor ...", for which every normal form doubles with each condition.
+pub fn parity(count: Size) -> Formula<Int> {
+  var formula: Formula<Int> = :condition(0)
+  for n in 1..count { formula = :xor(formula, :condition(n)) }
+  formula
+}

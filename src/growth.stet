@@ -1,0 +1,65 @@
+// Works out how large a formula's normal forms can get, without building them.
+
+import ./circuit { Circuit }
+
+// The size of a flat form. The terms of an or of ands count as its clauses, and a literal counts
+// each time that it's written.
+pub data Extent { clauses: Int, literals: Int }
+
+// Each size is none if it's too large for an Int. The flat forms' sizes are from before any clause
+// is dropped or shortened, so the real ones may be smaller.
+pub data Prediction { nnf_literals: Int?, cnf: Extent?, dnf: Extent? }
+
+const no_clauses = Extent { clauses: 0, literals: 0 }
+const one_empty_clause = Extent { clauses: 1, literals: 0 }
+const one_literal = Extent { clauses: 1, literals: 1 }
+
+pub fn predict<T: Owned>(circuit: Circuit<T>) -> Prediction {
+  match circuit {
+    :input(_) => Prediction { nnf_literals: 1, cnf: one_literal, dnf: one_literal }
+    :negation(inner) => predict(inner).negated()
+    :all_of(parts) => {
+      var whole = Prediction { nnf_literals: 0, cnf: no_clauses, dnf: one_empty_clause }
+      for part in parts { whole = whole.and_also(predict(part)) }
+      whole
+    }
+    :xor(left, right) => predict(left).xor(predict(right))
+  }
+}
+
+fn Prediction.negated(self) -> Prediction { Prediction { ..self, cnf: @dnf, dnf: @cnf } }
+
+fn Prediction.and_also(self, other: Prediction) -> Prediction {
+  Prediction {
+    nnf_literals: added(@nnf_literals, other.nnf_literals),
+    cnf: joined(@cnf, other.cnf),
+    dnf: multiplied(@dnf, other.dnf),
+  }
+}
+
+// "a xor b" is "(a or b) and (not a or not b)", and also "(not a and b) or (a and not b)".
+fn Prediction.xor(self, other: Prediction) -> Prediction {
+  once = added(@nnf_literals, other.nnf_literals)
+  Prediction {
+    nnf_literals: added(once, once),
+    cnf: joined(multiplied(@cnf, other.cnf), multiplied(@dnf, other.dnf)),
+    dnf: joined(multiplied(@cnf, other.dnf), multiplied(@dnf, other.cnf)),
+  }
+}
+
+fn added(left: Int?, right: Int?) -> Int? { (try left).checked_add(try right) }
+
+// The size of two lists of clauses, one after the other.
+fn joined(left: Extent?, right: Extent?) -> Extent? {
+  (a, b) = (try left, try right)
+  Extent { clauses: try added(a.clauses, b.clauses), literals: try added(a.literals, b.literals) }
+}
+
+// The size of each clause of one list merged with each clause of another.
+fn multiplied(left: Extent?, right: Extent?) -> Extent? {
+  (a, b) = (try left, try right)
+  Extent {
+    clauses: try a.clauses.checked_mul(b.clauses),
+    literals: try added(a.literals.checked_mul(b.clauses), b.literals.checked_mul(a.clauses)),
+  }
+}
