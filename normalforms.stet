@@ -4,14 +4,31 @@
 pub module
 
 import ./src/circuit { Circuit }
+import ./src/forms
 import ./src/formula as formulas
 import ./src/growth
+import ./src/limit as limits
+import ./src/nnf { push_negations }
 
 pub type Formula<T: Owned> = formulas.Formula<T>
+pub type Literal<T: Owned> = forms.Literal<T>
+pub type Nnf<T: Owned> = forms.Nnf<T>
+pub type Limit = limits.Limit
+pub type TooLarge = limits.TooLarge
 pub type Extent = growth.Extent
 pub type Prediction = growth.Prediction
 
 // Says how large each normal form can get, without building any of them.
 pub fn predict<T: Owned + Copy>(formula: Formula<T>) -> Prediction {
   growth.predict(Circuit.of(formula))
+}
+
+// Pushes the negations to the leaves. An exclusive-or writes both of its sides twice, so nested
+// ones can pass the limit on literals. The limit on clauses doesn't apply.
+pub fn to_nnf<T: Owned + Copy>(formula: Formula<T>, limit: Limit = Limit {}) -> Nnf<T>
+    fails TooLarge {
+  circuit = Circuit.of(formula)
+  fits = growth.predict(circuit).nnf_literals is some(literals) and literals <= limit.literals
+  if not fits { fail :too_many_literals(limit.literals) }
+  push_negations(circuit, is_negated: false)
 }

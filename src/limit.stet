@@ -1,0 +1,19 @@
+// How large a form may get, and the failure for one that would be larger.
+
+// The terms of an or of ands count as its clauses, and a literal counts each time that it's
+// written.
+pub data Limit { clauses: Size = 10_000, literals: Size = 1_000_000 }
+
+// Each case holds the limit that would have been passed.
+pub type TooLarge = too_many_clauses(Size) | too_many_literals(Size)
+
+TooLarge is Shown {
+  fn text(self) -> Text {
+    match self {
+      :too_many_clauses(most) =>
+        "the form would pass the limit of {most.with_noun("clause", "clauses")}"
+      :too_many_literals(most) =>
+        "the form would pass the limit of {most.with_noun("literal", "literals")}"
+    }
+  }
+}
