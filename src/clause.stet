@@ -1,0 +1,92 @@
+// Clauses over numbered conditions, and the search for those that others absorb.
+
+// A literal: twice its condition's number, plus one if it's negated. So a condition's two literals
+// sort next to each other.
+pub type Code = Size
+
+// An or of literals, in rising order, with no condition twice.
+pub type Clause = List<Code>
+
+pub fn code_of(number: Size, is_negated: Bool) -> Code { 2 * number + Int(is_negated) }
+
+pub fn number_of(code: Code) -> Size { code / 2 }
+
+pub fn is_negated(code: Code) -> Bool { code % 2 == 1 }
+
+// Makes a clause from literals in any order. Returns none if it would always be true.
+pub fn clause_of(take codes: List<Code>) -> Clause? {
+  codes.sort()
+  codes.dedup()
+  for at in 1..codes.size {
+    if number_of(codes[at - 1]) == number_of(codes[at]) { return none }
+  }
+
+  codes
+}
+
+// The or of two clauses. Returns none if it would always be true.
+pub fn merged(left: [Code], right: [Code]) -> Clause? {
+  var codes = List<Code>(), i = 0, j = 0
+  codes.reserve(left.size + right.size)
+  while i < left.size and j < right.size {
+    (a, b) = (left[i], right[j])
+    if a != b and number_of(a) == number_of(b) { return none }
+    codes.push(min(a, b))
+    if a <= b { i += 1 }
+    if b <= a { j += 1 }
+  }
+
+  codes.extend(left[i..])
+  codes.extend(right[j..])
+  codes
+}
+
+// Sorts the clauses, and drops each that repeats another or has all of another's literals.
+pub fn without_absorbed(take clauses: List<Clause>) -> List<Clause> {
+  clauses.sort()
+  clauses.dedup()
+  shortest = clauses.map(clause => clause.size).min() else return []
+  clauses.filter(
+    clause => clause.size == shortest or not has_subset(clauses, clause, clause.size - 1)
+  )
+}
+
+// The clauses in from..to, which start with the same `depth` literals. Those have all been found in
+// the clause that's being searched for, before its position `next`.
+data Branch { from: Size, to: Size, depth: Size, next: Size }
+
+// Says whether one of the sorted clauses has at most max_size literals, all of them in `clause`.
+//
+// A sorted list is a trie, since the clauses with a common prefix are next to each other. This only
+// enters the branches whose prefix is in `clause`, so it seldom looks at more than a few clauses.
+pub fn has_subset(sorted: [Clause], clause: [Code], max_size: Int) -> Bool {
+  var branches: List<Branch> = [Branch { from: 0, to: sorted.size, depth: 0, next: 0 }]
+  while branches.pop() is some(Branch { from, to, depth, next }) {
+    if from == to { continue }
+
+    first = sorted[from]
+    if to - from == 1 or first.size == depth {
+      if first.size <= max_size and is_subset(first, clause) { return true }
+      continue
+    }
+
+    at = next + clause[next..].partition_point(code => code < first[depth])
+    code = clause.get(at) else continue
+    start = from + sorted[from..to].partition_point(other => other[depth] < code)
+    end = start + sorted[start..to].partition_point(other => other[depth] == code)
+    branches.push(Branch { from: end, to, depth, next: at + 1 })
+    branches.push(Branch { from: start, to: end, depth: depth + 1, next: at + 1 })
+  }
+
+  false
+}
+
+fn is_subset(small: [Code], large: [Code]) -> Bool {
+  var at = 0
+  for code in small {
+    at += large[at..].partition_point(other => other < code)
+    if large.get(at) != code { return false }
+  }
+
+  true
+}
