@@ -7,6 +7,11 @@ pub data Limit { clauses: Size = 10_000, literals: Size = 1_000_000 }
 // Each case holds the limit that would have been passed.
 pub type TooLarge = too_many_clauses(Size) | too_many_literals(Size)
 
+internal fn Limit.check(self, clauses: Int, literals: Int) fails TooLarge {
+  if clauses > @clauses { fail :too_many_clauses(@clauses) }
+  if literals > @literals { fail :too_many_literals(@literals) }
+}
+
 TooLarge is Shown {
   fn text(self) -> Text {
     match self {

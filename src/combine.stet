@@ -1,0 +1,96 @@
+// Takes the and, or the or, of lists of clauses. Each list stands for the and of its clauses, and
+// is sorted, with none absorbed. Every step fails if it would need more than its `room`.
+
+import ./clause { Clause, Code, clause_of, has_subset, merged, without_absorbed }
+import ./limit { Limit, TooLarge }
+
+// Below this many literals, looking for absorbed clauses before the end isn't worth the time.
+const first_sweep = 1 << 16
+
+// Collects clauses. It drops the absorbed ones each time that it has doubled, so it never holds
+// much more than twice its room.
+pub type Conjunction {
+  room: Limit,
+  clauses: List<Clause> = [],
+  literals: Int = 0,
+  next_sweep: Int = first_sweep,
+}
+
+pub fn Conjunction.new(room: Limit) -> Conjunction { Conjunction { room } }
+
+pub fn Conjunction.add_all(edit self, take clauses: List<Clause>) fails TooLarge {
+  for clause in take clauses { @add(clause) }
+}
+
+pub fn Conjunction.finish(take self) -> List<Clause> fails TooLarge {
+  @sweep()
+  take @clauses
+}
+
+fn Conjunction.add(edit self, take clause: Clause) fails TooLarge {
+  @literals += clause.size
+  @clauses.push(clause)
+  if @literals > @next_sweep { @sweep() }
+}
+
+fn Conjunction.sweep(edit self) fails TooLarge {
+  @clauses = without_absorbed(replace(edit @clauses, []))
+  @literals = @clauses.sum(clause => clause.size)
+  @room.check(clauses: @clauses.size, literals: @literals)
+  @next_sweep = max(2 * @literals, first_sweep)
+}
+
+// Multiplies lists of clauses together. Lists of just one clause are gathered in `pending` and
+// multiplied in at once, or a long or of literals would take quadratic time.
+pub type Disjunction { room: Limit, clauses: List<Clause> = [[]], pending: List<Code> = [] }
+
+pub fn Disjunction.new(room: Limit) -> Disjunction { Disjunction { room } }
+
+pub fn Disjunction.add(edit self, clauses: [Clause]) fails TooLarge {
+  if clauses is [only] {
+    @pending.extend(only)
+  } else {
+    @flush()
+    @clauses = product(@clauses, clauses, @room)
+  }
+}
+
+pub fn Disjunction.finish(take self) -> List<Clause> fails TooLarge {
+  @flush()
+  take @clauses
+}
+
+fn Disjunction.flush(edit self) fails TooLarge {
+  if @pending.is_empty() { return }
+  @clauses = match clause_of(replace(edit @pending, [])) {
+    some(clause) => product(@clauses, [clause], @room)
+    none => []
+  }
+}
+
+// The or of two lists: each clause of one merged with each clause of the other.
+pub fn product(left: [Clause], right: [Clause], room: Limit) -> List<Clause> fails TooLarge {
+  var all = Conjunction.new(room)
+  rows = pass_shared(left, right, edit all)
+  columns = pass_shared(right, left, edit all)
+  for row in rows {
+    for column in columns {
+      if merged(row, column) is some(clause) { all.add(clause) }
+    }
+  }
+
+  all.finish()
+}
+
+// A clause that contains one from the other side is in the product as it is, and absorbs all of its
+// own merges. This adds those to `all` and returns the rest, so that what two sides share is never
+// multiplied out.
+fn pass_shared(clauses: [Clause], others: [Clause], edit all: Conjunction) -> List<Clause>
+    fails TooLarge {
+  var rest = List<Clause>()
+  for clause in clauses {
+    if has_subset(others, clause, clause.size) { all.add(clause) } else { rest.push(clause) }
+  }
+
+  rest
+}

@@ -1,0 +1,50 @@
+type SmallCode = Int where 0 <= it < 8
+
+fn clause_list(lists: [List<SmallCode>]) -> List<Clause> {
+  without_absorbed(
+    lists.filter_map(codes => clause_of(codes.first_items(3).map(code => Code(code))))
+  )
+}
+
+fn plain_product(left: [Clause], right: [Clause]) -> List<Clause> {
+  without_absorbed(left.flat_map(a => right.filter_map(b => clause_of(a + b))))
+}
+
+// One clause for each of `count` conditions.
+fn singles(first: Size, count: Size) -> List<Clause> {
+  List.filled_by(count, n => [Code(2 * (first + n))])
+}
+
+test "an or is the product of all of its parts" (parts: List<List<List<SmallCode>>>) {
+  var disjunction = Disjunction.new(Limit {}), expected: List<Clause> = [[]]
+  for part in parts {
+    disjunction.add(clause_list(part))
+    expected = plain_product(expected, clause_list(part))
+  }
+
+  expect disjunction.finish() == expected
+}
+
+test "a product may fill its room, but not pass it" {
+  (left, right) = (singles(0, 3), singles(3, 4))
+  expect product(left, right, Limit { clauses: 12, literals: 24 }).size == 12
+  expect product(left, right, Limit { clauses: 11 }) fails :too_many_clauses(11)
+  expect product(left, right, Limit { literals: 23 }) fails :too_many_literals(23)
+}
+
+test "a product of 100 million clauses is given up early" {
+  expect product(singles(0, 10_000), singles(10_000, 10_000), Limit {}) fails :too_many_clauses(
+    10_000
+  )
+}
+
+test "what both sides share isn't multiplied out" {
+  expect product(singles(0, 9999), singles(1, 9999), Limit {}).size == 9999
+}
+
+test "repeated clauses don't use up the room, or the memory" {
+  var conjunction = Conjunction.new(Limit { clauses: 1000 })
+  for _ in 0..150 { conjunction.add_all(singles(0, 1000)) }
+  expect conjunction.clauses.size <= first_sweep
+  expect conjunction.finish() == singles(0, 1000)
+}
