@@ -4,6 +4,7 @@
 pub module
 
 import ./src/circuit { Circuit }
+import ./src/expand { cnf_of, dnf_of }
 import ./src/forms
 import ./src/formula as formulas
 import ./src/growth
@@ -13,6 +14,8 @@ import ./src/nnf { push_negations }
 pub type Formula<T: Owned> = formulas.Formula<T>
 pub type Literal<T: Owned> = forms.Literal<T>
 pub type Nnf<T: Owned> = forms.Nnf<T>
+pub type Cnf<T: Owned> = forms.Cnf<T>
+pub type Dnf<T: Owned> = forms.Dnf<T>
 pub type Limit = limits.Limit
 pub type TooLarge = limits.TooLarge
 pub type Extent = growth.Extent
@@ -31,4 +34,21 @@ pub fn to_nnf<T: Owned + Copy>(formula: Formula<T>, limit: Limit = Limit {}) -> 
   fits = growth.predict(circuit).nnf_literals is some(literals) and literals <= limit.literals
   if not fits { fail :too_many_literals(limit.literals) }
   push_negations(circuit, is_negated: false)
+}
+
+// Expands to an and of ors, and drops the clauses that are always true or that others absorb.
+//
+// It fails if the result would pass the limit. It also fails if a step on the way passes both that
+// and the default limit, even though the rest of the formula might have absorbed the excess. That
+// can't happen if the prediction is within the limit.
+pub fn to_cnf<T: Owned + Copy + Key>(formula: Formula<T>, limit: Limit = Limit {}) -> Cnf<T>
+    fails TooLarge {
+  cnf_of(Circuit.of(formula), limit)
+}
+
+// Expands to an or of ands, and drops the terms that are always false or that others absorb. It
+// fails in the same cases as to_cnf.
+pub fn to_dnf<T: Owned + Copy + Key>(formula: Formula<T>, limit: Limit = Limit {}) -> Dnf<T>
+    fails TooLarge {
+  dnf_of(Circuit.of(formula), limit)
 }

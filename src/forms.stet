@@ -8,6 +8,12 @@ pub data Literal<T: Owned> { condition: T, is_negated: Bool = false }
 // Negation normal form: ands and ors, with negations only at the leaves.
 pub type Nnf<T: Owned> = literal(Literal<T>) | all_of(List<Nnf<T>>) | any_of(List<Nnf<T>>)
 
+// Conjunctive normal form: an and of ors. With no clauses it's true, and an empty clause is false.
+pub data Cnf<T: Owned> { clauses: List<List<Literal<T>>> }
+
+// Disjunctive normal form: an or of ands. With no terms it's false, and an empty term is true.
+pub data Dnf<T: Owned> { terms: List<List<Literal<T>>> }
+
 pub fn Literal.to_formula<T: Owned + Copy>(self) -> Formula<T> {
   if @is_negated { :negation(:condition(@condition)) } else { :condition(@condition) }
 }
@@ -20,10 +26,26 @@ pub fn Nnf.to_formula<T: Owned + Copy>(self) -> Formula<T> {
   }
 }
 
+pub fn Cnf.to_formula<T: Owned + Copy>(self) -> Formula<T> {
+  :all_of(@clauses.map(clause => :any_of(clause.map(literal => literal.to_formula()))))
+}
+
+pub fn Dnf.to_formula<T: Owned + Copy>(self) -> Formula<T> {
+  :any_of(@terms.map(term => :all_of(term.map(literal => literal.to_formula()))))
+}
+
 Literal<T: Owned + Copy + Shown> is Shown {
   fn text(self) -> Text { "{@to_formula()}" }
 }
 
 Nnf<T: Owned + Copy + Shown> is Shown {
+  fn text(self) -> Text { "{@to_formula()}" }
+}
+
+Cnf<T: Owned + Copy + Shown> is Shown {
+  fn text(self) -> Text { "{@to_formula()}" }
+}
+
+Dnf<T: Owned + Copy + Shown> is Shown {
   fn text(self) -> Text { "{@to_formula()}" }
 }

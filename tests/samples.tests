@@ -1,5 +1,5 @@
 // Formulas for the other tests, and a plain model of what they mean.
-import normalforms { Formula }
+import normalforms { Extent, Formula, Literal }
 import random
 
 // With so few conditions they often repeat, and a test can try every assignment.
@@ -79,4 +79,18 @@ pub fn parity(count: Size) -> Formula<Int> {
   var formula: Formula<Int> = :condition(0)
   for n in 1..count { formula = :xor(formula, :condition(n)) }
   formula
+}
+
+pub fn extent_of<T: Owned>(lists: [List<Literal<T>>]) -> Extent {
+  Extent { clauses: lists.size, literals: lists.sum(list => list.size) }
+}
+
+// No list has a condition twice, or has all of another list's literals.
+pub fn is_tidy<T: Owned + Equal>(lists: [List<Literal<T>>]) -> Bool {
+  for list in lists {
+    if list.any(x => list.count(y => x.condition == y.condition) > 1) { return false }
+    if lists.count(other => other.all(literal => list.has(literal))) > 1 { return false }
+  }
+
+  true
 }

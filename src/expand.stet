@@ -1,0 +1,142 @@
+// Multiplies a circuit out into an and of ors, or an or of ands.
+
+import ./circuit { Circuit, negated }
+import ./clause { Clause, code_of, is_negated, number_of }
+import ./combine { Conjunction, Disjunction, product }
+import ./forms { Cnf, Dnf, Literal }
+import ./limit { Limit, TooLarge }
+
+pub fn cnf_of<T: Owned + Copy + Key>(circuit: Circuit<T>, limit: Limit) -> Cnf<T> fails TooLarge {
+  var conditions = Set<T>()
+  gather_conditions(circuit, edit conditions)
+
+  // A part can be larger than the whole, so a small limit still gets the default one's room to
+  // work.
+  usual = Limit {}
+  room = Limit {
+    clauses: max(limit.clauses, usual.clauses),
+    literals: max(limit.literals, usual.literals),
+  }
+
+  sides = expand(circuit, Wanted { positive: true, negative: false }, conditions, room) catch e {
+    match e {
+      :too_many_clauses(_) => fail :too_many_clauses(limit.clauses)
+      :too_many_literals(_) => fail :too_many_literals(limit.literals)
+    }
+  }
+
+  clauses = sides.positive
+  limit.check(clauses: clauses.size, literals: clauses.sum(clause => clause.size))
+  Cnf { clauses: clauses.map(clause => literals_of(clause, conditions)) }
+}
+
+// By De Morgan's laws, the terms of a circuit are the negated clauses of its negation.
+pub fn dnf_of<T: Owned + Copy + Key>(take circuit: Circuit<T>, limit: Limit) -> Dnf<T>
+    fails TooLarge {
+  Cnf { clauses } = cnf_of(negated(circuit), limit)
+  var terms = take clauses
+  for edit term in terms {
+    for edit literal in term { literal.is_negated = not literal.is_negated }
+  }
+
+  Dnf { terms }
+}
+
+// A condition's number is its position in the set, so literals sort in order of first appearance.
+fn gather_conditions<T: Owned + Copy + Key>(circuit: Circuit<T>, edit conditions: Set<T>) {
+  match circuit {
+    :input(condition) => conditions.add(condition)
+    :negation(inner) => gather_conditions(inner, edit conditions)
+    :all_of(parts) => for part in parts { gather_conditions(part, edit conditions) }
+    :xor(left, right) => {
+      gather_conditions(left, edit conditions)
+      gather_conditions(right, edit conditions)
+    }
+  }
+}
+
+fn literals_of<T: Owned + Copy + Key>(clause: Clause, conditions: Set<T>) -> List<Literal<T>> {
+  clause.map(code => Literal {
+    condition: conditions.key_at(number_of(code)),
+    is_negated: is_negated(code),
+  })
+}
+
+// The clauses of a circuit, and those of its negation. A side that wasn't wanted means nothing.
+data Sides { positive: List<Clause> = [], negative: List<Clause> = [] }
+
+// An exclusive-or needs both sides of its parts. Making them in one visit keeps a chain of those
+// from taking exponential time when its form is small. Elsewhere the other side may be huge.
+data Wanted { positive: Bool, negative: Bool }
+
+const both = Wanted { positive: true, negative: true }
+
+fn expand<T: Owned + Key>(
+  circuit: Circuit<T>,
+  wanted: Wanted,
+  conditions: Set<T>,
+  room: Limit,
+) -> Sides fails TooLarge {
+  match circuit {
+    :input(condition) => {
+      number = conditions.position(condition) else panic("every condition has been gathered")
+      Sides { positive: [[code_of(number, false)]], negative: [[code_of(number, true)]] }
+    }
+    :negation(inner) => {
+      swapped = Wanted { positive: wanted.negative, negative: wanted.positive }
+      sides = expand(inner, swapped, conditions, room)
+      Sides { positive: sides.negative, negative: sides.positive }
+    }
+    :all_of(parts) => {
+      var sides = SidesOfAnd.new(wanted, room)
+
+      // Literals go first, since they may absorb much of what the other parts multiply out to.
+      for part in parts {
+        if is_literal(part) { sides.add(expand(part, wanted, conditions, room)) }
+      }
+
+      for part in parts {
+        if not is_literal(part) { sides.add(expand(part, wanted, conditions, room)) }
+      }
+
+      sides.finish()
+    }
+    :xor(left, right) => {
+      (a, b) = (expand(left, both, conditions, room), expand(right, both, conditions, room))
+      sides_of_xor(a, b, wanted, room)
+    }
+  }
+}
+
+fn is_literal<T: Owned>(circuit: Circuit<T>) -> Bool { circuit is :input(_) | :negation(:input(_)) }
+
+// An and holds if all of its parts hold, and its negation holds if any part's negation does.
+type SidesOfAnd { wanted: Wanted, positive: Conjunction, negative: Disjunction }
+
+fn SidesOfAnd.new(wanted: Wanted, room: Limit) -> SidesOfAnd {
+  SidesOfAnd { wanted, positive: Conjunction.new(room), negative: Disjunction.new(room) }
+}
+
+fn SidesOfAnd.add(edit self, take part: Sides) fails TooLarge {
+  if @wanted.positive { @positive.add_all(take part.positive) }
+  if @wanted.negative { @negative.add(part.negative) }
+}
+
+fn SidesOfAnd.finish(take self) -> Sides fails TooLarge {
+  Sides { positive: @positive.finish(), negative: @negative.finish() }
+}
+
+fn sides_of_xor(a: Sides, b: Sides, wanted: Wanted, room: Limit) -> Sides fails TooLarge {
+  var sides = Sides {}
+  if wanted.positive { sides.positive = differ(a, b.positive, b.negative, room) }
+  if wanted.negative { sides.negative = differ(a, b.negative, b.positive, room) }
+  sides
+}
+
+// The clauses of "(a or b) and (not a or not b)".
+fn differ(a: Sides, b: [Clause], not_b: [Clause], room: Limit) -> List<Clause> fails TooLarge {
+  var all = Conjunction.new(room)
+  all.add_all(product(a.positive, b, room))
+  all.add_all(product(a.negative, not_b, room))
+  all.finish()
+}

@@ -1,0 +1,98 @@
+import normalforms { Formula, Limit, Literal, TooLarge, predict, to_cnf, to_dnf }
+import ./samples {
+  Letter, a, any_pair, b, c, d, extent_of, is_tidy, parity, random_formulas, truth_table,
+}
+
+fn check_flat_forms(formula: Formula<Letter>) {
+  (cnf, dnf) = (to_cnf(formula), to_dnf(formula))
+  expect truth_table(cnf.to_formula()) == truth_table(formula)
+  expect truth_table(dnf.to_formula()) == truth_table(formula)
+  expect is_tidy(cnf.clauses) and is_tidy(dnf.terms)
+
+  prediction = predict(formula)
+  for (lists, predicted) in [(cnf.clauses, prediction.cnf), (dnf.terms, prediction.dnf)] {
+    most = predicted else continue
+    expect lists.size <= most.clauses and extent_of(lists).literals <= most.literals
+  }
+
+  check_limits(cnf.clauses, limit => to_cnf(formula, limit).clauses)
+  check_limits(dnf.terms, limit => to_dnf(formula, limit).terms)
+}
+
+// The whole form comes back at exactly its own size, and nothing does at one less.
+fn check_limits(
+  whole: List<List<Literal<Letter>>>,
+  expand: fn(Limit) -> List<List<Literal<Letter>>> fails TooLarge,
+) {
+  size = extent_of(whole)
+  expect expand(Limit { clauses: size.clauses, literals: size.literals }) == whole
+  if Size.of(size.clauses - 1) is some(clauses) {
+    expect expand(Limit { clauses }) fails :too_many_clauses(_)
+  }
+
+  if Size.of(size.literals - 1) is some(literals) {
+    expect expand(Limit { literals }) fails :too_many_literals(_)
+  }
+}
+
+test "flat forms agree with the formula, are tidy, and keep to the prediction and the limit" (
+  formula: Formula<Letter>,
+) {
+  check_flat_forms(formula)
+}
+
+test "so do those of larger formulas" {
+  for formula in random_formulas(300, depth: 5) { check_flat_forms(formula) }
+}
+
+test "ands and ors are multiplied out" {
+  formula: Formula<Letter> = :any_of([:all_of([a, b]), :all_of([c, :negation(d)])])
+  expect "{to_cnf(formula)}" == "(a or c) and (a or not d) and (b or c) and (b or not d)"
+  expect "{to_dnf(formula)}" == "(a and b) or (c and not d)"
+  expect "{to_cnf(:xor(a, b))}" == "(a or b) and (not a or not b)"
+  expect "{to_cnf(:implies(a, :all_of([b, c])))}" == "(not a or b) and (not a or c)"
+}
+
+test "absorbed clauses are dropped" {
+  expect "{to_cnf(:all_of([:any_of([a, b]), a, a]))}" == "a"
+  expect "{to_cnf(Formula<Letter>.any_of([:all_of([a, b]), :all_of([a, c])]))}" == "a and (b or c)"
+  expect "{to_dnf(Formula<Letter>.all_of([:any_of([a, b]), :any_of([a, c])]))}" == "a or (b and c)"
+}
+
+test "true and false are the empty lists" {
+  expect to_cnf(:any_of([a, :negation(a)])).clauses == []
+  expect to_dnf(:all_of([a, :negation(a)])).terms == []
+  expect to_cnf(Formula<Letter>.constant(false)).clauses == [[]]
+  expect to_dnf(Formula<Letter>.constant(true)).terms == [[]]
+}
+
+test "with nothing to drop, the prediction is exact, and is all the room that's needed" {
+  formula = each(any_pair(14), parity(15))
+  predicted = predict(formula).cnf else panic("it fits an Int")
+  expect predicted.clauses == 16_384
+  limit = Limit { clauses: predicted.clauses, literals: predicted.literals }
+  expect extent_of(to_cnf(formula, limit).clauses) == predicted
+  expect to_cnf(formula) fails :too_many_clauses(10_000)
+}
+
+test "a huge expansion is reported with the caller's own limit" {
+  expect to_cnf(any_pair(200), Limit { clauses: 30 }) fails :too_many_clauses(30)
+  expect to_dnf(parity(100)) fails :too_many_clauses(10_000)
+  expect to_cnf(any_pair(200), Limit { clauses: 1 << 50, literals: 7 }) fails :too_many_literals(7)
+}
+
+test "only the form that was asked for has to be small" {
+  expect to_dnf(any_pair(200)).terms.size == 200
+  expect to_cnf(:negation(any_pair(200))).clauses.size == 200
+}
+
+test "a formula that's predicted to be huge is expanded if it collapses" {
+  var chain = a
+  for _ in 0..100 { chain = :xor(:xor(chain, b), b) }
+  expect predict(chain).cnf is none
+  expect truth_table(to_cnf(chain).to_formula()) == truth_table(a)
+
+  evens: Formula<Int> = :any_of(List.filled_by(50, n => :condition(2 * n)))
+  expect to_cnf(:any_of([any_pair(50), evens])) == to_cnf(evens)
+  expect to_cnf(:any_of([any_pair(50), :constant(true)])).clauses == []
+}
