@@ -33,7 +33,15 @@ pub fn negated<T: Owned>(take circuit: Circuit<T>) -> Circuit<T> {
   }
 }
 
-pub fn conjunction<T: Owned>(take parts: List<Circuit<T>>) -> Circuit<T> {
+pub fn negated_if<T: Owned>(is_negated: Bool, take circuit: Circuit<T>) -> Circuit<T> {
+  if is_negated { negated(circuit) } else { circuit }
+}
+
+pub fn is_literal<T: Owned>(circuit: Circuit<T>) -> Bool {
+  circuit is :input(_) | :negation(:input(_))
+}
+
+fn conjunction<T: Owned>(take parts: List<Circuit<T>>) -> Circuit<T> {
   var flat = List<Circuit<T>>()
   for part in take parts {
     match take part {
@@ -46,14 +54,10 @@ pub fn conjunction<T: Owned>(take parts: List<Circuit<T>>) -> Circuit<T> {
   if flat.size == 1 { flat.remove(0) } else { :all_of(flat) }
 }
 
-pub fn exclusive_or<T: Owned>(take left: Circuit<T>, take right: Circuit<T>) -> Circuit<T> {
-  if constant_value(left) is some(flips) {
-    return if flips { negated(right) } else { right }
-  }
+fn exclusive_or<T: Owned>(take left: Circuit<T>, take right: Circuit<T>) -> Circuit<T> {
+  if constant_value(left) is some(flips) { return negated_if(flips, right) }
 
-  if constant_value(right) is some(flips) {
-    return if flips { negated(left) } else { left }
-  }
+  if constant_value(right) is some(flips) { return negated_if(flips, left) }
 
   :xor(left, right)
 }

@@ -1,6 +1,6 @@
 // Multiplies a circuit out into an and of ors, or an or of ands.
 
-import ./circuit { Circuit, negated }
+import ./circuit { Circuit, is_literal, negated }
 import ./clause { Clause, code_of, is_negated, number_of }
 import ./combine { Conjunction, Disjunction, product }
 import ./forms { Cnf, Dnf, Literal }
@@ -107,8 +107,6 @@ fn expand<T: Owned + Key>(
     }
   }
 }
-
-fn is_literal<T: Owned>(circuit: Circuit<T>) -> Bool { circuit is :input(_) | :negation(:input(_)) }
 
 // An and holds if all of its parts hold, and its negation holds if any part's negation does.
 type SidesOfAnd { wanted: Wanted, positive: Conjunction, negative: Disjunction }
