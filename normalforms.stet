@@ -8,7 +8,9 @@ import ./src/expand { cnf_of, dnf_of }
 import ./src/forms
 import ./src/formula as formulas
 import ./src/growth
+import ./src/helpers { cnf_with_helpers, dnf_with_helpers }
 import ./src/limit as limits
+import ./src/naming
 import ./src/nnf { push_negations }
 
 pub type Formula<T: Owned> = formulas.Formula<T>
@@ -16,6 +18,9 @@ pub type Literal<T: Owned> = forms.Literal<T>
 pub type Nnf<T: Owned> = forms.Nnf<T>
 pub type Cnf<T: Owned> = forms.Cnf<T>
 pub type Dnf<T: Owned> = forms.Dnf<T>
+pub type Variable<T: Owned> = naming.Variable<T>
+pub type CnfWithHelpers<T: Owned> = helpers.WithHelpers<Cnf<Variable<T>>, T>
+pub type DnfWithHelpers<T: Owned> = helpers.WithHelpers<Dnf<Variable<T>>, T>
 pub type Limit = limits.Limit
 pub type TooLarge = limits.TooLarge
 pub type Extent = growth.Extent
@@ -51,4 +56,27 @@ pub fn to_cnf<T: Owned + Copy + Key>(formula: Formula<T>, limit: Limit = Limit {
 pub fn to_dnf<T: Owned + Copy + Key>(formula: Formula<T>, limit: Limit = Limit {}) -> Dnf<T>
     fails TooLarge {
   dnf_of(Circuit.of(formula), limit)
+}
+
+// Expands as to_cnf does if that fits, and otherwise names subformulas with helper variables. The
+// form includes the clauses that force each helper's value, so it can go to a solver as it is.
+//
+// It fails if even the form with helpers would pass the limit. To turn to helpers sooner than the
+// limit demands, give expand_within a smaller one.
+pub fn to_cnf_with_helpers<T: Owned + Copy + Key>(
+  formula: Formula<T>,
+  limit: Limit = Limit {},
+  expand_within: Limit? = none,
+) -> CnfWithHelpers<T> fails TooLarge {
+  cnf_with_helpers(Circuit.of(formula), limit, limits.tighter(limit, expand_within else limit))
+}
+
+// The same for an or of ands. No short one can force its helpers' values, so the form only agrees
+// with the formula once each helper has the value of its definition.
+pub fn to_dnf_with_helpers<T: Owned + Copy + Key>(
+  formula: Formula<T>,
+  limit: Limit = Limit {},
+  expand_within: Limit? = none,
+) -> DnfWithHelpers<T> fails TooLarge {
+  dnf_with_helpers(Circuit.of(formula), limit, limits.tighter(limit, expand_within else limit))
 }

@@ -2,17 +2,16 @@
 
 import ./formula { Formula }
 
-// An or is a negated and of negated parts. No and is directly inside another, nor a negation inside
-// a negation. An and has at least two parts, except in a circuit that's just a constant: true is an
-// empty and, and false is its negation.
+// An or is a negated and of negated parts. True is an empty and, and false is its negation.
 pub type Circuit<T: Owned> =
   | input(T)
   | negation(Circuit<T>)
   | all_of(List<Circuit<T>>)
   | xor(Circuit<T>, Circuit<T>)
 
-// Folding the constants away here means that no part of a circuit expands to more than the whole
-// does. Otherwise "huge or true" would be too large, although its prediction is tiny.
+// In the result, no and is directly inside another, and there's no constant unless that's all there
+// is. Folding the constants away here means that no part of a circuit expands to more than the
+// whole does. Otherwise "huge or true" would be too large, although its prediction is tiny.
 pub fn Circuit.of<T: Owned + Copy>(formula: Formula<T>) -> Circuit<T> {
   match formula {
     :condition(condition) => :input(condition)

@@ -14,6 +14,21 @@ pub data Cnf<T: Owned> { clauses: List<List<Literal<T>>> }
 // Disjunctive normal form: an or of ands. With no terms it's false, and an empty term is true.
 pub data Dnf<T: Owned> { terms: List<List<Literal<T>>> }
 
+// Counts a literal each time that it's written, as a Limit does.
+pub fn Cnf.literal_count(self) -> Int { @clauses.sum(clause => clause.size) }
+
+pub fn Dnf.literal_count(self) -> Int { @terms.sum(term => term.size) }
+
+pub fn Literal.evaluate(self, is_true: fn(T) -> Bool) -> Bool { is_true(@condition) != @is_negated }
+
+pub fn Cnf.evaluate(self, is_true: fn(T) -> Bool) -> Bool {
+  @clauses.all(clause => clause.any(literal => literal.evaluate(is_true)))
+}
+
+pub fn Dnf.evaluate(self, is_true: fn(T) -> Bool) -> Bool {
+  @terms.any(term => term.all(literal => literal.evaluate(is_true)))
+}
+
 pub fn Literal.to_formula<T: Owned + Copy>(self) -> Formula<T> {
   if @is_negated { :negation(:condition(@condition)) } else { :condition(@condition) }
 }

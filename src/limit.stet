@@ -12,6 +12,11 @@ internal fn Limit.check(self, clauses: Int, literals: Int) fails TooLarge {
   if literals > @literals { fail :too_many_literals(@literals) }
 }
 
+// The limit that a form meets if it meets both.
+pub fn tighter(a: Limit, b: Limit) -> Limit {
+  Limit { clauses: min(a.clauses, b.clauses), literals: min(a.literals, b.literals) }
+}
+
 TooLarge is Shown {
   fn text(self) -> Text {
     match self {

@@ -1,0 +1,141 @@
+import normalforms {
+  Cnf, Extent, Formula, Limit, Variable, predict, to_cnf, to_cnf_with_helpers, to_dnf,
+  to_dnf_with_helpers,
+}
+import ./samples {
+  Letter, any_pair, assignment_count, extent_of, is_set, is_tidy, parity, random_formulas,
+  truth_table,
+}
+
+const no_expansion = Limit { clauses: 0, literals: 0 }
+
+// None for a helper that has no value yet.
+fn value_of(variable: Variable<Letter>, assignment: Int, helpers: [Bool]) -> Bool? {
+  match variable {
+    :condition(letter) => is_set(assignment, letter)
+    :helper(number) => try helpers.get(number)
+  }
+}
+
+// Finds every way to satisfy the clauses by giving values to the remaining helpers. It backtracks,
+// and knows nothing of their definitions.
+fn extensions(
+  cnf: Cnf<Variable<Letter>>,
+  assignment: Int,
+  chosen: List<Bool>,
+  count: Int,
+) -> List<List<Bool>> {
+  for clause in cnf.clauses {
+    if clause.all(
+      literal => value_of(literal.condition, assignment, chosen) == literal.is_negated
+    ) {
+      return []
+    }
+  }
+
+  if chosen.size == count { return [chosen] }
+  extensions(cnf, assignment, chosen + [false], count)
+    + extensions(cnf, assignment, chosen + [true], count)
+}
+
+fn holds(formula: Formula<Letter>, assignment: Int) -> Bool {
+  ((truth_table(formula) >> assignment) & 1) == 1
+}
+
+fn condition_count(formula: Formula<Letter>) -> Int {
+  match formula {
+    :condition(_) => 1
+    :constant(_) => 0
+    :negation(inner) => condition_count(inner)
+    :all_of(parts) | :any_of(parts) => parts.sum(part => condition_count(part))
+    :implies(left, right) | :xor(left, right) => condition_count(left) + condition_count(right)
+  }
+}
+
+fn check_cnf(formula: Formula<Letter>) {
+  named = to_cnf_with_helpers(formula, expand_within: no_expansion)
+  expect is_tidy(named.form.clauses)
+  expect extent_of(named.form.clauses).literals <= 12 * condition_count(formula)
+  for assignment in 0..assignment_count {
+    values = named.helper_values(letter => is_set(assignment, letter))
+    found = extensions(named.form, assignment, [], named.definitions.size)
+    expected: List<List<Bool>> = if holds(formula, assignment) { [values] } else { [] }
+    expect found == expected
+    expect named.form.evaluate(variable => value_of(variable, assignment, values) == true)
+      == holds(formula, assignment)
+  }
+}
+
+fn check_dnf(formula: Formula<Letter>) {
+  named = to_dnf_with_helpers(formula, expand_within: no_expansion)
+  all = [named.form] + named.definitions
+  expect all.all(dnf => is_tidy(dnf.terms))
+  expect all.sum(dnf => extent_of(dnf.terms).literals) <= 4 * condition_count(formula)
+  for assignment in 0..assignment_count {
+    values = named.helper_values(letter => is_set(assignment, letter))
+    value = named.form.evaluate(
+      variable => value_of(variable, assignment, values) else panic("it's undefined")
+    )
+    expect value == holds(formula, assignment)
+  }
+}
+
+test "a satisfying assignment extends in one way, and any other in none" (
+  formula: Formula<Letter>,
+) {
+  check_cnf(formula)
+  check_dnf(formula)
+}
+
+test "so do those of larger formulas" {
+  for formula in random_formulas(150, depth: 4) {
+    check_cnf(formula)
+    check_dnf(formula)
+  }
+}
+
+test "a form that just fits has no helpers" {
+  for formula in random_formulas(100, depth: 4) {
+    (cnf, dnf) = (to_cnf(formula), to_dnf(formula))
+    named_cnf = to_cnf_with_helpers(formula, Limit { clauses: cnf.clauses.size })
+    named_dnf = to_dnf_with_helpers(formula, Limit { clauses: dnf.terms.size })
+    expect named_cnf.definitions.is_empty() and "{named_cnf.form}" == "{cnf}"
+    expect named_dnf.definitions.is_empty() and "{named_dnf.form}" == "{dnf}"
+  }
+}
+
+test "past the limit, each pair gets a helper" {
+  expect to_cnf_with_helpers(any_pair(4), Limit { clauses: 16 }).definitions.is_empty()
+  named = to_cnf_with_helpers(any_pair(4), Limit { clauses: 15 })
+  expect named.definitions.map(dnf => "{dnf}") == ["0 and 1", "2 and 3", "4 and 5", "6 and 7"]
+  expect extent_of(named.form.clauses) == Extent { clauses: 13, literals: 32 }
+}
+
+test "in an or of ands too, a helper stands for a subformula and not its negation" {
+  named = to_dnf_with_helpers(:negation(any_pair(3)), expand_within: Limit { clauses: 7 })
+  expect "{named.form}" == "#0 and #1 and #2"
+  expect named.definitions.map(dnf => "{dnf}")
+    == ["not 0 or not 1", "not 2 or not 3", "not 4 or not 5"]
+}
+
+test "a form with helpers keeps to the limit too" {
+  _ = to_cnf_with_helpers(any_pair(20), Limit { clauses: 61, literals: 160 })
+  expect to_cnf_with_helpers(any_pair(20), Limit { clauses: 60 }) fails :too_many_clauses(60)
+  expect to_cnf_with_helpers(any_pair(20), Limit { literals: 159 }) fails :too_many_literals(159)
+
+  opposite: Formula<Int> = :negation(any_pair(20))
+  _ = to_dnf_with_helpers(opposite, Limit { clauses: 41, literals: 60 })
+  expect to_dnf_with_helpers(opposite, Limit { clauses: 40 }) fails :too_many_clauses(40)
+  expect to_dnf_with_helpers(opposite, Limit { literals: 59 }) fails :too_many_literals(59)
+}
+
+test "expand_within can't raise the limit" {
+  named =
+    to_cnf_with_helpers(any_pair(5), Limit { clauses: 20 }, expand_within: Limit { clauses: 99 })
+  expect named.form.clauses.size == 16
+}
+
+test "a chain of exclusive-ors that's beyond predicting takes four clauses a link" {
+  expect predict(parity(200)).cnf is none
+  expect to_cnf_with_helpers(parity(200)).form.clauses.size == 198 * 4 + 2
+}
