@@ -45,7 +45,10 @@ fn conjunction<T: Owned>(take parts: List<Circuit<T>>) -> Circuit<T> {
   for part in take parts {
     match take part {
       :negation(:all_of([])) => return constant(false)
-      :all_of(inner) => flat.append(inner)
+
+      // Taking over the first list keeps a chain that nests to the left from being moved at each
+      // link.
+      :all_of(inner) => if flat.is_empty() { flat = inner } else { flat.append(inner) }
       other => flat.push(other)
     }
   }

@@ -60,22 +60,24 @@ data Branch { from: Size, to: Size, depth: Size, next: Size }
 // A sorted list is a trie, since the clauses with a common prefix are next to each other. This only
 // enters the branches whose prefix is in `clause`, so it seldom looks at more than a few clauses.
 pub fn has_subset(sorted: [Clause], clause: [Code], max_size: Int) -> Bool {
+  if sorted.is_empty() { return false }
+
   var branches: List<Branch> = [Branch { from: 0, to: sorted.size, depth: 0, next: 0 }]
   while branches.pop() is some(Branch { from, to, depth, next }) {
-    if from == to { continue }
-
     first = sorted[from]
     if to - from == 1 or first.size == depth {
       if first.size <= max_size and is_subset(first, clause) { return true }
       continue
     }
 
-    at = next + clause[next..].partition_point(code => code < first[depth])
+    at = next + gallop(clause[next..], code => code < first[depth])
     code = clause.get(at) else continue
-    start = from + sorted[from..to].partition_point(other => other[depth] < code)
-    end = start + sorted[start..to].partition_point(other => other[depth] == code)
-    branches.push(Branch { from: end, to, depth, next: at + 1 })
-    branches.push(Branch { from: start, to: end, depth: depth + 1, next: at + 1 })
+    start = from + gallop(sorted[from..to], other => other[depth] < code)
+    end = start + gallop(sorted[start..to], other => other[depth] == code)
+    if end < to { branches.push(Branch { from: end, to, depth, next: at + 1 }) }
+    if start < end {
+      branches.push(Branch { from: start, to: end, depth: depth + 1, next: at + 1 })
+    }
   }
 
   false
@@ -84,9 +86,21 @@ pub fn has_subset(sorted: [Clause], clause: [Code], max_size: Int) -> Bool {
 fn is_subset(small: [Code], large: [Code]) -> Bool {
   var at = 0
   for code in small {
-    at += large[at..].partition_point(other => other < code)
+    at += gallop(large[at..], other => other < code)
     if large.get(at) != code { return false }
   }
 
   true
+}
+
+// Gives the same answer as partition_point, but sooner if that's near the start, as it mostly is
+// here.
+fn gallop<T>(items: [T], is_before: fn(T) -> Bool) -> Size {
+  var low = 0, step = 1
+  while low + step <= items.size and is_before(items[low + step - 1]) {
+    low += step
+    step *= 2
+  }
+
+  low + items[low..min(low + step - 1, items.size)].partition_point(is_before)
 }

@@ -42,3 +42,10 @@ test "the same holds of many longer clauses" {
 }
 
 test "the empty clause absorbs all others" { expect without_absorbed([[0, 2], [], [5]]) == [[]] }
+
+test "galloping finds the first item that fails the test" {
+  for size in 0..40 {
+    items = List.filled_by(size, n => n)
+    for point in 0..=size { expect gallop(items, n => n < point) == point }
+  }
+}

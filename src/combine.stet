@@ -19,7 +19,9 @@ pub type Conjunction {
 pub fn Conjunction.new(room: Limit) -> Conjunction { Conjunction { room } }
 
 pub fn Conjunction.add_all(edit self, take clauses: List<Clause>) fails TooLarge {
-  for clause in take clauses { @add(clause) }
+  @literals += clauses.sum(clause => clause.size)
+  @clauses.append(clauses)
+  if @literals > @next_sweep { @sweep() }
 }
 
 pub fn Conjunction.finish(take self) -> List<Clause> fails TooLarge {
