@@ -1,0 +1,94 @@
+// Runs large formulas of each awkward shape through the built package, and checks the forms' sizes.
+import normalforms {
+  Formula, Limit, predict, to_cnf, to_cnf_with_helpers, to_dnf, to_dnf_with_helpers, to_nnf,
+}
+
+type Rule = Formula<Int>
+
+data WrongSize { name: Text, expected: Int, found: Int }
+
+const roomy = Limit { clauses: 1 << 20, literals: 1 << 25 }
+
+fn conditions(from: Int, to: Int) -> List<Rule> {
+  List.filled_by(to - from, n => Rule.condition(from + n))
+}
+
+fn any_pair(count: Size) -> Rule {
+  :any_of(List.filled_by(count, n => Rule.all_of(conditions(2 * n, 2 * n + 2))))
+}
+
+// Nests to the left, as a parser of binary operators does.
+fn chain(length: Size, join: fn(take Rule, Int) -> Rule) -> Rule {
+  var rule: Rule = :condition(0)
+  for n in 1..length { rule = join(take rule, n) }
+  rule
+}
+
+fn timed(name: Str, expected: Int, size: fn() -> Int fails normalforms.TooLarge) {
+  start = Clock.monotonic()
+  found = size()
+  Log.line("{name}: {found} in {(Clock.monotonic() - start).ms()} ms")
+  if found != expected { fail WrongSize { name, expected, found } }
+}
+
+fn main() {
+  timed("2^18 clauses of one size", 1 << 18, () => to_cnf(any_pair(18), roomy).clauses.size)
+
+  mixed: Rule = :any_of(List.filled_by(17, n => {
+    Rule.all_of([:condition(3 * n), :any_of(conditions(3 * n + 1, 3 * n + 3))])
+  }))
+
+  timed("2^17 clauses of mixed sizes", 1 << 17, () => to_cnf(mixed, roomy).clauses.size)
+
+  wide: Rule = :any_of(conditions(0, 1_000_000))
+  timed("one clause of a million", 1_000_000, () => to_cnf(wide).literal_count())
+  timed("a million terms of one", 1_000_000, () => to_dnf(wide, roomy).terms.size)
+  timed("a million negated", 1_000_000, () => if to_nnf(Rule.negation(wide)) is :all_of(parts) {
+    parts.size
+  } else {
+    0
+  })
+
+  pairs = any_pair(100_000)
+  timed(
+    "helpers for an and of ors",
+    300_001,
+    () => to_cnf_with_helpers(pairs, roomy, expand_within: Limit {}).form.clauses.size,
+  )
+  timed(
+    "helpers for an or of ands",
+    100_000,
+    () => to_dnf_with_helpers(
+      Rule.negation(pairs),
+      roomy,
+      expand_within: Limit {},
+    ).definitions.size,
+  )
+
+  shared: Rule = :any_of(List.filled_by(5000, n => Rule.all_of([:condition(0), :condition(n + 1)])))
+  timed("5,000 alternatives that share a condition", 2, () => to_cnf(shared).clauses.size)
+
+  parity = chain(14, (take rule, n) => :xor(rule, :condition(n)))
+  timed(
+    "2^27 merges that all cancel",
+    0,
+    () => to_cnf(Rule.xor(parity, :negation(parity))).clauses.size,
+  )
+
+  depth = 50_000
+  ands = chain(depth, (take rule, n) => :all_of([rule, :condition(n)]))
+  timed("deep ands", depth, () => to_cnf(ands, roomy).clauses.size)
+  xors = chain(depth, (take rule, n) => :xor(rule, :condition(n)))
+  timed(
+    "deep exclusive-ors",
+    depth - 2,
+    () => to_cnf_with_helpers(xors, roomy, expand_within: Limit {}).definitions.size,
+  )
+  turns = chain(1000, (take rule, n) => if n % 2 == 0 {
+    :all_of([rule, :condition(n)])
+  } else {
+    :any_of([rule, :condition(n)])
+  })
+
+  timed("deep ands and ors in turn", 500, () => to_cnf(turns).clauses.size)
+}
