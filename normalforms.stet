@@ -13,6 +13,8 @@ import ./src/limit as limits
 import ./src/naming
 import ./src/nnf { push_negations }
 
+pub type Assignment<T> = formulas.Assignment<T>
+
 pub type Formula<T: Owned> = formulas.Formula<T>
 pub type Literal<T: Owned> = forms.Literal<T>
 pub type Nnf<T: Owned> = forms.Nnf<T>
@@ -35,6 +37,10 @@ pub fn predict<T: Owned + Copy>(formula: Formula<T>) -> Prediction {
 // ones can pass the limit on literals. The limit on clauses doesn't apply.
 pub fn to_nnf<T: Owned + Copy>(formula: Formula<T>, limit: Limit = Limit {}) -> Nnf<T>
     fails TooLarge {
+  claim if succeeds {
+    every under: Assignment<T> { result.holds(under) == formula.holds(under) }
+  }
+
   circuit = Circuit.of(formula)
   fits = growth.predict(circuit).nnf_literals is some(literals) and literals <= limit.literals
   if not fits { fail :too_many_literals(limit.literals) }

@@ -1,6 +1,6 @@
 // A formula reduced to three operators, which is what each rewrite starts from.
 
-import ./formula { Formula }
+import ./formula { Assignment, Formula }
 
 // An or is a negated and of negated parts. True is an empty and, and false is its negation.
 pub type Circuit<T: Owned> =
@@ -13,19 +13,51 @@ pub type Circuit<T: Owned> =
 // is. Folding the constants away here means that no part of a circuit expands to more than the
 // whole does. Otherwise "huge or true" would be too large, although its prediction is tiny.
 pub fn Circuit.of<T: Owned + Copy>(formula: Formula<T>) -> Circuit<T> {
+  claim every under: Assignment<T> { result.holds(under) == formula.holds(under) }
+
   match formula {
     :condition(condition) => :input(condition)
     :constant(value) => constant(value)
     :negation(inner) => negated(Circuit.of(inner))
-    :all_of(parts) => conjunction(parts.map(part => Circuit.of(part)))
-    :any_of(parts) => negated(conjunction(parts.map(part => negated(Circuit.of(part)))))
-    :implies(premise, conclusion) =>
-      negated(conjunction([Circuit.of(premise), negated(Circuit.of(conclusion))]))
+    :all_of(parts) => {
+      circuits = parts.map(part => Circuit.of(part))
+      prove every under: Assignment<T> {
+        every i in 0..parts.size { circuits[i].holds(under) == parts[i].holds(under) }
+      }
+
+      prove every under: Assignment<T> {
+        formula.holds(under) == every part in circuits { part.holds(under) }
+      }
+
+      conjunction(circuits)
+    }
+    :any_of(parts) => {
+      opposites = parts.map(part => negated(Circuit.of(part)))
+      prove every under: Assignment<T> {
+        every i in 0..parts.size { opposites[i].holds(under) != parts[i].holds(under) }
+      }
+
+      prove every under: Assignment<T> {
+        formula.holds(under) != every part in opposites { part.holds(under) }
+      }
+
+      negated(conjunction(opposites))
+    }
+    :implies(premise, conclusion) => {
+      exception: List<Circuit<T>> = [Circuit.of(premise), negated(Circuit.of(conclusion))]
+      prove every under: Assignment<T> {
+        formula.holds(under) != (exception[0].holds(under) and exception[1].holds(under))
+      }
+
+      negated(conjunction(exception))
+    }
     :xor(left, right) => exclusive_or(Circuit.of(left), Circuit.of(right))
   }
 }
 
 pub fn negated<T: Owned>(take circuit: Circuit<T>) -> Circuit<T> {
+  claim every under: Assignment<T> { result.holds(under) != (old circuit).holds(under) }
+
   match take circuit {
     :negation(inner) => inner
     other => :negation(other)
@@ -41,8 +73,17 @@ pub fn is_literal<T: Owned>(circuit: Circuit<T>) -> Bool {
 }
 
 fn conjunction<T: Owned>(take parts: List<Circuit<T>>) -> Circuit<T> {
+  claim every under: Assignment<T> {
+    result.holds(under) == every part in old parts { part.holds(under) }
+  }
+
   var flat = List<Circuit<T>>()
-  for part in take parts {
+  for at, part in take parts {
+    invariant every under: Assignment<T> {
+      (every done in flat { done.holds(under) })
+        == (every done in (old parts)[..at] { done.holds(under) })
+    }
+
     match take part {
       :negation(:all_of([])) => return constant(false)
 
@@ -57,6 +98,10 @@ fn conjunction<T: Owned>(take parts: List<Circuit<T>>) -> Circuit<T> {
 }
 
 fn exclusive_or<T: Owned>(take left: Circuit<T>, take right: Circuit<T>) -> Circuit<T> {
+  claim every under: Assignment<T> {
+    result.holds(under) == ((old left).holds(under) != (old right).holds(under))
+  }
+
   if constant_value(left) is some(flips) { return negated_if(flips, right) }
 
   if constant_value(right) is some(flips) { return negated_if(flips, left) }
@@ -73,5 +118,14 @@ fn constant_value<T: Owned>(circuit: Circuit<T>) -> Bool? {
     :all_of([]) => true
     :negation(:all_of([])) => false
     else => none
+  }
+}
+
+pub spec fn Circuit.holds(self, under: Assignment<T>) -> Bool {
+  match self {
+    :input(condition) => under.has(condition)
+    :negation(inner) => not inner.holds(under)
+    :all_of(parts) => every part in parts { part.holds(under) }
+    :xor(left, right) => left.holds(under) != right.holds(under)
   }
 }

@@ -1,6 +1,6 @@
 // The normal forms that users get back.
 
-import ./formula { Formula }
+import ./formula { Assignment, Formula }
 
 // A condition, or its negation.
 pub data Literal<T: Owned> { condition: T, is_negated: Bool = false }
@@ -63,4 +63,16 @@ Cnf<T: Owned + Copy + Shown> is Shown {
 
 Dnf<T: Owned + Copy + Shown> is Shown {
   fn text(self) -> Text { "{@to_formula()}" }
+}
+
+pub spec fn Literal.holds(self, under: Assignment<T>) -> Bool {
+  under.has(@condition) != @is_negated
+}
+
+pub spec fn Nnf.holds(self, under: Assignment<T>) -> Bool {
+  match self {
+    :literal(literal) => literal.holds(under)
+    :all_of(parts) => every part in parts { part.holds(under) }
+    :any_of(parts) => any part in parts { part.holds(under) }
+  }
 }

@@ -33,7 +33,10 @@ Formula<T: Owned + Shown> is Shown {
   }
 }
 
+// allow(deep-input): it only goes as deep as the formula that it walks.
 fn write<T: Owned + Shown>(formula: Formula<T>, edit out: Text, is_nested: Bool) {
+  claim terminates
+
   match formula {
     :condition(condition) => out.add("{condition}")
     :constant(value) => out.add("{value}")
@@ -78,4 +81,26 @@ fn write_pair<T: Owned + Shown>(
   out.add(operator)
   write(right, edit out, is_nested: true)
   if is_nested { out.add(")") }
+}
+
+// The claims throughout the package are written in terms of these definitions.
+
+// The conditions that are listed are true, and all others are false.
+pub spec data Assignment<T: Exact> { true_conditions: List<T> }
+
+pub spec fn Assignment.has<T: Exact>(self, condition: T) -> Bool {
+  opaque
+  any listed in @true_conditions { identical(listed, condition) }
+}
+
+pub spec fn Formula.holds(self, under: Assignment<T>) -> Bool {
+  match self {
+    :condition(condition) => under.has(condition)
+    :constant(value) => value
+    :negation(inner) => not inner.holds(under)
+    :all_of(parts) => every part in parts { part.holds(under) }
+    :any_of(parts) => any part in parts { part.holds(under) }
+    :implies(premise, conclusion) => not premise.holds(under) or conclusion.holds(under)
+    :xor(left, right) => left.holds(under) != right.holds(under)
+  }
 }

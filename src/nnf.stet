@@ -2,8 +2,11 @@
 
 import ./circuit { Circuit }
 import ./forms { Literal, Nnf }
+import ./formula { Assignment }
 
 pub fn push_negations<T: Owned + Copy>(circuit: Circuit<T>, is_negated: Bool) -> Nnf<T> {
+  claim every under: Assignment<T> { result.holds(under) == (circuit.holds(under) != is_negated) }
+
   match circuit {
     :input(condition) => :literal(Literal { condition, is_negated })
     :negation(inner) => push_negations(inner, not is_negated)
