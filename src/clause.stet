@@ -15,6 +15,11 @@ pub fn is_negated(code: Code) -> Bool { code % 2 == 1 }
 
 // Makes a clause from literals in any order. Returns none if it would always be true.
 pub fn clause_of(take codes: List<Code>) -> Clause? {
+  claim every values: Values {
+    any_holds(old codes, values)
+      == if result is some(clause) { any_holds(clause, values) } else { true }
+  }
+
   codes.sort()
   codes.dedup()
   for at in 1..codes.size {
@@ -26,9 +31,18 @@ pub fn clause_of(take codes: List<Code>) -> Clause? {
 
 // The or of two clauses. Returns none if it would always be true.
 pub fn merged(left: [Code], right: [Code]) -> Clause? {
+  claim every values: Values {
+    (any_holds(left, values) or any_holds(right, values))
+      == if result is some(clause) { any_holds(clause, values) } else { true }
+  }
+
   var codes = List<Code>(), i = 0, j = 0
   codes.reserve(left.size + right.size)
   while i < left.size and j < right.size {
+    invariant every code: Code {
+      codes.has(code) == (left[..i].has(code) or right[..j].has(code))
+    }
+
     (a, b) = (left[i], right[j])
     if a != b and number_of(a) == number_of(b) { return none }
     codes.push(min(a, b))
@@ -43,12 +57,28 @@ pub fn merged(left: [Code], right: [Code]) -> Clause? {
 
 // Sorts the clauses, and drops each that repeats another or has all of another's literals.
 pub fn without_absorbed(take clauses: List<Clause>) -> List<Clause> {
+  claim every values: Values { all_hold(result, values) == all_hold(old clauses, values) }
+
   clauses.sort()
   clauses.dedup()
   shortest = clauses.map(clause => clause.size).min() else return []
-  clauses.filter(
+  kept = clauses.filter(
     clause => clause.size == shortest or not has_subset(clauses, clause, clause.size - 1)
   )
+
+  prove every clause in clauses {
+    kept.has(clause) or any other in clauses { other.size < clause.size and absorbs(other, clause) }
+  }
+
+  prove every values: Values {
+    every at in 0..clauses.size {
+      if all_hold(kept, values) { any_holds(clauses[at], values) }
+    }
+  } by {
+    kept_absorb_all(clauses, kept, values, at)
+  }
+
+  kept
 }
 
 // The clauses in from..to, which start with the same `depth` literals. Those have all been found in
@@ -60,6 +90,10 @@ data Branch { from: Size, to: Size, depth: Size, next: Size }
 // A sorted list is a trie, since the clauses with a common prefix are next to each other. This only
 // enters the branches whose prefix is in `clause`, so it seldom looks at more than a few clauses.
 pub fn has_subset(sorted: [Clause], clause: [Code], max_size: Int) -> Bool {
+  claim if result {
+    any other in sorted { other.size <= max_size and absorbs(other, clause) }
+  }
+
   if sorted.is_empty() { return false }
 
   var branches: List<Branch> = [Branch { from: 0, to: sorted.size, depth: 0, next: 0 }]
@@ -84,6 +118,8 @@ pub fn has_subset(sorted: [Clause], clause: [Code], max_size: Int) -> Bool {
 }
 
 fn is_subset(small: [Code], large: [Code]) -> Bool {
+  claim if result { absorbs(small, large) }
+
   var at = 0
   for code in small {
     at += gallop(large[at..], other => other < code)
@@ -103,4 +139,40 @@ fn gallop<T>(items: [T], is_before: fn(T) -> Bool) -> Size {
   }
 
   low + items[low..min(low + step - 1, items.size)].partition_point(is_before)
+}
+
+// An assignment, as the value of each condition by its number.
+pub spec data Values { by_number: List<Bool> }
+
+pub spec fn code_holds(code: Int, values: Values) -> Bool {
+  (values.by_number.get(code / 2) else false) != (code % 2 == 1)
+}
+
+pub spec fn any_holds(codes: [Code], values: Values) -> Bool {
+  any code in codes { code_holds(code, values) }
+}
+
+pub spec fn all_hold(clauses: [Clause], values: Values) -> Bool {
+  every clause in clauses { any_holds(clause, values) }
+}
+
+pub spec fn absorbs(small: [Code], large: [Code]) -> Bool {
+  every code in small { large.has(code) }
+}
+
+// Each clause is kept, or absorbed by a shorter one. A chain of those has to end at one that's
+// kept.
+proof fn kept_absorb_all(clauses: [Clause], kept: [Clause], values: Values, at: Int) {
+  require 0 <= at < clauses.size, all_hold(kept, values)
+  require every clause in clauses {
+    kept.has(clause) or any other in clauses { other.size < clause.size and absorbs(other, clause) }
+  }
+
+  decreases clauses[at].size
+  claim any_holds(clauses[at], values)
+
+  if clauses.find_where(other => other.size < clauses[at].size and absorbs(other, clauses[at]))
+      is some(shorter) {
+    kept_absorb_all(clauses, kept, values, shorter)
+  }
 }

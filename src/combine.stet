@@ -1,7 +1,9 @@
 // Takes the and, or the or, of lists of clauses. Each list stands for the and of its clauses, and
 // is sorted, with none absorbed. Every step fails if it would need more than its `room`.
 
-import ./clause { Clause, Code, clause_of, has_subset, merged, without_absorbed }
+import ./clause {
+  Clause, Code, Values, all_hold, any_holds, clause_of, has_subset, merged, without_absorbed,
+}
 import ./limit { Limit, TooLarge }
 
 // Below this many literals, looking for absorbed clauses before the end isn't worth the time.
@@ -16,26 +18,50 @@ pub type Conjunction {
   next_sweep: Int = first_sweep,
 }
 
-pub fn Conjunction.new(room: Limit) -> Conjunction { Conjunction { room } }
+pub fn Conjunction.new(room: Limit) -> Conjunction {
+  claim every values: Values { result.holds(values) }
+
+  Conjunction { room }
+}
 
 pub fn Conjunction.add_all(edit self, take clauses: List<Clause>) fails TooLarge {
+  claim if succeeds {
+    every values: Values {
+      @holds(values) == ((old self).holds(values) and all_hold(old clauses, values))
+    }
+  }
+
   @literals += clauses.sum(clause => clause.size)
   @clauses.append(clauses)
   if @literals > @next_sweep { @sweep() }
 }
 
 pub fn Conjunction.finish(take self) -> List<Clause> fails TooLarge {
+  claim if succeeds {
+    every values: Values { all_hold(result, values) == (old self).holds(values) }
+  }
+
   @sweep()
   take @clauses
 }
 
 fn Conjunction.add(edit self, take clause: Clause) fails TooLarge {
+  claim if succeeds {
+    every values: Values {
+      @holds(values) == ((old self).holds(values) and any_holds(old clause, values))
+    }
+  }
+
   @literals += clause.size
   @clauses.push(clause)
   if @literals > @next_sweep { @sweep() }
 }
 
 fn Conjunction.sweep(edit self) fails TooLarge {
+  claim if succeeds {
+    every values: Values { @holds(values) == (old self).holds(values) }
+  }
+
   @clauses = without_absorbed(replace(edit @clauses, []))
   @literals = @clauses.sum(clause => clause.size)
   @room.check(clauses: @clauses.size, literals: @literals)
@@ -46,9 +72,19 @@ fn Conjunction.sweep(edit self) fails TooLarge {
 // multiplied in at once, or a long or of literals would take quadratic time.
 pub type Disjunction { room: Limit, clauses: List<Clause> = [[]], pending: List<Code> = [] }
 
-pub fn Disjunction.new(room: Limit) -> Disjunction { Disjunction { room } }
+pub fn Disjunction.new(room: Limit) -> Disjunction {
+  claim every values: Values { not result.holds(values) }
+
+  Disjunction { room }
+}
 
 pub fn Disjunction.add(edit self, clauses: [Clause]) fails TooLarge {
+  claim if succeeds {
+    every values: Values {
+      @holds(values) == ((old self).holds(values) or all_hold(clauses, values))
+    }
+  }
+
   if clauses is [only] {
     @pending.extend(only)
   } else {
@@ -58,11 +94,21 @@ pub fn Disjunction.add(edit self, clauses: [Clause]) fails TooLarge {
 }
 
 pub fn Disjunction.finish(take self) -> List<Clause> fails TooLarge {
+  claim if succeeds {
+    every values: Values { all_hold(result, values) == (old self).holds(values) }
+  }
+
   @flush()
   take @clauses
 }
 
 fn Disjunction.flush(edit self) fails TooLarge {
+  claim if succeeds {
+    every values: Values { all_hold(@clauses, values) == (old self).holds(values) }
+  }
+
+  claim @pending.is_empty()
+
   if @pending.is_empty() { return }
   @clauses = match clause_of(replace(edit @pending, [])) {
     some(clause) => product(@clauses, [clause], @room)
@@ -72,11 +118,29 @@ fn Disjunction.flush(edit self) fails TooLarge {
 
 // The or of two lists: each clause of one merged with each clause of the other.
 pub fn product(left: [Clause], right: [Clause], room: Limit) -> List<Clause> fails TooLarge {
+  claim if succeeds {
+    every values: Values {
+      all_hold(result, values) == (all_hold(left, values) or all_hold(right, values))
+    }
+  }
+
   var all = Conjunction.new(room)
   rows = pass_shared(left, right, edit all)
   columns = pass_shared(right, left, edit all)
-  for row in rows {
-    for column in columns {
+  spec shared = all
+  for i, row in rows {
+    invariant every values: Values {
+      all.holds(values)
+        == (shared.holds(values) and (all_hold(rows[..i], values) or all_hold(columns, values)))
+    }
+
+    spec earlier = all
+    for j, column in columns {
+      invariant every values: Values {
+        all.holds(values)
+          == (earlier.holds(values) and (any_holds(row, values) or all_hold(columns[..j], values)))
+      }
+
       if merged(row, column) is some(clause) { all.add(clause) }
     }
   }
@@ -89,10 +153,38 @@ pub fn product(left: [Clause], right: [Clause], room: Limit) -> List<Clause> fai
 // multiplied out.
 fn pass_shared(clauses: [Clause], others: [Clause], edit all: Conjunction) -> List<Clause>
     fails TooLarge {
+  claim if succeeds {
+    every values: Values { is_split(clauses, others, result, old all, all, values) }
+  }
+
   var rest = List<Clause>()
-  for clause in clauses {
+  for at, clause in clauses {
+    invariant every values: Values { is_split(clauses[..at], others, rest, old all, all, values) }
+
     if has_subset(others, clause, clause.size) { all.add(clause) } else { rest.push(clause) }
   }
 
   rest
+}
+
+pub spec fn Conjunction.holds(self, values: Values) -> Bool { all_hold(@clauses, values) }
+
+pub spec fn Disjunction.holds(self, values: Values) -> Bool {
+  all_hold(@clauses, values) or any_holds(@pending, values)
+}
+
+// Of `clauses`, those that aren't in `rest` were added between `before` and `after`, and follow
+// from `others`.
+spec fn is_split(
+  clauses: [Clause],
+  others: [Clause],
+  rest: [Clause],
+  before: Conjunction,
+  after: Conjunction,
+  values: Values,
+) -> Bool {
+  (after.holds(values) and all_hold(rest, values))
+      == (before.holds(values) and all_hold(clauses, values))
+    and (if after.holds(values) { before.holds(values) })
+    and (if before.holds(values) and all_hold(others, values) { after.holds(values) })
 }
