@@ -54,6 +54,12 @@ pub fn to_nnf<T: Owned + Copy>(formula: Formula<T>, limit: Limit = Limit {}) -> 
 // can't happen if the prediction is within the limit.
 pub fn to_cnf<T: Owned + Copy + Key>(formula: Formula<T>, limit: Limit = Limit {}) -> Cnf<T>
     fails TooLarge {
+  claim if succeeds {
+    every under: Assignment<T> { result.holds(under) == formula.holds(under) }
+  }
+
+  claim if succeeds { limits.is_within(result.clauses, limit) }
+
   cnf_of(Circuit.of(formula), limit)
 }
 
@@ -61,6 +67,12 @@ pub fn to_cnf<T: Owned + Copy + Key>(formula: Formula<T>, limit: Limit = Limit {
 // fails in the same cases as to_cnf.
 pub fn to_dnf<T: Owned + Copy + Key>(formula: Formula<T>, limit: Limit = Limit {}) -> Dnf<T>
     fails TooLarge {
+  claim if succeeds {
+    every under: Assignment<T> { result.holds(under) == formula.holds(under) }
+  }
+
+  claim if succeeds { limits.is_within(result.terms, limit) }
+
   dnf_of(Circuit.of(formula), limit)
 }
 

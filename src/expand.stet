@@ -1,12 +1,19 @@
 // Multiplies a circuit out into an and of ors, or an or of ands.
 
 import ./circuit { Circuit, is_literal, negated }
-import ./clause { Clause, code_of, is_negated, number_of }
+import ./clause { Clause, Values, all_hold, any_holds, code_holds, code_of, is_negated, number_of }
 import ./combine { Conjunction, Disjunction, product }
 import ./forms { Cnf, Dnf, Literal }
-import ./limit { Limit, TooLarge }
+import ./formula { Assignment }
+import ./limit { Limit, TooLarge, is_within }
 
 pub fn cnf_of<T: Owned + Copy + Key>(circuit: Circuit<T>, limit: Limit) -> Cnf<T> fails TooLarge {
+  claim if succeeds {
+    every under: Assignment<T> { result.holds(under) == circuit.holds(under) }
+  }
+
+  claim if succeeds { is_within(result.clauses, limit) }
+
   var conditions = Set<T>()
   gather_conditions(circuit, edit conditions)
 
@@ -33,13 +40,39 @@ pub fn cnf_of<T: Owned + Copy + Key>(circuit: Circuit<T>, limit: Limit) -> Cnf<T
 // By De Morgan's laws, the terms of a circuit are the negated clauses of its negation.
 pub fn dnf_of<T: Owned + Copy + Key>(take circuit: Circuit<T>, limit: Limit) -> Dnf<T>
     fails TooLarge {
+  claim if succeeds {
+    every under: Assignment<T> { result.holds(under) == (old circuit).holds(under) }
+  }
+
+  claim if succeeds { is_within(result.terms, limit) }
+
   Cnf { clauses } = cnf_of(negated(circuit), limit)
   var terms = take clauses
-  for edit term in terms {
-    for edit literal in term { literal.is_negated = not literal.is_negated }
+  spec before = terms
+  for at, edit term in terms {
+    invariant terms.size == before.size and identical(terms[at..], before[at..])
+    invariant every i in 0..at { terms[i].size == before[i].size }
+    invariant every under: Assignment<T> {
+      every i in 0..at {
+        (every literal in terms[i] { literal.holds(under) })
+          != any literal in before[i] { literal.holds(under) }
+      }
+    }
+
+    negate_each(edit term)
   }
 
   Dnf { terms }
+}
+
+fn negate_each<T: Owned>(edit literals: List<Literal<T>>) {
+  claim literals.size == (old literals).size
+  claim every under: Assignment<T> {
+    (every literal in literals { literal.holds(under) })
+      != any literal in old literals { literal.holds(under) }
+  }
+
+  for edit literal in literals { literal.is_negated = not literal.is_negated }
 }
 
 // A condition's number is its position in the set, so literals sort in order of first appearance.
@@ -56,6 +89,12 @@ fn gather_conditions<T: Owned + Copy + Key>(circuit: Circuit<T>, edit conditions
 }
 
 fn literals_of<T: Owned + Copy + Key>(clause: Clause, conditions: Set<T>) -> List<Literal<T>> {
+  claim result.size == clause.size
+  claim every under: Assignment<T> {
+    (any literal in result { literal.holds(under) })
+      == any_holds(clause, values_of(conditions, under))
+  }
+
   clause.map(code => Literal {
     condition: conditions.key_at(number_of(code)),
     is_negated: is_negated(code),
@@ -71,12 +110,18 @@ data Wanted { positive: Bool, negative: Bool }
 
 const both = Wanted { positive: true, negative: true }
 
-fn expand<T: Owned + Key>(
+fn expand<T: Owned + Copy + Key>(
   circuit: Circuit<T>,
   wanted: Wanted,
   conditions: Set<T>,
   room: Limit,
 ) -> Sides fails TooLarge {
+  claim if succeeds {
+    every under: Assignment<T> {
+      result.say(circuit.holds(under), wanted, values_of(conditions, under))
+    }
+  }
+
   match circuit {
     :input(condition) => {
       number = conditions.position(condition) else panic("every condition has been gathered")
@@ -91,11 +136,24 @@ fn expand<T: Owned + Key>(
       var sides = SidesOfAnd.new(wanted, room)
 
       // Literals go first, since they may absorb much of what the other parts multiply out to.
-      for part in parts {
+      for at, part in parts {
+        invariant sides.wanted == wanted
+        invariant every under: Assignment<T> {
+          sides.say(literals_hold(parts[..at], under), values_of(conditions, under))
+        }
+
         if is_literal(part) { sides.add(expand(part, wanted, conditions, room)) }
       }
 
-      for part in parts {
+      for at, part in parts {
+        invariant sides.wanted == wanted
+        invariant every under: Assignment<T> {
+          sides.say(
+            literals_hold(parts, under) and every done in parts[..at] { done.holds(under) },
+            values_of(conditions, under),
+          )
+        }
+
         if not is_literal(part) { sides.add(expand(part, wanted, conditions, room)) }
       }
 
@@ -112,15 +170,39 @@ fn expand<T: Owned + Key>(
 type SidesOfAnd { wanted: Wanted, positive: Conjunction, negative: Disjunction }
 
 fn SidesOfAnd.new(wanted: Wanted, room: Limit) -> SidesOfAnd {
+  claim result.wanted == wanted
+  claim every values: Values { result.say(true, values) }
+
   SidesOfAnd { wanted, positive: Conjunction.new(room), negative: Disjunction.new(room) }
 }
 
 fn SidesOfAnd.add(edit self, take part: Sides) fails TooLarge {
+  claim @wanted == old @wanted
+  claim if succeeds {
+    every values: Values {
+      every so_far: Bool {
+        every value: Bool {
+          if (old self).say(so_far, values) and (old part).say(value, @wanted, values) {
+            @say(so_far and value, values)
+          }
+        }
+      }
+    }
+  }
+
   if @wanted.positive { @positive.add_all(take part.positive) }
   if @wanted.negative { @negative.add(part.negative) }
 }
 
 fn SidesOfAnd.finish(take self) -> Sides fails TooLarge {
+  claim if succeeds {
+    every values: Values {
+      every value: Bool {
+        if (old self).say(value, values) { result.say(value, old @wanted, values) }
+      }
+    }
+  }
+
   Sides { positive: @positive.finish(), negative: @negative.finish() }
 }
 
@@ -133,8 +215,37 @@ fn sides_of_xor(a: Sides, b: Sides, wanted: Wanted, room: Limit) -> Sides fails 
 
 // The clauses of "(a or b) and (not a or not b)".
 fn differ(a: Sides, b: [Clause], not_b: [Clause], room: Limit) -> List<Clause> fails TooLarge {
+  claim if succeeds {
+    every values: Values {
+      all_hold(result, values)
+        == ((all_hold(a.positive, values) or all_hold(b, values))
+          and (all_hold(a.negative, values) or all_hold(not_b, values)))
+    }
+  }
+
   var all = Conjunction.new(room)
   all.add_all(product(a.positive, b, room))
   all.add_all(product(a.negative, not_b, room))
   all.finish()
+}
+
+spec fn values_of<T: Owned + Copy + Key>(conditions: Set<T>, under: Assignment<T>) -> Values {
+  Values { by_number: conditions.keys().map(condition => under.has(condition)) }
+}
+
+// Whether the wanted sides are right for a circuit that has this value.
+spec fn Sides.say(self, value: Bool, wanted: Wanted, values: Values) -> Bool {
+  (if wanted.positive { all_hold(@positive, values) == value })
+    and (if wanted.negative { all_hold(@negative, values) != value })
+}
+
+spec fn SidesOfAnd.say(self, value: Bool, values: Values) -> Bool {
+  (if @wanted.positive { @positive.holds(values) == value })
+    and (if @wanted.negative { @negative.holds(values) != value })
+}
+
+spec fn literals_hold<T: Owned>(parts: [Circuit<T>], under: Assignment<T>) -> Bool {
+  every part in parts {
+    if is_literal(part) { part.holds(under) }
+  }
 }

@@ -76,3 +76,15 @@ pub spec fn Nnf.holds(self, under: Assignment<T>) -> Bool {
     :any_of(parts) => any part in parts { part.holds(under) }
   }
 }
+
+pub spec fn Cnf.holds(self, under: Assignment<T>) -> Bool {
+  every clause in @clauses {
+    any literal in clause { literal.holds(under) }
+  }
+}
+
+pub spec fn Dnf.holds(self, under: Assignment<T>) -> Bool {
+  any term in @terms {
+    every literal in term { literal.holds(under) }
+  }
+}

@@ -27,3 +27,7 @@ TooLarge is Shown {
     }
   }
 }
+
+pub spec fn is_within<Item: Exact>(clauses: [List<Item>], limit: Limit) -> Bool {
+  clauses.size <= limit.clauses and clauses.sum(clause => clause.size) <= limit.literals
+}
