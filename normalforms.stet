@@ -86,6 +86,20 @@ pub fn to_cnf_with_helpers<T: Owned + Copy + Key>(
   limit: Limit = Limit {},
   expand_within: Limit? = none,
 ) -> CnfWithHelpers<T> fails TooLarge {
+  claim if succeeds { helpers.is_met_once(result.definitions) }
+  claim if succeeds {
+    every under: Assignment<T> {
+      every extended: Assignment<Variable<T>> {
+        if naming.extends(extended, under) {
+          result.form.holds(extended)
+            == (formula.holds(under) and helpers.meets(extended, result.definitions))
+        }
+      }
+    }
+  }
+
+  claim if succeeds { limits.is_within(result.form.clauses, limit) }
+
   cnf_with_helpers(Circuit.of(formula), limit, limits.tighter(limit, expand_within else limit))
 }
 
@@ -96,5 +110,18 @@ pub fn to_dnf_with_helpers<T: Owned + Copy + Key>(
   limit: Limit = Limit {},
   expand_within: Limit? = none,
 ) -> DnfWithHelpers<T> fails TooLarge {
+  claim if succeeds { helpers.is_met_once(result.definitions) }
+  claim if succeeds {
+    every under: Assignment<T> {
+      every extended: Assignment<Variable<T>> {
+        if naming.extends(extended, under) and helpers.meets(extended, result.definitions) {
+          result.form.holds(extended) == formula.holds(under)
+        }
+      }
+    }
+  }
+
+  claim if succeeds { helpers.are_within(result.form, result.definitions, limit) }
+
   dnf_with_helpers(Circuit.of(formula), limit, limits.tighter(limit, expand_within else limit))
 }

@@ -3,8 +3,12 @@
 import ./circuit { Circuit, negated }
 import ./expand { cnf_of, dnf_of }
 import ./forms { Cnf, Dnf }
-import ./limit { Limit, TooLarge }
-import ./naming { Variable, name_subformulas, without_helpers }
+import ./formula { Assignment }
+import ./limit { Limit, TooLarge, is_within }
+import ./naming {
+  Variable, agree, extends, extension, extension_obeys, is_ordered, obedient_agree, obeys,
+  name_subformulas, without_helpers,
+}
 
 // Helper n stands for definitions[n], which only mentions conditions and earlier helpers. If the
 // plain expansion was small enough, there are no definitions.
@@ -36,11 +40,36 @@ pub fn cnf_with_helpers<T: Owned + Copy + Key>(
   limit: Limit,
   plain_limit: Limit,
 ) -> WithHelpers<Cnf<Variable<T>>, T> fails TooLarge {
-  if plain_cnf(circuit, plain_limit) is some(form) { return WithHelpers { form, definitions: [] } }
+  require plain_limit.clauses <= limit.clauses, plain_limit.literals <= limit.literals
+  claim if succeeds { is_met_once(result.definitions) }
+  claim if succeeds {
+    every under: Assignment<T> {
+      every extended: Assignment<Variable<T>> {
+        if extends(extended, under) {
+          result.form.holds(extended)
+            == (circuit.holds(under) and meets(extended, result.definitions))
+        }
+      }
+    }
+  }
+
+  claim if succeeds { is_within(result.form.clauses, limit) }
+
+  if plain_cnf(circuit, plain_limit) is some(form) {
+    proof met_once<T>([], [])
+    return WithHelpers { form, definitions: [] }
+  }
 
   named = name_subformulas(circuit, is_negated: false)
+  spec root = named.root
+  spec circuits = named.definitions
   var parts: List<Circuit<Variable<T>>> = [named.root]
   for number, definition in named.definitions {
+    invariant every extended: Assignment<Variable<T>> {
+      (every part in parts { part.holds(extended) })
+        == (root.holds(extended) and obeys(extended, circuits[..number]))
+    }
+
     // It's tied both ways. One way would keep the formula satisfiable, but could leave a helper
     // free.
     parts.push(:negation(:xor(:input(:helper(number)), definition)))
@@ -48,7 +77,7 @@ pub fn cnf_with_helpers<T: Owned + Copy + Key>(
 
   WithHelpers {
     form: cnf_of(Circuit<Variable<T>>.all_of(parts), limit),
-    definitions: named.definitions.map(definition => dnf_of(definition, no_limit)),
+    definitions: written_out(named.definitions),
   }
 }
 
@@ -57,11 +86,28 @@ pub fn dnf_with_helpers<T: Owned + Copy + Key>(
   limit: Limit,
   plain_limit: Limit,
 ) -> WithHelpers<Dnf<Variable<T>>, T> fails TooLarge {
-  if plain_dnf(circuit, plain_limit) is some(form) { return WithHelpers { form, definitions: [] } }
+  require plain_limit.clauses <= limit.clauses, plain_limit.literals <= limit.literals
+  claim if succeeds { is_met_once(result.definitions) }
+  claim if succeeds {
+    every under: Assignment<T> {
+      every extended: Assignment<Variable<T>> {
+        if extends(extended, under) and meets(extended, result.definitions) {
+          result.form.holds(extended) == (old circuit).holds(under)
+        }
+      }
+    }
+  }
+
+  claim if succeeds { are_within(result.form, result.definitions, limit) }
+
+  if plain_dnf(circuit, plain_limit) is some(form) {
+    proof met_once<T>([], [])
+    return WithHelpers { form, definitions: [] }
+  }
 
   named = name_subformulas(negated(circuit), is_negated: true)
   form = dnf_of(negated(named.root), limit)
-  definitions = named.definitions.map(definition => dnf_of(definition, no_limit))
+  definitions = written_out(named.definitions)
 
   // This form means nothing without its definitions, so they count towards the limit.
   limit.check(
@@ -72,10 +118,95 @@ pub fn dnf_with_helpers<T: Owned + Copy + Key>(
   WithHelpers { form, definitions }
 }
 
+fn written_out<T: Owned + Copy + Key>(
+  circuits: List<Circuit<Variable<T>>>,
+) -> List<Dnf<Variable<T>>> fails TooLarge {
+  claim if succeeds {
+    every extended: Assignment<Variable<T>> { meets(extended, result) == obeys(extended, circuits) }
+  }
+
+  claim if succeeds and is_ordered(circuits) { is_met_once(result) }
+
+  definitions = circuits.map(circuit => dnf_of(circuit, no_limit))
+  prove every extended: Assignment<Variable<T>> {
+    every i in 0..circuits.size {
+      definitions[i].holds(extended) == circuits[i].holds(extended)
+    }
+  }
+
+  prove if is_ordered(circuits) { is_met_once(definitions) } by { met_once(circuits, definitions) }
+  definitions
+}
+
 fn plain_cnf<T: Owned + Copy + Key>(circuit: Circuit<T>, limit: Limit) -> Cnf<Variable<T>>? {
   cnf_of(without_helpers(circuit), limit) catch _ { return none }
 }
 
 fn plain_dnf<T: Owned + Copy + Key>(circuit: Circuit<T>, limit: Limit) -> Dnf<Variable<T>>? {
   dnf_of(without_helpers(circuit), limit) catch _ { return none }
+}
+
+// Whether each helper has the value of its definition.
+pub spec fn meets<T: Owned>(
+  extended: Assignment<Variable<T>>,
+  definitions: [Dnf<Variable<T>>],
+) -> Bool {
+  every number: Size {
+    if number < definitions.size {
+      extended.has(:helper(number)) == definitions[number].holds(extended)
+    }
+  }
+}
+
+// Whether each assignment of the conditions extends in exactly one way that meets the definitions.
+pub spec fn is_met_once<T: Owned>(definitions: [Dnf<Variable<T>>]) -> Bool {
+  (every under: Assignment<T> {
+    any extended: Assignment<Variable<T>> {
+      extends(extended, under) and meets(extended, definitions)
+    }
+  })
+    and every a: Assignment<Variable<T>> {
+      every b: Assignment<Variable<T>> {
+        if agree(a, b, 0) and meets(a, definitions) and meets(b, definitions) {
+          agree(a, b, definitions.size)
+        }
+      }
+    }
+}
+
+pub spec fn are_within<T: Owned>(form: Dnf<T>, definitions: [Dnf<T>], limit: Limit) -> Bool {
+  form.terms.size + definitions.sum(dnf => dnf.terms.size) <= limit.clauses
+    and form.terms.sum(term => term.size) + definitions.sum(dnf => dnf.terms.sum(term => term.size))
+      <= limit.literals
+}
+
+proof fn met_once<T: Owned>(
+  circuits: List<Circuit<Variable<T>>>,
+  definitions: List<Dnf<Variable<T>>>,
+) {
+  require is_ordered(circuits), circuits.size == definitions.size
+  require every extended: Assignment<Variable<T>> {
+    meets(extended, definitions) == obeys(extended, circuits)
+  }
+
+  require circuits.size <= 1 << 48
+  claim is_met_once(definitions)
+
+  count = Size(circuits.size)
+  prove every under: Assignment<T> {
+    any extended: Assignment<Variable<T>> {
+      extends(extended, under) and meets(extended, definitions)
+    }
+  } by {
+    extension_obeys(under, circuits, count)
+    prove meets(extension(under, circuits, count), definitions)
+  }
+
+  prove every a: Assignment<Variable<T>> {
+    every b: Assignment<Variable<T>> {
+      if agree(a, b, 0) and meets(a, definitions) and meets(b, definitions) { agree(a, b, count) }
+    }
+  } by {
+    obedient_agree(a, b, circuits, count)
+  }
 }

@@ -2,6 +2,7 @@
 // the circuit's. This is Tseitin's transformation.
 
 import ./circuit { Circuit, is_literal, negated_if }
+import ./formula { Assignment }
 import ./growth { predict }
 
 // Helpers are numbered from 0. They have a case of their own, so none can clash with a condition.
@@ -27,10 +28,29 @@ const harmless_growth = 2
 // the root, it sets is_negated, so that each helper still stands for a subformula and not its
 // negation.
 pub fn name_subformulas<T: Owned + Copy + Key>(circuit: Circuit<T>, is_negated: Bool) -> Named<T> {
+  claim stands_for(result.root, circuit, result.definitions) and is_ordered(result.definitions)
+
   // A set, so that a subformula that's repeated gets one helper.
   var definitions = Set<Circuit<Variable<T>>>()
   root: Circuit<Variable<T>> = match circuit {
-    :all_of(parts) => :all_of(parts.map(part => tamed(part, is_negated, edit definitions)))
+    :all_of(parts) => {
+      var named = List<Circuit<Variable<T>>>()
+      for at, part in parts {
+        invariant named.size == at and is_ordered(definitions.keys())
+        invariant every i in 0..at { stands_for(named[i], parts[i], definitions.keys()) }
+
+        spec before = definitions.keys()
+        next = tamed(part, is_negated, edit definitions)
+        prove every i in 0..at { stands_for(named[i], parts[i], definitions.keys()) } by {
+          still_stands(named[i], parts[i], before, definitions.keys())
+        }
+
+        named.push(next)
+      }
+
+      proof all_stand(named, parts, definitions.keys())
+      :all_of(named)
+    }
     else => tamed(circuit, is_negated, edit definitions)
   }
 
@@ -38,10 +58,16 @@ pub fn name_subformulas<T: Owned + Copy + Key>(circuit: Circuit<T>, is_negated: 
 }
 
 pub fn without_helpers<T: Owned + Copy>(circuit: Circuit<T>) -> Circuit<Variable<T>> {
+  claim stands_for(result, circuit, [])
+
   match circuit {
     :input(condition) => :input(:condition(condition))
     :negation(inner) => :negation(without_helpers(inner))
-    :all_of(parts) => :all_of(parts.map(part => without_helpers(part)))
+    :all_of(parts) => {
+      same = parts.map(part => without_helpers(part))
+      proof all_stand(same, parts, [])
+      :all_of(same)
+    }
     :xor(left, right) => :xor(without_helpers(left), without_helpers(right))
   }
 }
@@ -51,6 +77,9 @@ fn tamed<T: Owned + Copy + Key>(
   is_negated: Bool,
   edit definitions: Set<Circuit<Variable<T>>>,
 ) -> Circuit<Variable<T>> {
+  claim grew((old definitions).keys(), definitions.keys())
+  claim stands_for(result, part, definitions.keys())
+
   if predict(part).cnf is some(size) and size.literals <= harmless_growth * input_count(part) {
     return without_helpers(part)
   }
@@ -64,12 +93,37 @@ fn with_parts_named<T: Owned + Copy + Key>(
   is_negated: Bool,
   edit definitions: Set<Circuit<Variable<T>>>,
 ) -> Circuit<Variable<T>> {
+  claim grew((old definitions).keys(), definitions.keys())
+  claim stands_for(result, circuit, definitions.keys())
+
   match circuit {
     :input(condition) => :input(:condition(condition))
     :negation(inner) => :negation(with_parts_named(inner, not is_negated, edit definitions))
-    :all_of(parts) => :all_of(parts.map(part => literal_for(part, is_negated, edit definitions)))
-    :xor(left, right) =>
-      :xor(literal_for(left, false, edit definitions), literal_for(right, false, edit definitions))
+    :all_of(parts) => {
+      var named = List<Circuit<Variable<T>>>()
+      for at, part in parts {
+        invariant named.size == at and grew((old definitions).keys(), definitions.keys())
+        invariant every i in 0..at { stands_for(named[i], parts[i], definitions.keys()) }
+
+        spec before = definitions.keys()
+        next = literal_for(part, is_negated, edit definitions)
+        prove every i in 0..at { stands_for(named[i], parts[i], definitions.keys()) } by {
+          still_stands(named[i], parts[i], before, definitions.keys())
+        }
+
+        named.push(next)
+      }
+
+      proof all_stand(named, parts, definitions.keys())
+      :all_of(named)
+    }
+    :xor(left, right) => {
+      first = literal_for(left, false, edit definitions)
+      spec before = definitions.keys()
+      second = literal_for(right, false, edit definitions)
+      proof still_stands(first, left, before, definitions.keys())
+      :xor(first, second)
+    }
   }
 }
 
@@ -78,12 +132,22 @@ fn literal_for<T: Owned + Copy + Key>(
   is_negated: Bool,
   edit definitions: Set<Circuit<Variable<T>>>,
 ) -> Circuit<Variable<T>> {
+  claim grew((old definitions).keys(), definitions.keys())
+  claim stands_for(result, circuit, definitions.keys())
+
   gate = with_parts_named(circuit, is_negated, edit definitions)
   if is_literal(gate) { return gate }
 
+  spec whole = gate
   definition = negated_if(is_negated, gate)
   number = definitions.position(definition) else definitions.size
+  spec before = definitions.keys()
+  spec added = definition
+  prove needs_only(definition, before.size)
   definitions.put(definition)
+  prove number < definitions.size and identical(definitions.keys()[number], added)
+  prove grew(before, definitions.keys())
+  proof still_stands(whole, circuit, before, definitions.keys())
   negated_if(is_negated, Circuit<Variable<T>>.input(:helper(number)))
 }
 
@@ -93,5 +157,157 @@ fn input_count<T: Owned>(circuit: Circuit<T>) -> Int {
     :negation(inner) => input_count(inner)
     :all_of(parts) => parts.sum(part => input_count(part))
     :xor(left, right) => input_count(left) + input_count(right)
+  }
+}
+
+pub spec fn extends<T: Owned>(extended: Assignment<Variable<T>>, under: Assignment<T>) -> Bool {
+  every condition: T { extended.has(:condition(condition)) == under.has(condition) }
+}
+
+// Whether two assignments agree on every condition, and on the first `count` helpers.
+pub spec fn agree<T: Owned>(
+  a: Assignment<Variable<T>>,
+  b: Assignment<Variable<T>>,
+  count: Int,
+) -> Bool {
+  (every condition: T { a.has(:condition(condition)) == b.has(:condition(condition)) })
+    and every number: Size {
+      if number < count { a.has(:helper(number)) == b.has(:helper(number)) }
+    }
+}
+
+// Whether each helper has the value of its definition.
+pub spec fn obeys<T: Owned>(
+  extended: Assignment<Variable<T>>,
+  definitions: [Circuit<Variable<T>>],
+) -> Bool {
+  every number: Size {
+    if number < definitions.size {
+      extended.has(:helper(number)) == definitions[number].holds(extended)
+    }
+  }
+}
+
+pub spec fn is_ordered<T: Owned>(definitions: [Circuit<Variable<T>>]) -> Bool {
+  every number in 0..definitions.size { needs_only(definitions[number], number) }
+}
+
+// Whether the conditions and the first `count` helpers decide the circuit's value.
+pub spec fn needs_only<T: Owned>(circuit: Circuit<Variable<T>>, count: Int) -> Bool {
+  every a: Assignment<Variable<T>> {
+    every b: Assignment<Variable<T>> {
+      if agree(a, b, count) { circuit.holds(a) == circuit.holds(b) }
+    }
+  }
+}
+
+pub spec fn stands_for<T: Owned>(
+  named: Circuit<Variable<T>>,
+  circuit: Circuit<T>,
+  definitions: [Circuit<Variable<T>>],
+) -> Bool {
+  needs_only(named, definitions.size) and every extended: Assignment<Variable<T>> {
+    every under: Assignment<T> {
+      if extends(extended, under) and obeys(extended, definitions) {
+        named.holds(extended) == circuit.holds(under)
+      }
+    }
+  }
+}
+
+spec fn grew<T: Owned>(before: [Circuit<Variable<T>>], after: [Circuit<Variable<T>>]) -> Bool {
+  before.size <= after.size
+    and (every i in 0..before.size { identical(before[i], after[i]) })
+    and if is_ordered(before) { is_ordered(after) }
+}
+
+proof fn still_stands<T: Owned>(
+  named: Circuit<Variable<T>>,
+  circuit: Circuit<T>,
+  before: [Circuit<Variable<T>>],
+  after: [Circuit<Variable<T>>],
+) {
+  require stands_for(named, circuit, before), grew(before, after)
+  claim stands_for(named, circuit, after)
+}
+
+proof fn all_stand<T: Owned>(
+  named: List<Circuit<Variable<T>>>,
+  parts: List<Circuit<T>>,
+  definitions: [Circuit<Variable<T>>],
+) {
+  require named.size == parts.size
+  require every i in 0..parts.size { stands_for(named[i], parts[i], definitions) }
+  claim stands_for(Circuit<Variable<T>>.all_of(named), Circuit<T>.all_of(parts), definitions)
+}
+
+// Gives the first `count` helpers the values of their definitions, one after the other.
+pub spec fn extension<T: Owned>(
+  under: Assignment<T>,
+  definitions: [Circuit<Variable<T>>],
+  count: Size,
+) -> Assignment<Variable<T>> {
+  decreases count
+
+  if count == 0 {
+    return Assignment {
+      true_conditions: under.true_conditions.map(condition => Variable<T>.condition(condition)),
+    }
+  }
+
+  last = Size(count - 1)
+  earlier = extension(under, definitions, last)
+  if last < definitions.size and definitions[last].holds(earlier) {
+    Assignment { true_conditions: earlier.true_conditions + [Variable<T>.helper(last)] }
+  } else {
+    earlier
+  }
+}
+
+pub proof fn extension_obeys<T: Owned>(
+  under: Assignment<T>,
+  definitions: [Circuit<Variable<T>>],
+  count: Size,
+) {
+  require is_ordered(definitions), count <= definitions.size
+  decreases count
+
+  spec extended = extension(under, definitions, count)
+  claim extends(extended, under)
+  claim every number: Size {
+    extended.has(:helper(number)) == (number < count and definitions[number].holds(extended))
+  }
+
+  if count > 0 {
+    last = Size(count - 1)
+    extension_obeys(under, definitions, last)
+    earlier = extension(under, definitions, last)
+    prove every variable: Variable<T> {
+      extended.has(variable)
+        == (earlier.has(variable)
+          or (variable is :helper(n) and n == last and definitions[last].holds(earlier)))
+    }
+
+    prove every number in 0..count { agree(earlier, extended, number) }
+    prove every number in 0..count {
+      definitions[number].holds(earlier) == definitions[number].holds(extended)
+    }
+  }
+}
+
+pub proof fn obedient_agree<T: Owned>(
+  a: Assignment<Variable<T>>,
+  b: Assignment<Variable<T>>,
+  definitions: [Circuit<Variable<T>>],
+  count: Size,
+) {
+  require is_ordered(definitions), count <= definitions.size
+  require obeys(a, definitions), obeys(b, definitions), agree(a, b, 0)
+  decreases count
+  claim agree(a, b, count)
+
+  if count > 0 {
+    obedient_agree(a, b, definitions, Size(count - 1))
+    prove needs_only(definitions[count - 1], count - 1)
   }
 }
