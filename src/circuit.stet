@@ -22,10 +22,6 @@ pub fn Circuit.of<T: Owned + Copy>(formula: Formula<T>) -> Circuit<T> {
     :all_of(parts) => {
       circuits = parts.map(part => Circuit.of(part))
       prove every under: Assignment<T> {
-        every i in 0..parts.size { circuits[i].holds(under) == parts[i].holds(under) }
-      }
-
-      prove every under: Assignment<T> {
         formula.holds(under) == every part in circuits { part.holds(under) }
       }
 
@@ -37,20 +33,10 @@ pub fn Circuit.of<T: Owned + Copy>(formula: Formula<T>) -> Circuit<T> {
         every i in 0..parts.size { opposites[i].holds(under) != parts[i].holds(under) }
       }
 
-      prove every under: Assignment<T> {
-        formula.holds(under) != every part in opposites { part.holds(under) }
-      }
-
       negated(conjunction(opposites))
     }
-    :implies(premise, conclusion) => {
-      exception: List<Circuit<T>> = [Circuit.of(premise), negated(Circuit.of(conclusion))]
-      prove every under: Assignment<T> {
-        formula.holds(under) != (exception[0].holds(under) and exception[1].holds(under))
-      }
-
-      negated(conjunction(exception))
-    }
+    :implies(premise, conclusion) =>
+      negated(conjunction([Circuit.of(premise), negated(Circuit.of(conclusion))]))
     :xor(left, right) => exclusive_or(Circuit.of(left), Circuit.of(right))
   }
 }

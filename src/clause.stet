@@ -39,10 +39,6 @@ pub fn merged(left: [Code], right: [Code]) -> Clause? {
   var codes = List<Code>(), i = 0, j = 0
   codes.reserve(left.size + right.size)
   while i < left.size and j < right.size {
-    invariant every code: Code {
-      codes.has(code) == (left[..i].has(code) or right[..j].has(code))
-    }
-
     (a, b) = (left[i], right[j])
     if a != b and number_of(a) == number_of(b) { return none }
     codes.push(min(a, b))
@@ -66,6 +62,7 @@ pub fn without_absorbed(take clauses: List<Clause>) -> List<Clause> {
     clause => clause.size == shortest or not has_subset(clauses, clause, clause.size - 1)
   )
 
+  // Whatever was dropped has a shorter subset, although that may have been dropped too.
   prove every clause in clauses {
     kept.has(clause) or any other in clauses { other.size < clause.size and absorbs(other, clause) }
   }

@@ -158,9 +158,7 @@ fn pass_shared(clauses: [Clause], others: [Clause], edit all: Conjunction) -> Li
   }
 
   var rest = List<Clause>()
-  for at, clause in clauses {
-    invariant every values: Values { is_split(clauses[..at], others, rest, old all, all, values) }
-
+  for clause in clauses {
     if has_subset(others, clause, clause.size) { all.add(clause) } else { rest.push(clause) }
   }
 

@@ -48,19 +48,7 @@ pub fn dnf_of<T: Owned + Copy + Key>(take circuit: Circuit<T>, limit: Limit) -> 
 
   Cnf { clauses } = cnf_of(negated(circuit), limit)
   var terms = take clauses
-  spec before = terms
-  for at, edit term in terms {
-    invariant terms.size == before.size and identical(terms[at..], before[at..])
-    invariant every i in 0..at { terms[i].size == before[i].size }
-    invariant every under: Assignment<T> {
-      every i in 0..at {
-        (every literal in terms[i] { literal.holds(under) })
-          != any literal in before[i] { literal.holds(under) }
-      }
-    }
-
-    negate_each(edit term)
-  }
+  for edit term in terms { negate_each(edit term) }
 
   Dnf { terms }
 }
@@ -137,7 +125,6 @@ fn expand<T: Owned + Copy + Key>(
 
       // Literals go first, since they may absorb much of what the other parts multiply out to.
       for at, part in parts {
-        invariant sides.wanted == wanted
         invariant every under: Assignment<T> {
           sides.say(literals_hold(parts[..at], under), values_of(conditions, under))
         }
@@ -146,7 +133,6 @@ fn expand<T: Owned + Copy + Key>(
       }
 
       for at, part in parts {
-        invariant sides.wanted == wanted
         invariant every under: Assignment<T> {
           sides.say(
             literals_hold(parts, under) and every done in parts[..at] { done.holds(under) },

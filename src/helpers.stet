@@ -128,11 +128,6 @@ fn written_out<T: Owned + Copy + Key>(
   claim if succeeds and is_ordered(circuits) { is_met_once(result) }
 
   definitions = circuits.map(circuit => dnf_of(circuit, no_limit))
-  prove every extended: Assignment<Variable<T>> {
-    every i in 0..circuits.size {
-      definitions[i].holds(extended) == circuits[i].holds(extended)
-    }
-  }
 
   prove if is_ordered(circuits) { is_met_once(definitions) } by { met_once(circuits, definitions) }
   definitions
@@ -199,7 +194,6 @@ proof fn met_once<T: Owned>(
     }
   } by {
     extension_obeys(under, circuits, count)
-    prove meets(extension(under, circuits, count), definitions)
   }
 
   prove every a: Assignment<Variable<T>> {

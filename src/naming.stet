@@ -48,7 +48,6 @@ pub fn name_subformulas<T: Owned + Copy + Key>(circuit: Circuit<T>, is_negated: 
         named.push(next)
       }
 
-      proof all_stand(named, parts, definitions.keys())
       :all_of(named)
     }
     else => tamed(circuit, is_negated, edit definitions)
@@ -103,7 +102,6 @@ fn with_parts_named<T: Owned + Copy + Key>(
       var named = List<Circuit<Variable<T>>>()
       for at, part in parts {
         invariant named.size == at and grew((old definitions).keys(), definitions.keys())
-        invariant every i in 0..at { stands_for(named[i], parts[i], definitions.keys()) }
 
         spec before = definitions.keys()
         next = literal_for(part, is_negated, edit definitions)
@@ -119,9 +117,7 @@ fn with_parts_named<T: Owned + Copy + Key>(
     }
     :xor(left, right) => {
       first = literal_for(left, false, edit definitions)
-      spec before = definitions.keys()
       second = literal_for(right, false, edit definitions)
-      proof still_stands(first, left, before, definitions.keys())
       :xor(first, second)
     }
   }
@@ -138,16 +134,11 @@ fn literal_for<T: Owned + Copy + Key>(
   gate = with_parts_named(circuit, is_negated, edit definitions)
   if is_literal(gate) { return gate }
 
-  spec whole = gate
   definition = negated_if(is_negated, gate)
   number = definitions.position(definition) else definitions.size
   spec before = definitions.keys()
-  spec added = definition
-  prove needs_only(definition, before.size)
   definitions.put(definition)
-  prove number < definitions.size and identical(definitions.keys()[number], added)
   prove grew(before, definitions.keys())
-  proof still_stands(whole, circuit, before, definitions.keys())
   negated_if(is_negated, Circuit<Variable<T>>.input(:helper(number)))
 }
 
@@ -287,11 +278,6 @@ pub proof fn extension_obeys<T: Owned>(
         == (earlier.has(variable)
           or (variable is :helper(n) and n == last and definitions[last].holds(earlier)))
     }
-
-    prove every number in 0..count { agree(earlier, extended, number) }
-    prove every number in 0..count {
-      definitions[number].holds(earlier) == definitions[number].holds(extended)
-    }
   }
 }
 
@@ -306,8 +292,5 @@ pub proof fn obedient_agree<T: Owned>(
   decreases count
   claim agree(a, b, count)
 
-  if count > 0 {
-    obedient_agree(a, b, definitions, Size(count - 1))
-    prove needs_only(definitions[count - 1], count - 1)
-  }
+  if count > 0 { obedient_agree(a, b, definitions, Size(count - 1)) }
 }
