@@ -13,8 +13,6 @@ import ./src/limit as limits
 import ./src/naming
 import ./src/nnf { push_negations }
 
-pub type Assignment<T> = formulas.Assignment<T>
-
 pub type Formula<T: Owned> = formulas.Formula<T>
 pub type Literal<T: Owned> = forms.Literal<T>
 pub type Nnf<T: Owned> = forms.Nnf<T>
@@ -27,6 +25,9 @@ pub type Limit = limits.Limit
 pub type TooLarge = limits.TooLarge
 pub type Extent = growth.Extent
 pub type Prediction = growth.Prediction
+
+// Only claims use this.
+pub type Assignment<T> = formulas.Assignment<T>
 
 // Says how large each normal form can get, without building any of them.
 pub fn predict<T: Owned + Copy>(formula: Formula<T>) -> Prediction {

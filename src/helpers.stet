@@ -1,5 +1,7 @@
 // Flat forms that use helper variables where a plain expansion would be too large.
 
+part proofs/helpers
+
 import ./circuit { Circuit, negated }
 import ./expand { cnf_of, dnf_of }
 import ./forms { Cnf, Dnf }
@@ -173,34 +175,4 @@ pub spec fn are_within<T: Owned>(form: Dnf<T>, definitions: [Dnf<T>], limit: Lim
   form.terms.size + definitions.sum(dnf => dnf.terms.size) <= limit.clauses
     and form.terms.sum(term => term.size) + definitions.sum(dnf => dnf.terms.sum(term => term.size))
       <= limit.literals
-}
-
-proof fn met_once<T: Owned>(
-  circuits: List<Circuit<Variable<T>>>,
-  definitions: List<Dnf<Variable<T>>>,
-) {
-  require is_ordered(circuits), circuits.size == definitions.size
-  require every extended: Assignment<Variable<T>> {
-    meets(extended, definitions) == obeys(extended, circuits)
-  }
-
-  require circuits.size <= 1 << 48
-  claim is_met_once(definitions)
-
-  count = Size(circuits.size)
-  prove every under: Assignment<T> {
-    any extended: Assignment<Variable<T>> {
-      extends(extended, under) and meets(extended, definitions)
-    }
-  } by {
-    extension_obeys(under, circuits, count)
-  }
-
-  prove every a: Assignment<Variable<T>> {
-    every b: Assignment<Variable<T>> {
-      if agree(a, b, 0) and meets(a, definitions) and meets(b, definitions) { agree(a, b, count) }
-    }
-  } by {
-    obedient_agree(a, b, circuits, count)
-  }
 }

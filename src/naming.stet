@@ -1,6 +1,8 @@
 // Names subformulas with helper variables, so that what's left expands to a size that's linear in
 // the circuit's. This is Tseitin's transformation.
 
+part proofs/naming
+
 import ./circuit { Circuit, is_literal, negated_if }
 import ./formula { Assignment }
 import ./growth { predict }
@@ -151,6 +153,7 @@ fn input_count<T: Owned>(circuit: Circuit<T>) -> Int {
   }
 }
 
+// Whether `extended` gives every condition the value that `under` does.
 pub spec fn extends<T: Owned>(extended: Assignment<Variable<T>>, under: Assignment<T>) -> Bool {
   every condition: T { extended.has(:condition(condition)) == under.has(condition) }
 }
@@ -179,6 +182,7 @@ pub spec fn obeys<T: Owned>(
   }
 }
 
+// Whether each definition depends only on conditions and earlier helpers.
 pub spec fn is_ordered<T: Owned>(definitions: [Circuit<Variable<T>>]) -> Bool {
   every number in 0..definitions.size { needs_only(definitions[number], number) }
 }
@@ -192,6 +196,7 @@ pub spec fn needs_only<T: Owned>(circuit: Circuit<Variable<T>>, count: Int) -> B
   }
 }
 
+// Whether `named` has the value of `circuit` wherever the definitions are obeyed.
 pub spec fn stands_for<T: Owned>(
   named: Circuit<Variable<T>>,
   circuit: Circuit<T>,
@@ -206,91 +211,9 @@ pub spec fn stands_for<T: Owned>(
   }
 }
 
+// Whether definitions were only added at the end, and in order.
 spec fn grew<T: Owned>(before: [Circuit<Variable<T>>], after: [Circuit<Variable<T>>]) -> Bool {
   before.size <= after.size
     and (every i in 0..before.size { identical(before[i], after[i]) })
     and if is_ordered(before) { is_ordered(after) }
-}
-
-proof fn still_stands<T: Owned>(
-  named: Circuit<Variable<T>>,
-  circuit: Circuit<T>,
-  before: [Circuit<Variable<T>>],
-  after: [Circuit<Variable<T>>],
-) {
-  require stands_for(named, circuit, before), grew(before, after)
-  claim stands_for(named, circuit, after)
-}
-
-proof fn all_stand<T: Owned>(
-  named: List<Circuit<Variable<T>>>,
-  parts: List<Circuit<T>>,
-  definitions: [Circuit<Variable<T>>],
-) {
-  require named.size == parts.size
-  require every i in 0..parts.size { stands_for(named[i], parts[i], definitions) }
-  claim stands_for(Circuit<Variable<T>>.all_of(named), Circuit<T>.all_of(parts), definitions)
-}
-
-// Gives the first `count` helpers the values of their definitions, one after the other.
-pub spec fn extension<T: Owned>(
-  under: Assignment<T>,
-  definitions: [Circuit<Variable<T>>],
-  count: Size,
-) -> Assignment<Variable<T>> {
-  decreases count
-
-  if count == 0 {
-    return Assignment {
-      true_conditions: under.true_conditions.map(condition => Variable<T>.condition(condition)),
-    }
-  }
-
-  last = Size(count - 1)
-  earlier = extension(under, definitions, last)
-  if last < definitions.size and definitions[last].holds(earlier) {
-    Assignment { true_conditions: earlier.true_conditions + [Variable<T>.helper(last)] }
-  } else {
-    earlier
-  }
-}
-
-pub proof fn extension_obeys<T: Owned>(
-  under: Assignment<T>,
-  definitions: [Circuit<Variable<T>>],
-  count: Size,
-) {
-  require is_ordered(definitions), count <= definitions.size
-  decreases count
-
-  spec extended = extension(under, definitions, count)
-  claim extends(extended, under)
-  claim every number: Size {
-    extended.has(:helper(number)) == (number < count and definitions[number].holds(extended))
-  }
-
-  if count > 0 {
-    last = Size(count - 1)
-    extension_obeys(under, definitions, last)
-    earlier = extension(under, definitions, last)
-    prove every variable: Variable<T> {
-      extended.has(variable)
-        == (earlier.has(variable)
-          or (variable is :helper(n) and n == last and definitions[last].holds(earlier)))
-    }
-  }
-}
-
-pub proof fn obedient_agree<T: Owned>(
-  a: Assignment<Variable<T>>,
-  b: Assignment<Variable<T>>,
-  definitions: [Circuit<Variable<T>>],
-  count: Size,
-) {
-  require is_ordered(definitions), count <= definitions.size
-  require obeys(a, definitions), obeys(b, definitions), agree(a, b, 0)
-  decreases count
-  claim agree(a, b, count)
-
-  if count > 0 { obedient_agree(a, b, definitions, Size(count - 1)) }
 }
