@@ -96,3 +96,9 @@ test "a formula that's predicted to be huge is expanded if it collapses" {
   expect to_cnf(:any_of([any_pair(50), evens])) == to_cnf(evens)
   expect to_cnf(:any_of([any_pair(50), :constant(true)])).clauses == []
 }
+
+test "a part that's too large is reported, even if the rest would have absorbed it" {
+  formula: Formula<Int> = :all_of([any_pair(14), :condition(0), :condition(1)])
+  expect to_cnf(formula) fails :too_many_clauses(10_000)
+  expect "{to_cnf(formula, Limit { clauses: 1 << 14 })}" == "0 and 1"
+}
