@@ -12,3 +12,10 @@
 4. The prediction is never too low, and if it's within my limit then the expansion succeeds.
 5. No clause that I get is absorbed by another, repeats a condition, or has one both ways.
 6. I only get helpers when the expansion is too large, and then the form grows in proportion to my formula.
+
+## Other rules
+- Constants are folded away first, so a form contains one only if that's the whole form.
+- NNF keeps the formula's order. A flat form's literals and clauses are sorted by where each condition first appears.
+- A repeated subformula shares its helper wherever the definition would be written the same way.
+- With helpers, a part of a CNF's outermost and (or a DNF's outermost or) is still expanded if that at most doubles its literals. So a form can pass `expand_within` and have no helpers.
+- `TooLarge` names the caller's own limit, even when it was a step on the way that passed it.
