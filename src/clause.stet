@@ -94,6 +94,8 @@ pub fn has_subset(sorted: [Clause], clause: [Code], max_size: Int) -> Bool {
   if sorted.is_empty() { return false }
 
   var branches: List<Branch> = [Branch { from: 0, to: sorted.size, depth: 0, next: 0 }]
+
+  // allow(may-not-terminate): a branch splits into disjoint ones that are further along in `clause`.
   while branches.pop() is some(Branch { from, to, depth, next }) {
     first = sorted[from]
     if to - from == 1 or first.size == depth {

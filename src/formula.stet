@@ -33,7 +33,6 @@ Formula<T: Owned + Shown> is Shown {
   }
 }
 
-// allow(deep-input): it only goes as deep as the formula that it walks.
 fn write<T: Owned + Shown>(formula: Formula<T>, edit out: Text, is_nested: Bool) {
   claim terminates
 
@@ -42,6 +41,8 @@ fn write<T: Owned + Shown>(formula: Formula<T>, edit out: Text, is_nested: Bool)
     :constant(value) => out.add("{value}")
     :negation(inner) => {
       out.add("not ")
+
+      // allow(deep-input): it only goes as deep as the formula that it walks.
       write(inner, edit out, is_nested: true)
     }
     :all_of([]) => out.add("true")
