@@ -49,6 +49,14 @@ fn main() {
     0
   })
 
+  // Its definition is past the default limit on literals.
+  long: Rule = :xor(:all_of(conditions(0, 1_000_001)), :condition(-1))
+  timed(
+    "a helper for an and of over a million",
+    1_000_001,
+    () => to_dnf_with_helpers(long, roomy, expand_within: Limit {}).definitions[0].literal_count(),
+  )
+
   pairs = any_pair(100_000)
   timed(
     "helpers for an and of ors",

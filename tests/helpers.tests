@@ -3,8 +3,8 @@ import normalforms {
   to_dnf_with_helpers,
 }
 import ./samples {
-  Letter, any_pair, assignment_count, extent_of, is_set, is_tidy, parity, random_formulas,
-  truth_table,
+  Letter, any_pair, assignment_count, conditions, extent_of, is_set, is_tidy, parity,
+  random_formulas, truth_table,
 }
 
 const no_expansion = Limit { clauses: 0, literals: 0 }
@@ -133,6 +133,43 @@ test "expand_within can't raise the limit" {
   named =
     to_cnf_with_helpers(any_pair(5), Limit { clauses: 20 }, expand_within: Limit { clauses: 99 })
   expect named.form.clauses.size == 16
+
+  fewer_literals =
+    to_cnf_with_helpers(any_pair(5), Limit { literals: 40 }, expand_within: Limit { literals: 999 })
+  expect fewer_literals.form.literal_count() == 40
+}
+
+test "either half of expand_within turns to helpers, but only once it's passed" {
+  // The plain form has 16 clauses and 64 literals.
+  (within, helper_count) = each(
+    (Limit { clauses: 16, literals: 64 }, 0),
+    (Limit { clauses: 15, literals: 64 }, 4),
+    (Limit { clauses: 16, literals: 63 }, 4),
+  )
+
+  expect to_cnf_with_helpers(any_pair(4), expand_within: within).definitions.size == helper_count
+  expect to_dnf_with_helpers(:negation(any_pair(4)), expand_within: within).definitions.size
+    == helper_count
+}
+
+test "a helper may stand for more than the default limit allows, if the caller's does" {
+  wide: Formula<Int> = :any_of(conditions(0, 10_001))
+  formula: Formula<Int> = :xor(wide, :condition(-1))
+  limit = Limit { clauses: 10_004 }
+  cnf = to_cnf_with_helpers(formula, limit, expand_within: no_expansion)
+  dnf = to_dnf_with_helpers(formula, limit, expand_within: no_expansion)
+  expect cnf.definitions.map(definition => definition.terms.size) == [10_001]
+  expect dnf.definitions == cnf.definitions
+}
+
+test "a part is expanded if that doubles its literals, and not if it takes one more" {
+  // The part has count + 2 literals, and expands to 3 * count.
+  (count, helper_count) = each((4, 0), (5, 1))
+  part: Formula<Int> = :any_of([:condition(-1), :condition(-2), :all_of(conditions(0, count))])
+  formula: Formula<Int> = :all_of([part, :any_of(conditions(10, 20))])
+  expect to_cnf_with_helpers(formula, expand_within: no_expansion).definitions.size == helper_count
+  expect to_dnf_with_helpers(:negation(formula), expand_within: no_expansion).definitions.size
+    == helper_count
 }
 
 test "a chain of exclusive-ors that's beyond predicting takes four clauses a link" {

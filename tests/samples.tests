@@ -69,6 +69,10 @@ fn random_formula(edit rng: random.Rng, depth: Int) -> Formula<Letter> {
   }
 }
 
+pub fn conditions(from: Int, to: Int) -> List<Formula<Int>> {
+  List.filled_by(to - from, n => Formula<Int>.condition(from + n))
+}
+
 // "(0 and 1) or (2 and 3) or ...", whose and of ors has 2^count clauses.
 pub fn any_pair(count: Size) -> Formula<Int> {
   :any_of(List.filled_by(count, n => :all_of([:condition(2 * n), :condition(2 * n + 1)])))
