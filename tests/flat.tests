@@ -1,6 +1,7 @@
-import normalforms { Formula, Limit, Literal, TooLarge, predict, to_cnf, to_dnf }
+import normalforms { Extent, Formula, Limit, Literal, TooLarge, predict, to_cnf, to_dnf }
 import ./samples {
-  Letter, a, any_pair, b, c, d, extent_of, is_tidy, parity, random_formulas, truth_table,
+  Letter, a, any_pair, b, c, conditions, d, extent_of, is_tidy, parity, random_formulas,
+  truth_table,
 }
 
 fn check_flat_forms(formula: Formula<Letter>) {
@@ -73,6 +74,14 @@ test "with nothing to drop, the prediction is exact, and is all the room that's 
   limit = Limit { clauses: predicted.clauses, literals: predicted.literals }
   expect extent_of(to_cnf(formula, limit).clauses) == predicted
   expect to_cnf(formula) fails :too_many_clauses(10_000)
+}
+
+test "so it is when only the literals pass the default limit" {
+  // 1,001 clauses of 1,000 literals.
+  formula: Formula<Int> = :any_of([:all_of(conditions(0, 1001))] + conditions(2000, 2999))
+  expect predict(formula).cnf == Extent { clauses: 1001, literals: 1_001_000 }
+  expect to_cnf(formula, Limit { literals: 1_001_000 }).literal_count() == 1_001_000
+  expect to_cnf(formula) fails :too_many_literals(1_000_000)
 }
 
 test "a huge expansion is reported with the caller's own limit" {
