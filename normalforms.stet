@@ -31,6 +31,8 @@ pub type Assignment<T> = formulas.Assignment<T>
 
 // Says how large each normal form can get, without building any of them.
 pub fn predict<T: Owned + Copy>(formula: Formula<T>) -> Prediction {
+  claim terminates
+
   growth.predict(Circuit.of(formula))
 }
 
@@ -38,6 +40,7 @@ pub fn predict<T: Owned + Copy>(formula: Formula<T>) -> Prediction {
 // ones can pass the limit on literals. The limit on clauses doesn't apply.
 pub fn to_nnf<T: Owned + Copy>(formula: Formula<T>, limit: Limit = Limit {}) -> Nnf<T>
     fails TooLarge {
+  claim terminates
   claim if succeeds {
     every under: Assignment<T> { result.holds(under) == formula.holds(under) }
   }
@@ -55,6 +58,7 @@ pub fn to_nnf<T: Owned + Copy>(formula: Formula<T>, limit: Limit = Limit {}) -> 
 // can't happen if the prediction is within the limit.
 pub fn to_cnf<T: Owned + Copy + Key>(formula: Formula<T>, limit: Limit = Limit {}) -> Cnf<T>
     fails TooLarge {
+  claim terminates
   claim if succeeds {
     every under: Assignment<T> { result.holds(under) == formula.holds(under) }
   }
@@ -68,6 +72,7 @@ pub fn to_cnf<T: Owned + Copy + Key>(formula: Formula<T>, limit: Limit = Limit {
 // fails in the same cases as to_cnf.
 pub fn to_dnf<T: Owned + Copy + Key>(formula: Formula<T>, limit: Limit = Limit {}) -> Dnf<T>
     fails TooLarge {
+  claim terminates
   claim if succeeds {
     every under: Assignment<T> { result.holds(under) == formula.holds(under) }
   }
@@ -87,6 +92,7 @@ pub fn to_cnf_with_helpers<T: Owned + Copy + Key>(
   limit: Limit = Limit {},
   expand_within: Limit? = none,
 ) -> CnfWithHelpers<T> fails TooLarge {
+  claim terminates
   claim if succeeds { helpers.is_met_once(result.definitions) }
   claim if succeeds {
     every under: Assignment<T> {
@@ -111,6 +117,7 @@ pub fn to_dnf_with_helpers<T: Owned + Copy + Key>(
   limit: Limit = Limit {},
   expand_within: Limit? = none,
 ) -> DnfWithHelpers<T> fails TooLarge {
+  claim terminates
   claim if succeeds { helpers.is_met_once(result.definitions) }
   claim if succeeds {
     every under: Assignment<T> {

@@ -1,5 +1,7 @@
 // Clauses over numbered conditions, and the search for those that others absorb.
 
+part proofs/clause
+
 // A literal: twice its condition's number, plus one if it's negated. So a condition's two literals
 // sort next to each other.
 pub type Code = Size
@@ -87,6 +89,7 @@ data Branch { from: Size, to: Size, depth: Size, next: Size }
 // A sorted list is a trie, since the clauses with a common prefix are next to each other. This only
 // enters the branches whose prefix is in `clause`, so it seldom looks at more than a few clauses.
 pub fn has_subset(sorted: [Clause], clause: [Code], max_size: Int) -> Bool {
+  claim terminates
   claim if result {
     any other in sorted { other.size <= max_size and absorbs(other, clause) }
   }
@@ -95,8 +98,10 @@ pub fn has_subset(sorted: [Clause], clause: [Code], max_size: Int) -> Bool {
 
   var branches: List<Branch> = [Branch { from: 0, to: sorted.size, depth: 0, next: 0 }]
 
-  // allow(may-not-terminate): a branch splits into disjoint ones that are further along in `clause`.
   while branches.pop() is some(Branch { from, to, depth, next }) {
+    invariant every branch in branches { branch.from < branch.to and branch.next <= clause.size }
+    decreases branches.sum(branch => work_in(branch, clause.size))
+
     first = sorted[from]
     if to - from == 1 or first.size == depth {
       if first.size <= max_size and is_subset(first, clause) { return true }
@@ -107,6 +112,7 @@ pub fn has_subset(sorted: [Clause], clause: [Code], max_size: Int) -> Bool {
     code = clause.get(at) else continue
     start = from + gallop(sorted[from..to], other => other[depth] < code)
     end = start + gallop(sorted[start..to], other => other[depth] == code)
+    proof split_lessens_work(Branch { from, to, depth, next }, start, end, at, clause.size)
     if end < to { branches.push(Branch { from: end, to, depth, next: at + 1 }) }
     if start < end {
       branches.push(Branch { from: start, to: end, depth: depth + 1, next: at + 1 })
@@ -131,6 +137,8 @@ fn is_subset(small: [Code], large: [Code]) -> Bool {
 // Gives the same answer as partition_point, but sooner if that's near the start, as it mostly is
 // here.
 fn gallop<T>(items: [T], is_before: fn(T) -> Bool) -> Size {
+  claim result <= items.size
+
   var low = 0, step = 1
   while low + step <= items.size and is_before(items[low + step - 1]) {
     low += step
@@ -157,21 +165,4 @@ pub spec fn all_hold(clauses: [Clause], values: Values) -> Bool {
 
 pub spec fn absorbs(small: [Code], large: [Code]) -> Bool {
   every code in small { large.has(code) }
-}
-
-// Each clause is kept, or absorbed by a shorter one. A chain of those has to end at one that's
-// kept.
-proof fn kept_absorb_all(clauses: [Clause], kept: [Clause], values: Values, at: Int) {
-  require 0 <= at < clauses.size, all_hold(kept, values)
-  require every clause in clauses {
-    kept.has(clause) or any other in clauses { other.size < clause.size and absorbs(other, clause) }
-  }
-
-  decreases clauses[at].size
-  claim any_holds(clauses[at], values)
-
-  if clauses.find_where(other => other.size < clauses[at].size and absorbs(other, clauses[at]))
-      is some(shorter) {
-    kept_absorb_all(clauses, kept, values, shorter)
-  }
 }
