@@ -45,6 +45,13 @@ pub fn to_nnf<T: Owned + Copy>(formula: Formula<T>, limit: Limit = Limit {}) -> 
     every under: Assignment<T> { result.holds(under) == formula.holds(under) }
   }
 
+  claim if succeeds { result.literal_count() <= limit.literals }
+  claim if succeeds {
+    predict(formula).nnf_literals is some(size) and size == result.literal_count()
+  }
+
+  claim succeeds == (predict(formula).nnf_literals is some(size) and size <= limit.literals)
+
   circuit = Circuit.of(formula)
   fits = growth.predict(circuit).nnf_literals is some(literals) and literals <= limit.literals
   if not fits { fail :too_many_literals(limit.literals) }

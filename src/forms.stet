@@ -77,6 +77,13 @@ pub spec fn Nnf.holds(self, under: Assignment<T>) -> Bool {
   }
 }
 
+pub spec fn Nnf.literal_count(self) -> Int {
+  match self {
+    :literal(_) => 1
+    :all_of(parts) | :any_of(parts) => parts.sum(part => part.literal_count())
+  }
+}
+
 pub spec fn Cnf.holds(self, under: Assignment<T>) -> Bool {
   every clause in @clauses {
     any literal in clause { literal.holds(under) }

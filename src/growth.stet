@@ -15,12 +15,19 @@ const one_empty_clause = Extent { clauses: 1, literals: 0 }
 const one_literal = Extent { clauses: 1, literals: 1 }
 
 pub fn predict<T: Owned>(circuit: Circuit<T>) -> Prediction {
+  claim says_count(result.nnf_literals, nnf_size(circuit))
+
   match circuit {
     :input(_) => Prediction { nnf_literals: 1, cnf: one_literal, dnf: one_literal }
     :negation(inner) => predict(inner).negated()
     :all_of(parts) => {
       var whole = Prediction { nnf_literals: 0, cnf: no_clauses, dnf: one_empty_clause }
-      for part in parts { whole = whole.and_also(predict(part)) }
+      for at, part in parts {
+        invariant says_count(whole.nnf_literals, parts[..at].sum(done => nnf_size(done)))
+
+        whole = whole.and_also(predict(part))
+      }
+
       whole
     }
     :xor(left, right) => predict(left).xor(predict(right))
@@ -62,4 +69,21 @@ fn multiplied(left: Extent?, right: Extent?) -> Extent? {
     clauses: try a.clauses.checked_mul(b.clauses),
     literals: try added(a.literals.checked_mul(b.clauses), b.literals.checked_mul(a.clauses)),
   }
+}
+
+// The number of literals in the circuit's negation normal form.
+pub spec fn nnf_size<T: Owned>(circuit: Circuit<T>) -> Int {
+  claim result >= 0
+
+  match circuit {
+    :input(_) => 1
+    :negation(inner) => nnf_size(inner)
+    :all_of(parts) => parts.sum(part => nnf_size(part))
+    :xor(left, right) => 2 * (nnf_size(left) + nnf_size(right))
+  }
+}
+
+// Whether the count was predicted exactly, or as none because it doesn't fit an Int.
+pub spec fn says_count(predicted: Int?, count: Int) -> Bool {
+  if predicted is some(number) { number == count } else { count > Int.max_value() }
 }

@@ -3,9 +3,11 @@
 import ./circuit { Circuit }
 import ./forms { Literal, Nnf }
 import ./formula { Assignment }
+import ./growth { nnf_size }
 
 pub fn push_negations<T: Owned + Copy>(circuit: Circuit<T>, is_negated: Bool) -> Nnf<T> {
   claim every under: Assignment<T> { result.holds(under) == (circuit.holds(under) != is_negated) }
+  claim result.literal_count() == nnf_size(circuit)
 
   match circuit {
     :input(condition) => :literal(Literal { condition, is_negated })
