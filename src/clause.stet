@@ -94,25 +94,46 @@ pub fn has_subset(sorted: [Clause], clause: [Code], max_size: Int) -> Bool {
     any other in sorted { other.size <= max_size and absorbs(other, clause) }
   }
 
+  claim if is_searchable(sorted) and is_rising(clause) and not result {
+    every other in sorted { other.size > max_size or not absorbs(other, clause) }
+  }
+
   if sorted.is_empty() { return false }
 
+  // If there's a clause to find, one of the waiting branches always leads to it.
+  spec target =
+    sorted.find_where(other => other.size <= max_size and absorbs(other, clause)) else -1
+  spec must_find = is_searchable(sorted) and is_rising(clause) and target >= 0
   var branches: List<Branch> = [Branch { from: 0, to: sorted.size, depth: 0, next: 0 }]
 
   while branches.pop() is some(Branch { from, to, depth, next }) {
     invariant every branch in branches { branch.from < branch.to and branch.next <= clause.size }
+    invariant if must_find {
+      any branch in branches { leads_to(branch, sorted, target, clause) }
+    }
+
     decreases branches.sum(branch => work_in(branch, clause.size))
 
+    spec branch = Branch { from, to, depth, next }
+    spec is_here = must_find and leads_to(branch, sorted, target, clause)
     first = sorted[from]
     if to - from == 1 or first.size == depth {
+      proof if is_here { ends_at_first(branch, sorted, target, clause) }
       if first.size <= max_size and is_subset(first, clause) { return true }
       continue
     }
 
+    proof if is_here { goes_deeper(branch, sorted, target, clause) }
     at = next + gallop(clause[next..], code => code < first[depth])
+    proof if is_here { skips_no_match(branch, sorted, target, clause, at) }
     code = clause.get(at) else continue
     start = from + gallop(sorted[from..to], other => other[depth] < code)
     end = start + gallop(sorted[start..to], other => other[depth] == code)
-    proof split_lessens_work(Branch { from, to, depth, next }, start, end, at, clause.size)
+    proof if is_here {
+      split_keeps_target(branch, sorted, target, clause, at, start, end)
+    }
+
+    proof split_lessens_work(branch, start, end, at, clause.size)
     if end < to { branches.push(Branch { from: end, to, depth, next: at + 1 }) }
     if start < end {
       branches.push(Branch { from: start, to: end, depth: depth + 1, next: at + 1 })
@@ -124,9 +145,14 @@ pub fn has_subset(sorted: [Clause], clause: [Code], max_size: Int) -> Bool {
 
 fn is_subset(small: [Code], large: [Code]) -> Bool {
   claim if result { absorbs(small, large) }
+  claim if is_rising(small) and is_rising(large) and absorbs(small, large) { result }
 
   var at = 0
-  for code in small {
+  for done, code in small {
+    invariant if is_rising(small) and is_rising(large) {
+      every later in small[done..] { at == 0 or large[at - 1] < later }
+    }
+
     at += gallop(large[at..], other => other < code)
     if large.get(at) != code { return false }
   }
@@ -138,6 +164,10 @@ fn is_subset(small: [Code], large: [Code]) -> Bool {
 // here.
 fn gallop<T>(items: [T], is_before: fn(T) -> Bool) -> Size {
   claim result <= items.size
+  claim if every item in items { is_before(item) returns _ } {
+    (result == 0 or is_before(items[result - 1]))
+      and (result == items.size or not is_before(items[result]))
+  }
 
   var low = 0, step = 1
   while low + step <= items.size and is_before(items[low + step - 1]) {
@@ -165,4 +195,21 @@ pub spec fn all_hold(clauses: [Clause], values: Values) -> Bool {
 
 pub spec fn absorbs(small: [Code], large: [Code]) -> Bool {
   every code in small { large.has(code) }
+}
+
+// Whether the literals are in order, with no condition twice.
+pub spec fn is_rising(codes: [Code]) -> Bool {
+  every j in 0..codes.size {
+    every i in 0..j { codes[i] / 2 < codes[j] / 2 }
+  }
+}
+
+pub spec fn are_rising(clauses: [Clause]) -> Bool {
+  every clause in clauses { is_rising(clause) }
+}
+
+spec fn is_searchable(clauses: [Clause]) -> Bool {
+  are_rising(clauses) and every j in 0..clauses.size {
+    every i in 0..j { not (clauses[j] < clauses[i]) }
+  }
 }

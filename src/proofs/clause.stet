@@ -38,3 +38,83 @@ proof fn kept_absorb_all(clauses: [Clause], kept: [Clause], values: Values, at: 
     kept_absorb_all(clauses, kept, values, shorter)
   }
 }
+
+// Whether sorted[target] is in the branch, and the search hasn't passed its next literal.
+spec fn leads_to(branch: Branch, sorted: [Clause], target: Int, clause: [Code]) -> Bool {
+  opaque
+  branch.from <= target < branch.to
+    and branch.to <= sorted.size
+    and branch.next <= clause.size
+    and branch.depth <= sorted[target].size
+    and (every i in branch.from..branch.to {
+      share_prefix(sorted[i], sorted[target], branch.depth)
+    })
+    and (branch.next == 0
+      or branch.depth == sorted[target].size
+      or clause[branch.next - 1] < sorted[target][branch.depth])
+}
+
+spec fn share_prefix(a: Clause, b: Clause, size: Int) -> Bool {
+  size <= a.size and size <= b.size and every at in 0..size { a[at] == b[at] }
+}
+
+// Whether the branch's clauses all go on past their prefix, and are in order of what comes next.
+spec fn rises_at_depth(branch: Branch, sorted: [Clause]) -> Bool {
+  branch.to <= sorted.size
+    and (every i in branch.from..branch.to { branch.depth < sorted[i].size })
+    and every j in branch.from..branch.to {
+      every i in branch.from..j { sorted[i][branch.depth] <= sorted[j][branch.depth] }
+    }
+}
+
+proof fn ends_at_first(branch: Branch, sorted: [Clause], target: Int, clause: [Code]) {
+  require leads_to(branch, sorted, target, clause), absorbs(sorted[target], clause)
+  require branch.to - branch.from == 1 or sorted[branch.from].size == branch.depth
+  claim sorted[branch.from].size <= sorted[target].size and absorbs(sorted[branch.from], clause)
+}
+
+proof fn goes_deeper(branch: Branch, sorted: [Clause], target: Int, clause: [Code]) {
+  require leads_to(branch, sorted, target, clause), is_searchable(sorted)
+  require sorted[branch.from].size != branch.depth
+  claim rises_at_depth(branch, sorted)
+}
+
+proof fn skips_no_match(branch: Branch, sorted: [Clause], target: Int, clause: [Code], at: Int) {
+  require leads_to(branch, sorted, target, clause), rises_at_depth(branch, sorted)
+  require is_rising(clause), absorbs(sorted[target], clause), branch.next <= at <= clause.size
+  require at == branch.next or clause[at - 1] < sorted[branch.from][branch.depth]
+  claim at < clause.size and clause[at] <= sorted[target][branch.depth]
+}
+
+proof fn split_keeps_target(
+  branch: Branch,
+  sorted: [Clause],
+  target: Int,
+  clause: [Code],
+  at: Size,
+  start: Size,
+  end: Size,
+) {
+  require leads_to(branch, sorted, target, clause),
+    rises_at_depth(branch, sorted),
+    is_rising(sorted[target])
+  require at < clause.size, clause[at] <= sorted[target][branch.depth]
+  require branch.from <= start <= end <= branch.to
+  require start == branch.from or sorted[start - 1][branch.depth] < clause[at]
+  require start == branch.to or sorted[start][branch.depth] >= clause[at]
+  require end == start or sorted[end - 1][branch.depth] == clause[at]
+  require end == branch.to or sorted[end][branch.depth] != clause[at]
+  claim start <= target < branch.to
+  claim if target < end {
+    leads_to(
+      Branch { from: start, to: end, depth: branch.depth + 1, next: at + 1 },
+      sorted,
+      target,
+      clause,
+    )
+  }
+
+  claim if target >= end {
+    leads_to(Branch { ..branch, from: end, next: at + 1 }, sorted, target, clause)
+  }
+}
