@@ -71,6 +71,7 @@ pub fn to_cnf<T: Owned + Copy + Key>(formula: Formula<T>, limit: Limit = Limit {
   }
 
   claim if succeeds { limits.is_within(result.clauses, limit) }
+  claim if succeeds { forms.is_tidy(result.clauses) }
 
   cnf_of(Circuit.of(formula), limit)
 }
@@ -85,6 +86,7 @@ pub fn to_dnf<T: Owned + Copy + Key>(formula: Formula<T>, limit: Limit = Limit {
   }
 
   claim if succeeds { limits.is_within(result.terms, limit) }
+  claim if succeeds { forms.is_tidy(result.terms) }
 
   dnf_of(Circuit.of(formula), limit)
 }
@@ -113,6 +115,9 @@ pub fn to_cnf_with_helpers<T: Owned + Copy + Key>(
   }
 
   claim if succeeds { limits.is_within(result.form.clauses, limit) }
+  claim if succeeds {
+    forms.is_tidy(result.form.clauses) and helpers.are_tidy(result.definitions)
+  }
 
   cnf_with_helpers(Circuit.of(formula), limit, limits.tighter(limit, expand_within else limit))
 }
@@ -137,6 +142,9 @@ pub fn to_dnf_with_helpers<T: Owned + Copy + Key>(
   }
 
   claim if succeeds { helpers.are_within(result.form, result.definitions, limit) }
+  claim if succeeds {
+    forms.is_tidy(result.form.terms) and helpers.are_tidy(result.definitions)
+  }
 
   dnf_with_helpers(Circuit.of(formula), limit, limits.tighter(limit, expand_within else limit))
 }

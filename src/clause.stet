@@ -22,6 +22,8 @@ pub fn clause_of(take codes: List<Code>) -> Clause? {
       == if result is some(clause) { any_holds(clause, values) } else { true }
   }
 
+  claim if result is some(clause) { is_rising(clause) }
+
   codes.sort()
   codes.dedup()
   for at in 1..codes.size {
@@ -38,9 +40,16 @@ pub fn merged(left: [Code], right: [Code]) -> Clause? {
       == if result is some(clause) { any_holds(clause, values) } else { true }
   }
 
+  claim if is_rising(left) and is_rising(right) and result is some(clause) { is_rising(clause) }
+
   var codes = List<Code>(), i = 0, j = 0
   codes.reserve(left.size + right.size)
   while i < left.size and j < right.size {
+    invariant 0 <= i <= left.size and 0 <= j <= right.size
+    invariant if is_rising(left) and is_rising(right) {
+      is_rising(codes) and all_below(codes, left, i) and all_below(codes, right, j)
+    }
+
     (a, b) = (left[i], right[j])
     if a != b and number_of(a) == number_of(b) { return none }
     codes.push(min(a, b))
@@ -56,9 +65,9 @@ pub fn merged(left: [Code], right: [Code]) -> Clause? {
 // Sorts the clauses, and drops each that repeats another or has all of another's literals.
 pub fn without_absorbed(take clauses: List<Clause>) -> List<Clause> {
   claim every values: Values { all_hold(result, values) == all_hold(old clauses, values) }
+  claim if are_rising(old clauses) { are_rising(result) and none_absorbed(result) }
 
-  clauses.sort()
-  clauses.dedup()
+  sort_distinct(edit clauses)
   shortest = clauses.map(clause => clause.size).min() else return []
   kept = clauses.filter(
     clause => clause.size == shortest or not has_subset(clauses, clause, clause.size - 1)
@@ -77,7 +86,27 @@ pub fn without_absorbed(take clauses: List<Clause>) -> List<Clause> {
     kept_absorb_all(clauses, kept, values, at)
   }
 
+  prove if are_rising(clauses) {
+    every clause in kept {
+      every other in clauses { other.size >= clause.size or not absorbs(other, clause) }
+    }
+  }
+
+  prove are_distinct(kept)
+  proof if are_rising(clauses) { only_shorter_absorb(kept) }
   kept
+}
+
+fn sort_distinct(edit clauses: List<Clause>) {
+  claim every clause in clauses { (old clauses).has(clause) }
+  claim every clause in old clauses { clauses.has(clause) }
+  claim is_in_order(clauses) and are_distinct(clauses)
+
+  clauses.sort()
+  prove is_in_order(clauses)
+  clauses.dedup()
+  prove is_in_order(clauses)
+  proof repeats_are_adjacent(clauses)
 }
 
 // The clauses in from..to, which start with the same `depth` literals. Those have all been found in
@@ -208,8 +237,23 @@ pub spec fn are_rising(clauses: [Clause]) -> Bool {
   every clause in clauses { is_rising(clause) }
 }
 
-spec fn is_searchable(clauses: [Clause]) -> Bool {
-  are_rising(clauses) and every j in 0..clauses.size {
+// Whether no clause has all of another's literals, which also means that none is repeated.
+pub spec fn none_absorbed(clauses: [Clause]) -> Bool {
+  every i in 0..clauses.size {
+    every j in 0..clauses.size { i == j or not absorbs(clauses[i], clauses[j]) }
+  }
+}
+
+spec fn is_searchable(clauses: [Clause]) -> Bool { are_rising(clauses) and is_in_order(clauses) }
+
+spec fn is_in_order(clauses: [Clause]) -> Bool {
+  every j in 0..clauses.size {
     every i in 0..j { not (clauses[j] < clauses[i]) }
+  }
+}
+
+spec fn are_distinct(clauses: [Clause]) -> Bool {
+  every j in 0..clauses.size {
+    every i in 0..j { clauses[i] != clauses[j] }
   }
 }

@@ -2,7 +2,8 @@
 // is sorted, with none absorbed. Every step fails if it would need more than its `room`.
 
 import ./clause {
-  Clause, Code, Values, all_hold, any_holds, clause_of, has_subset, merged, without_absorbed,
+  Clause, Code, Values, all_hold, any_holds, are_rising, is_rising, none_absorbed, clause_of,
+  has_subset, merged, without_absorbed,
 }
 import ./limit { Limit, TooLarge }
 
@@ -17,6 +18,7 @@ pub type Conjunction {
   literals: Int = 0,
   next_sweep: Int = first_sweep,
 }
+  claim are_rising(@clauses)
 
 pub fn Conjunction.new(room: Limit) -> Conjunction {
   claim every values: Values { result.holds(values) }
@@ -25,6 +27,7 @@ pub fn Conjunction.new(room: Limit) -> Conjunction {
 }
 
 pub fn Conjunction.add_all(edit self, take clauses: List<Clause>) fails TooLarge {
+  proved require are_rising(clauses)
   claim if succeeds {
     every values: Values {
       @holds(values) == ((old self).holds(values) and all_hold(old clauses, values))
@@ -37,6 +40,7 @@ pub fn Conjunction.add_all(edit self, take clauses: List<Clause>) fails TooLarge
 }
 
 pub fn Conjunction.finish(take self) -> List<Clause> fails TooLarge {
+  claim if succeeds { are_rising(result) and none_absorbed(result) }
   claim if succeeds {
     every values: Values { all_hold(result, values) == (old self).holds(values) }
   }
@@ -46,6 +50,7 @@ pub fn Conjunction.finish(take self) -> List<Clause> fails TooLarge {
 }
 
 fn Conjunction.add(edit self, take clause: Clause) fails TooLarge {
+  proved require is_rising(clause)
   claim if succeeds {
     every values: Values {
       @holds(values) == ((old self).holds(values) and any_holds(old clause, values))
@@ -58,6 +63,7 @@ fn Conjunction.add(edit self, take clause: Clause) fails TooLarge {
 }
 
 fn Conjunction.sweep(edit self) fails TooLarge {
+  claim none_absorbed(@clauses)
   claim if succeeds {
     every values: Values { @holds(values) == (old self).holds(values) }
   }
@@ -71,6 +77,7 @@ fn Conjunction.sweep(edit self) fails TooLarge {
 // Multiplies lists of clauses together. Lists of just one clause are gathered in `pending` and
 // multiplied in at once, or a long or of literals would take quadratic time.
 pub type Disjunction { room: Limit, clauses: List<Clause> = [[]], pending: List<Code> = [] }
+  claim are_rising(@clauses) and none_absorbed(@clauses)
 
 pub fn Disjunction.new(room: Limit) -> Disjunction {
   claim every values: Values { not result.holds(values) }
@@ -79,6 +86,7 @@ pub fn Disjunction.new(room: Limit) -> Disjunction {
 }
 
 pub fn Disjunction.add(edit self, clauses: [Clause]) fails TooLarge {
+  proved require are_rising(clauses)
   claim if succeeds {
     every values: Values {
       @holds(values) == ((old self).holds(values) or all_hold(clauses, values))
@@ -94,6 +102,7 @@ pub fn Disjunction.add(edit self, clauses: [Clause]) fails TooLarge {
 }
 
 pub fn Disjunction.finish(take self) -> List<Clause> fails TooLarge {
+  claim if succeeds { are_rising(result) and none_absorbed(result) }
   claim if succeeds {
     every values: Values { all_hold(result, values) == (old self).holds(values) }
   }
@@ -118,6 +127,8 @@ fn Disjunction.flush(edit self) fails TooLarge {
 
 // The or of two lists: each clause of one merged with each clause of the other.
 pub fn product(left: [Clause], right: [Clause], room: Limit) -> List<Clause> fails TooLarge {
+  proved require are_rising(left), are_rising(right)
+  claim if succeeds { are_rising(result) and none_absorbed(result) }
   claim if succeeds {
     every values: Values {
       all_hold(result, values) == (all_hold(left, values) or all_hold(right, values))
@@ -153,6 +164,8 @@ pub fn product(left: [Clause], right: [Clause], room: Limit) -> List<Clause> fai
 // multiplied out.
 fn pass_shared(clauses: [Clause], others: [Clause], edit all: Conjunction) -> List<Clause>
     fails TooLarge {
+  proved require are_rising(clauses)
+  claim if succeeds { are_rising(result) }
   claim if succeeds {
     every values: Values { is_split(clauses, others, result, old all, all, values) }
   }

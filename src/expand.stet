@@ -1,9 +1,14 @@
 // Multiplies a circuit out into an and of ors, or an or of ands.
 
+part proofs/expand
+
 import ./circuit { Circuit, is_literal, negated }
-import ./clause { Clause, Values, all_hold, any_holds, code_holds, code_of, is_negated, number_of }
+import ./clause {
+  Clause, Values, all_hold, absorbs, any_holds, are_rising, is_rising, none_absorbed, code_holds,
+  code_of, is_negated, number_of,
+}
 import ./combine { Conjunction, Disjunction, product }
-import ./forms { Cnf, Dnf, Literal }
+import ./forms { Cnf, Dnf, Literal, has_no_repeat, is_part_of, is_tidy }
 import ./formula { Assignment }
 import ./limit { Limit, TooLarge, is_within }
 
@@ -13,6 +18,7 @@ pub fn cnf_of<T: Owned + Copy + Key>(circuit: Circuit<T>, limit: Limit) -> Cnf<T
   }
 
   claim if succeeds { is_within(result.clauses, limit) }
+  claim if succeeds { is_tidy(result.clauses) }
 
   var conditions = Set<T>()
   gather_conditions(circuit, edit conditions)
@@ -34,7 +40,9 @@ pub fn cnf_of<T: Owned + Copy + Key>(circuit: Circuit<T>, limit: Limit) -> Cnf<T
 
   clauses = sides.positive
   limit.check(clauses: clauses.size, literals: clauses.sum(clause => clause.size))
-  Cnf { clauses: clauses.map(clause => literals_of(clause, conditions)) }
+  lists = clauses.map(clause => literals_of(clause, conditions))
+  proof spelling_keeps_tidy(clauses, lists, conditions)
+  Cnf { clauses: lists }
 }
 
 // By De Morgan's laws, the terms of a circuit are the negated clauses of its negation.
@@ -45,16 +53,20 @@ pub fn dnf_of<T: Owned + Copy + Key>(take circuit: Circuit<T>, limit: Limit) -> 
   }
 
   claim if succeeds { is_within(result.terms, limit) }
+  claim if succeeds { is_tidy(result.terms) }
 
   Cnf { clauses } = cnf_of(negated(circuit), limit)
+  spec before = clauses
   var terms = take clauses
   for edit term in terms { negate_each(edit term) }
 
+  proof negating_keeps_tidy(before, terms)
   Dnf { terms }
 }
 
 fn negate_each<T: Owned>(edit literals: List<Literal<T>>) {
   claim literals.size == (old literals).size
+  claim are_opposite(old literals, literals)
   claim every under: Assignment<T> {
     (every literal in literals { literal.holds(under) })
       != any literal in old literals { literal.holds(under) }
@@ -77,7 +89,7 @@ fn gather_conditions<T: Owned + Copy + Key>(circuit: Circuit<T>, edit conditions
 }
 
 fn literals_of<T: Owned + Copy + Key>(clause: Clause, conditions: Set<T>) -> List<Literal<T>> {
-  claim result.size == clause.size
+  claim spells(result, clause, conditions)
   claim every under: Assignment<T> {
     (any literal in result { literal.holds(under) })
       == any_holds(clause, values_of(conditions, under))
@@ -104,6 +116,7 @@ fn expand<T: Owned + Copy + Key>(
   conditions: Set<T>,
   room: Limit,
 ) -> Sides fails TooLarge {
+  claim if succeeds { result.are_tidy() }
   claim if succeeds {
     every under: Assignment<T> {
       result.say(circuit.holds(under), wanted, values_of(conditions, under))
@@ -163,6 +176,7 @@ fn SidesOfAnd.new(wanted: Wanted, room: Limit) -> SidesOfAnd {
 }
 
 fn SidesOfAnd.add(edit self, take part: Sides) fails TooLarge {
+  proved require part.are_tidy()
   claim @wanted == old @wanted
   claim if succeeds {
     every values: Values {
@@ -181,6 +195,7 @@ fn SidesOfAnd.add(edit self, take part: Sides) fails TooLarge {
 }
 
 fn SidesOfAnd.finish(take self) -> Sides fails TooLarge {
+  claim if succeeds { result.are_tidy() }
   claim if succeeds {
     every values: Values {
       every value: Bool {
@@ -193,6 +208,8 @@ fn SidesOfAnd.finish(take self) -> Sides fails TooLarge {
 }
 
 fn sides_of_xor(a: Sides, b: Sides, wanted: Wanted, room: Limit) -> Sides fails TooLarge {
+  proved require a.are_tidy(), b.are_tidy()
+
   var sides = Sides {}
   if wanted.positive { sides.positive = differ(a, b.positive, b.negative, room) }
   if wanted.negative { sides.negative = differ(a, b.negative, b.positive, room) }
@@ -201,6 +218,8 @@ fn sides_of_xor(a: Sides, b: Sides, wanted: Wanted, room: Limit) -> Sides fails 
 
 // The clauses of "(a or b) and (not a or not b)".
 fn differ(a: Sides, b: [Clause], not_b: [Clause], room: Limit) -> List<Clause> fails TooLarge {
+  proved require a.are_tidy(), are_rising(b), are_rising(not_b)
+  claim if succeeds { are_rising(result) and none_absorbed(result) }
   claim if succeeds {
     every values: Values {
       all_hold(result, values)
@@ -225,6 +244,13 @@ spec fn Sides.say(self, value: Bool, wanted: Wanted, values: Values) -> Bool {
     and (if wanted.negative { all_hold(@negative, values) != value })
 }
 
+spec fn Sides.are_tidy(self) -> Bool {
+  are_rising(@positive)
+    and none_absorbed(@positive)
+    and are_rising(@negative)
+    and none_absorbed(@negative)
+}
+
 spec fn SidesOfAnd.say(self, value: Bool, values: Values) -> Bool {
   (if @wanted.positive { @positive.holds(values) == value })
     and (if @wanted.negative { @negative.holds(values) != value })
@@ -233,5 +259,24 @@ spec fn SidesOfAnd.say(self, value: Bool, values: Values) -> Bool {
 spec fn literals_hold<T: Owned>(parts: [Circuit<T>], under: Assignment<T>) -> Bool {
   every part in parts {
     if is_literal(part) { part.holds(under) }
+  }
+}
+
+// Whether the literals are those that the codes stand for.
+spec fn spells<T: Owned + Copy + Key>(
+  literals: [Literal<T>],
+  clause: Clause,
+  conditions: Set<T>,
+) -> Bool {
+  literals.size == clause.size and every at, code in clause {
+    code / 2 < conditions.size
+      and identical(literals[at].condition, conditions.keys()[code / 2])
+      and literals[at].is_negated == (code % 2 == 1)
+  }
+}
+
+spec fn are_opposite<T: Owned>(a: [Literal<T>], b: [Literal<T>]) -> Bool {
+  a.size == b.size and every at in 0..a.size {
+    identical(a[at].condition, b[at].condition) and a[at].is_negated != b[at].is_negated
   }
 }

@@ -65,6 +65,23 @@ Dnf<T: Owned + Copy + Shown> is Shown {
   fn text(self) -> Text { "{@to_formula()}" }
 }
 
+// Whether no list has a condition twice, either way round, and none has all of another's literals.
+pub spec fn is_tidy<T: Owned + Equal>(lists: [List<Literal<T>>]) -> Bool {
+  (every list in lists { has_no_repeat(list) }) and every i in 0..lists.size {
+    every j in 0..lists.size { i == j or not is_part_of(lists[i], lists[j]) }
+  }
+}
+
+pub spec fn has_no_repeat<T: Owned + Equal>(list: [Literal<T>]) -> Bool {
+  every j in 0..list.size {
+    every i in 0..j { list[i].condition != list[j].condition }
+  }
+}
+
+pub spec fn is_part_of<T: Owned + Equal>(small: [Literal<T>], large: [Literal<T>]) -> Bool {
+  every literal in small { large.has(literal) }
+}
+
 pub spec fn Literal.holds(self, under: Assignment<T>) -> Bool {
   under.has(@condition) != @is_negated
 }

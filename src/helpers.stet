@@ -4,7 +4,7 @@ part proofs/helpers
 
 import ./circuit { Circuit, negated }
 import ./expand { cnf_of, dnf_of }
-import ./forms { Cnf, Dnf }
+import ./forms { Cnf, Dnf, is_tidy }
 import ./formula { Assignment }
 import ./limit { Limit, TooLarge, is_within }
 import ./naming {
@@ -56,6 +56,9 @@ pub fn cnf_with_helpers<T: Owned + Copy + Key>(
   }
 
   claim if succeeds { is_within(result.form.clauses, limit) }
+  claim if succeeds {
+    is_tidy(result.form.clauses) and are_tidy(result.definitions)
+  }
 
   if plain_cnf(circuit, plain_limit) is some(form) {
     proof met_once<T>([], [])
@@ -101,6 +104,7 @@ pub fn dnf_with_helpers<T: Owned + Copy + Key>(
   }
 
   claim if succeeds { are_within(result.form, result.definitions, limit) }
+  claim if succeeds { is_tidy(result.form.terms) and are_tidy(result.definitions) }
 
   if plain_dnf(circuit, plain_limit) is some(form) {
     proof met_once<T>([], [])
@@ -128,6 +132,7 @@ fn written_out<T: Owned + Copy + Key>(
   }
 
   claim if succeeds and is_ordered(circuits) { is_met_once(result) }
+  claim if succeeds { are_tidy(result) }
 
   definitions = circuits.map(circuit => dnf_of(circuit, no_limit))
 
@@ -175,4 +180,8 @@ pub spec fn are_within<T: Owned>(form: Dnf<T>, definitions: [Dnf<T>], limit: Lim
   form.terms.size + definitions.sum(dnf => dnf.terms.size) <= limit.clauses
     and form.terms.sum(term => term.size) + definitions.sum(dnf => dnf.terms.sum(term => term.size))
       <= limit.literals
+}
+
+pub spec fn are_tidy<T: Owned + Equal>(definitions: [Dnf<T>]) -> Bool {
+  every definition in definitions { is_tidy(definition.terms) }
 }

@@ -118,3 +118,57 @@ proof fn split_keeps_target(
     leads_to(Branch { ..branch, from: end, next: at + 1 }, sorted, target, clause)
   }
 }
+
+// Whether all of the codes' conditions come before that of others[at], if there is one.
+spec fn all_below(codes: [Code], others: [Code], at: Int) -> Bool {
+  if 0 <= at < others.size {
+    every code in codes { code / 2 < others[at] / 2 }
+  }
+}
+
+proof fn is_total(a: Clause, b: Clause) { claim a < b or b < a or a == b }
+
+// In a sorted list, a clause that differs from the next one differs from all that follow.
+proof fn repeats_are_adjacent(clauses: [Clause]) {
+  require is_in_order(clauses), every at in 1..clauses.size { clauses[at] != clauses[at - 1] }
+  claim are_distinct(clauses)
+
+  prove every j in 0..clauses.size {
+    every i in 0..j { clauses[i] != clauses[j] }
+  } by {
+    is_total(clauses[j - 1], clauses[j])
+  }
+}
+
+// A clause can only be absorbed by itself, or by a shorter one.
+proof fn subset_is_shorter(small: [Code], large: [Code]) {
+  require is_rising(small), is_rising(large), absorbs(small, large)
+  decreases large.size
+  claim small.size < large.size or small == large
+
+  if small.size > 0 {
+    prove large.has(small[0])
+    if small[0] == large[0] {
+      subset_is_shorter(small[1..], large[1..])
+    } else {
+      subset_is_shorter(small, large[1..])
+    }
+  }
+}
+
+proof fn only_shorter_absorb(clauses: [Clause]) {
+  require are_rising(clauses), are_distinct(clauses)
+  require every clause in clauses {
+    every other in clauses { other.size >= clause.size or not absorbs(other, clause) }
+  }
+
+  claim none_absorbed(clauses)
+
+  prove every i in 0..clauses.size {
+    every j in 0..clauses.size {
+      if absorbs(clauses[i], clauses[j]) { i == j }
+    }
+  } by {
+    subset_is_shorter(clauses[i], clauses[j])
+  }
+}
