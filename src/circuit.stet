@@ -14,6 +14,7 @@ pub type Circuit<T: Owned> =
 // whole does. Otherwise "huge or true" would be too large, although its prediction is tiny.
 pub fn Circuit.of<T: Owned + Copy>(formula: Formula<T>) -> Circuit<T> {
   claim every under: Assignment<T> { result.holds(under) == formula.holds(under) }
+  claim is_folded(result)
 
   match formula {
     :condition(condition) => :input(condition)
@@ -43,6 +44,7 @@ pub fn Circuit.of<T: Owned + Copy>(formula: Formula<T>) -> Circuit<T> {
 
 pub fn negated<T: Owned>(take circuit: Circuit<T>) -> Circuit<T> {
   claim every under: Assignment<T> { result.holds(under) != (old circuit).holds(under) }
+  claim if is_folded(old circuit) { is_folded(result) }
 
   match take circuit {
     :negation(inner) => inner
@@ -63,11 +65,17 @@ fn conjunction<T: Owned>(take parts: List<Circuit<T>>) -> Circuit<T> {
     result.holds(under) == every part in old parts { part.holds(under) }
   }
 
+  claim if every part in old parts { is_folded(part) } { is_folded(result) }
+
   var flat = List<Circuit<T>>()
   for at, part in take parts {
     invariant every under: Assignment<T> {
       (every done in flat { done.holds(under) })
         == (every done in (old parts)[..at] { done.holds(under) })
+    }
+
+    invariant if every each in old parts { is_folded(each) } {
+      every done in flat { is_reduced(done) }
     }
 
     match take part {
@@ -113,5 +121,20 @@ pub spec fn Circuit.holds(self, under: Assignment<T>) -> Bool {
     :negation(inner) => not inner.holds(under)
     :all_of(parts) => every part in parts { part.holds(under) }
     :xor(left, right) => left.holds(under) != right.holds(under)
+  }
+}
+
+// Whether the circuit has no constants, unless it is one.
+pub spec fn is_folded<T: Owned>(circuit: Circuit<T>) -> Bool {
+  is_reduced(circuit) or circuit is :all_of([]) | :negation(:all_of([]))
+}
+
+// Whether the circuit has no constant, no double negation and no and of just one part.
+pub spec fn is_reduced<T: Owned>(circuit: Circuit<T>) -> Bool {
+  match circuit {
+    :input(_) => true
+    :negation(inner) => inner is not :negation(_) and is_reduced(inner)
+    :all_of(parts) => parts.size >= 2 and every part in parts { is_reduced(part) }
+    :xor(left, right) => is_reduced(left) and is_reduced(right)
   }
 }

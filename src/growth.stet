@@ -1,6 +1,7 @@
 // Works out how large a formula's normal forms can get, without building them.
 
-import ./circuit { Circuit }
+import ./bulk { Bulk, first_parts_bulk, full_bulk, has_clauses, times_covers_both }
+import ./circuit { Circuit, is_folded, is_reduced }
 
 // The size of a flat form. The terms of an or of ands count as its clauses, and a literal counts
 // each time that it's written.
@@ -16,6 +17,7 @@ const one_literal = Extent { clauses: 1, literals: 1 }
 
 pub fn predict<T: Owned>(circuit: Circuit<T>) -> Prediction {
   claim says_count(result.nnf_literals, nnf_size(circuit))
+  claim result.says(full_bulk(circuit, false), full_bulk(circuit, true), is_folded(circuit))
 
   match circuit {
     :input(_) => Prediction { nnf_literals: 1, cnf: one_literal, dnf: one_literal }
@@ -24,13 +26,29 @@ pub fn predict<T: Owned>(circuit: Circuit<T>) -> Prediction {
       var whole = Prediction { nnf_literals: 0, cnf: no_clauses, dnf: one_empty_clause }
       for at, part in parts {
         invariant says_count(whole.nnf_literals, parts[..at].sum(done => nnf_size(done)))
+        invariant whole.says(
+          first_parts_bulk(parts, at, false),
+          first_parts_bulk(parts, at, true),
+          is_folded(circuit),
+        )
 
+        invariant if is_folded(circuit) { first_parts_bulk(parts, at, true).clauses >= 1 }
+
+        proof if is_folded(circuit) { has_clauses(part) }
+        proof times_covers_both(first_parts_bulk(parts, at, true), full_bulk(part, true))
         whole = whole.and_also(predict(part))
       }
 
       whole
     }
-    :xor(left, right) => predict(left).xor(predict(right))
+    :xor(left, right) => {
+      proof if is_folded(circuit) {
+        has_clauses(left)
+        has_clauses(right)
+      }
+
+      predict(left).xor(predict(right))
+    }
   }
 }
 
@@ -86,4 +104,16 @@ pub spec fn nnf_size<T: Owned>(circuit: Circuit<T>) -> Int {
 // Whether the count was predicted exactly, or as none because it doesn't fit an Int.
 pub spec fn says_count(predicted: Int?, count: Int) -> Bool {
   if predicted is some(number) { number == count } else { count > Int.max_value() }
+}
+
+spec fn Prediction.says(self, cnf: Bulk, dnf: Bulk, is_folded: Bool) -> Bool {
+  says_bulk(@cnf, cnf, is_folded) and says_bulk(@dnf, dnf, is_folded)
+}
+
+// The same for a flat form. Beside a constant, a part that overflows might not matter to the whole.
+pub spec fn says_bulk(predicted: Extent?, bulk: Bulk, is_folded: Bool) -> Bool {
+  match predicted {
+    some(extent) => extent.clauses == bulk.clauses and extent.literals == bulk.literals
+    none => not is_folded or max(bulk.clauses, bulk.literals) > Int.max_value()
+  }
 }
