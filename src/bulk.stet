@@ -90,3 +90,7 @@ pub proof fn has_clauses<T: Owned>(circuit: Circuit<T>) {
     }
   }
 }
+
+pub proof fn times_keeps_order(a: Bulk, most_a: Bulk, b: Bulk, most_b: Bulk) {
+  claim if a.at_most(most_a) and b.at_most(most_b) { a.times(b).at_most(most_a.times(most_b)) }
+}

@@ -2,6 +2,8 @@
 
 part proofs/clause
 
+import ./bulk { bulk_of }
+
 // A literal: twice its condition's number, plus one if it's negated. So a condition's two literals
 // sort next to each other.
 pub type Code = Size
@@ -22,7 +24,7 @@ pub fn clause_of(take codes: List<Code>) -> Clause? {
       == if result is some(clause) { any_holds(clause, values) } else { true }
   }
 
-  claim if result is some(clause) { is_rising(clause) }
+  claim if result is some(clause) { is_rising(clause) and clause.size <= (old codes).size }
 
   codes.sort()
   codes.dedup()
@@ -41,11 +43,12 @@ pub fn merged(left: [Code], right: [Code]) -> Clause? {
   }
 
   claim if is_rising(left) and is_rising(right) and result is some(clause) { is_rising(clause) }
+  claim if result is some(clause) { clause.size <= left.size + right.size }
 
   var codes = List<Code>(), i = 0, j = 0
   codes.reserve(left.size + right.size)
   while i < left.size and j < right.size {
-    invariant 0 <= i <= left.size and 0 <= j <= right.size
+    invariant 0 <= i <= left.size and 0 <= j <= right.size and codes.size <= i + j
     invariant if is_rising(left) and is_rising(right) {
       is_rising(codes) and all_below(codes, left, i) and all_below(codes, right, j)
     }
@@ -66,6 +69,7 @@ pub fn merged(left: [Code], right: [Code]) -> Clause? {
 pub fn without_absorbed(take clauses: List<Clause>) -> List<Clause> {
   claim every values: Values { all_hold(result, values) == all_hold(old clauses, values) }
   claim if are_rising(old clauses) { are_rising(result) and none_absorbed(result) }
+  claim bulk_of(result).at_most(bulk_of(old clauses))
 
   sort_distinct(edit clauses)
   shortest = clauses.map(clause => clause.size).min() else return []
@@ -101,6 +105,7 @@ fn sort_distinct(edit clauses: List<Clause>) {
   claim every clause in clauses { (old clauses).has(clause) }
   claim every clause in old clauses { clauses.has(clause) }
   claim is_in_order(clauses) and are_distinct(clauses)
+  claim bulk_of(clauses).at_most(bulk_of(old clauses))
 
   clauses.sort()
   prove is_in_order(clauses)

@@ -1,6 +1,9 @@
 // Takes the and, or the or, of lists of clauses. Each list stands for the and of its clauses, and
 // is sorted, with none absorbed. Every step fails if it would need more than its `room`.
 
+part proofs/combine
+
+import ./bulk { Bulk, bulk_of, one_clause, times_covers_both, times_keeps_order }
 import ./clause {
   Clause, Code, Values, all_hold, any_holds, are_rising, is_rising, none_absorbed, clause_of,
   has_subset, merged, without_absorbed,
@@ -13,7 +16,7 @@ const first_sweep = 1 << 16
 // Collects clauses. It drops the absorbed ones each time that it has doubled, so it never holds
 // much more than twice its room.
 pub type Conjunction {
-  room: Limit,
+  pub readonly room: Limit,
   clauses: List<Clause> = [],
   literals: Int = 0,
   next_sweep: Int = first_sweep,
@@ -22,12 +25,16 @@ pub type Conjunction {
 
 pub fn Conjunction.new(room: Limit) -> Conjunction {
   claim every values: Values { result.holds(values) }
+  claim result.room == room and result.bulk() == Bulk { clauses: 0, literals: 0 }
 
   Conjunction { room }
 }
 
 pub fn Conjunction.add_all(edit self, take clauses: List<Clause>) fails TooLarge {
   proved require are_rising(clauses)
+  spec most = (old self).bulk().plus(bulk_of(old clauses))
+  claim @room == old @room and @bulk().at_most(most)
+  claim if most.fits(@room) { succeeds }
   claim if succeeds {
     every values: Values {
       @holds(values) == ((old self).holds(values) and all_hold(old clauses, values))
@@ -40,6 +47,8 @@ pub fn Conjunction.add_all(edit self, take clauses: List<Clause>) fails TooLarge
 }
 
 pub fn Conjunction.finish(take self) -> List<Clause> fails TooLarge {
+  claim if (old self).bulk().fits(old @room) { succeeds }
+  claim if succeeds { bulk_of(result).at_most((old self).bulk()) }
   claim if succeeds { are_rising(result) and none_absorbed(result) }
   claim if succeeds {
     every values: Values { all_hold(result, values) == (old self).holds(values) }
@@ -51,6 +60,9 @@ pub fn Conjunction.finish(take self) -> List<Clause> fails TooLarge {
 
 fn Conjunction.add(edit self, take clause: Clause) fails TooLarge {
   proved require is_rising(clause)
+  spec most = (old self).bulk().plus(one_clause((old clause).size))
+  claim @room == old @room and @bulk().at_most(most)
+  claim if most.fits(@room) { succeeds }
   claim if succeeds {
     every values: Values {
       @holds(values) == ((old self).holds(values) and any_holds(old clause, values))
@@ -64,6 +76,8 @@ fn Conjunction.add(edit self, take clause: Clause) fails TooLarge {
 
 fn Conjunction.sweep(edit self) fails TooLarge {
   claim none_absorbed(@clauses)
+  claim @room == old @room and @bulk().at_most((old self).bulk())
+  claim if (old self).bulk().fits(@room) { succeeds }
   claim if succeeds {
     every values: Values { @holds(values) == (old self).holds(values) }
   }
@@ -76,17 +90,26 @@ fn Conjunction.sweep(edit self) fails TooLarge {
 
 // Multiplies lists of clauses together. Lists of just one clause are gathered in `pending` and
 // multiplied in at once, or a long or of literals would take quadratic time.
-pub type Disjunction { room: Limit, clauses: List<Clause> = [[]], pending: List<Code> = [] }
+pub type Disjunction {
+  pub readonly room: Limit,
+  clauses: List<Clause> = [[]],
+  pending: List<Code> = [],
+}
   claim are_rising(@clauses) and none_absorbed(@clauses)
 
 pub fn Disjunction.new(room: Limit) -> Disjunction {
   claim every values: Values { not result.holds(values) }
+  claim result.room == room and result.bulk() == one_clause(0)
 
   Disjunction { room }
 }
 
 pub fn Disjunction.add(edit self, clauses: [Clause]) fails TooLarge {
   proved require are_rising(clauses)
+  spec most = (old self).bulk().times(bulk_of(clauses))
+  claim @room == old @room
+  claim if (old self).bulk().fits(@room) and most.fits(@room) { succeeds }
+  claim if succeeds { @bulk().at_most(most) }
   claim if succeeds {
     every values: Values {
       @holds(values) == ((old self).holds(values) or all_hold(clauses, values))
@@ -94,14 +117,23 @@ pub fn Disjunction.add(edit self, clauses: [Clause]) fails TooLarge {
   }
 
   if clauses is [only] {
+    proof times_one_clause(bulk_of(@clauses), @pending.size, only.size)
     @pending.extend(only)
   } else {
     @flush()
+    proof times_keeps_order(
+      bulk_of(@clauses),
+      (old self).bulk(),
+      bulk_of(clauses),
+      bulk_of(clauses),
+    )
     @clauses = product(@clauses, clauses, @room)
   }
 }
 
 pub fn Disjunction.finish(take self) -> List<Clause> fails TooLarge {
+  claim if (old self).bulk().fits(old @room) { succeeds }
+  claim if succeeds { bulk_of(result).at_most((old self).bulk()) }
   claim if succeeds { are_rising(result) and none_absorbed(result) }
   claim if succeeds {
     every values: Values { all_hold(result, values) == (old self).holds(values) }
@@ -116,7 +148,9 @@ fn Disjunction.flush(edit self) fails TooLarge {
     every values: Values { all_hold(@clauses, values) == (old self).holds(values) }
   }
 
-  claim @pending.is_empty()
+  claim @pending.is_empty() and @room == old @room
+  claim if (old self).bulk().fits(@room) { succeeds }
+  claim if succeeds { bulk_of(@clauses).at_most((old self).bulk()) }
 
   if @pending.is_empty() { return }
   @clauses = match clause_of(replace(edit @pending, [])) {
@@ -128,6 +162,9 @@ fn Disjunction.flush(edit self) fails TooLarge {
 // The or of two lists: each clause of one merged with each clause of the other.
 pub fn product(left: [Clause], right: [Clause], room: Limit) -> List<Clause> fails TooLarge {
   proved require are_rising(left), are_rising(right)
+  spec most = bulk_of(left).times(bulk_of(right))
+  claim if most.fits(room) { succeeds }
+  claim if succeeds { bulk_of(result).at_most(most) }
   claim if succeeds { are_rising(result) and none_absorbed(result) }
   claim if succeeds {
     every values: Values {
@@ -136,8 +173,23 @@ pub fn product(left: [Clause], right: [Clause], room: Limit) -> List<Clause> fai
   }
 
   var all = Conjunction.new(room)
+  proof times_covers_both(bulk_of(left), bulk_of(right))
   rows = pass_shared(left, right, edit all)
+
+  // All of `left` follows from `right`, which would only add clauses that are absorbed.
+  if rows.is_empty() { return all.finish() }
+
+  proof sharing_saves(bulk_of(left), bulk_of(right), all.bulk(), bulk_of(rows))
+  spec left_shared = all.bulk()
   columns = pass_shared(right, left, edit all)
+  proof sharing_saves_all(
+    bulk_of(left),
+    bulk_of(right),
+    left_shared,
+    bulk_of(rows),
+    all.bulk(),
+    bulk_of(columns),
+  )
   spec shared = all
   for i, row in rows {
     invariant every values: Values {
@@ -145,6 +197,11 @@ pub fn product(left: [Clause], right: [Clause], room: Limit) -> List<Clause> fai
         == (shared.holds(values) and (all_hold(rows[..i], values) or all_hold(columns, values)))
     }
 
+    invariant all.room == room
+      and all.bulk().plus(bulk_of(rows[i..]).times(bulk_of(columns))).at_most(most)
+
+    proof first_row_apart(rows[i..], bulk_of(columns))
+    spec later_rows = bulk_of(rows[i + 1..]).times(bulk_of(columns))
     spec earlier = all
     for j, column in columns {
       invariant every values: Values {
@@ -152,6 +209,13 @@ pub fn product(left: [Clause], right: [Clause], room: Limit) -> List<Clause> fai
           == (earlier.holds(values) and (any_holds(row, values) or all_hold(columns[..j], values)))
       }
 
+      invariant all.room == room
+        and all.bulk()
+          .plus(later_rows)
+          .plus(one_clause(row.size).times(bulk_of(columns[j..])))
+          .at_most(most)
+
+      proof first_column_apart(row.size, columns[j..])
       if merged(row, column) is some(clause) { all.add(clause) }
     }
   }
@@ -165,18 +229,34 @@ pub fn product(left: [Clause], right: [Clause], room: Limit) -> List<Clause> fai
 fn pass_shared(clauses: [Clause], others: [Clause], edit all: Conjunction) -> List<Clause>
     fails TooLarge {
   proved require are_rising(clauses)
-  claim if succeeds { are_rising(result) }
+  spec most = (old all).bulk().plus(bulk_of(clauses))
+  claim all.room == (old all).room
+  claim if others.is_empty() or most.fits(all.room) { succeeds }
+  claim if succeeds {
+    are_rising(result) and bulk_of(result).at_most(bulk_of(clauses))
+  }
+
+  claim if succeeds { all.bulk().plus(bulk_of(result)).at_most(most) }
+  claim if others.is_empty() { all.bulk() == (old all).bulk() }
   claim if succeeds {
     every values: Values { is_split(clauses, others, result, old all, all, values) }
   }
 
   var rest = List<Clause>()
-  for clause in clauses {
+  for at, clause in clauses {
+    invariant all.room == (old all).room and bulk_of(rest).at_most(bulk_of(clauses[..at]))
+    invariant all.bulk().plus(bulk_of(rest)).at_most((old all).bulk().plus(bulk_of(clauses[..at])))
+    invariant if others.is_empty() { all.bulk() == (old all).bulk() }
+
     if has_subset(others, clause, clause.size) { all.add(clause) } else { rest.push(clause) }
   }
 
   rest
 }
+
+pub spec fn Conjunction.bulk(self) -> Bulk { bulk_of(@clauses) }
+
+pub spec fn Disjunction.bulk(self) -> Bulk { bulk_of(@clauses).times(one_clause(@pending.size)) }
 
 pub spec fn Conjunction.holds(self, values: Values) -> Bool { all_hold(@clauses, values) }
 
