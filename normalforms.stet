@@ -72,6 +72,8 @@ pub fn to_cnf<T: Owned + Copy + Key>(formula: Formula<T>, limit: Limit = Limit {
 
   claim if succeeds { limits.is_within(result.clauses, limit) }
   claim if succeeds { forms.is_tidy(result.clauses) }
+  claim if succeeds { growth.covers(predict(formula).cnf, result.clauses) }
+  claim if growth.is_within(predict(formula).cnf, limit) { succeeds }
 
   cnf_of(Circuit.of(formula), limit)
 }
@@ -87,6 +89,8 @@ pub fn to_dnf<T: Owned + Copy + Key>(formula: Formula<T>, limit: Limit = Limit {
 
   claim if succeeds { limits.is_within(result.terms, limit) }
   claim if succeeds { forms.is_tidy(result.terms) }
+  claim if succeeds { growth.covers(predict(formula).dnf, result.terms) }
+  claim if growth.is_within(predict(formula).dnf, limit) { succeeds }
 
   dnf_of(Circuit.of(formula), limit)
 }

@@ -92,5 +92,6 @@ pub proof fn has_clauses<T: Owned>(circuit: Circuit<T>) {
 }
 
 pub proof fn times_keeps_order(a: Bulk, most_a: Bulk, b: Bulk, most_b: Bulk) {
+  about a.times(b), most_a.times(most_b)
   claim if a.at_most(most_a) and b.at_most(most_b) { a.times(b).at_most(most_a.times(most_b)) }
 }

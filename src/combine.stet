@@ -99,7 +99,7 @@ pub type Disjunction {
 
 pub fn Disjunction.new(room: Limit) -> Disjunction {
   claim every values: Values { not result.holds(values) }
-  claim result.room == room and result.bulk() == one_clause(0)
+  claim result.room == room and result.bulk() == one_clause(0) and result.has_none_pending()
 
   Disjunction { room }
 }
@@ -132,7 +132,7 @@ pub fn Disjunction.add(edit self, clauses: [Clause]) fails TooLarge {
 }
 
 pub fn Disjunction.finish(take self) -> List<Clause> fails TooLarge {
-  claim if (old self).bulk().fits(old @room) { succeeds }
+  claim if (old self).has_none_pending() or (old self).bulk().fits(old @room) { succeeds }
   claim if succeeds { bulk_of(result).at_most((old self).bulk()) }
   claim if succeeds { are_rising(result) and none_absorbed(result) }
   claim if succeeds {
@@ -149,7 +149,7 @@ fn Disjunction.flush(edit self) fails TooLarge {
   }
 
   claim @pending.is_empty() and @room == old @room
-  claim if (old self).bulk().fits(@room) { succeeds }
+  claim if (old self).has_none_pending() or (old self).bulk().fits(@room) { succeeds }
   claim if succeeds { bulk_of(@clauses).at_most((old self).bulk()) }
 
   if @pending.is_empty() { return }
@@ -257,6 +257,8 @@ fn pass_shared(clauses: [Clause], others: [Clause], edit all: Conjunction) -> Li
 pub spec fn Conjunction.bulk(self) -> Bulk { bulk_of(@clauses) }
 
 pub spec fn Disjunction.bulk(self) -> Bulk { bulk_of(@clauses).times(one_clause(@pending.size)) }
+
+pub spec fn Disjunction.has_none_pending(self) -> Bool { @pending.is_empty() }
 
 pub spec fn Conjunction.holds(self, values: Values) -> Bool { all_hold(@clauses, values) }
 

@@ -2,7 +2,11 @@
 
 part proofs/expand
 
-import ./circuit { Circuit, is_literal, negated }
+import ./bulk {
+  Bulk, bulk_of, first_parts_bulk, full_bulk, has_clauses, one_clause, times_covers_both,
+  times_keeps_order,
+}
+import ./circuit { Circuit, is_folded, is_reduced, is_literal, negated }
 import ./clause {
   Clause, Values, all_hold, absorbs, any_holds, are_rising, is_rising, none_absorbed, code_holds,
   code_of, is_negated, number_of,
@@ -19,6 +23,8 @@ pub fn cnf_of<T: Owned + Copy + Key>(circuit: Circuit<T>, limit: Limit) -> Cnf<T
 
   claim if succeeds { is_within(result.clauses, limit) }
   claim if succeeds { is_tidy(result.clauses) }
+  claim if succeeds { bulk_of(result.clauses).at_most(full_bulk(circuit, false)) }
+  claim if is_folded(circuit) and full_bulk(circuit, false).fits(limit) { succeeds }
 
   var conditions = Set<T>()
   gather_conditions(circuit, edit conditions)
@@ -54,6 +60,8 @@ pub fn dnf_of<T: Owned + Copy + Key>(take circuit: Circuit<T>, limit: Limit) -> 
 
   claim if succeeds { is_within(result.terms, limit) }
   claim if succeeds { is_tidy(result.terms) }
+  claim if succeeds { bulk_of(result.terms).at_most(full_bulk(old circuit, true)) }
+  claim if is_folded(old circuit) and full_bulk(old circuit, true).fits(limit) { succeeds }
 
   Cnf { clauses } = cnf_of(negated(circuit), limit)
   spec before = clauses
@@ -116,7 +124,14 @@ fn expand<T: Owned + Copy + Key>(
   conditions: Set<T>,
   room: Limit,
 ) -> Sides fails TooLarge {
-  claim if succeeds { result.are_tidy() }
+  spec has_room = is_folded(circuit)
+    and (wanted.positive or wanted.negative)
+    and bulks_of(circuit).fit(wanted, room)
+  claim if has_room { succeeds }
+  claim if succeeds {
+    result.are_tidy() and result.are_at_most(bulks_of(circuit), wanted)
+  }
+
   claim if succeeds {
     every under: Assignment<T> {
       result.say(circuit.holds(under), wanted, values_of(conditions, under))
@@ -142,9 +157,14 @@ fn expand<T: Owned + Copy + Key>(
           sides.say(literals_hold(parts[..at], under), values_of(conditions, under))
         }
 
+        invariant sides.wanted == wanted and sides.has(room)
+        invariant sides.are_at_most(literal_bulks(parts[..at]))
+
+        proof literal_step(parts, at)
         if is_literal(part) { sides.add(expand(part, wanted, conditions, room)) }
       }
 
+      proof literals_come_first(parts)
       for at, part in parts {
         invariant every under: Assignment<T> {
           sides.say(
@@ -153,13 +173,19 @@ fn expand<T: Owned + Copy + Key>(
           )
         }
 
+        invariant sides.wanted == wanted and sides.has(room)
+        invariant sides.are_at_most(bulks_so_far(parts, at))
+
+        proof other_step(parts, at)
         if not is_literal(part) { sides.add(expand(part, wanted, conditions, room)) }
       }
 
       sides.finish()
     }
     :xor(left, right) => {
+      proof if has_room { xor_covers_parts(left, right, wanted, room) }
       (a, b) = (expand(left, both, conditions, room), expand(right, both, conditions, room))
+      proof xor_keeps_order(a, b, left, right)
       sides_of_xor(a, b, wanted, room)
     }
   }
@@ -169,7 +195,7 @@ fn expand<T: Owned + Copy + Key>(
 type SidesOfAnd { wanted: Wanted, positive: Conjunction, negative: Disjunction }
 
 fn SidesOfAnd.new(wanted: Wanted, room: Limit) -> SidesOfAnd {
-  claim result.wanted == wanted
+  claim result.wanted == wanted and result.has(room) and result.are_at_most(no_parts())
   claim every values: Values { result.say(true, values) }
 
   SidesOfAnd { wanted, positive: Conjunction.new(room), negative: Disjunction.new(room) }
@@ -178,6 +204,24 @@ fn SidesOfAnd.new(wanted: Wanted, room: Limit) -> SidesOfAnd {
 fn SidesOfAnd.add(edit self, take part: Sides) fails TooLarge {
   proved require part.are_tidy()
   claim @wanted == old @wanted
+  claim every room: Limit {
+    if (old self).has(room) { @has(room) }
+  }
+
+  claim every so_far: Bulks {
+    every next: Bulks {
+      if (old self).are_at_most(so_far) and (old part).are_at_most(next, @wanted) {
+        (if succeeds { @are_at_most(so_far.and_also(next)) }) and every room: Limit {
+          if (old self).has(room)
+              and so_far.fit(@wanted, room)
+              and so_far.and_also(next).fit(@wanted, room) {
+            succeeds
+          }
+        }
+      }
+    }
+  }
+
   claim if succeeds {
     every values: Values {
       every so_far: Bool {
@@ -195,6 +239,14 @@ fn SidesOfAnd.add(edit self, take part: Sides) fails TooLarge {
 }
 
 fn SidesOfAnd.finish(take self) -> Sides fails TooLarge {
+  claim every most: Bulks {
+    if (old self).are_at_most(most) {
+      (if succeeds { result.are_at_most(most, old @wanted) }) and every room: Limit {
+        if (old self).has(room) and most.fit(old @wanted, room) { succeeds }
+      }
+    }
+  }
+
   claim if succeeds { result.are_tidy() }
   claim if succeeds {
     every values: Values {
@@ -219,6 +271,8 @@ fn sides_of_xor(a: Sides, b: Sides, wanted: Wanted, room: Limit) -> Sides fails 
 // The clauses of "(a or b) and (not a or not b)".
 fn differ(a: Sides, b: [Clause], not_b: [Clause], room: Limit) -> List<Clause> fails TooLarge {
   proved require a.are_tidy(), are_rising(b), are_rising(not_b)
+  claim if differ_bulk(a, b, not_b).fits(room) { succeeds }
+  claim if succeeds { bulk_of(result).at_most(differ_bulk(a, b, not_b)) }
   claim if succeeds { are_rising(result) and none_absorbed(result) }
   claim if succeeds {
     every values: Values {

@@ -2,6 +2,7 @@
 
 import ./bulk { Bulk, first_parts_bulk, full_bulk, has_clauses, times_covers_both }
 import ./circuit { Circuit, is_folded, is_reduced }
+import ./limit { Limit }
 
 // The size of a flat form. The terms of an or of ands count as its clauses, and a literal counts
 // each time that it's written.
@@ -87,6 +88,17 @@ fn multiplied(left: Extent?, right: Extent?) -> Extent? {
     clauses: try a.clauses.checked_mul(b.clauses),
     literals: try added(a.literals.checked_mul(b.clauses), b.literals.checked_mul(a.clauses)),
   }
+}
+
+// Whether the prediction wasn't too low for these clauses.
+pub spec fn covers<Item: Exact>(predicted: Extent?, clauses: [List<Item>]) -> Bool {
+  if predicted is some(most) {
+    clauses.size <= most.clauses and clauses.sum(clause => clause.size) <= most.literals
+  }
+}
+
+pub spec fn is_within(predicted: Extent?, limit: Limit) -> Bool {
+  predicted is some(size) and size.clauses <= limit.clauses and size.literals <= limit.literals
 }
 
 // The number of literals in the circuit's negation normal form.
