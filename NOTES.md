@@ -4,6 +4,7 @@
 - **What does the size limit count?** SPEC.md doesn't say. Some systems cap the clauses and others the leaves, so a `Limit` has both, and a form has to meet both.
 - **Does the limit apply to a form with helpers?** Here it does, so no call returns more than its caller allowed. A caller who wants helpers well before that limit gives a second, smaller one.
 - **What is an or of ands with helpers?** No short one can force its helpers' values, as an and of ors can. So it comes with a definition for each helper, and the extension that's meant is the one that meets those definitions.
+- **Is an expansion too large if only a step on the way is?** Here it is, since the steps are what take the memory. An or of 14 pairs, and-ed with both conditions of its first pair, has a CNF of 2 clauses. But the or alone has 16,384, so under the default limit `to_cnf` refuses it, and `to_cnf_with_helpers` gives 14 helpers and 43 clauses.
 
 ## Rules that must always hold
 1. A form without helpers is true exactly when my formula is, under every assignment.
@@ -11,7 +12,8 @@
 3. I never get a form that's over my limit, or one that's cut short. I'm told that it's too large.
 4. The prediction is never too low, and if it's within my limit then the expansion succeeds.
 5. No clause that I get is absorbed by another, repeats a condition, or has one both ways.
-6. I only get helpers when the expansion is too large, and then the form grows in proportion to my formula.
+6. I only get helpers when `to_cnf` or `to_dnf` would refuse my formula, under the tighter of my limit and `expand_within`. That takes a form that passes that limit, or a step on the way that passes both it and the default one. So it never happens if the prediction is within that limit.
+7. A form with helpers grows in proportion to my formula: at most 12 literals for each condition that I wrote, or 4 for a DNF with its definitions.
 
 ## Other rules
 - Constants are folded away first, so a form contains one only if that's the whole form.

@@ -1,7 +1,8 @@
 import normalforms {
-  Cnf, Extent, Formula, Limit, Variable, predict, to_cnf, to_cnf_with_helpers, to_dnf,
+  Cnf, Extent, Formula, Limit, TooLarge, Variable, predict, to_cnf, to_cnf_with_helpers, to_dnf,
   to_dnf_with_helpers,
 }
+import random
 import ./samples {
   Letter, any_pair, assignment_count, conditions, extent_of, is_set, is_tidy, parity,
   random_formulas, truth_table,
@@ -102,6 +103,53 @@ test "a form that just fits has no helpers" {
     expect named_cnf.definitions.is_empty() and "{named_cnf.form}" == "{cnf}"
     expect named_dnf.definitions.is_empty() and "{named_dnf.form}" == "{dnf}"
   }
+}
+
+// Helpers are only for a formula that the plain call refuses, under the tighter of the two limits.
+fn check_need(formula: Formula<Letter>, limit: Limit, within: Limit) {
+  tighter = Limit {
+    clauses: min(limit.clauses, within.clauses),
+    literals: min(limit.literals, within.literals),
+  }
+
+  if plain_text(() => "{to_cnf(formula, tighter)}") is some(text) {
+    named = to_cnf_with_helpers(formula, limit, within)
+    expect named.definitions.is_empty() and "{named.form}" == text
+  }
+
+  if plain_text(() => "{to_dnf(formula, tighter)}") is some(text) {
+    named = to_dnf_with_helpers(formula, limit, within)
+    expect named.definitions.is_empty() and "{named.form}" == text
+  }
+}
+
+fn plain_text(expand: fn() -> Text fails TooLarge) -> Text? {
+  expand() catch _ { return none }
+}
+
+test "a formula that the plain call accepts gets the same form, and no helpers" {
+  var rng = random.new(6)
+  for formula in random_formulas(300, depth: 4) {
+    limits = List.filled_by(2, _ => Limit { clauses: rng.below(12), literals: rng.below(40) })
+    check_need(formula, limits[0], limits[1])
+  }
+}
+
+test "a step that's too large brings helpers, even if the form would have been small" {
+  // An or of 13 pairs expands within the default limit, and one of 14 doesn't.
+  (pair_count, within, helper_count, clause_count) = each(
+    (13, Limit { clauses: 2 }, 0, 2),
+    (14, Limit { clauses: 2 }, 14, 43),
+    (14, Limit { clauses: 16_383 }, 14, 43),
+    (14, Limit { clauses: 16_384 }, 0, 2),
+  )
+
+  formula: Formula<Int> = :all_of([any_pair(pair_count), :condition(0), :condition(1)])
+  limit = Limit { clauses: 20_000 }
+  cnf = to_cnf_with_helpers(formula, limit, within)
+  expect (cnf.definitions.size, cnf.form.clauses.size) == (helper_count, clause_count)
+  expect to_dnf_with_helpers(:negation(formula), limit, within).definitions.size == helper_count
+  expect (plain_text(() => "{to_cnf(formula, within)}") is none) == (helper_count > 0)
 }
 
 test "past the limit, each pair gets a helper" {
