@@ -3,6 +3,7 @@
 
 pub module
 
+import ./src/bulk { bulk_of }
 import ./src/circuit { Circuit }
 import ./src/expand { cnf_of, dnf_of }
 import ./src/forms
@@ -123,6 +124,17 @@ pub fn to_cnf_with_helpers<T: Owned + Copy + Key>(
     forms.is_tidy(result.form.clauses) and helpers.are_tidy(result.definitions)
   }
 
+  claim if growth.is_within(predict(formula).cnf, limit)
+      and growth.is_within(predict(formula).cnf, expand_within else limit) {
+    succeeds and result.definitions.is_empty()
+  }
+
+  spec most = helpers.cnf_allowance(formula.condition_count())
+  claim if most.fits(limit) { succeeds }
+  claim if succeeds and not result.definitions.is_empty() {
+    bulk_of(result.form.clauses).at_most(most)
+  }
+
   cnf_with_helpers(Circuit.of(formula), limit, limits.tighter(limit, expand_within else limit))
 }
 
@@ -145,9 +157,23 @@ pub fn to_dnf_with_helpers<T: Owned + Copy + Key>(
     }
   }
 
-  claim if succeeds { helpers.are_within(result.form, result.definitions, limit) }
+  claim if succeeds {
+    helpers.total_bulk(result.form, result.definitions).fits(limit)
+  }
+
   claim if succeeds {
     forms.is_tidy(result.form.terms) and helpers.are_tidy(result.definitions)
+  }
+
+  claim if growth.is_within(predict(formula).dnf, limit)
+      and growth.is_within(predict(formula).dnf, expand_within else limit) {
+    succeeds and result.definitions.is_empty()
+  }
+
+  spec most = helpers.dnf_allowance(formula.condition_count())
+  claim if most.fits(limit) { succeeds }
+  claim if succeeds and not result.definitions.is_empty() {
+    helpers.total_bulk(result.form, result.definitions).at_most(most)
   }
 
   dnf_with_helpers(Circuit.of(formula), limit, limits.tighter(limit, expand_within else limit))

@@ -14,7 +14,7 @@ pub type Circuit<T: Owned> =
 // whole does. Otherwise "huge or true" would be too large, although its prediction is tiny.
 pub fn Circuit.of<T: Owned + Copy>(formula: Formula<T>) -> Circuit<T> {
   claim every under: Assignment<T> { result.holds(under) == formula.holds(under) }
-  claim is_folded(result)
+  claim is_folded(result) and result.leaf_count() <= formula.condition_count()
 
   match formula {
     :condition(condition) => :input(condition)
@@ -45,6 +45,7 @@ pub fn Circuit.of<T: Owned + Copy>(formula: Formula<T>) -> Circuit<T> {
 pub fn negated<T: Owned>(take circuit: Circuit<T>) -> Circuit<T> {
   claim every under: Assignment<T> { result.holds(under) != (old circuit).holds(under) }
   claim if is_folded(old circuit) { is_folded(result) }
+  claim result.leaf_count() == (old circuit).leaf_count()
 
   match take circuit {
     :negation(inner) => inner
@@ -67,6 +68,8 @@ fn conjunction<T: Owned>(take parts: List<Circuit<T>>) -> Circuit<T> {
 
   claim if every part in old parts { is_folded(part) } { is_folded(result) }
 
+  claim result.leaf_count() <= (old parts).sum(part => part.leaf_count())
+
   var flat = List<Circuit<T>>()
   for at, part in take parts {
     invariant every under: Assignment<T> {
@@ -77,6 +80,9 @@ fn conjunction<T: Owned>(take parts: List<Circuit<T>>) -> Circuit<T> {
     invariant if every each in old parts { is_folded(each) } {
       every done in flat { is_reduced(done) }
     }
+
+    invariant flat.sum(done => done.leaf_count())
+      <= (old parts)[..at].sum(done => done.leaf_count())
 
     match take part {
       :negation(:all_of([])) => return constant(false)
@@ -136,5 +142,16 @@ pub spec fn is_reduced<T: Owned>(circuit: Circuit<T>) -> Bool {
     :negation(inner) => inner is not :negation(_) and is_reduced(inner)
     :all_of(parts) => parts.size >= 2 and every part in parts { is_reduced(part) }
     :xor(left, right) => is_reduced(left) and is_reduced(right)
+  }
+}
+
+pub spec fn Circuit.leaf_count(self) -> Int {
+  claim result >= 0
+
+  match self {
+    :input(_) => 1
+    :negation(inner) => inner.leaf_count()
+    :all_of(parts) => parts.sum(part => part.leaf_count())
+    :xor(left, right) => left.leaf_count() + right.leaf_count()
   }
 }

@@ -105,3 +105,16 @@ pub spec fn Formula.holds(self, under: Assignment<T>) -> Bool {
     :xor(left, right) => left.holds(under) != right.holds(under)
   }
 }
+
+// Counts a condition each time that it's written.
+pub spec fn Formula.condition_count(self) -> Int {
+  claim result >= 0
+
+  match self {
+    :condition(_) => 1
+    :constant(_) => 0
+    :negation(inner) => inner.condition_count()
+    :all_of(parts) | :any_of(parts) => parts.sum(part => part.condition_count())
+    :implies(left, right) | :xor(left, right) => left.condition_count() + right.condition_count()
+  }
+}

@@ -2,14 +2,15 @@
 
 part proofs/helpers
 
-import ./circuit { Circuit, negated }
+import ./bulk { Bulk, bulk_of, first_parts_bulk, full_bulk }
+import ./circuit { Circuit, is_folded, is_reduced, negated }
 import ./expand { cnf_of, dnf_of }
 import ./forms { Cnf, Dnf, is_tidy }
 import ./formula { Assignment }
 import ./limit { Limit, TooLarge, is_within }
 import ./naming {
-  Variable, agree, extends, extension, extension_obeys, is_ordered, obedient_agree, obeys,
-  name_subformulas, without_helpers,
+  Variable, agree, are_gates, gate_bulks, is_gate, leaves_saved, extends, extension,
+  extension_obeys, is_ordered, obedient_agree, obeys, name_subformulas, without_helpers,
 }
 
 // Helper n stands for definitions[n], which only mentions conditions and earlier helpers. If the
@@ -60,6 +61,16 @@ pub fn cnf_with_helpers<T: Owned + Copy + Key>(
     is_tidy(result.form.clauses) and are_tidy(result.definitions)
   }
 
+  claim if is_folded(circuit) and full_bulk(circuit, false).fits(plain_limit) {
+    succeeds and result.definitions.is_empty()
+  }
+
+  spec most = cnf_allowance(circuit.leaf_count())
+  claim if is_folded(circuit) and most.fits(limit) { succeeds }
+  claim if is_folded(circuit) and succeeds and not result.definitions.is_empty() {
+    bulk_of(result.form.clauses).at_most(most)
+  }
+
   if plain_cnf(circuit, plain_limit) is some(form) {
     proof met_once<T>([], [])
     return WithHelpers { form, definitions: [] }
@@ -75,15 +86,18 @@ pub fn cnf_with_helpers<T: Owned + Copy + Key>(
         == (root.holds(extended) and obeys(extended, circuits[..number]))
     }
 
+    invariant parts.size == number + 1 and identical(parts[0], root)
+    invariant every i in 0..number { is_tie(parts[i + 1], circuits[i]) }
+
     // It's tied both ways. One way would keep the formula satisfiable, but could leave a helper
     // free.
     parts.push(:negation(:xor(:input(:helper(number)), definition)))
   }
 
-  WithHelpers {
-    form: cnf_of(Circuit<Variable<T>>.all_of(parts), limit),
-    definitions: written_out(named.definitions),
-  }
+  proof if is_folded(circuit) { ties_are_small(parts, circuits, circuits.size) }
+  whole: Circuit<Variable<T>> = if parts.size == 1 { parts.remove(0) } else { :all_of(parts) }
+  prove if is_folded(circuit) { is_folded(whole) and full_bulk(whole, false).at_most(most) }
+  WithHelpers { form: cnf_of(whole, limit), definitions: written_out(named.definitions) }
 }
 
 pub fn dnf_with_helpers<T: Owned + Copy + Key>(
@@ -103,8 +117,17 @@ pub fn dnf_with_helpers<T: Owned + Copy + Key>(
     }
   }
 
-  claim if succeeds { are_within(result.form, result.definitions, limit) }
+  claim if succeeds { total_bulk(result.form, result.definitions).fits(limit) }
   claim if succeeds { is_tidy(result.form.terms) and are_tidy(result.definitions) }
+  claim if is_folded(old circuit) and full_bulk(old circuit, true).fits(plain_limit) {
+    succeeds and result.definitions.is_empty()
+  }
+
+  spec most = dnf_allowance((old circuit).leaf_count())
+  claim if is_folded(old circuit) and most.fits(limit) { succeeds }
+  claim if is_folded(old circuit) and succeeds and not result.definitions.is_empty() {
+    total_bulk(result.form, result.definitions).at_most(most)
+  }
 
   if plain_dnf(circuit, plain_limit) is some(form) {
     proof met_once<T>([], [])
@@ -112,16 +135,33 @@ pub fn dnf_with_helpers<T: Owned + Copy + Key>(
   }
 
   named = name_subformulas(negated(circuit), is_negated: true)
-  form = dnf_of(negated(named.root), limit)
+  spec root_bulk = full_bulk(named.root, false)
+  spec saved = leaves_saved(named.definitions)
+  proof if is_folded(old circuit) { gates_are_small(named.definitions) }
+  prove if is_folded(old circuit) {
+    saved >= 0
+      and root_bulk.clauses + 2 * saved <= most.clauses
+      and root_bulk.literals + 4 * saved <= most.literals
+  }
+
+  root = negated(named.root)
+  prove if is_folded(old circuit) { is_folded(root) and full_bulk(root, true) == root_bulk }
+  form = dnf_of(root, limit)
   definitions = written_out(named.definitions)
 
   // This form means nothing without its definitions, so they count towards the limit.
   limit.check(
     clauses: form.terms.size + definitions.sum(definition => definition.terms.size),
-    literals: form.literal_count() + definitions.sum(definition => definition.literal_count()),
+    literals: form.literal_count() + literal_count(definitions),
   )
 
   WithHelpers { form, definitions }
+}
+
+fn literal_count<T: Owned>(definitions: [Dnf<T>]) -> Int {
+  claim result == definitions.sum(dnf => dnf.terms.sum(term => term.size))
+
+  definitions.sum(definition => definition.literal_count())
 }
 
 fn written_out<T: Owned + Copy + Key>(
@@ -132,8 +172,14 @@ fn written_out<T: Owned + Copy + Key>(
   }
 
   claim if succeeds and is_ordered(circuits) { is_met_once(result) }
-  claim if succeeds { are_tidy(result) }
+  claim if succeeds { are_tidy(result) and result.size == circuits.size }
+  claim if are_gates(circuits) {
+    succeeds
+      and result.sum(dnf => dnf.terms.size) <= 2 * leaves_saved(circuits)
+      and result.sum(dnf => dnf.terms.sum(term => term.size)) <= 4 * leaves_saved(circuits)
+  }
 
+  proof if are_gates(circuits) { gates_are_small(circuits) }
   definitions = circuits.map(circuit => dnf_of(circuit, no_limit))
 
   prove if is_ordered(circuits) { is_met_once(definitions) } by { met_once(circuits, definitions) }
@@ -176,10 +222,26 @@ pub spec fn is_met_once<T: Owned>(definitions: [Dnf<Variable<T>>]) -> Bool {
     }
 }
 
-pub spec fn are_within<T: Owned>(form: Dnf<T>, definitions: [Dnf<T>], limit: Limit) -> Bool {
-  form.terms.size + definitions.sum(dnf => dnf.terms.size) <= limit.clauses
-    and form.terms.sum(term => term.size) + definitions.sum(dnf => dnf.terms.sum(term => term.size))
-      <= limit.literals
+// The size of an or of ands, along with its helpers' definitions.
+pub spec fn total_bulk<T: Owned>(form: Dnf<T>, definitions: [Dnf<T>]) -> Bulk {
+  bulk_of(form.terms).plus(Bulk {
+    clauses: definitions.sum(dnf => dnf.terms.size),
+    literals: definitions.sum(dnf => dnf.terms.sum(term => term.size)),
+  })
+}
+
+// The most that a form with helpers takes, for a formula with this many conditions. The one extra
+// clause is for a constant.
+pub spec fn cnf_allowance(conditions: Int) -> Bulk {
+  require conditions >= 0
+
+  Bulk { clauses: 4 * conditions + 1, literals: 12 * conditions }
+}
+
+pub spec fn dnf_allowance(conditions: Int) -> Bulk {
+  require conditions >= 0
+
+  Bulk { clauses: 2 * conditions + 1, literals: 4 * conditions }
 }
 
 pub spec fn are_tidy<T: Owned + Equal>(definitions: [Dnf<T>]) -> Bool {

@@ -1,9 +1,10 @@
 // Names subformulas with helper variables, so that what's left expands to a size that's linear in
 // the circuit's. This is Tseitin's transformation.
 
-part proofs/naming
+part proofs/naming, proofs/naming_sizes
 
-import ./circuit { Circuit, is_literal, negated_if }
+import ./bulk { Bulk, first_parts_bulk, full_bulk, one_clause }
+import ./circuit { Circuit, is_folded, is_reduced, is_literal, negated_if }
 import ./formula { Assignment }
 import ./growth { predict }
 
@@ -31,6 +32,7 @@ const harmless_growth = 2
 // negation.
 pub fn name_subformulas<T: Owned + Copy + Key>(circuit: Circuit<T>, is_negated: Bool) -> Named<T> {
   claim stands_for(result.root, circuit, result.definitions) and is_ordered(result.definitions)
+  claim if is_folded(circuit) { result.is_in_proportion_to(circuit) }
 
   // A set, so that a subformula that's repeated gets one helper.
   var definitions = Set<Circuit<Variable<T>>>()
@@ -40,6 +42,12 @@ pub fn name_subformulas<T: Owned + Copy + Key>(circuit: Circuit<T>, is_negated: 
       for at, part in parts {
         invariant named.size == at and is_ordered(definitions.keys())
         invariant every i in 0..at { stands_for(named[i], parts[i], definitions.keys()) }
+        invariant if is_folded(circuit) {
+          are_gates(definitions.keys())
+            and (every done in named { is_tame(done) })
+            and named.sum(done => done.leaf_count()) + leaves_saved(definitions.keys())
+              <= parts[..at].sum(done => done.leaf_count())
+        }
 
         spec before = definitions.keys()
         next = tamed(part, is_negated, edit definitions)
@@ -50,9 +58,20 @@ pub fn name_subformulas<T: Owned + Copy + Key>(circuit: Circuit<T>, is_negated: 
         named.push(next)
       }
 
+      proof if is_reduced(circuit) { all_tame(named, named.size) }
+      prove if is_reduced(circuit) { is_tame(Circuit<Variable<T>>.all_of(named)) }
       :all_of(named)
     }
     else => tamed(circuit, is_negated, edit definitions)
+  }
+
+  prove if is_reduced(circuit) { is_tame(root) and are_gates(definitions.keys()) }
+  prove if is_reduced(circuit) {
+    root.leaf_count() + leaves_saved(definitions.keys()) <= circuit.leaf_count()
+  }
+
+  prove if is_folded(circuit) and not is_reduced(circuit) {
+    same_shape(root, circuit) and definitions.size == 0
   }
 
   Named { root, definitions: definitions.into_list() }
@@ -60,6 +79,7 @@ pub fn name_subformulas<T: Owned + Copy + Key>(circuit: Circuit<T>, is_negated: 
 
 pub fn without_helpers<T: Owned + Copy>(circuit: Circuit<T>) -> Circuit<Variable<T>> {
   claim stands_for(result, circuit, [])
+  claim same_shape(result, circuit)
 
   match circuit {
     :input(condition) => :input(:condition(condition))
@@ -67,6 +87,7 @@ pub fn without_helpers<T: Owned + Copy>(circuit: Circuit<T>) -> Circuit<Variable
     :all_of(parts) => {
       same = parts.map(part => without_helpers(part))
       proof all_stand(same, parts, [])
+      proof same_bulks(same, parts, parts.size)
       :all_of(same)
     }
     :xor(left, right) => :xor(without_helpers(left), without_helpers(right))
@@ -80,12 +101,22 @@ fn tamed<T: Owned + Copy + Key>(
 ) -> Circuit<Variable<T>> {
   claim grew((old definitions).keys(), definitions.keys())
   claim stands_for(result, part, definitions.keys())
+  claim if is_reduced(part) {
+    is_tame(result) and keeps_leaves(part, (old definitions).keys(), result, definitions.keys())
+  }
+
+  claim if is_folded(part) and not is_reduced(part) {
+    same_shape(result, part) and definitions.size == (old definitions).size
+  }
 
   if predict(part).cnf is some(size) and size.literals <= harmless_growth * input_count(part) {
+    proof if is_reduced(part) { has_no_empty_clause(part) }
     return without_helpers(part)
   }
 
-  with_parts_named(part, is_negated, edit definitions)
+  named = with_parts_named(part, is_negated, edit definitions)
+  proof if is_gate(named) { gate_bulks(named) }
+  named
 }
 
 // Keeps the circuit's outermost operator, and replaces each of its parts with a literal.
@@ -96,6 +127,11 @@ fn with_parts_named<T: Owned + Copy + Key>(
 ) -> Circuit<Variable<T>> {
   claim grew((old definitions).keys(), definitions.keys())
   claim stands_for(result, circuit, definitions.keys())
+  claim if is_reduced(circuit) {
+    (is_literal(result) or is_gate(result))
+      and (result is :negation(_)) == (circuit is :negation(_))
+      and keeps_leaves(circuit, (old definitions).keys(), result, definitions.keys())
+  }
 
   match circuit {
     :input(condition) => :input(:condition(condition))
@@ -104,6 +140,12 @@ fn with_parts_named<T: Owned + Copy + Key>(
       var named = List<Circuit<Variable<T>>>()
       for at, part in parts {
         invariant named.size == at and grew((old definitions).keys(), definitions.keys())
+        invariant if is_reduced(circuit) {
+          (every done in named { is_literal(done) })
+            and (if are_gates((old definitions).keys()) { are_gates(definitions.keys()) })
+            and named.sum(done => done.leaf_count()) + leaves_saved(definitions.keys())
+              <= parts[..at].sum(done => done.leaf_count()) + leaves_saved((old definitions).keys())
+        }
 
         spec before = definitions.keys()
         next = literal_for(part, is_negated, edit definitions)
@@ -132,11 +174,16 @@ fn literal_for<T: Owned + Copy + Key>(
 ) -> Circuit<Variable<T>> {
   claim grew((old definitions).keys(), definitions.keys())
   claim stands_for(result, circuit, definitions.keys())
+  claim if is_reduced(circuit) {
+    is_literal(result)
+      and keeps_leaves(circuit, (old definitions).keys(), result, definitions.keys())
+  }
 
   gate = with_parts_named(circuit, is_negated, edit definitions)
   if is_literal(gate) { return gate }
 
   definition = negated_if(is_negated, gate)
+  proof if is_gate(definition) { gate_bulks(definition) }
   number = definitions.position(definition) else definitions.size
   spec before = definitions.keys()
   definitions.put(definition)
@@ -145,6 +192,8 @@ fn literal_for<T: Owned + Copy + Key>(
 }
 
 fn input_count<T: Owned>(circuit: Circuit<T>) -> Int {
+  claim result == circuit.leaf_count()
+
   match circuit {
     :input(_) => 1
     :negation(inner) => input_count(inner)
@@ -216,4 +265,65 @@ spec fn grew<T: Owned>(before: [Circuit<Variable<T>>], after: [Circuit<Variable<
   before.size <= after.size
     and (every i in 0..before.size { identical(before[i], after[i]) })
     and if is_ordered(before) { is_ordered(after) }
+}
+
+// Whether the leaves were only shared out, between a root that hardly grows and single operators.
+pub spec fn Named.is_in_proportion_to(self, circuit: Circuit<T>) -> Bool {
+  are_gates(@definitions)
+    and @root.leaf_count() + leaves_saved(@definitions) <= circuit.leaf_count()
+    and (is_tame(@root)
+      or (@definitions.is_empty()
+        and is_folded(@root)
+        and full_bulk(@root, false).at_most(one_clause(0))))
+}
+
+// Whether the circuit's and of ors has at most twice as many clauses, and literals, as it has
+// leaves.
+pub spec fn is_tame<T: Owned>(circuit: Circuit<T>) -> Bool {
+  most = 2 * circuit.leaf_count()
+  is_reduced(circuit) and full_bulk(circuit, false).at_most(Bulk { clauses: most, literals: most })
+}
+
+// Whether the circuit is one operator over literals, or the negation of one.
+pub spec fn is_gate<T: Owned>(circuit: Circuit<T>) -> Bool {
+  if circuit is :negation(inner) { is_operator(inner) } else { is_operator(circuit) }
+}
+
+spec fn is_operator<T: Owned>(circuit: Circuit<T>) -> Bool {
+  match circuit {
+    :all_of(parts) => parts.size >= 2 and every part in parts { is_literal(part) }
+    :xor(left, right) => is_literal(left) and is_literal(right)
+    else => false
+  }
+}
+
+pub spec fn are_gates<T: Owned>(definitions: [Circuit<T>]) -> Bool {
+  every definition in definitions { is_gate(definition) }
+}
+
+// A helper is one leaf, in place of all of its definition's.
+pub spec fn leaves_saved<T: Owned>(definitions: [Circuit<T>]) -> Int {
+  definitions.sum(definition => definition.leaf_count() - 1)
+}
+
+// Whether naming `circuit` only added gates, and made no new leaves except one for each of those.
+spec fn keeps_leaves<T: Owned>(
+  circuit: Circuit<T>,
+  before: [Circuit<Variable<T>>],
+  named: Circuit<Variable<T>>,
+  after: [Circuit<Variable<T>>],
+) -> Bool {
+  (if are_gates(before) { are_gates(after) })
+    and named.leaf_count() + leaves_saved(after) <= circuit.leaf_count() + leaves_saved(before)
+}
+
+// Whether two circuits are alike in all that decides their sizes.
+pub spec fn same_shape<T: Owned>(a: Circuit<Variable<T>>, b: Circuit<T>) -> Bool {
+  a.leaf_count() == b.leaf_count()
+    and (a is :negation(_)) == (b is :negation(_))
+    and (a is :all_of([])) == (b is :all_of([]))
+    and is_reduced(a) == is_reduced(b)
+    and is_folded(a) == is_folded(b)
+    and full_bulk(a, false) == full_bulk(b, false)
+    and full_bulk(a, true) == full_bulk(b, true)
 }
