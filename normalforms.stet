@@ -108,6 +108,11 @@ pub fn to_cnf_with_helpers<T: Owned + Copy + Key>(
 ) -> CnfWithHelpers<T> fails TooLarge {
   claim terminates
   claim if succeeds { helpers.is_met_once(result.definitions) }
+  claim if succeeds { helpers.are_in_order(result.definitions) }
+  claim if succeeds {
+    helpers.have_helpers_below(result.form.clauses, result.definitions.size)
+  }
+
   claim if succeeds {
     every under: Assignment<T> {
       every extended: Assignment<Variable<T>> {
@@ -147,6 +152,11 @@ pub fn to_dnf_with_helpers<T: Owned + Copy + Key>(
 ) -> DnfWithHelpers<T> fails TooLarge {
   claim terminates
   claim if succeeds { helpers.is_met_once(result.definitions) }
+  claim if succeeds { helpers.are_in_order(result.definitions) }
+  claim if succeeds {
+    helpers.have_helpers_below(result.form.terms, result.definitions.size)
+  }
+
   claim if succeeds {
     every under: Assignment<T> {
       every extended: Assignment<Variable<T>> {

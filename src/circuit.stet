@@ -46,6 +46,9 @@ pub fn negated<T: Owned>(take circuit: Circuit<T>) -> Circuit<T> {
   claim every under: Assignment<T> { result.holds(under) != (old circuit).holds(under) }
   claim if is_folded(old circuit) { is_folded(result) }
   claim result.leaf_count() == (old circuit).leaf_count()
+  claim every condition: T {
+    result.mentions(condition) == (old circuit).mentions(condition)
+  }
 
   match take circuit {
     :negation(inner) => inner
@@ -153,5 +156,14 @@ pub spec fn Circuit.leaf_count(self) -> Int {
     :negation(inner) => inner.leaf_count()
     :all_of(parts) => parts.sum(part => part.leaf_count())
     :xor(left, right) => left.leaf_count() + right.leaf_count()
+  }
+}
+
+pub spec fn Circuit.mentions(self, condition: T) -> Bool {
+  match self {
+    :input(own) => identical(own, condition)
+    :negation(inner) => inner.mentions(condition)
+    :all_of(parts) => any part in parts { part.mentions(condition) }
+    :xor(left, right) => left.mentions(condition) or right.mentions(condition)
   }
 }

@@ -23,6 +23,7 @@ pub fn cnf_of<T: Owned + Copy + Key>(circuit: Circuit<T>, limit: Limit) -> Cnf<T
 
   claim if succeeds { is_within(result.clauses, limit) }
   claim if succeeds { is_tidy(result.clauses) }
+  claim if succeeds { come_from(result.clauses, circuit) }
   claim if succeeds { bulk_of(result.clauses).at_most(full_bulk(circuit, false)) }
   claim if is_folded(circuit) and full_bulk(circuit, false).fits(limit) { succeeds }
 
@@ -60,6 +61,7 @@ pub fn dnf_of<T: Owned + Copy + Key>(take circuit: Circuit<T>, limit: Limit) -> 
 
   claim if succeeds { is_within(result.terms, limit) }
   claim if succeeds { is_tidy(result.terms) }
+  claim if succeeds { come_from(result.terms, old circuit) }
   claim if succeeds { bulk_of(result.terms).at_most(full_bulk(old circuit, true)) }
   claim if is_folded(old circuit) and full_bulk(old circuit, true).fits(limit) { succeeds }
 
@@ -85,6 +87,11 @@ fn negate_each<T: Owned>(edit literals: List<Literal<T>>) {
 
 // A condition's number is its position in the set, so literals sort in order of first appearance.
 fn gather_conditions<T: Owned + Copy + Key>(circuit: Circuit<T>, edit conditions: Set<T>) {
+  claim every condition in conditions.keys() {
+    circuit.mentions(condition)
+      or any known in (old conditions).keys() { identical(known, condition) }
+  }
+
   match circuit {
     :input(condition) => conditions.add(condition)
     :negation(inner) => gather_conditions(inner, edit conditions)
@@ -313,6 +320,13 @@ spec fn SidesOfAnd.say(self, value: Bool, values: Values) -> Bool {
 spec fn literals_hold<T: Owned>(parts: [Circuit<T>], under: Assignment<T>) -> Bool {
   every part in parts {
     if is_literal(part) { part.holds(under) }
+  }
+}
+
+// Whether the lists only have conditions that the circuit has.
+pub spec fn come_from<T: Owned>(lists: [List<Literal<T>>], circuit: Circuit<T>) -> Bool {
+  every list in lists {
+    every literal in list { circuit.mentions(literal.condition) }
   }
 }
 

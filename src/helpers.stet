@@ -4,13 +4,13 @@ part proofs/helpers
 
 import ./bulk { Bulk, bulk_of, first_parts_bulk, full_bulk }
 import ./circuit { Circuit, is_folded, is_reduced, negated }
-import ./expand { cnf_of, dnf_of }
-import ./forms { Cnf, Dnf, is_tidy }
+import ./expand { cnf_of, come_from, dnf_of }
+import ./forms { Cnf, Dnf, Literal, is_tidy }
 import ./formula { Assignment }
 import ./limit { Limit, TooLarge, is_within }
 import ./naming {
   Variable, agree, are_gates, gate_bulks, is_gate, leaves_saved, extends, extension,
-  extension_obeys, is_ordered, obedient_agree, obeys, name_subformulas, without_helpers,
+  extension_obeys, is_ordered, needs_only, obedient_agree, obeys, name_subformulas, without_helpers,
 }
 
 // Helper n stands for definitions[n], which only mentions conditions and earlier helpers. If the
@@ -19,6 +19,7 @@ pub type WithHelpers<Form: Owned, T: Owned> {
   pub readonly form: Form,
   pub readonly definitions: List<Dnf<Variable<T>>>,
 }
+  claim are_in_order(@definitions)
 
 // A definition is one operator, so it's at most twice as large as that was in the formula.
 const no_limit = Limit { clauses: 1 << 56, literals: 1 << 56 }
@@ -58,6 +59,10 @@ pub fn cnf_with_helpers<T: Owned + Copy + Key>(
 
   claim if succeeds { is_within(result.form.clauses, limit) }
   claim if succeeds {
+    have_helpers_below(result.form.clauses, result.definitions.size)
+  }
+
+  claim if succeeds {
     is_tidy(result.form.clauses) and are_tidy(result.definitions)
   }
 
@@ -88,6 +93,11 @@ pub fn cnf_with_helpers<T: Owned + Copy + Key>(
 
     invariant parts.size == number + 1 and identical(parts[0], root)
     invariant every i in 0..number { is_tie(parts[i + 1], circuits[i]) }
+    invariant every part in parts {
+      every helper: Size {
+        if part.mentions(:helper(helper)) { helper < circuits.size }
+      }
+    }
 
     // It's tied both ways. One way would keep the formula satisfiable, but could leave a helper
     // free.
@@ -118,6 +128,10 @@ pub fn dnf_with_helpers<T: Owned + Copy + Key>(
   }
 
   claim if succeeds { total_bulk(result.form, result.definitions).fits(limit) }
+  claim if succeeds {
+    have_helpers_below(result.form.terms, result.definitions.size)
+  }
+
   claim if succeeds { is_tidy(result.form.terms) and are_tidy(result.definitions) }
   claim if is_folded(old circuit) and full_bulk(old circuit, true).fits(plain_limit) {
     succeeds and result.definitions.is_empty()
@@ -171,7 +185,7 @@ fn written_out<T: Owned + Copy + Key>(
     every extended: Assignment<Variable<T>> { meets(extended, result) == obeys(extended, circuits) }
   }
 
-  claim if succeeds and is_ordered(circuits) { is_met_once(result) }
+  claim if succeeds and is_ordered(circuits) { is_met_once(result) and are_in_order(result) }
   claim if succeeds { are_tidy(result) and result.size == circuits.size }
   claim if are_gates(circuits) {
     succeeds
@@ -246,4 +260,17 @@ pub spec fn dnf_allowance(conditions: Int) -> Bulk {
 
 pub spec fn are_tidy<T: Owned + Equal>(definitions: [Dnf<T>]) -> Bool {
   every definition in definitions { is_tidy(definition.terms) }
+}
+
+// Whether each definition only mentions conditions and earlier helpers.
+pub spec fn are_in_order<T: Owned>(definitions: [Dnf<Variable<T>>]) -> Bool {
+  every number, definition in definitions { have_helpers_below(definition.terms, number) }
+}
+
+pub spec fn have_helpers_below<T: Owned>(lists: [List<Literal<Variable<T>>>], count: Int) -> Bool {
+  every list in lists {
+    every literal in list {
+      if literal.condition is :helper(number) { number < count }
+    }
+  }
 }

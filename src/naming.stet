@@ -236,13 +236,17 @@ pub spec fn is_ordered<T: Owned>(definitions: [Circuit<Variable<T>>]) -> Bool {
   every number in 0..definitions.size { needs_only(definitions[number], number) }
 }
 
-// Whether the conditions and the first `count` helpers decide the circuit's value.
+// Whether the circuit only mentions conditions and the first `count` helpers, so those decide its
+// value.
 pub spec fn needs_only<T: Owned>(circuit: Circuit<Variable<T>>, count: Int) -> Bool {
-  every a: Assignment<Variable<T>> {
-    every b: Assignment<Variable<T>> {
-      if agree(a, b, count) { circuit.holds(a) == circuit.holds(b) }
+  (every number: Size {
+    if circuit.mentions(:helper(number)) { number < count }
+  })
+    and every a: Assignment<Variable<T>> {
+      every b: Assignment<Variable<T>> {
+        if agree(a, b, count) { circuit.holds(a) == circuit.holds(b) }
+      }
     }
-  }
 }
 
 // Whether `named` has the value of `circuit` wherever the definitions are obeyed.
