@@ -19,21 +19,39 @@ pub fn Cnf.literal_count(self) -> Int { @clauses.sum(clause => clause.size) }
 
 pub fn Dnf.literal_count(self) -> Int { @terms.sum(term => term.size) }
 
-pub fn Literal.evaluate(self, is_true: fn(T) -> Bool) -> Bool { is_true(@condition) != @is_negated }
+pub fn Literal.evaluate(self, is_true: fn(T) -> Bool) -> Bool {
+  claim every under: Assignment<T> {
+    if is_true(@condition) == under.has(@condition) { result == @holds(under) }
+  }
+
+  is_true(@condition) != @is_negated
+}
 
 pub fn Cnf.evaluate(self, is_true: fn(T) -> Bool) -> Bool {
+  claim every under: Assignment<T> {
+    if agrees_on(@clauses, under, is_true) { result == @holds(under) }
+  }
+
   @clauses.all(clause => clause.any(literal => literal.evaluate(is_true)))
 }
 
 pub fn Dnf.evaluate(self, is_true: fn(T) -> Bool) -> Bool {
+  claim every under: Assignment<T> {
+    if agrees_on(@terms, under, is_true) { result == @holds(under) }
+  }
+
   @terms.any(term => term.all(literal => literal.evaluate(is_true)))
 }
 
 pub fn Literal.to_formula<T: Owned + Copy>(self) -> Formula<T> {
+  claim every under: Assignment<T> { result.holds(under) == @holds(under) }
+
   if @is_negated { :negation(:condition(@condition)) } else { :condition(@condition) }
 }
 
 pub fn Nnf.to_formula<T: Owned + Copy>(self) -> Formula<T> {
+  claim every under: Assignment<T> { result.holds(under) == @holds(under) }
+
   match self {
     :literal(literal) => literal.to_formula()
     :all_of(parts) => :all_of(parts.map(part => part.to_formula()))
@@ -42,10 +60,14 @@ pub fn Nnf.to_formula<T: Owned + Copy>(self) -> Formula<T> {
 }
 
 pub fn Cnf.to_formula<T: Owned + Copy>(self) -> Formula<T> {
+  claim every under: Assignment<T> { result.holds(under) == @holds(under) }
+
   :all_of(@clauses.map(clause => :any_of(clause.map(literal => literal.to_formula()))))
 }
 
 pub fn Dnf.to_formula<T: Owned + Copy>(self) -> Formula<T> {
+  claim every under: Assignment<T> { result.holds(under) == @holds(under) }
+
   :any_of(@terms.map(term => :all_of(term.map(literal => literal.to_formula()))))
 }
 
@@ -63,6 +85,18 @@ Cnf<T: Owned + Copy + Shown> is Shown {
 
 Dnf<T: Owned + Copy + Shown> is Shown {
   fn text(self) -> Text { "{@to_formula()}" }
+}
+
+// Whether the test gives each condition in the lists the value that the assignment does. It needn't
+// have an answer for others, such as a helper that isn't defined.
+pub spec fn agrees_on<T: Owned>(
+  lists: [List<Literal<T>>],
+  under: Assignment<T>,
+  is_true: fn(T) -> Bool,
+) -> Bool {
+  every list in lists {
+    every literal in list { is_true(literal.condition) == under.has(literal.condition) }
+  }
 }
 
 // Whether no list has a condition twice, either way round, and none has all of another's literals.

@@ -13,12 +13,28 @@ pub type Formula<T: Owned> =
 
 // Says whether the formula holds, given a way to test each condition.
 pub fn Formula.evaluate(self, is_true: fn(T) -> Bool) -> Bool {
+  claim every under: Assignment<T> {
+    if is_given_by(under, is_true) { result == @holds(under) }
+  }
+
   match self {
     :condition(condition) => is_true(condition)
     :constant(value) => value
     :negation(inner) => not inner.evaluate(is_true)
-    :all_of(parts) => parts.all(part => part.evaluate(is_true))
-    :any_of(parts) => parts.any(part => part.evaluate(is_true))
+    :all_of(parts) => {
+      for part in parts {
+        if not part.evaluate(is_true) { return false }
+      }
+
+      true
+    }
+    :any_of(parts) => {
+      for part in parts {
+        if part.evaluate(is_true) { return true }
+      }
+
+      false
+    }
     :implies(premise, conclusion) => not premise.evaluate(is_true) or conclusion.evaluate(is_true)
     :xor(left, right) => left.evaluate(is_true) != right.evaluate(is_true)
   }
@@ -92,6 +108,10 @@ pub spec data Assignment<T: Exact> { true_conditions: List<T> }
 pub spec fn Assignment.has<T: Exact>(self, condition: T) -> Bool {
   opaque
   any listed in @true_conditions { identical(listed, condition) }
+}
+
+pub spec fn is_given_by<T: Owned>(under: Assignment<T>, is_true: fn(T) -> Bool) -> Bool {
+  every condition: T { is_true(condition) == under.has(condition) }
 }
 
 pub spec fn Formula.holds(self, under: Assignment<T>) -> Bool {

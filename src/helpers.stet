@@ -26,8 +26,19 @@ const no_limit = Limit { clauses: 1 << 56, literals: 1 << 56 }
 
 // Extends an assignment of the conditions, by giving each helper the value of its definition.
 pub fn WithHelpers.helper_values(self, is_true: fn(T) -> Bool) -> List<Bool> {
+  claim never panics
+  claim result.size == @definitions.size
+  claim every extended: Assignment<Variable<T>> {
+    if is_met_by(extended, @definitions, is_true) { has_helper_values(extended, result) }
+  }
+
   var values = List<Bool>()
-  for definition in @definitions {
+  for at, definition in @definitions {
+    invariant values.size == at
+    invariant every extended: Assignment<Variable<T>> {
+      if is_met_by(extended, @definitions, is_true) { has_helper_values(extended, values) }
+    }
+
     value = definition.evaluate(variable => match variable {
       :condition(condition) => is_true(condition)
       :helper(number) => values[number]
@@ -272,5 +283,22 @@ pub spec fn have_helpers_below<T: Owned>(lists: [List<Literal<Variable<T>>>], co
     every literal in list {
       if literal.condition is :helper(number) { number < count }
     }
+  }
+}
+
+// Whether the assignment gives each condition the value that `is_true` does, and meets the
+// definitions.
+pub spec fn is_met_by<T: Owned>(
+  extended: Assignment<Variable<T>>,
+  definitions: [Dnf<Variable<T>>],
+  is_true: fn(T) -> Bool,
+) -> Bool {
+  (every condition: T { extended.has(:condition(condition)) == is_true(condition) })
+    and meets(extended, definitions)
+}
+
+pub spec fn has_helper_values<T: Owned>(extended: Assignment<Variable<T>>, values: [Bool]) -> Bool {
+  every number: Size {
+    if number < values.size { values[number] == extended.has(:helper(number)) }
   }
 }

@@ -1,0 +1,84 @@
+// This file is only here for its proofs. The package's claims speak of `holds` and `meets`, which
+// nobody can call, so these laws say the same with the calls that a user makes.
+
+import ./normalforms {
+  Formula, Limit, Variable, to_cnf, to_cnf_with_helpers, to_dnf, to_dnf_with_helpers, to_nnf,
+}
+import ./src/formula { Assignment }
+import ./src/helpers { has_helper_values, is_met_by }
+
+// In each law, the conditions in `true_ones` are true and all others are false.
+fn value_of(formula: Formula<Text>, true_ones: List<Text>) -> Bool {
+  claim result == formula.holds(Assignment { true_conditions: true_ones })
+
+  formula.evaluate(condition => true_ones.has(condition))
+}
+
+pub fn nnf_agrees(formula: Formula<Text>, limit: Limit, true_ones: List<Text>) -> Bool {
+  claim if succeeds { result }
+
+  value_of(to_nnf(formula, limit).to_formula(), true_ones) == value_of(formula, true_ones)
+}
+
+pub fn cnf_agrees(formula: Formula<Text>, limit: Limit, true_ones: List<Text>) -> Bool {
+  claim if succeeds { result }
+
+  (cnf, expected) = (to_cnf(formula, limit), value_of(formula, true_ones))
+  cnf.evaluate(condition => true_ones.has(condition)) == expected
+    and value_of(cnf.to_formula(), true_ones) == expected
+}
+
+pub fn dnf_agrees(formula: Formula<Text>, limit: Limit, true_ones: List<Text>) -> Bool {
+  claim if succeeds { result }
+
+  (dnf, expected) = (to_dnf(formula, limit), value_of(formula, true_ones))
+  dnf.evaluate(condition => true_ones.has(condition)) == expected
+    and value_of(dnf.to_formula(), true_ones) == expected
+}
+
+pub fn cnf_with_helpers_agrees(
+  formula: Formula<Text>,
+  limit: Limit,
+  within: Limit?,
+  true_ones: List<Text>,
+) -> Bool {
+  claim if succeeds { result }
+
+  named = to_cnf_with_helpers(formula, limit, within)
+  values = named.helper_values(condition => true_ones.has(condition))
+  value = named.form.evaluate(variable => is_true(variable, true_ones, values))
+  prove every extended: Assignment<Variable<Text>> {
+    if is_met_by(extended, named.definitions, condition => true_ones.has(condition)) {
+      has_helper_values(extended, values) and value == named.form.holds(extended)
+    }
+  }
+
+  value == value_of(formula, true_ones)
+}
+
+pub fn dnf_with_helpers_agrees(
+  formula: Formula<Text>,
+  limit: Limit,
+  within: Limit?,
+  true_ones: List<Text>,
+) -> Bool {
+  claim if succeeds { result }
+
+  named = to_dnf_with_helpers(formula, limit, within)
+  values = named.helper_values(condition => true_ones.has(condition))
+  value = named.form.evaluate(variable => is_true(variable, true_ones, values))
+  prove every extended: Assignment<Variable<Text>> {
+    if is_met_by(extended, named.definitions, condition => true_ones.has(condition)) {
+      has_helper_values(extended, values) and value == named.form.holds(extended)
+    }
+  }
+
+  value == value_of(formula, true_ones)
+}
+
+fn is_true(variable: Variable<Text>, true_ones: List<Text>, helper_values: [Bool]) -> Bool {
+  match variable {
+    :condition(condition) => true_ones.has(condition)
+    :helper(number) => helper_values[number]
+  }
+}
