@@ -38,8 +38,19 @@ test "a product of 100 million clauses is given up early" {
   )
 }
 
+test "clauses that come one at a time are refused at the first sweep past the room" {
+  var conjunction = Conjunction.new(Limit { clauses: 1000 })
+  for clause in singles(0, first_sweep) { conjunction.add(clause) }
+  expect conjunction.add([1]) fails :too_many_clauses(1000)
+}
+
 test "what both sides share isn't multiplied out" {
   expect product(singles(0, 9999), singles(1, 9999), Limit {}).size == 9999
+}
+
+test "a side that follows from the other is the whole product" {
+  expect product([[0, 2]], [[0], [4]], Limit { clauses: 1, literals: 2 }) == [[0, 2]]
+  expect product([[0], [4]], [[0, 2]], Limit { clauses: 1, literals: 2 }) == [[0, 2]]
 }
 
 test "repeated clauses don't use up the room, or the memory" {

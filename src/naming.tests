@@ -24,6 +24,11 @@ test "each nested operator gets a helper, innermost first" {
   ]
 }
 
+test "so does each side of an exclusive-or, as it's written" {
+  expect described(:xor(:all_of([a, b]), :any_of([c, d])))
+    == ["(#0 and not #1) or (not #0 and #1)", "a and b", "c or d"]
+}
+
 test "a repeated subformula gets one helper" {
   pair: Formula<Char> = :all_of([a, b])
   expect described(:any_of([pair, :all_of([c, d]), pair]))
