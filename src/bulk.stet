@@ -77,11 +77,6 @@ pub proof fn has_clauses<T: Owned>(circuit: Circuit<T>) {
       prove every count in 1..parts.size + 1 {
         first_parts_bulk(parts, count, false).clauses >= 1
           and first_parts_bulk(parts, count, true).clauses >= 1
-      } by {
-        times_covers_both(
-          first_parts_bulk(parts, count - 1, true),
-          full_bulk(parts[count - 1], true),
-        )
       }
     }
     :xor(left, right) => {

@@ -48,7 +48,6 @@ pub fn merged(left: [Code], right: [Code]) -> Clause? {
   var codes = List<Code>(), i = 0, j = 0
   codes.reserve(left.size + right.size)
   while i < left.size and j < right.size {
-    invariant 0 <= i <= left.size and 0 <= j <= right.size and codes.size <= i + j
     invariant if is_rising(left) and is_rising(right) {
       is_rising(codes) and all_below(codes, left, i) and all_below(codes, right, j)
     }
@@ -96,7 +95,6 @@ pub fn without_absorbed(take clauses: List<Clause>) -> List<Clause> {
     }
   }
 
-  prove are_distinct(kept)
   proof if are_rising(clauses) { only_shorter_absorb(kept) }
   kept
 }

@@ -3,10 +3,10 @@
 
 part proofs/combine
 
-import ./bulk { Bulk, bulk_of, one_clause, times_covers_both, times_keeps_order }
+import ./bulk { Bulk, bulk_of, one_clause, times_keeps_order }
 import ./clause {
-  Clause, Code, Values, all_hold, any_holds, are_rising, is_rising, none_absorbed, clause_of,
-  has_subset, merged, without_absorbed,
+  Clause, Code, Values, all_hold, any_holds, are_rising, clause_of, has_subset, is_rising, merged,
+  none_absorbed, without_absorbed,
 }
 import ./limit { Limit, TooLarge }
 
@@ -117,7 +117,6 @@ pub fn Disjunction.add(edit self, clauses: [Clause]) fails TooLarge {
   }
 
   if clauses is [only] {
-    proof times_one_clause(bulk_of(@clauses), @pending.size, only.size)
     @pending.extend(only)
   } else {
     @flush()
@@ -173,16 +172,14 @@ pub fn product(left: [Clause], right: [Clause], room: Limit) -> List<Clause> fai
   }
 
   var all = Conjunction.new(room)
-  proof times_covers_both(bulk_of(left), bulk_of(right))
   rows = pass_shared(left, right, edit all)
 
   // All of `left` follows from `right`, which would only add clauses that are absorbed.
   if rows.is_empty() { return all.finish() }
 
-  proof sharing_saves(bulk_of(left), bulk_of(right), all.bulk(), bulk_of(rows))
   spec left_shared = all.bulk()
   columns = pass_shared(right, left, edit all)
-  proof sharing_saves_all(
+  proof sharing_saves(
     bulk_of(left),
     bulk_of(right),
     left_shared,
@@ -246,7 +243,6 @@ fn pass_shared(clauses: [Clause], others: [Clause], edit all: Conjunction) -> Li
   for at, clause in clauses {
     invariant all.room == (old all).room and bulk_of(rest).at_most(bulk_of(clauses[..at]))
     invariant all.bulk().plus(bulk_of(rest)).at_most((old all).bulk().plus(bulk_of(clauses[..at])))
-    invariant if others.is_empty() { all.bulk() == (old all).bulk() }
 
     if has_subset(others, clause, clause.size) { all.add(clause) } else { rest.push(clause) }
   }

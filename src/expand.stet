@@ -4,15 +4,14 @@ part proofs/expand
 
 import ./bulk {
   Bulk, bulk_of, first_parts_bulk, full_bulk, has_clauses, one_clause, times_covers_both,
-  times_keeps_order,
 }
-import ./circuit { Circuit, is_folded, is_reduced, is_literal, negated }
+import ./circuit { Circuit, is_folded, is_literal, is_reduced, negated }
 import ./clause {
-  Clause, Values, all_hold, absorbs, any_holds, are_rising, is_rising, none_absorbed, code_holds,
-  code_of, is_negated, number_of,
+  Clause, Values, absorbs, all_hold, any_holds, are_rising, code_of, is_negated, none_absorbed,
+  number_of,
 }
 import ./combine { Conjunction, Disjunction, product }
-import ./forms { Cnf, Dnf, Literal, has_no_repeat, is_part_of, is_tidy }
+import ./forms { Cnf, Dnf, Literal, is_part_of, is_tidy }
 import ./formula { Assignment }
 import ./limit { Limit, TooLarge, is_within }
 
@@ -190,8 +189,11 @@ fn expand<T: Owned + Copy + Key>(
       sides.finish()
     }
     :xor(left, right) => {
+      // Both sides of each part are needed, and none of the four is larger than the whole.
       proof if has_room { xor_covers_parts(left, right, wanted, room) }
       (a, b) = (expand(left, both, conditions, room), expand(right, both, conditions, room))
+
+      // Dropping clauses from the parts can only make their products smaller.
       proof xor_keeps_order(a, b, left, right)
       sides_of_xor(a, b, wanted, room)
     }

@@ -1,7 +1,7 @@
 // Works out how large a formula's normal forms can get, without building them.
 
 import ./bulk { Bulk, first_parts_bulk, full_bulk, has_clauses, times_covers_both }
-import ./circuit { Circuit, is_folded, is_reduced }
+import ./circuit { Circuit, is_folded }
 import ./limit { Limit }
 
 // The size of a flat form. The terms of an or of ands count as its clauses, and a literal counts
@@ -35,7 +35,6 @@ pub fn predict<T: Owned>(circuit: Circuit<T>) -> Prediction {
 
         invariant if is_folded(circuit) { first_parts_bulk(parts, at, true).clauses >= 1 }
 
-        proof if is_folded(circuit) { has_clauses(part) }
         proof times_covers_both(first_parts_bulk(parts, at, true), full_bulk(part, true))
         whole = whole.and_also(predict(part))
       }

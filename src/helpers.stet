@@ -4,13 +4,13 @@ part proofs/helpers
 
 import ./bulk { Bulk, bulk_of, first_parts_bulk, full_bulk }
 import ./circuit { Circuit, is_folded, is_reduced, negated }
-import ./expand { cnf_of, come_from, dnf_of }
+import ./expand { cnf_of, dnf_of }
 import ./forms { Cnf, Dnf, Literal, is_tidy }
 import ./formula { Assignment }
 import ./limit { Limit, TooLarge, is_within }
 import ./naming {
-  Variable, agree, are_gates, gate_bulks, is_gate, leaves_saved, extends, extension,
-  extension_obeys, is_ordered, needs_only, obedient_agree, obeys, name_subformulas, without_helpers,
+  Variable, agree, are_gates, extends, extension_obeys, gate_bulks, is_ordered, leaves_saved,
+  name_subformulas, obedient_agree, obeys, without_helpers,
 }
 
 // Helper n stands for definitions[n], which only mentions conditions and earlier helpers. If the
@@ -116,6 +116,8 @@ pub fn cnf_with_helpers<T: Owned + Copy + Key>(
   }
 
   proof if is_folded(circuit) { ties_are_small(parts, circuits, circuits.size) }
+
+  // The root may be a constant, and an expansion is only known to fit if none is inside an and.
   whole: Circuit<Variable<T>> = if parts.size == 1 { parts.remove(0) } else { :all_of(parts) }
   prove if is_folded(circuit) { is_folded(whole) and full_bulk(whole, false).at_most(most) }
   WithHelpers { form: cnf_of(whole, limit), definitions: written_out(named.definitions) }
@@ -170,7 +172,6 @@ pub fn dnf_with_helpers<T: Owned + Copy + Key>(
   }
 
   root = negated(named.root)
-  prove if is_folded(old circuit) { is_folded(root) and full_bulk(root, true) == root_bulk }
   form = dnf_of(root, limit)
   definitions = written_out(named.definitions)
 

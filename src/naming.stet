@@ -4,7 +4,7 @@
 part proofs/naming, proofs/naming_sizes
 
 import ./bulk { Bulk, first_parts_bulk, full_bulk, one_clause }
-import ./circuit { Circuit, is_folded, is_reduced, is_literal, negated_if }
+import ./circuit { Circuit, is_folded, is_literal, is_reduced, negated_if }
 import ./formula { Assignment }
 import ./growth { predict }
 

@@ -126,18 +126,10 @@ spec fn all_below(codes: [Code], others: [Code], at: Int) -> Bool {
   }
 }
 
-proof fn is_total(a: Clause, b: Clause) { claim a < b or b < a or a == b }
-
 // In a sorted list, a clause that differs from the next one differs from all that follow.
 proof fn repeats_are_adjacent(clauses: [Clause]) {
   require is_in_order(clauses), every at in 1..clauses.size { clauses[at] != clauses[at - 1] }
   claim are_distinct(clauses)
-
-  prove every j in 0..clauses.size {
-    every i in 0..j { clauses[i] != clauses[j] }
-  } by {
-    is_total(clauses[j - 1], clauses[j])
-  }
 }
 
 // A clause can only be absorbed by itself, or by a shorter one.
@@ -147,7 +139,6 @@ proof fn subset_is_shorter(small: [Code], large: [Code]) {
   claim small.size < large.size or small == large
 
   if small.size > 0 {
-    prove large.has(small[0])
     if small[0] == large[0] {
       subset_is_shorter(small[1..], large[1..])
     } else {

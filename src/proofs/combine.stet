@@ -2,19 +2,8 @@
 
 part of combine
 
-proof fn times_one_clause(bulk: Bulk, a: Size, b: Size) {
-  claim bulk.times(one_clause(a)).times(one_clause(b)) == bulk.times(one_clause(a + b))
-}
-
-// What's shared from the left, along with all of the right, is no more than the full product.
-proof fn sharing_saves(left: Bulk, right: Bulk, shared: Bulk, rows: Bulk) {
-  require shared.plus(rows).at_most(left), rows.clauses >= 1
-  require right.clauses >= 1 or shared == Bulk { clauses: 0, literals: 0 }
-  claim shared.plus(right).at_most(left.times(right))
-}
-
-// Nor is all that's shared, along with the product of the rest.
-proof fn sharing_saves_all(
+// What's shared, along with the product of the rest, is no more than the full product.
+proof fn sharing_saves(
   left: Bulk,
   right: Bulk,
   left_shared: Bulk,

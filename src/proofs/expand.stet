@@ -25,12 +25,6 @@ proof fn negating_keeps_tidy<T: Owned + Equal>(
   require is_tidy(before), before.size == after.size
   require every at in 0..before.size { are_opposite(before[at], after[at]) }
   claim is_tidy(after)
-
-  prove every i in 0..after.size {
-    every j in 0..after.size {
-      if is_part_of(after[i], after[j]) { is_part_of(before[i], before[j]) }
-    }
-  }
 }
 
 // Bounds on the clauses of a circuit, and on those of its negation.
@@ -133,7 +127,6 @@ proof fn only_grows<T: Owned>(parts: [Circuit<T>], at: Int) {
   decreases parts.size - at
   claim bulks_so_far(parts, at).at_most(first_bulks(parts, parts.size))
 
-  literals_come_first(parts)
   if at < parts.size {
     only_grows(parts, at + 1)
     takes_part(parts, at)
@@ -147,12 +140,10 @@ proof fn never_empty<T: Owned>(parts: [Circuit<T>], at: Int) {
   decreases at
   claim bulks_so_far(parts, at).negative.clauses >= 1
 
-  literals_come_first(parts)
   if at > 0 {
     never_empty(parts, at - 1)
     takes_part(parts, at - 1)
     has_clauses(parts[at - 1])
-    times_covers_both(bulks_so_far(parts, at - 1).negative, full_bulk(parts[at - 1], true))
   }
 }
 
@@ -184,10 +175,8 @@ proof fn other_step<T: Owned>(parts: [Circuit<T>], at: Int) {
 
   takes_part(parts, at)
   if every part in parts { is_reduced(part) } {
-    only_grows(parts, at)
     only_grows(parts, at + 1)
     never_empty(parts, at)
-    times_covers_both(before.negative, full_bulk(parts[at], true))
   }
 }
 

@@ -24,10 +24,6 @@ proof fn all_tame<T: Owned>(parts: [Circuit<T>], count: Int) {
 
 spec fn is_dense(bulk: Bulk) -> Bool { bulk.clauses <= bulk.literals }
 
-proof fn times_is_dense(a: Bulk, b: Bulk) {
-  claim if is_dense(b) { is_dense(a.times(b)) }
-}
-
 proof fn has_no_empty_clause<T: Owned>(circuit: Circuit<T>) {
   require is_reduced(circuit)
   claim is_dense(full_bulk(circuit, false)) and is_dense(full_bulk(circuit, true))
@@ -43,10 +39,6 @@ proof fn has_no_empty_clause<T: Owned>(circuit: Circuit<T>) {
       }
 
       prove every count in 0..parts.size + 1 { is_dense(first_parts_bulk(parts, count, false)) }
-      times_is_dense(
-        first_parts_bulk(parts, parts.size - 1, true),
-        full_bulk(parts[parts.size - 1], true),
-      )
     }
     :xor(_, right) => has_no_empty_clause(right)
   }
