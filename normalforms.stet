@@ -3,7 +3,7 @@
 
 pub module
 
-import ./src/bulk { bulk_of }
+import ./src/bulk { bulk_of, full_bulk }
 import ./src/circuit { Circuit }
 import ./src/expand { cnf_of, dnf_of }
 import ./src/forms
@@ -33,6 +33,12 @@ pub type Assignment<T> = formulas.Assignment<T>
 // Says how large each normal form can get, without building any of them.
 pub fn predict<T: Owned + Copy>(formula: Formula<T>) -> Prediction {
   claim terminates
+
+  // A size is only none if it really doesn't fit an Int.
+  spec circuit = Circuit.of(formula)
+  claim growth.says_count(result.nnf_literals, growth.nnf_size(circuit))
+  claim growth.says_bulk(result.cnf, full_bulk(circuit, false), is_folded: true)
+  claim growth.says_bulk(result.dnf, full_bulk(circuit, true), is_folded: true)
 
   growth.predict(Circuit.of(formula))
 }
@@ -99,8 +105,9 @@ pub fn to_dnf<T: Owned + Copy + Key>(formula: Formula<T>, limit: Limit = Limit {
 // Expands as to_cnf does if that fits, and otherwise names subformulas with helper variables. The
 // form includes the clauses that force each helper's value, so it can go to a solver as it is.
 //
-// It fails if even the form with helpers would pass the limit. To turn to helpers sooner than the
-// limit demands, give expand_within a smaller one.
+// It fails if even the form with helpers would pass the limit. That has at most 4 clauses and 12
+// literals for each condition in the formula. To turn to helpers sooner than the limit demands,
+// give expand_within a smaller one.
 pub fn to_cnf_with_helpers<T: Owned + Copy + Key>(
   formula: Formula<T>,
   limit: Limit = Limit {},
@@ -144,7 +151,8 @@ pub fn to_cnf_with_helpers<T: Owned + Copy + Key>(
 }
 
 // The same for an or of ands. No short one can force its helpers' values, so the form only agrees
-// with the formula once each helper has the value of its definition.
+// with the formula once each helper has the value of its definition. With those definitions, it has
+// at most 2 terms and 4 literals for each condition.
 pub fn to_dnf_with_helpers<T: Owned + Copy + Key>(
   formula: Formula<T>,
   limit: Limit = Limit {},
