@@ -106,7 +106,8 @@ fn sort_distinct(edit clauses: List<Clause>) {
   claim bulk_of(clauses).at_most(bulk_of(old clauses))
 
   clauses.sort()
-  prove is_in_order(clauses)
+  prove is_in_order(clauses) and bulk_of(clauses) == bulk_of(old clauses)
+  proof dedup_only_shrinks(clauses)
   clauses.dedup()
   prove is_in_order(clauses)
   proof repeats_are_adjacent(clauses)

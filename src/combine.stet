@@ -21,17 +21,17 @@ pub type Conjunction {
   literals: Int = 0,
   next_sweep: Int = first_sweep,
 }
-  claim are_rising(@clauses)
 
 pub fn Conjunction.new(room: Limit) -> Conjunction {
   claim every values: Values { result.holds(values) }
+  claim result.is_rising()
   claim result.room == room and result.bulk() == Bulk { clauses: 0, literals: 0 }
 
   Conjunction { room }
 }
 
 pub fn Conjunction.add_all(edit self, take clauses: List<Clause>) fails TooLarge {
-  proved require are_rising(clauses)
+  claim if (old self).is_rising() and are_rising(old clauses) { @is_rising() }
   spec most = (old self).bulk().plus(bulk_of(old clauses))
   claim @room == old @room and @bulk().at_most(most)
   claim if most.fits(@room) { succeeds }
@@ -49,7 +49,7 @@ pub fn Conjunction.add_all(edit self, take clauses: List<Clause>) fails TooLarge
 pub fn Conjunction.finish(take self) -> List<Clause> fails TooLarge {
   claim if (old self).bulk().fits(old @room) { succeeds }
   claim if succeeds { bulk_of(result).at_most((old self).bulk()) }
-  claim if succeeds { are_rising(result) and none_absorbed(result) }
+  claim if succeeds and (old self).is_rising() { are_rising(result) and none_absorbed(result) }
   claim if succeeds {
     every values: Values { all_hold(result, values) == (old self).holds(values) }
   }
@@ -59,7 +59,7 @@ pub fn Conjunction.finish(take self) -> List<Clause> fails TooLarge {
 }
 
 fn Conjunction.add(edit self, take clause: Clause) fails TooLarge {
-  proved require is_rising(clause)
+  claim if (old self).is_rising() and is_rising(old clause) { @is_rising() }
   spec most = (old self).bulk().plus(one_clause((old clause).size))
   claim @room == old @room and @bulk().at_most(most)
   claim if most.fits(@room) { succeeds }
@@ -75,7 +75,7 @@ fn Conjunction.add(edit self, take clause: Clause) fails TooLarge {
 }
 
 fn Conjunction.sweep(edit self) fails TooLarge {
-  claim none_absorbed(@clauses)
+  claim if (old self).is_rising() { @is_rising() and none_absorbed(@clauses) }
   claim @room == old @room and @bulk().at_most((old self).bulk())
   claim if (old self).bulk().fits(@room) { succeeds }
   claim if succeeds {
@@ -95,17 +95,17 @@ pub type Disjunction {
   clauses: List<Clause> = [[]],
   pending: List<Code> = [],
 }
-  claim are_rising(@clauses) and none_absorbed(@clauses)
 
 pub fn Disjunction.new(room: Limit) -> Disjunction {
   claim every values: Values { not result.holds(values) }
+  claim result.is_tidy()
   claim result.room == room and result.bulk() == one_clause(0) and result.has_none_pending()
 
   Disjunction { room }
 }
 
 pub fn Disjunction.add(edit self, clauses: [Clause]) fails TooLarge {
-  proved require are_rising(clauses)
+  claim if (old self).is_tidy() and are_rising(clauses) { @is_tidy() }
   spec most = (old self).bulk().times(bulk_of(clauses))
   claim @room == old @room
   claim if (old self).bulk().fits(@room) and most.fits(@room) { succeeds }
@@ -133,7 +133,7 @@ pub fn Disjunction.add(edit self, clauses: [Clause]) fails TooLarge {
 pub fn Disjunction.finish(take self) -> List<Clause> fails TooLarge {
   claim if (old self).has_none_pending() or (old self).bulk().fits(old @room) { succeeds }
   claim if succeeds { bulk_of(result).at_most((old self).bulk()) }
-  claim if succeeds { are_rising(result) and none_absorbed(result) }
+  claim if succeeds and (old self).is_tidy() { are_rising(result) and none_absorbed(result) }
   claim if succeeds {
     every values: Values { all_hold(result, values) == (old self).holds(values) }
   }
@@ -147,6 +147,7 @@ fn Disjunction.flush(edit self) fails TooLarge {
     every values: Values { all_hold(@clauses, values) == (old self).holds(values) }
   }
 
+  claim if (old self).is_tidy() { @is_tidy() }
   claim @pending.is_empty() and @room == old @room
   claim if (old self).has_none_pending() or (old self).bulk().fits(@room) { succeeds }
   claim if succeeds { bulk_of(@clauses).at_most((old self).bulk()) }
@@ -160,11 +161,13 @@ fn Disjunction.flush(edit self) fails TooLarge {
 
 // The or of two lists: each clause of one merged with each clause of the other.
 pub fn product(left: [Clause], right: [Clause], room: Limit) -> List<Clause> fails TooLarge {
-  proved require are_rising(left), are_rising(right)
   spec most = bulk_of(left).times(bulk_of(right))
   claim if most.fits(room) { succeeds }
   claim if succeeds { bulk_of(result).at_most(most) }
-  claim if succeeds { are_rising(result) and none_absorbed(result) }
+  claim if succeeds and are_rising(left) and are_rising(right) {
+    are_rising(result) and none_absorbed(result)
+  }
+
   claim if succeeds {
     every values: Values {
       all_hold(result, values) == (all_hold(left, values) or all_hold(right, values))
@@ -194,6 +197,7 @@ pub fn product(left: [Clause], right: [Clause], room: Limit) -> List<Clause> fai
         == (shared.holds(values) and (all_hold(rows[..i], values) or all_hold(columns, values)))
     }
 
+    invariant if are_rising(left) and are_rising(right) { all.is_rising() }
     invariant all.room == room
       and all.bulk().plus(bulk_of(rows[i..]).times(bulk_of(columns))).at_most(most)
 
@@ -206,6 +210,7 @@ pub fn product(left: [Clause], right: [Clause], room: Limit) -> List<Clause> fai
           == (earlier.holds(values) and (any_holds(row, values) or all_hold(columns[..j], values)))
       }
 
+      invariant if are_rising(left) and are_rising(right) { all.is_rising() }
       invariant all.room == room
         and all.bulk()
           .plus(later_rows)
@@ -225,14 +230,14 @@ pub fn product(left: [Clause], right: [Clause], room: Limit) -> List<Clause> fai
 // multiplied out.
 fn pass_shared(clauses: [Clause], others: [Clause], edit all: Conjunction) -> List<Clause>
     fails TooLarge {
-  proved require are_rising(clauses)
+  claim if succeeds and (old all).is_rising() and are_rising(clauses) {
+    all.is_rising() and are_rising(result)
+  }
+
   spec most = (old all).bulk().plus(bulk_of(clauses))
   claim all.room == (old all).room
   claim if others.is_empty() or most.fits(all.room) { succeeds }
-  claim if succeeds {
-    are_rising(result) and bulk_of(result).at_most(bulk_of(clauses))
-  }
-
+  claim if succeeds { bulk_of(result).at_most(bulk_of(clauses)) }
   claim if succeeds { all.bulk().plus(bulk_of(result)).at_most(most) }
   claim if others.is_empty() { all.bulk() == (old all).bulk() }
   claim if succeeds {
@@ -241,6 +246,10 @@ fn pass_shared(clauses: [Clause], others: [Clause], edit all: Conjunction) -> Li
 
   var rest = List<Clause>()
   for at, clause in clauses {
+    invariant if (old all).is_rising() and are_rising(clauses) {
+      all.is_rising() and are_rising(rest)
+    }
+
     invariant all.room == (old all).room and bulk_of(rest).at_most(bulk_of(clauses[..at]))
     invariant all.bulk().plus(bulk_of(rest)).at_most((old all).bulk().plus(bulk_of(clauses[..at])))
 
@@ -255,6 +264,10 @@ pub spec fn Conjunction.bulk(self) -> Bulk { bulk_of(@clauses) }
 pub spec fn Disjunction.bulk(self) -> Bulk { bulk_of(@clauses).times(one_clause(@pending.size)) }
 
 pub spec fn Disjunction.has_none_pending(self) -> Bool { @pending.is_empty() }
+
+pub spec fn Conjunction.is_rising(self) -> Bool { are_rising(@clauses) }
+
+pub spec fn Disjunction.is_tidy(self) -> Bool { are_rising(@clauses) and none_absorbed(@clauses) }
 
 pub spec fn Conjunction.holds(self, values: Values) -> Bool { all_hold(@clauses, values) }
 

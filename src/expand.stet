@@ -163,7 +163,7 @@ fn expand<T: Owned + Copy + Key>(
           sides.say(literals_hold(parts[..at], under), values_of(conditions, under))
         }
 
-        invariant sides.wanted == wanted and sides.has(room)
+        invariant sides.wanted == wanted and sides.has(room) and sides.are_tidy()
         invariant sides.are_at_most(literal_bulks(parts[..at]))
 
         proof literal_step(parts, at)
@@ -179,7 +179,7 @@ fn expand<T: Owned + Copy + Key>(
           )
         }
 
-        invariant sides.wanted == wanted and sides.has(room)
+        invariant sides.wanted == wanted and sides.has(room) and sides.are_tidy()
         invariant sides.are_at_most(bulks_so_far(parts, at))
 
         proof other_step(parts, at)
@@ -204,6 +204,7 @@ fn expand<T: Owned + Copy + Key>(
 type SidesOfAnd { wanted: Wanted, positive: Conjunction, negative: Disjunction }
 
 fn SidesOfAnd.new(wanted: Wanted, room: Limit) -> SidesOfAnd {
+  claim result.are_tidy()
   claim result.wanted == wanted and result.has(room) and result.are_at_most(no_parts())
   claim every values: Values { result.say(true, values) }
 
@@ -211,7 +212,7 @@ fn SidesOfAnd.new(wanted: Wanted, room: Limit) -> SidesOfAnd {
 }
 
 fn SidesOfAnd.add(edit self, take part: Sides) fails TooLarge {
-  proved require part.are_tidy()
+  claim if (old self).are_tidy() and (old part).are_tidy() { @are_tidy() }
   claim @wanted == old @wanted
   claim every room: Limit {
     if (old self).has(room) { @has(room) }
@@ -256,7 +257,7 @@ fn SidesOfAnd.finish(take self) -> Sides fails TooLarge {
     }
   }
 
-  claim if succeeds { result.are_tidy() }
+  claim if succeeds and (old self).are_tidy() { result.are_tidy() }
   claim if succeeds {
     every values: Values {
       every value: Bool {
@@ -269,8 +270,6 @@ fn SidesOfAnd.finish(take self) -> Sides fails TooLarge {
 }
 
 fn sides_of_xor(a: Sides, b: Sides, wanted: Wanted, room: Limit) -> Sides fails TooLarge {
-  proved require a.are_tidy(), b.are_tidy()
-
   var sides = Sides {}
   if wanted.positive { sides.positive = differ(a, b.positive, b.negative, room) }
   if wanted.negative { sides.negative = differ(a, b.negative, b.positive, room) }
@@ -279,10 +278,12 @@ fn sides_of_xor(a: Sides, b: Sides, wanted: Wanted, room: Limit) -> Sides fails 
 
 // The clauses of "(a or b) and (not a or not b)".
 fn differ(a: Sides, b: [Clause], not_b: [Clause], room: Limit) -> List<Clause> fails TooLarge {
-  proved require a.are_tidy(), are_rising(b), are_rising(not_b)
   claim if differ_bulk(a, b, not_b).fits(room) { succeeds }
   claim if succeeds { bulk_of(result).at_most(differ_bulk(a, b, not_b)) }
-  claim if succeeds { are_rising(result) and none_absorbed(result) }
+  claim if succeeds and a.are_tidy() and are_rising(b) and are_rising(not_b) {
+    are_rising(result) and none_absorbed(result)
+  }
+
   claim if succeeds {
     every values: Values {
       all_hold(result, values)
@@ -313,6 +314,8 @@ spec fn Sides.are_tidy(self) -> Bool {
     and are_rising(@negative)
     and none_absorbed(@negative)
 }
+
+spec fn SidesOfAnd.are_tidy(self) -> Bool { @positive.is_rising() and @negative.is_tidy() }
 
 spec fn SidesOfAnd.say(self, value: Bool, values: Values) -> Bool {
   (if @wanted.positive { @positive.holds(values) == value })

@@ -98,6 +98,7 @@ proof fn split_keeps_target(
   require leads_to(branch, sorted, target, clause),
     rises_at_depth(branch, sorted),
     is_rising(sorted[target])
+  require clause.size <= 1 << 48, branch.depth < 1 << 48
   require at < clause.size, clause[at] <= sorted[target][branch.depth]
   require branch.from <= start <= end <= branch.to
   require start == branch.from or sorted[start - 1][branch.depth] < clause[at]
@@ -162,4 +163,11 @@ proof fn only_shorter_absorb(clauses: [Clause]) {
   } by {
     subset_is_shorter(clauses[i], clauses[j])
   }
+}
+
+proof fn dedup_only_shrinks(clauses: [Clause]) {
+  decreases clauses.size
+  claim clauses.deduped().sum(clause => clause.size) <= clauses.sum(clause => clause.size)
+
+  if clauses.size > 0 { dedup_only_shrinks(clauses[..clauses.size - 1]) }
 }
