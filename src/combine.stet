@@ -246,6 +246,8 @@ fn pass_shared(clauses: [Clause], others: [Clause], edit all: Conjunction) -> Li
 
   var rest = List<Clause>()
   for at, clause in clauses {
+    // The prover can find this one, but only by a long search.
+    invariant every values: Values { is_split(clauses[..at], others, rest, old all, all, values) }
     invariant if (old all).is_rising() and are_rising(clauses) {
       all.is_rising() and are_rising(rest)
     }
