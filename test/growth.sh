@@ -3,21 +3,16 @@
 # timed, so a slow or busy machine gives the same answer.
 status=0
 
-# The call's last argument is a length and its double. Every case has to return true.
+# The call has just two cases, a length and its double, and both have to return true.
 at_most() {
   stet eval tests/growth.tests --cost "$2" | awk -v most="$1" -v call="$2" '
-    / => true \(all [0-9]+ cases\)$/ { is_right = 1 }
-    /^ *cost for / {
-      sub(/ units of work.*/, "")
-      if (++count % 2 == 0 && $NF / half > worst) worst = $NF / half
-      half = $NF
-      next
-    }
     { printed = printed $0 "\n" }
+    / => true / { is_right = /all 2 cases/ }
+    /^ *cost for [0-9]+: / { work[++count] = $4 }
     END {
-      if (!is_right || count == 0) { printf "%s", printed; exit 1 }
-      printf "%s: %.1f times the work, and %s is allowed\n", call, worst, most
-      exit worst > most
+      if (!is_right || count != 2) { printf "%s", printed; exit 1 }
+      printf "%s: %.1f times the work, and %s is allowed\n", call, work[2] / work[1], most
+      exit work[2] > most * work[1]
     }
   ' || status=1
 }
@@ -25,5 +20,10 @@ at_most() {
 # Each level of nesting goes through the form so far. Twice the levels make four times the literals,
 # and so eight times the work.
 at_most 9 'expands_if_else(each(50, 100))'
+for seed in 1 2 3; do
+  for call in cnf dnf cnf_with_helpers dnf_with_helpers; do
+    at_most 9 "expands_decision_list(:$call, $seed, each(50, 100))"
+  done
+done
 
 exit $status

@@ -1,6 +1,7 @@
 // Formulas that can be made in any length, for test/growth.sh to count the work of rewriting them.
 // Each function that it calls says whether the form was right.
-import normalforms { Formula, to_dnf }
+import normalforms { Formula, to_cnf, to_cnf_with_helpers, to_dnf, to_dnf_with_helpers }
+import random
 
 type Rule = Formula<Int>
 
@@ -16,3 +17,39 @@ fn expands_if_else(length: Size) -> Bool {
 }
 
 expect expands_if_else(10)
+
+fn literal(edit rng: random.Rng, number: Int) -> Rule {
+  if rng.below(2) == 0 { :condition(number) } else { :negation(:condition(number)) }
+}
+
+// Each level adds one term to the or of ands, and one literal to each of the terms inside it.
+fn decision_list(seed: u64, length: Size) -> Rule {
+  var rng = random.new(seed), rule: Rule = :condition(0)
+  for n in 1..length {
+    (guard, outcome) = (literal(edit rng, 2 * n), literal(edit rng, 2 * n + 1))
+    rule = match rng.below(4) {
+      0 => :any_of([:all_of([guard, outcome]), :all_of([:negation(guard), rule])])
+      1 => :any_of([:all_of([guard, rule]), :all_of([:negation(guard), outcome])])
+      2 => :implies(outcome, :all_of([guard, rule]))
+      else => :any_of([outcome, :negation(:implies(guard, :negation(rule)))])
+    }
+  }
+
+  rule
+}
+
+type FlatCall = cnf | dnf | cnf_with_helpers | dnf_with_helpers
+
+fn expands_decision_list(call: FlatCall, seed: u64, length: Size) -> Bool {
+  rule = decision_list(seed, length)
+  length == match call {
+    :cnf => to_cnf(:negation(rule)).clauses.size
+    :dnf => to_dnf(rule).terms.size
+    :cnf_with_helpers => to_cnf_with_helpers(:negation(rule)).form.clauses.size
+    :dnf_with_helpers => to_dnf_with_helpers(rule).form.terms.size
+  }
+}
+
+test "a decision list has a term for each of its levels" (call: FlatCall, seed: u64) {
+  expect expands_decision_list(call, seed, 10)
+}
