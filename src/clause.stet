@@ -152,7 +152,10 @@ pub fn has_subset(sorted: [Clause], clause: [Code], max_size: Int) -> Bool {
     first = sorted[from]
     if to - from == 1 or first.size == depth {
       proof if is_here { ends_at_first(branch, sorted, target, clause) }
-      if first.size <= max_size and is_subset(first, clause) { return true }
+
+      // The prefix may be long and shared by many clauses, so only a match is checked in full.
+      is_match = first.size <= max_size and is_subset(first[depth..], clause[next..])
+      if is_match and is_subset(first, clause) { return true }
       continue
     }
 
