@@ -26,4 +26,7 @@ for seed in 1 2 3; do
   done
 done
 
+# A chain of one operator is just a list, however it's nested.
+at_most 2.5 'predicts_right_chain(each(2000, 4000))'
+
 exit $status

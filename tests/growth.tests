@@ -1,6 +1,6 @@
 // Formulas that can be made in any length, for test/growth.sh to count the work of rewriting them.
 // Each function that it calls says whether the form was right.
-import normalforms { Formula, to_cnf, to_cnf_with_helpers, to_dnf, to_dnf_with_helpers }
+import normalforms { Formula, predict, to_cnf, to_cnf_with_helpers, to_dnf, to_dnf_with_helpers }
 import random
 
 type Rule = Formula<Int>
@@ -53,3 +53,12 @@ fn expands_decision_list(call: FlatCall, seed: u64, length: Size) -> Bool {
 test "a decision list has a term for each of its levels" (call: FlatCall, seed: u64) {
   expect expands_decision_list(call, seed, 10)
 }
+
+// "... and (2 and (1 and 0))", as a recursive parser or a fold from the right builds it.
+fn predicts_right_chain(length: Size) -> Bool {
+  var rule: Rule = :condition(0)
+  for n in 1..length { rule = :all_of([:condition(n), rule]) }
+  predict(rule).nnf_literals == length
+}
+
+expect predicts_right_chain(10)
