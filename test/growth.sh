@@ -28,5 +28,10 @@ done
 
 # A chain of one operator is just a list, however it's nested.
 at_most 2.5 'predicts_right_chain(each(2000, 4000))'
+for seed in 1 2 3; do
+  for call in predict nnf 'flat(:cnf)' 'flat(:dnf)' 'flat(:cnf_with_helpers)' 'flat(:dnf_with_helpers)'; do
+    at_most 2.5 "flattens_or_chain(:$call, $seed, each(2000, 4000))"
+  done
+done
 
 exit $status

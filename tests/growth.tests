@@ -1,6 +1,8 @@
 // Formulas that can be made in any length, for test/growth.sh to count the work of rewriting them.
 // Each function that it calls says whether the form was right.
-import normalforms { Formula, predict, to_cnf, to_cnf_with_helpers, to_dnf, to_dnf_with_helpers }
+import normalforms {
+  Formula, predict, to_cnf, to_cnf_with_helpers, to_dnf, to_dnf_with_helpers, to_nnf,
+}
 import random
 
 type Rule = Formula<Int>
@@ -40,14 +42,18 @@ fn decision_list(seed: u64, length: Size) -> Rule {
 
 type FlatCall = cnf | dnf | cnf_with_helpers | dnf_with_helpers
 
-fn expands_decision_list(call: FlatCall, seed: u64, length: Size) -> Bool {
-  rule = decision_list(seed, length)
-  length == match call {
+// The terms of the rule, or the clauses of its negation, which are as many.
+fn term_count(call: FlatCall, rule: Rule) -> Int {
+  match call {
     :cnf => to_cnf(:negation(rule)).clauses.size
     :dnf => to_dnf(rule).terms.size
     :cnf_with_helpers => to_cnf_with_helpers(:negation(rule)).form.clauses.size
     :dnf_with_helpers => to_dnf_with_helpers(rule).form.terms.size
   }
+}
+
+fn expands_decision_list(call: FlatCall, seed: u64, length: Size) -> Bool {
+  term_count(call, decision_list(seed, length)) == length
 }
 
 test "a decision list has a term for each of its levels" (call: FlatCall, seed: u64) {
@@ -62,3 +68,43 @@ fn predicts_right_chain(length: Size) -> Bool {
 }
 
 expect predicts_right_chain(10)
+
+// The or of `length` conditions, with each link written and nested in any way that means the same.
+fn or_chain(seed: u64, length: Size) -> Rule {
+  var rng = random.new(seed), rule: Rule = :condition(0)
+  for n in 1..length {
+    rule = match rng.below(5) {
+      0 => :negation(:negation(rule))
+      1 => :all_of([rule])
+      2 => :all_of([:constant(true), rule])
+      3 => :xor(rule, :constant(false))
+      else => rule
+    }
+
+    next = literal(edit rng, n)
+    rule = match rng.below(5) {
+      0 => :any_of([rule, next])
+      1 => :any_of([next, rule])
+      2 => :implies(next, rule)
+      3 => :implies(:negation(rule), next)
+      else => :negation(:all_of([next, :negation(rule)]))
+    }
+  }
+
+  rule
+}
+
+type Call = predict | nnf | flat(FlatCall)
+
+fn flattens_or_chain(call: Call, seed: u64, length: Size) -> Bool {
+  rule = or_chain(seed, length)
+  match call {
+    :predict => predict(rule).nnf_literals == length
+    :nnf => to_nnf(rule) is :any_of(parts) and parts.size == length
+    :flat(flat) => term_count(flat, rule) == length
+  }
+}
+
+test "a chain of one operator becomes a flat list" (call: Call, seed: u64) {
+  expect flattens_or_chain(call, seed, 30)
+}
