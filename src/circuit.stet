@@ -16,12 +16,19 @@ pub fn Circuit.of<T: Owned + Copy>(formula: Formula<T>) -> Circuit<T> {
   claim every under: Assignment<T> { result.holds(under) == formula.holds(under) }
   claim is_folded(result) and result.leaf_count() <= formula.condition_count()
 
+  flattened(folded(formula))
+}
+
+fn folded<T: Owned + Copy>(formula: Formula<T>) -> Circuit<T> {
+  claim every under: Assignment<T> { result.holds(under) == formula.holds(under) }
+  claim is_folded(result) and result.leaf_count() <= formula.condition_count()
+
   match formula {
     :condition(condition) => :input(condition)
     :constant(value) => constant(value)
-    :negation(inner) => negated(Circuit.of(inner))
+    :negation(inner) => negated(folded(inner))
     :all_of(parts) => {
-      circuits = parts.map(part => Circuit.of(part))
+      circuits = parts.map(part => folded(part))
       prove every under: Assignment<T> {
         formula.holds(under) == every part in circuits { part.holds(under) }
       }
@@ -29,7 +36,7 @@ pub fn Circuit.of<T: Owned + Copy>(formula: Formula<T>) -> Circuit<T> {
       conjunction(circuits)
     }
     :any_of(parts) => {
-      opposites = parts.map(part => negated(Circuit.of(part)))
+      opposites = parts.map(part => negated(folded(part)))
       prove every under: Assignment<T> {
         every i in 0..parts.size { opposites[i].holds(under) != parts[i].holds(under) }
       }
@@ -37,8 +44,45 @@ pub fn Circuit.of<T: Owned + Copy>(formula: Formula<T>) -> Circuit<T> {
       negated(conjunction(opposites))
     }
     :implies(premise, conclusion) =>
-      negated(conjunction([Circuit.of(premise), negated(Circuit.of(conclusion))]))
-    :xor(left, right) => exclusive_or(Circuit.of(left), Circuit.of(right))
+      negated(conjunction([folded(premise), negated(folded(conclusion))]))
+    :xor(left, right) => exclusive_or(folded(left), folded(right))
+  }
+}
+
+// Merges each and into the one that it's directly inside. This works from the top down, so a part
+// is only moved once, however a chain is nested.
+fn flattened<T: Owned>(take circuit: Circuit<T>) -> Circuit<T> {
+  claim terminates
+  claim every under: Assignment<T> { result.holds(under) == (old circuit).holds(under) }
+  claim result.leaf_count() == (old circuit).leaf_count()
+  claim (result is :negation(_)) == (old circuit is :negation(_))
+  claim if is_reduced(old circuit) { is_reduced(result) }
+  claim if is_folded(old circuit) { is_folded(result) }
+
+  match take circuit {
+    :input(condition) => :input(condition)
+
+    // allow(deep-input): it only goes as deep as the circuit that it walks.
+    :negation(inner) => :negation(flattened(inner))
+    :all_of(parts) => {
+      var flat = List<Circuit<T>>()
+      append_flattened(parts, edit flat)
+      :all_of(flat)
+    }
+    :xor(left, right) => :xor(flattened(left), flattened(right))
+  }
+}
+
+fn append_flattened<T: Owned>(take parts: List<Circuit<T>>, edit flat: List<Circuit<T>>) {
+  claim adds(old parts, old flat, flat)
+
+  for at, part in take parts {
+    invariant adds((old parts)[..at], old flat, flat)
+
+    match take part {
+      :all_of(inner) => append_flattened(inner, edit flat)
+      other => flat.push(flattened(other))
+    }
   }
 }
 
@@ -73,31 +117,28 @@ fn conjunction<T: Owned>(take parts: List<Circuit<T>>) -> Circuit<T> {
 
   claim result.leaf_count() <= (old parts).sum(part => part.leaf_count())
 
-  var flat = List<Circuit<T>>()
+  var kept = List<Circuit<T>>()
   for at, part in take parts {
     invariant every under: Assignment<T> {
-      (every done in flat { done.holds(under) })
+      (every done in kept { done.holds(under) })
         == (every done in (old parts)[..at] { done.holds(under) })
     }
 
     invariant if every each in old parts { is_folded(each) } {
-      every done in flat { is_reduced(done) }
+      every done in kept { is_reduced(done) }
     }
 
-    invariant flat.sum(done => done.leaf_count())
+    invariant kept.sum(done => done.leaf_count())
       <= (old parts)[..at].sum(done => done.leaf_count())
 
     match take part {
       :negation(:all_of([])) => return constant(false)
-
-      // Taking over the first list keeps a chain that nests to the left from being moved at each
-      // link.
-      :all_of(inner) => if flat.is_empty() { flat = inner } else { flat.append(inner) }
-      other => flat.push(other)
+      :all_of([]) => {}
+      other => kept.push(other)
     }
   }
 
-  if flat.size == 1 { flat.remove(0) } else { :all_of(flat) }
+  if kept.size == 1 { kept.remove(0) } else { :all_of(kept) }
 }
 
 fn exclusive_or<T: Owned>(take left: Circuit<T>, take right: Circuit<T>) -> Circuit<T> {
@@ -166,4 +207,20 @@ pub spec fn Circuit.mentions(self, condition: T) -> Bool {
     :all_of(parts) => any part in parts { part.mentions(condition) }
     :xor(left, right) => left.mentions(condition) or right.mentions(condition)
   }
+}
+
+// Whether `after` can stand for `before` along with the parts, in an and.
+spec fn adds<T: Owned>(parts: [Circuit<T>], before: [Circuit<T>], after: [Circuit<T>]) -> Bool {
+  (every under: Assignment<T> {
+    (every part in after { part.holds(under) })
+      == ((every part in before { part.holds(under) })
+        and every part in parts { part.holds(under) })
+  })
+    and after.sum(part => part.leaf_count())
+      == before.sum(part => part.leaf_count()) + parts.sum(part => part.leaf_count())
+    and (if parts.is_empty() { after.size == before.size })
+    and if (every part in before { is_reduced(part) })
+        and every part in parts { is_reduced(part) } {
+          after.size >= before.size + parts.size and every part in after { is_reduced(part) }
+        }
 }
