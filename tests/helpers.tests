@@ -187,6 +187,19 @@ test "expand_within can't raise the limit" {
   expect fewer_literals.form.literal_count() == 40
 }
 
+test "expand_within doesn't get a formula refused whose and of ors fits" {
+  // The plain form has 8 clauses, and the one with helpers has 10.
+  named = to_cnf_with_helpers(any_pair(3), Limit { clauses: 8 }, Limit { clauses: 4 })
+  expect "{named.form}" == "{to_cnf(any_pair(3))}"
+}
+
+test "nor one whose or of ands does" {
+  // With helpers and their definitions, it has 7 terms.
+  formula: Formula<Int> = :all_of([:any_of(conditions(0, 3)), :any_of(conditions(1, 4))])
+  named = to_dnf_with_helpers(formula, Limit { clauses: 6 }, Limit { clauses: 2 })
+  expect "{named.form}" == "(0 and 3) or 1 or 2"
+}
+
 test "either half of expand_within turns to helpers, but only once it's passed" {
   // The plain form has 16 clauses and 64 literals.
   (within, helper_count) = each(
