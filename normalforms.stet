@@ -136,6 +136,7 @@ pub fn to_cnf_with_helpers<T: Owned + Copy + Key>(
     forms.is_tidy(result.form.clauses) and helpers.are_tidy(result.definitions)
   }
 
+  claim if growth.is_within(predict(formula).cnf, limit) { succeeds }
   claim if growth.is_within(predict(formula).cnf, limit)
       and growth.is_within(predict(formula).cnf, expand_within else limit) {
     succeeds and result.definitions.is_empty()
@@ -183,6 +184,7 @@ pub fn to_dnf_with_helpers<T: Owned + Copy + Key>(
     forms.is_tidy(result.form.terms) and helpers.are_tidy(result.definitions)
   }
 
+  claim if growth.is_within(predict(formula).dnf, limit) { succeeds }
   claim if growth.is_within(predict(formula).dnf, limit)
       and growth.is_within(predict(formula).dnf, expand_within else limit) {
     succeeds and result.definitions.is_empty()

@@ -135,6 +135,18 @@ test "a formula that the plain call accepts gets the same form, and no helpers" 
   }
 }
 
+test "a formula that the plain call accepts is never refused, whatever expand_within is" {
+  var rng = random.new(4)
+  for formula in random_formulas(300, depth: 4) {
+    within = Limit { clauses: rng.below(12), literals: rng.below(40) }
+    (cnf, dnf) = (to_cnf(formula), to_dnf(formula))
+    cnf_limit = Limit { clauses: cnf.clauses.size, literals: cnf.literal_count() }
+    dnf_limit = Limit { clauses: dnf.terms.size, literals: dnf.literal_count() }
+    expect to_cnf_with_helpers(formula, cnf_limit, within) succeeds
+    expect to_dnf_with_helpers(formula, dnf_limit, within) succeeds
+  }
+}
+
 test "a step that's too large brings helpers, even if the form would have been small" {
   // An or of 13 pairs expands within the default limit, and one of 14 doesn't.
   (pair_count, within, helper_count, clause_count) = each(
