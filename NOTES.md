@@ -10,7 +10,7 @@
 1. A form without helpers is true exactly when my formula is, under every assignment.
 2. With helpers, an assignment that satisfies my formula extends in exactly one way, and any other in none.
 3. I never get a form that's over my limit, or one that's cut short. I'm told that it's too large.
-4. The prediction is never too low, and if it's within my limit then the expansion succeeds.
+4. The prediction is never too low, and if it's within my limit then the expansion succeeds. Allowing helpers never gets a formula refused that `to_cnf` or `to_dnf` would accept, whatever `expand_within` is.
 5. No clause that I get is absorbed by another, repeats a condition, or has one both ways.
 6. I only get helpers when `to_cnf` or `to_dnf` would refuse my formula, under the tighter of my limit and `expand_within`. That takes a form that passes that limit, or a step on the way that passes both it and the default one. So it never happens if the prediction is within that limit.
 7. A form with helpers grows in proportion to my formula: at most 12 literals for each condition that I wrote, or 4 for a DNF with its definitions.

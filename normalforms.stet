@@ -105,9 +105,9 @@ pub fn to_dnf<T: Owned + Copy + Key>(formula: Formula<T>, limit: Limit = Limit {
 // Expands as to_cnf does if that fits, and otherwise names subformulas with helper variables. The
 // form includes the clauses that force each helper's value, so it can go to a solver as it is.
 //
-// It fails if even the form with helpers would pass the limit. That has at most 4 clauses and 12
-// literals for each condition in the formula. To turn to helpers sooner than the limit demands,
-// give expand_within a smaller one.
+// It fails if to_cnf would, and the form with helpers would pass the limit too. That has at most 4
+// clauses and 12 literals for each condition in the formula. To turn to helpers sooner than the
+// limit demands, give expand_within a smaller one. You still get the plain form if only that fits.
 pub fn to_cnf_with_helpers<T: Owned + Copy + Key>(
   formula: Formula<T>,
   limit: Limit = Limit {},
@@ -148,7 +148,13 @@ pub fn to_cnf_with_helpers<T: Owned + Copy + Key>(
     bulk_of(result.form.clauses).at_most(most)
   }
 
-  cnf_with_helpers(Circuit.of(formula), limit, limits.tighter(limit, expand_within else limit))
+  plain_limit = limits.tighter(limit, expand_within else limit)
+  cnf_with_helpers(Circuit.of(formula), limit, plain_limit) catch e {
+    if plain_limit == limit { fail e }
+
+    // The form with helpers can be the larger one, so the plain one may still fit.
+    cnf_with_helpers(Circuit.of(formula), limit, plain_limit: limit)
+  }
 }
 
 // The same for an or of ands. No short one can force its helpers' values, so the form only agrees
@@ -196,5 +202,11 @@ pub fn to_dnf_with_helpers<T: Owned + Copy + Key>(
     helpers.total_bulk(result.form, result.definitions).at_most(most)
   }
 
-  dnf_with_helpers(Circuit.of(formula), limit, limits.tighter(limit, expand_within else limit))
+  plain_limit = limits.tighter(limit, expand_within else limit)
+  dnf_with_helpers(Circuit.of(formula), limit, plain_limit) catch e {
+    if plain_limit == limit { fail e }
+
+    // The form with helpers can be the larger one, so the plain one may still fit.
+    dnf_with_helpers(Circuit.of(formula), limit, plain_limit: limit)
+  }
 }
