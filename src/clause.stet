@@ -109,7 +109,6 @@ fn sort_distinct(edit clauses: List<Clause>) {
   prove is_in_order(clauses) and bulk_of(clauses) == bulk_of(old clauses)
   proof dedup_only_shrinks(clauses)
   clauses.dedup()
-  prove is_in_order(clauses)
   proof repeats_are_adjacent(clauses)
 }
 

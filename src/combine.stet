@@ -197,7 +197,6 @@ pub fn product(left: [Clause], right: [Clause], room: Limit) -> List<Clause> fai
         == (shared.holds(values) and (all_hold(rows[..i], values) or all_hold(columns, values)))
     }
 
-    invariant if are_rising(left) and are_rising(right) { all.is_rising() }
     invariant all.room == room
       and all.bulk().plus(bulk_of(rows[i..]).times(bulk_of(columns))).at_most(most)
 
@@ -248,9 +247,6 @@ fn pass_shared(clauses: [Clause], others: [Clause], edit all: Conjunction) -> Li
   for at, clause in clauses {
     // The prover can find this one, but only by a long search.
     invariant every values: Values { is_split(clauses[..at], others, rest, old all, all, values) }
-    invariant if (old all).is_rising() and are_rising(clauses) {
-      all.is_rising() and are_rising(rest)
-    }
 
     invariant all.room == (old all).room and bulk_of(rest).at_most(bulk_of(clauses[..at]))
     invariant all.bulk().plus(bulk_of(rest)).at_most((old all).bulk().plus(bulk_of(clauses[..at])))

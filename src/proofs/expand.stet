@@ -142,7 +142,6 @@ proof fn never_empty<T: Owned>(parts: [Circuit<T>], at: Int) {
 
   if at > 0 {
     never_empty(parts, at - 1)
-    takes_part(parts, at - 1)
     has_clauses(parts[at - 1])
   }
 }
@@ -191,6 +190,7 @@ proof fn xor_covers_parts<T: Owned>(
   require bulks_of(Circuit<T>.xor(left, right)).fit(wanted, room)
   claim bulks_of(left).fit(both, room) and bulks_of(right).fit(both, room)
 
+  // A product is at least as large as one side if the other has a clause, and both do.
   has_clauses(left)
   has_clauses(right)
   times_covers_both(full_bulk(left, false), full_bulk(right, not wanted.positive))
