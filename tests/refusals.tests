@@ -1,8 +1,9 @@
 // What a caller is told when a rewrite is refused for its size.
 import normalforms {
-  Formula, Limit, TooLarge, to_cnf, to_cnf_with_helpers, to_dnf, to_dnf_with_helpers,
+  Extent, Formula, Limit, TooLarge, to_cnf, to_cnf_with_helpers, to_dnf, to_dnf_with_helpers,
 }
-import ./samples { any_pair, conditions }
+import random
+import ./samples { any_pair, conditions, extent_of }
 
 type Rule = Formula<Int>
 
@@ -39,4 +40,43 @@ test "a form that passes the limit is blamed itself" {
   expect message_of(() => to_cnf(any_pair(5), Limit { clauses: 31 }))
     == "the form would pass the limit of 31 clauses"
   expect to_cnf(any_pair(5), Limit { clauses: 32 }).clauses.size == 32
+}
+
+type Call = cnf | dnf | cnf_with_helpers | dnf_with_helpers
+
+// The size of the rule's and of ors, or of its negation's or of ands. Helpers are wanted at once.
+fn extent_from(call: Call, rule: Rule, limit: Limit) -> Extent fails TooLarge {
+  at_once = Limit { clauses: 0 }
+  match call {
+    :cnf => extent_of(to_cnf(rule, limit).clauses)
+    :dnf => extent_of(to_dnf(Rule.negation(rule), limit).terms)
+    :cnf_with_helpers => extent_of(to_cnf_with_helpers(rule, limit, at_once).form.clauses)
+    :dnf_with_helpers => {
+      named = to_dnf_with_helpers(Rule.negation(rule), limit, at_once)
+      extent_of(named.form.terms + named.definitions.flat_map(definition => definition.terms))
+    }
+  }
+}
+
+// A part of about 10,000 clauses, beside conditions that absorb none, some or all of them.
+fn with_large_part(edit rng: random.Rng) -> Rule {
+  rows = [1, 2, 50, 100][rng.below(4)]
+  columns = conditions(rows, rows + (9000 + rng.below(4000)) / rows)
+  absorbers = conditions(0, [0, rows / 2, rows][rng.below(3)])
+  :all_of(absorbers + [Rule.any_of([:all_of(conditions(0, rows)), :all_of(columns)])])
+}
+
+test "a form is only said to pass the limit if it really does" {
+  var rng = random.new(u64(each(0..12)))
+  (call, rule) = (each(Call.all), with_large_part(edit rng))
+  limit = Limit {
+    clauses: [30, 200, 10_000, 11_000][rng.below(4)],
+    literals: [40, 25_000, 1_000_000][rng.below(3)],
+  }
+
+  real = extent_from(call, rule, Limit { clauses: 1 << 20 })
+  _ = extent_from(call, rule, limit) catch e {
+    if e is :too_many_clauses(most) { expect most == limit.clauses and real.clauses > most }
+    if e is :too_many_literals(most) { expect most == limit.literals and real.literals > most }
+  }
 }
