@@ -67,9 +67,9 @@ pub fn to_nnf<T: Owned + Copy>(formula: Formula<T>, limit: Limit = Limit {}) -> 
 
 // Expands to an and of ors, and drops the clauses that are always true or that others absorb.
 //
-// It fails if the result would pass the limit. It also fails if a step on the way passes both that
-// and the default limit, even though the rest of the formula might have absorbed the excess. That
-// can't happen if the prediction is within the limit.
+// It fails if the result would pass the limit. It's given up, with a failure of its own, if a step
+// on the way passes both that and the default limit, even though the rest of the formula might have
+// absorbed the excess. Neither can happen if the prediction is within the limit.
 pub fn to_cnf<T: Owned + Copy + Key>(formula: Formula<T>, limit: Limit = Limit {}) -> Cnf<T>
     fails TooLarge {
   claim terminates

@@ -84,7 +84,7 @@ fn Conjunction.sweep(edit self) fails TooLarge {
 
   @clauses = without_absorbed(replace(edit @clauses, []))
   @literals = @clauses.sum(clause => clause.size)
-  @room.check(clauses: @clauses.size, literals: @literals)
+  @room.check_step(clauses: @clauses.size, literals: @literals)
   @next_sweep = max(2 * @literals, first_sweep)
 }
 

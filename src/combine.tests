@@ -28,20 +28,22 @@ test "an or is the product of all of its parts" (parts: List<List<List<SmallCode
 test "a product may fill its room, but not pass it" {
   (left, right) = (singles(0, 3), singles(3, 4))
   expect product(left, right, Limit { clauses: 12, literals: 24 }).size == 12
-  expect product(left, right, Limit { clauses: 11 }) fails :too_many_clauses(11)
-  expect product(left, right, Limit { literals: 23 }) fails :too_many_literals(23)
+  expect product(left, right, Limit { clauses: 11 }) fails :too_many_clauses_in_step(11)
+  expect product(left, right, Limit { literals: 23 }) fails :too_many_literals_in_step(23)
 }
 
 test "a product of 100 million clauses is given up early" {
-  expect product(singles(0, 10_000), singles(10_000, 10_000), Limit {}) fails :too_many_clauses(
-    10_000
-  )
+  expect product(
+    singles(0, 10_000),
+    singles(10_000, 10_000),
+    Limit {},
+  ) fails :too_many_clauses_in_step(10_000)
 }
 
 test "clauses that come one at a time are refused at the first sweep past the room" {
   var conjunction = Conjunction.new(Limit { clauses: 1000 })
   for clause in singles(0, first_sweep) { conjunction.add(clause) }
-  expect conjunction.add([1]) fails :too_many_clauses(1000)
+  expect conjunction.add([1]) fails :too_many_clauses_in_step(1000)
 }
 
 test "what both sides share isn't multiplied out" {

@@ -37,13 +37,7 @@ pub fn cnf_of<T: Owned + Copy + Key>(circuit: Circuit<T>, limit: Limit) -> Cnf<T
     literals: max(limit.literals, usual.literals),
   }
 
-  sides = expand(circuit, Wanted { positive: true, negative: false }, conditions, room) catch e {
-    match e {
-      :too_many_clauses(_) => fail :too_many_clauses(limit.clauses)
-      :too_many_literals(_) => fail :too_many_literals(limit.literals)
-    }
-  }
-
+  sides = expand(circuit, Wanted { positive: true, negative: false }, conditions, room)
   clauses = sides.positive
   limit.check(clauses: clauses.size, literals: clauses.sum(clause => clause.size))
   lists = clauses.map(clause => literals_of(clause, conditions))

@@ -120,7 +120,8 @@ pub fn cnf_with_helpers<T: Owned + Copy + Key>(
   // The root may be a constant, and an expansion is only known to fit if none is inside an and.
   whole: Circuit<Variable<T>> = if parts.size == 1 { parts.remove(0) } else { :all_of(parts) }
   prove if is_folded(circuit) { is_folded(whole) and full_bulk(whole, false).at_most(most) }
-  WithHelpers { form: cnf_of(whole, limit), definitions: written_out(named.definitions) }
+  form = cnf_of(whole, limit) catch e { fail refusal(e, whole, definitions: [], limit) }
+  WithHelpers { form, definitions: written_out(named.definitions) }
 }
 
 pub fn dnf_with_helpers<T: Owned + Copy + Key>(
@@ -172,16 +173,35 @@ pub fn dnf_with_helpers<T: Owned + Copy + Key>(
   }
 
   root = negated(named.root)
-  form = dnf_of(root, limit)
   definitions = written_out(named.definitions)
+  form = dnf_of(root, limit) catch e { fail refusal(e, named.root, definitions, limit) }
 
   // This form means nothing without its definitions, so they count towards the limit.
-  limit.check(
-    clauses: form.terms.size + definitions.sum(definition => definition.terms.size),
-    literals: form.literal_count() + literal_count(definitions),
-  )
-
+  check_total(form.terms, definitions, limit)
   WithHelpers { form, definitions }
+}
+
+// Says why a circuit whose subformulas are named was refused. Its form is in proportion to it, so
+// an expansion that was given up can be finished, to see whether only that step was too large.
+fn refusal<T: Owned + Copy + Key>(
+  failure: TooLarge,
+  named: Circuit<T>,
+  definitions: [Dnf<T>],
+  limit: Limit,
+) -> TooLarge {
+  if failure is :too_many_clauses(_) | :too_many_literals(_) { return failure }
+
+  finished = cnf_of(named, no_limit) catch _ { return failure }
+  check_total(finished.clauses, definitions, limit) catch e { return e }
+  failure
+}
+
+fn check_total<T: Owned>(lists: [List<Literal<T>>], definitions: [Dnf<T>], limit: Limit)
+    fails TooLarge {
+  limit.check(
+    clauses: lists.size + definitions.sum(definition => definition.terms.size),
+    literals: lists.sum(list => list.size) + literal_count(definitions),
+  )
 }
 
 fn literal_count<T: Owned>(definitions: [Dnf<T>]) -> Int {

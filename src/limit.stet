@@ -4,12 +4,23 @@
 // written.
 pub data Limit { clauses: Size = 10_000, literals: Size = 1_000_000 }
 
-// Each case holds the limit that would have been passed.
-pub type TooLarge = too_many_clauses(Size) | too_many_literals(Size)
+// Each case holds the number that would have been passed. The first two are of a whole form. The
+// others say that an expansion was given up, and nothing about the size of its form.
+pub type TooLarge =
+  | too_many_clauses(Size)
+  | too_many_literals(Size)
+  | too_many_clauses_in_step(Size)
+  | too_many_literals_in_step(Size)
 
+// This is only for a whole form, since later clauses may absorb those of one that's unfinished.
 internal fn Limit.check(self, clauses: Int, literals: Int) fails TooLarge {
   if clauses > @clauses { fail :too_many_clauses(@clauses) }
   if literals > @literals { fail :too_many_literals(@literals) }
+}
+
+internal fn Limit.check_step(self, clauses: Int, literals: Int) fails TooLarge {
+  if clauses > @clauses { fail :too_many_clauses_in_step(@clauses) }
+  if literals > @literals { fail :too_many_literals_in_step(@literals) }
 }
 
 // The limit that a form meets if it meets both.
@@ -24,6 +35,10 @@ TooLarge is Shown {
         "the form would pass the limit of {most.with_noun("clause", "clauses")}"
       :too_many_literals(most) =>
         "the form would pass the limit of {most.with_noun("literal", "literals")}"
+      :too_many_clauses_in_step(most) =>
+        "a step on the way would pass {most.with_noun("clause", "clauses")}"
+      :too_many_literals_in_step(most) =>
+        "a step on the way would pass {most.with_noun("literal", "literals")}"
     }
   }
 }

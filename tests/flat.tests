@@ -73,7 +73,7 @@ test "with nothing to drop, the prediction is exact, and is all the room that's 
   expect predicted.clauses == 16_384
   limit = Limit { clauses: predicted.clauses, literals: predicted.literals }
   expect extent_of(to_cnf(formula, limit).clauses) == predicted
-  expect to_cnf(formula) fails :too_many_clauses(10_000)
+  expect to_cnf(formula) fails :too_many_clauses_in_step(10_000)
 }
 
 test "so it is when only the literals pass the default limit" {
@@ -81,13 +81,17 @@ test "so it is when only the literals pass the default limit" {
   formula: Formula<Int> = :any_of([:all_of(conditions(0, 1001))] + conditions(2000, 2999))
   expect predict(formula).cnf == Extent { clauses: 1001, literals: 1_001_000 }
   expect to_cnf(formula, Limit { literals: 1_001_000 }).literal_count() == 1_001_000
-  expect to_cnf(formula) fails :too_many_literals(1_000_000)
+  expect to_cnf(formula) fails :too_many_literals_in_step(1_000_000)
 }
 
-test "a huge expansion is reported with the caller's own limit" {
-  expect to_cnf(any_pair(200), Limit { clauses: 30 }) fails :too_many_clauses(30)
-  expect to_dnf(parity(100)) fails :too_many_clauses(10_000)
-  expect to_cnf(any_pair(200), Limit { clauses: 1 << 50, literals: 7 }) fails :too_many_literals(7)
+test "a huge expansion is given up, and reported with the number that its step passed" {
+  expect to_cnf(any_pair(200), Limit { clauses: 12_000 }) fails :too_many_clauses_in_step(12_000)
+  expect to_cnf(any_pair(200), Limit { clauses: 30 }) fails :too_many_clauses_in_step(10_000)
+  expect to_dnf(parity(100)) fails :too_many_clauses_in_step(10_000)
+  expect to_cnf(any_pair(200), Limit {
+    clauses: 1 << 50,
+    literals: 7,
+  }) fails :too_many_literals_in_step(1_000_000)
 }
 
 test "only the form that was asked for has to be small" {
@@ -108,6 +112,6 @@ test "a formula that's predicted to be huge is expanded if it collapses" {
 
 test "a part that's too large is reported, even if the rest would have absorbed it" {
   formula: Formula<Int> = :all_of([any_pair(14), :condition(0), :condition(1)])
-  expect to_cnf(formula) fails :too_many_clauses(10_000)
+  expect to_cnf(formula) fails :too_many_clauses_in_step(10_000)
   expect "{to_cnf(formula, Limit { clauses: 1 << 14 })}" == "0 and 1"
 }

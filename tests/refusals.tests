@@ -42,6 +42,19 @@ test "a form that passes the limit is blamed itself" {
   expect to_cnf(any_pair(5), Limit { clauses: 32 }).clauses.size == 32
 }
 
+test "so is a form with helpers, even if a step was too large as well" {
+  rule = any_pair(10_001)
+  expect to_cnf_with_helpers(rule) fails :too_many_clauses(10_000)
+  expect to_dnf_with_helpers(rule, Limit { clauses: 30 }) fails :too_many_clauses(30)
+}
+
+test "so is an or of ands that only its definitions take past the limit" {
+  absorbed: Rule = :any_of([:condition(-1), :all_of(conditions(100, 10_101))])
+  rule: Rule = :negation(:all_of([:condition(-1), absorbed, any_pair(20)]))
+  expect to_dnf_with_helpers(rule, Limit { clauses: 41 }) fails :too_many_clauses(41)
+  expect to_dnf_with_helpers(rule, Limit { clauses: 42 }) fails :too_many_clauses_in_step(10_000)
+}
+
 type Call = cnf | dnf | cnf_with_helpers | dnf_with_helpers
 
 // The size of the rule's and of ors, or of its negation's or of ands. Helpers are wanted at once.
@@ -76,7 +89,11 @@ test "a form is only said to pass the limit if it really does" {
 
   real = extent_from(call, rule, Limit { clauses: 1 << 20 })
   _ = extent_from(call, rule, limit) catch e {
-    if e is :too_many_clauses(most) { expect most == limit.clauses and real.clauses > most }
-    if e is :too_many_literals(most) { expect most == limit.literals and real.literals > most }
+    expect match e {
+      :too_many_clauses(most) => most == limit.clauses and real.clauses > most
+      :too_many_literals(most) => most == limit.literals and real.literals > most
+      :too_many_clauses_in_step(most) => most == max(limit.clauses, 10_000)
+      :too_many_literals_in_step(most) => most == max(limit.literals, 1_000_000)
+    }
   }
 }
