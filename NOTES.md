@@ -1,19 +1,19 @@
 # Notes
 
 ## Open questions
-- **What does the size limit count?** SPEC.md doesn't say. Some systems cap the clauses and others the leaves, so a `Limit` has both, and a form has to meet both.
-- **Does the limit apply to a form with helpers?** Here it does, so no call returns more than its caller allowed. A caller who wants helpers well before that limit gives a second, smaller one.
-- **What is an or of ands with helpers?** No short one can force its helpers' values, as an and of ors can. So it comes with a definition for each helper, and the extension that's meant is the one that meets those definitions.
-- **Should a limit bound the work too?** Here it doesn't, so a formula of 58 conditions can take a minute (README.md, Limits). Even with an `expand_within` of nothing, 4,000 ands and ors in turn take 20 seconds to get their helpers, since rule 6 has the plain form tried first, with the default limit's room. The alternative is a budget of work in `Limit`, past which a call fails or turns to helpers. That would refuse some formulas that are expanded today, and so change rules 4 and 6.
+None.
 
 ## Rules that must always hold
 1. A form without helpers is true exactly when my formula is, under every assignment.
 2. With helpers, an assignment that satisfies my formula extends in exactly one way, and any other in none.
 3. I never get a form that's over my limit, or one that's cut short. I'm told why, and I'm told that the form would pass my limit only when it really would. From a `_with_helpers` call, that's the form with helpers.
-4. The prediction is never too low, and if it's within my limit then the expansion succeeds. Allowing helpers never gets a formula refused that `to_cnf` or `to_dnf` would accept, whatever `expand_within` is.
+4. The prediction is never too low, and if it's within my limit then the expansion succeeds, unless it would pass a bound on work that I set. Allowing helpers never gets a formula refused that `to_cnf` or `to_dnf` would accept, whatever `expand_within` is.
 5. No clause that I get is absorbed by another, repeats a condition, or has one both ways.
-6. I only get helpers when `to_cnf` or `to_dnf` would refuse my formula, under the tighter of my limit and `expand_within`. That takes a form that passes that limit, or a step on the way that passes both it and the default one. So it never happens if the prediction is within that limit.
+6. I only get helpers when `to_cnf` or `to_dnf` would refuse my formula, under the tighter of my limit and `expand_within`. That takes a form that passes that limit, a step on the way that passes both it and the default one, or more work than a bound that I set. So with no bound, it never happens if the prediction is within that limit.
 7. A form with helpers grows in proportion to my formula: at most 12 literals for each condition that I wrote, or 4 for a DNF with its definitions.
+8. A bound on work never changes a form from `to_cnf` or `to_dnf`. I get the whole of the same form, or a failure, and raising the bound never loses me that form.
+9. Work is counted, so every machine gives the same answer. Under a bound, time and memory stay roughly in proportion to the bound plus my formula's length.
+10. A `_with_helpers` call never fails for work, and `predict` and `to_nnf` ignore the bound.
 
 ## Other rules
 - Constants are folded away first, so a form contains one only if that's the whole form.
