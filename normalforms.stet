@@ -44,7 +44,7 @@ pub fn predict<T: Owned + Copy>(formula: Formula<T>) -> Prediction {
 }
 
 // Pushes the negations to the leaves. An exclusive-or writes both of its sides twice, so nested
-// ones can pass the limit on literals. The limit on clauses doesn't apply.
+// ones can pass the limit on literals. The limits on clauses and work don't apply.
 pub fn to_nnf<T: Owned + Copy>(formula: Formula<T>, limit: Limit = Limit {}) -> Nnf<T>
     fails TooLarge {
   claim terminates
@@ -70,6 +70,8 @@ pub fn to_nnf<T: Owned + Copy>(formula: Formula<T>, limit: Limit = Limit {}) -> 
 // It fails if the result would pass the limit. It's given up, with a failure of its own, if a step
 // on the way passes both that and the default limit, even though the rest of the formula might have
 // absorbed the excess. Neither can happen if the prediction is within the limit.
+//
+// If the limit has a bound on work, it also fails when it would pass that, whatever was predicted.
 pub fn to_cnf<T: Owned + Copy + Key>(formula: Formula<T>, limit: Limit = Limit {}) -> Cnf<T>
     fails TooLarge {
   claim terminates
@@ -108,6 +110,9 @@ pub fn to_dnf<T: Owned + Copy + Key>(formula: Formula<T>, limit: Limit = Limit {
 // It fails if to_cnf would, and the form with helpers would pass the limit too. That has at most 4
 // clauses and 12 literals for each condition in the formula. To turn to helpers sooner than the
 // limit demands, give expand_within a smaller one. You still get the plain form if only that fits.
+//
+// Running out of work brings helpers, and is never the failure. The plain attempt has the tighter
+// of the two bounds, and going back to the plain form has the limit's.
 pub fn to_cnf_with_helpers<T: Owned + Copy + Key>(
   formula: Formula<T>,
   limit: Limit = Limit {},

@@ -2,7 +2,9 @@
 
 part proofs/clause
 
+import ./budget { Budget, clause_cost }
 import ./bulk { bulk_of }
+import ./limit { TooLarge }
 
 // A literal: twice its condition's number, plus one if it's negated. So a condition's two literals
 // sort next to each other.
@@ -65,15 +67,21 @@ pub fn merged(left: [Code], right: [Code]) -> Clause? {
 }
 
 // Sorts the clauses, and drops each that repeats another or has all of another's literals.
-pub fn without_absorbed(take clauses: List<Clause>) -> List<Clause> {
-  claim every values: Values { all_hold(result, values) == all_hold(old clauses, values) }
-  claim if are_rising(old clauses) { are_rising(result) and none_absorbed(result) }
-  claim bulk_of(result).at_most(bulk_of(old clauses))
+pub fn without_absorbed(take clauses: List<Clause>, edit budget: Budget) -> List<Clause>
+    fails TooLarge {
+  claim if succeeds {
+    every values: Values { all_hold(result, values) == all_hold(old clauses, values) }
+  }
 
+  claim if succeeds and are_rising(old clauses) { are_rising(result) and none_absorbed(result) }
+  claim if succeeds { bulk_of(result).at_most(bulk_of(old clauses)) }
+
+  budget.spend(clauses.sum(clause => clause_cost + clause.size))
   sort_distinct(edit clauses)
   shortest = clauses.map(clause => clause.size).min() else return []
   kept = clauses.filter(
-    clause => clause.size == shortest or not has_subset(clauses, clause, clause.size - 1)
+    clause => clause.size == shortest
+      or not has_subset(clauses, clause, clause.size - 1, edit budget)
   )
 
   // Whatever was dropped has a shorter subset, although that may have been dropped too.
@@ -116,17 +124,21 @@ fn sort_distinct(edit clauses: List<Clause>) {
 // the clause that's being searched for, before its position `next`.
 data Branch { from: Size, to: Size, depth: Size, next: Size }
 
+// The work of looking at a branch, which takes a few short searches.
+const branch_cost = 3
+
 // Says whether one of the sorted clauses has at most max_size literals, all of them in `clause`.
 //
 // A sorted list is a trie, since the clauses with a common prefix are next to each other. This only
 // enters the branches whose prefix is in `clause`, so it seldom looks at more than a few clauses.
-pub fn has_subset(sorted: [Clause], clause: [Code], max_size: Int) -> Bool {
+pub fn has_subset(sorted: [Clause], clause: [Code], max_size: Int, edit budget: Budget) -> Bool
+    fails TooLarge {
   claim terminates
-  claim if result {
+  claim if succeeds and result {
     any other in sorted { other.size <= max_size and absorbs(other, clause) }
   }
 
-  claim if is_searchable(sorted) and is_rising(clause) and not result {
+  claim if succeeds and is_searchable(sorted) and is_rising(clause) and not result {
     every other in sorted { other.size > max_size or not absorbs(other, clause) }
   }
 
@@ -148,13 +160,14 @@ pub fn has_subset(sorted: [Clause], clause: [Code], max_size: Int) -> Bool {
 
     spec branch = Branch { from, to, depth, next }
     spec is_here = must_find and leads_to(branch, sorted, target, clause)
+    budget.spend(branch_cost)
     first = sorted[from]
     if to - from == 1 or first.size == depth {
       proof if is_here { ends_at_first(branch, sorted, target, clause) }
 
       // The prefix may be long and shared by many clauses, so only a match is checked in full.
-      is_match = first.size <= max_size and is_subset(first[depth..], clause[next..])
-      if is_match and is_subset(first, clause) { return true }
+      is_match = first.size <= max_size and is_subset(first[depth..], clause[next..], edit budget)
+      if is_match and is_subset(first, clause, edit budget) { return true }
       continue
     }
 
@@ -178,9 +191,9 @@ pub fn has_subset(sorted: [Clause], clause: [Code], max_size: Int) -> Bool {
   false
 }
 
-fn is_subset(small: [Code], large: [Code]) -> Bool {
-  claim if result { absorbs(small, large) }
-  claim if is_rising(small) and is_rising(large) and absorbs(small, large) { result }
+fn is_subset(small: [Code], large: [Code], edit budget: Budget) -> Bool fails TooLarge {
+  claim if succeeds and result { absorbs(small, large) }
+  claim if succeeds and is_rising(small) and is_rising(large) and absorbs(small, large) { result }
 
   var at = 0
   for done, code in small {
@@ -188,6 +201,7 @@ fn is_subset(small: [Code], large: [Code]) -> Bool {
       every later in small[done..] { at == 0 or large[at - 1] < later }
     }
 
+    budget.spend(1)
     at += gallop(large[at..], other => other < code)
     if large.get(at) != code { return false }
   }

@@ -29,19 +29,23 @@ test "merging gives the literals of both" (a: List<SmallCode>, b: List<SmallCode
 
 test "exactly the absorbed clauses are dropped" (lists: List<List<SmallCode>>) {
   clauses = lists.filter_map(codes => plain_clause(widened(codes)))
-  expect without_absorbed(clauses) == plain_without_absorbed(clauses)
+  var budget = Budget.new(none)
+  expect without_absorbed(clauses, edit budget) == plain_without_absorbed(clauses)
 }
 
 test "the same holds of many longer clauses" {
-  var rng = random.new(1)
+  var rng = random.new(1), budget = Budget.new(none)
   for _ in 0..40 {
     lists = List.filled_by(200, _ => List.filled_by(3 + rng.below(6), _ => Code(rng.below(20))))
     clauses = lists.filter_map(codes => plain_clause(codes))
-    expect without_absorbed(clauses) == plain_without_absorbed(clauses)
+    expect without_absorbed(clauses, edit budget) == plain_without_absorbed(clauses)
   }
 }
 
-test "the empty clause absorbs all others" { expect without_absorbed([[0, 2], [], [5]]) == [[]] }
+test "the empty clause absorbs all others" {
+  var budget = Budget.new(none)
+  expect without_absorbed([[0, 2], [], [5]], edit budget) == [[]]
+}
 
 test "galloping finds the first item that fails the test" {
   for size in 0..40 {

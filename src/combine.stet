@@ -1,8 +1,13 @@
 // Takes the and, or the or, of lists of clauses. Each list stands for the and of its clauses, and
-// is sorted, with none absorbed. Every step fails if it would need more than its `room`.
+// is sorted, with none absorbed. Every step fails if it would need more than its `room`, or
+// more work than is left in its budget.
+//
+// Merges and sweeps are charged. Copying a list needn't be, since it was paid for when it was
+// swept, and is only used by the operator that's next above it.
 
 part proofs/combine
 
+import ./budget { Budget, clause_cost }
 import ./bulk { Bulk, bulk_of, one_clause, times_keeps_order }
 import ./clause {
   Clause, Code, Values, all_hold, any_holds, are_rising, clause_of, has_subset, is_rising, merged,
@@ -30,7 +35,8 @@ pub fn Conjunction.new(room: Limit) -> Conjunction {
   Conjunction { room }
 }
 
-pub fn Conjunction.add_all(edit self, take clauses: List<Clause>) fails TooLarge {
+pub fn Conjunction.add_all(edit self, take clauses: List<Clause>, edit budget: Budget)
+    fails TooLarge {
   claim if (old self).is_rising() and are_rising(old clauses) { @is_rising() }
   spec most = (old self).bulk().plus(bulk_of(old clauses))
   claim @room == old @room and @bulk().at_most(most)
@@ -43,10 +49,10 @@ pub fn Conjunction.add_all(edit self, take clauses: List<Clause>) fails TooLarge
 
   @literals += clauses.sum(clause => clause.size)
   @clauses.append(clauses)
-  if @literals > @next_sweep { @sweep() }
+  if @literals > @next_sweep { @sweep(edit budget) }
 }
 
-pub fn Conjunction.finish(take self) -> List<Clause> fails TooLarge {
+pub fn Conjunction.finish(take self, edit budget: Budget) -> List<Clause> fails TooLarge {
   claim if (old self).bulk().fits(old @room) { succeeds }
   claim if succeeds { bulk_of(result).at_most((old self).bulk()) }
   claim if succeeds and (old self).is_rising() { are_rising(result) and none_absorbed(result) }
@@ -54,11 +60,11 @@ pub fn Conjunction.finish(take self) -> List<Clause> fails TooLarge {
     every values: Values { all_hold(result, values) == (old self).holds(values) }
   }
 
-  @sweep()
+  @sweep(edit budget)
   take @clauses
 }
 
-fn Conjunction.add(edit self, take clause: Clause) fails TooLarge {
+fn Conjunction.add(edit self, take clause: Clause, edit budget: Budget) fails TooLarge {
   claim if (old self).is_rising() and is_rising(old clause) { @is_rising() }
   spec most = (old self).bulk().plus(one_clause((old clause).size))
   claim @room == old @room and @bulk().at_most(most)
@@ -71,10 +77,10 @@ fn Conjunction.add(edit self, take clause: Clause) fails TooLarge {
 
   @literals += clause.size
   @clauses.push(clause)
-  if @literals > @next_sweep { @sweep() }
+  if @literals > @next_sweep { @sweep(edit budget) }
 }
 
-fn Conjunction.sweep(edit self) fails TooLarge {
+fn Conjunction.sweep(edit self, edit budget: Budget) fails TooLarge {
   claim if (old self).is_rising() { @is_rising() and none_absorbed(@clauses) }
   claim @room == old @room and @bulk().at_most((old self).bulk())
   claim if (old self).bulk().fits(@room) { succeeds }
@@ -82,7 +88,7 @@ fn Conjunction.sweep(edit self) fails TooLarge {
     every values: Values { @holds(values) == (old self).holds(values) }
   }
 
-  @clauses = without_absorbed(replace(edit @clauses, []))
+  @clauses = without_absorbed(replace(edit @clauses, []), edit budget)
   @literals = @clauses.sum(clause => clause.size)
   @room.check_step(clauses: @clauses.size, literals: @literals)
   @next_sweep = max(2 * @literals, first_sweep)
@@ -104,7 +110,7 @@ pub fn Disjunction.new(room: Limit) -> Disjunction {
   Disjunction { room }
 }
 
-pub fn Disjunction.add(edit self, clauses: [Clause]) fails TooLarge {
+pub fn Disjunction.add(edit self, clauses: [Clause], edit budget: Budget) fails TooLarge {
   claim if (old self).is_tidy() and are_rising(clauses) { @is_tidy() }
   spec most = (old self).bulk().times(bulk_of(clauses))
   claim @room == old @room
@@ -119,18 +125,18 @@ pub fn Disjunction.add(edit self, clauses: [Clause]) fails TooLarge {
   if clauses is [only] {
     @pending.extend(only)
   } else {
-    @flush()
+    @flush(edit budget)
     proof times_keeps_order(
       bulk_of(@clauses),
       (old self).bulk(),
       bulk_of(clauses),
       bulk_of(clauses),
     )
-    @clauses = product(@clauses, clauses, @room)
+    @clauses = product(@clauses, clauses, @room, edit budget)
   }
 }
 
-pub fn Disjunction.finish(take self) -> List<Clause> fails TooLarge {
+pub fn Disjunction.finish(take self, edit budget: Budget) -> List<Clause> fails TooLarge {
   claim if (old self).has_none_pending() or (old self).bulk().fits(old @room) { succeeds }
   claim if succeeds { bulk_of(result).at_most((old self).bulk()) }
   claim if succeeds and (old self).is_tidy() { are_rising(result) and none_absorbed(result) }
@@ -138,11 +144,11 @@ pub fn Disjunction.finish(take self) -> List<Clause> fails TooLarge {
     every values: Values { all_hold(result, values) == (old self).holds(values) }
   }
 
-  @flush()
+  @flush(edit budget)
   take @clauses
 }
 
-fn Disjunction.flush(edit self) fails TooLarge {
+fn Disjunction.flush(edit self, edit budget: Budget) fails TooLarge {
   claim if succeeds {
     every values: Values { all_hold(@clauses, values) == (old self).holds(values) }
   }
@@ -154,13 +160,14 @@ fn Disjunction.flush(edit self) fails TooLarge {
 
   if @pending.is_empty() { return }
   @clauses = match clause_of(replace(edit @pending, [])) {
-    some(clause) => product(@clauses, [clause], @room)
+    some(clause) => product(@clauses, [clause], @room, edit budget)
     none => []
   }
 }
 
 // The or of two lists: each clause of one merged with each clause of the other.
-pub fn product(left: [Clause], right: [Clause], room: Limit) -> List<Clause> fails TooLarge {
+pub fn product(left: [Clause], right: [Clause], room: Limit, edit budget: Budget) -> List<Clause>
+    fails TooLarge {
   spec most = bulk_of(left).times(bulk_of(right))
   claim if most.fits(room) { succeeds }
   claim if succeeds { bulk_of(result).at_most(most) }
@@ -175,13 +182,13 @@ pub fn product(left: [Clause], right: [Clause], room: Limit) -> List<Clause> fai
   }
 
   var all = Conjunction.new(room)
-  rows = pass_shared(left, right, edit all)
+  rows = pass_shared(left, right, edit all, edit budget)
 
   // All of `left` follows from `right`, which would only add clauses that are absorbed.
-  if rows.is_empty() { return all.finish() }
+  if rows.is_empty() { return all.finish(edit budget) }
 
   spec left_shared = all.bulk()
-  columns = pass_shared(right, left, edit all)
+  columns = pass_shared(right, left, edit all, edit budget)
   proof sharing_saves(
     bulk_of(left),
     bulk_of(right),
@@ -217,18 +224,25 @@ pub fn product(left: [Clause], right: [Clause], room: Limit) -> List<Clause> fai
           .at_most(most)
 
       proof first_column_apart(row.size, columns[j..])
-      if merged(row, column) is some(clause) { all.add(clause) }
+
+      // A merge that cancels leaves nothing to sweep, so each is charged here.
+      budget.spend(clause_cost + row.size + column.size)
+      if merged(row, column) is some(clause) { all.add(clause, edit budget) }
     }
   }
 
-  all.finish()
+  all.finish(edit budget)
 }
 
 // A clause that contains one from the other side is in the product as it is, and absorbs all of its
 // own merges. This adds those to `all` and returns the rest, so that what two sides share is never
 // multiplied out.
-fn pass_shared(clauses: [Clause], others: [Clause], edit all: Conjunction) -> List<Clause>
-    fails TooLarge {
+fn pass_shared(
+  clauses: [Clause],
+  others: [Clause],
+  edit all: Conjunction,
+  edit budget: Budget,
+) -> List<Clause> fails TooLarge {
   claim if succeeds and (old all).is_rising() and are_rising(clauses) {
     all.is_rising() and are_rising(result)
   }
@@ -251,7 +265,11 @@ fn pass_shared(clauses: [Clause], others: [Clause], edit all: Conjunction) -> Li
     invariant all.room == (old all).room and bulk_of(rest).at_most(bulk_of(clauses[..at]))
     invariant all.bulk().plus(bulk_of(rest)).at_most((old all).bulk().plus(bulk_of(clauses[..at])))
 
-    if has_subset(others, clause, clause.size) { all.add(clause) } else { rest.push(clause) }
+    if has_subset(others, clause, clause.size, edit budget) {
+      all.add(clause, edit budget)
+    } else {
+      rest.push(clause)
+    }
   }
 
   rest

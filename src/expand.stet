@@ -2,6 +2,7 @@
 
 part proofs/expand
 
+import ./budget { Budget }
 import ./bulk {
   Bulk, bulk_of, first_parts_bulk, full_bulk, has_clauses, one_clause, times_covers_both,
 }
@@ -37,7 +38,8 @@ pub fn cnf_of<T: Owned + Copy + Key>(circuit: Circuit<T>, limit: Limit) -> Cnf<T
     literals: max(limit.literals, usual.literals),
   }
 
-  sides = expand(circuit, Wanted { positive: true, negative: false }, conditions, room)
+  var budget = Budget.new(limit.work)
+  sides = expand(circuit, Wanted { positive: true, negative: false }, conditions, room, edit budget)
   clauses = sides.positive
   limit.check(clauses: clauses.size, literals: clauses.sum(clause => clause.size))
   lists = clauses.map(clause => literals_of(clause, conditions))
@@ -123,6 +125,7 @@ fn expand<T: Owned + Copy + Key>(
   wanted: Wanted,
   conditions: Set<T>,
   room: Limit,
+  edit budget: Budget,
 ) -> Sides fails TooLarge {
   spec has_room = is_folded(circuit)
     and (wanted.positive or wanted.negative)
@@ -145,7 +148,7 @@ fn expand<T: Owned + Copy + Key>(
     }
     :negation(inner) => {
       swapped = Wanted { positive: wanted.negative, negative: wanted.positive }
-      sides = expand(inner, swapped, conditions, room)
+      sides = expand(inner, swapped, conditions, room, edit budget)
       Sides { positive: sides.negative, negative: sides.positive }
     }
     :all_of(parts) => {
@@ -161,7 +164,9 @@ fn expand<T: Owned + Copy + Key>(
         invariant sides.are_at_most(literal_bulks(parts[..at]))
 
         proof literal_step(parts, at)
-        if is_literal(part) { sides.add(expand(part, wanted, conditions, room)) }
+        if is_literal(part) {
+          sides.add(expand(part, wanted, conditions, room, edit budget), edit budget)
+        }
       }
 
       proof literals_come_first(parts)
@@ -177,19 +182,24 @@ fn expand<T: Owned + Copy + Key>(
         invariant sides.are_at_most(bulks_so_far(parts, at))
 
         proof other_step(parts, at)
-        if not is_literal(part) { sides.add(expand(part, wanted, conditions, room)) }
+        if not is_literal(part) {
+          sides.add(expand(part, wanted, conditions, room, edit budget), edit budget)
+        }
       }
 
-      sides.finish()
+      sides.finish(edit budget)
     }
     :xor(left, right) => {
       // Both sides of each part are needed, and none of the four is larger than the whole.
       proof if has_room { xor_covers_parts(left, right, wanted, room) }
-      (a, b) = (expand(left, both, conditions, room), expand(right, both, conditions, room))
+      (a, b) = (
+        expand(left, both, conditions, room, edit budget),
+        expand(right, both, conditions, room, edit budget),
+      )
 
       // Dropping clauses from the parts can only make their products smaller.
       proof xor_keeps_order(a, b, left, right)
-      sides_of_xor(a, b, wanted, room)
+      sides_of_xor(a, b, wanted, room, edit budget)
     }
   }
 }
@@ -205,7 +215,7 @@ fn SidesOfAnd.new(wanted: Wanted, room: Limit) -> SidesOfAnd {
   SidesOfAnd { wanted, positive: Conjunction.new(room), negative: Disjunction.new(room) }
 }
 
-fn SidesOfAnd.add(edit self, take part: Sides) fails TooLarge {
+fn SidesOfAnd.add(edit self, take part: Sides, edit budget: Budget) fails TooLarge {
   claim if (old self).are_tidy() and (old part).are_tidy() { @are_tidy() }
   claim @wanted == old @wanted
   claim every room: Limit {
@@ -238,11 +248,11 @@ fn SidesOfAnd.add(edit self, take part: Sides) fails TooLarge {
     }
   }
 
-  if @wanted.positive { @positive.add_all(take part.positive) }
-  if @wanted.negative { @negative.add(part.negative) }
+  if @wanted.positive { @positive.add_all(take part.positive, edit budget) }
+  if @wanted.negative { @negative.add(part.negative, edit budget) }
 }
 
-fn SidesOfAnd.finish(take self) -> Sides fails TooLarge {
+fn SidesOfAnd.finish(take self, edit budget: Budget) -> Sides fails TooLarge {
   claim every most: Bulks {
     if (old self).are_at_most(most) {
       (if succeeds { result.are_at_most(most, old @wanted) }) and every room: Limit {
@@ -260,18 +270,26 @@ fn SidesOfAnd.finish(take self) -> Sides fails TooLarge {
     }
   }
 
-  Sides { positive: @positive.finish(), negative: @negative.finish() }
+  Sides { positive: @positive.finish(edit budget), negative: @negative.finish(edit budget) }
 }
 
-fn sides_of_xor(a: Sides, b: Sides, wanted: Wanted, room: Limit) -> Sides fails TooLarge {
+fn sides_of_xor(a: Sides, b: Sides, wanted: Wanted, room: Limit, edit budget: Budget) -> Sides
+    fails TooLarge {
   var sides = Sides {}
-  if wanted.positive { sides.positive = differ(a, b.positive, b.negative, room) }
-  if wanted.negative { sides.negative = differ(a, b.negative, b.positive, room) }
+  if wanted.positive {
+    sides.positive = differ(a, b.positive, b.negative, room, edit budget)
+  }
+
+  if wanted.negative {
+    sides.negative = differ(a, b.negative, b.positive, room, edit budget)
+  }
+
   sides
 }
 
 // The clauses of "(a or b) and (not a or not b)".
-fn differ(a: Sides, b: [Clause], not_b: [Clause], room: Limit) -> List<Clause> fails TooLarge {
+fn differ(a: Sides, b: [Clause], not_b: [Clause], room: Limit, edit budget: Budget) -> List<Clause>
+    fails TooLarge {
   claim if differ_bulk(a, b, not_b).fits(room) { succeeds }
   claim if succeeds { bulk_of(result).at_most(differ_bulk(a, b, not_b)) }
   claim if succeeds and a.are_tidy() and are_rising(b) and are_rising(not_b) {
@@ -287,9 +305,9 @@ fn differ(a: Sides, b: [Clause], not_b: [Clause], room: Limit) -> List<Clause> f
   }
 
   var all = Conjunction.new(room)
-  all.add_all(product(a.positive, b, room))
-  all.add_all(product(a.negative, not_b, room))
-  all.finish()
+  all.add_all(product(a.positive, b, room, edit budget), edit budget)
+  all.add_all(product(a.negative, not_b, room, edit budget), edit budget)
+  all.finish(edit budget)
 }
 
 spec fn values_of<T: Owned + Copy + Key>(conditions: Set<T>, under: Assignment<T>) -> Values {

@@ -6,7 +6,7 @@ import ./formula { Formula }
 // come nowhere near. So this gives it just what was predicted.
 fn check_room(formula: Formula<Letter>) {
   circuit = Circuit.of(formula)
-  var conditions = Set<Letter>()
+  var conditions = Set<Letter>(), budget = Budget.new(none)
   gather_conditions(circuit, edit conditions)
   prediction = predict(circuit)
   for (is_positive, predicted) in [(true, prediction.cnf), (false, prediction.dnf)] {
@@ -17,7 +17,7 @@ fn check_room(formula: Formula<Letter>) {
     }
 
     wanted = Wanted { positive: is_positive, negative: not is_positive }
-    expect expand(circuit, wanted, conditions, room) succeeds
+    expect expand(circuit, wanted, conditions, room, edit budget) succeeds
   }
 }
 

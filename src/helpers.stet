@@ -120,7 +120,7 @@ pub fn cnf_with_helpers<T: Owned + Copy + Key>(
   // The root may be a constant, and an expansion is only known to fit if none is inside an and.
   whole: Circuit<Variable<T>> = if parts.size == 1 { parts.remove(0) } else { :all_of(parts) }
   prove if is_folded(circuit) { is_folded(whole) and full_bulk(whole, false).at_most(most) }
-  form = cnf_of(whole, limit) catch e { fail refusal(e, whole, definitions: [], limit) }
+  form = cnf_of(whole, uncharged(limit)) catch e { fail refusal(e, whole, definitions: [], limit) }
   WithHelpers { form, definitions: written_out(named.definitions) }
 }
 
@@ -174,12 +174,15 @@ pub fn dnf_with_helpers<T: Owned + Copy + Key>(
 
   root = negated(named.root)
   definitions = written_out(named.definitions)
-  form = dnf_of(root, limit) catch e { fail refusal(e, named.root, definitions, limit) }
+  form = dnf_of(root, uncharged(limit)) catch e { fail refusal(e, named.root, definitions, limit) }
 
   // This form means nothing without its definitions, so they count towards the limit.
   check_total(form.terms, definitions, limit)
   WithHelpers { form, definitions }
 }
+
+// Helpers are the way out for a call that has run out of work, so the bound isn't for them.
+fn uncharged(limit: Limit) -> Limit { Limit { ..limit, work: none } }
 
 // Says why a circuit whose subformulas are named was refused. Its form is in proportion to it, so
 // an expansion that was given up can be finished, to see whether only that step was too large.

@@ -1,8 +1,9 @@
-// How large a form may get, and the failure for one that would be larger.
+// How large a form may get, how much work it may take, and the failures for passing those.
 
 // The terms of an or of ands count as its clauses, and a literal counts each time that it's
-// written.
-pub data Limit { clauses: Size = 10_000, literals: Size = 1_000_000 }
+// written. `work` bounds the work of expanding, in units of about one literal that's merged, sorted
+// or searched for. README.md recommends a bound for strangers' formulas.
+pub data Limit { clauses: Size = 10_000, literals: Size = 1_000_000, work: Size? = none }
 
 // Each case holds the number that would have been passed. The first two are of a whole form. The
 // others say that an expansion was given up, and nothing about the size of its form.
@@ -11,6 +12,7 @@ pub type TooLarge =
   | too_many_literals(Size)
   | too_many_clauses_in_step(Size)
   | too_many_literals_in_step(Size)
+  | too_much_work(Size)
 
 // This is only for a whole form, since later clauses may absorb those of one that's unfinished.
 internal fn Limit.check(self, clauses: Int, literals: Int) fails TooLarge {
@@ -25,7 +27,13 @@ internal fn Limit.check_step(self, clauses: Int, literals: Int) fails TooLarge {
 
 // The limit that a form meets if it meets both.
 pub fn tighter(a: Limit, b: Limit) -> Limit {
-  Limit { clauses: min(a.clauses, b.clauses), literals: min(a.literals, b.literals) }
+  work: Size? = if a.work is some(one) and b.work is some(other) {
+    min(one, other)
+  } else {
+    a.work else b.work
+  }
+
+  Limit { clauses: min(a.clauses, b.clauses), literals: min(a.literals, b.literals), work }
 }
 
 TooLarge is Shown {
@@ -39,6 +47,8 @@ TooLarge is Shown {
         "a step on the way would pass {most.with_noun("clause", "clauses")}"
       :too_many_literals_in_step(most) =>
         "a step on the way would pass {most.with_noun("literal", "literals")}"
+      :too_much_work(most) =>
+        "expanding would pass the bound of {most.with_noun("unit", "units")} of work"
     }
   }
 }

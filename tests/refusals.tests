@@ -94,6 +94,7 @@ test "a form is only said to pass the limit if it really does" {
       :too_many_literals(most) => most == limit.literals and real.literals > most
       :too_many_clauses_in_step(most) => most == max(limit.clauses, 10_000)
       :too_many_literals_in_step(most) => most == max(limit.literals, 1_000_000)
+      :too_much_work(_) => false
     }
   }
 }

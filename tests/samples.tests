@@ -85,6 +85,36 @@ pub fn parity(count: Size) -> Formula<Int> {
   formula
 }
 
+// "If 2 then 3, else if 4 then 5, else ... 0", whose or of ands has a term for each outcome.
+pub fn if_else(branches: Size) -> Formula<Int> {
+  var formula: Formula<Int> = :condition(0)
+  for n in reverse 1..=branches {
+    guard: Formula<Int> = :condition(2 * n)
+    formula =
+      :any_of([:all_of([guard, :condition(2 * n + 1)]), :all_of([:negation(guard), formula])])
+  }
+
+  formula
+}
+
+// "((0 or 1) and 2) or 3", and so on.
+pub fn in_turn(count: Size) -> Formula<Int> {
+  var formula: Formula<Int> = :condition(0)
+  for n in 1..count {
+    parts: List<Formula<Int>> = [formula, :condition(n)]
+    formula = if n % 2 == 0 { :all_of(parts) } else { :any_of(parts) }
+  }
+
+  formula
+}
+
+// "((pairs or p) and r) or ((pairs or q) and r)", which merges two lists of similar clauses.
+pub fn similar_halves(pair_count: Size) -> Formula<Int> {
+  :any_of(conditions(-2, 0).map(own => {
+    Formula<Int>.all_of([:any_of([any_pair(pair_count), own]), :condition(-3)])
+  }))
+}
+
 pub fn extent_of<T: Owned>(lists: [List<Literal<T>>]) -> Extent {
   Extent { clauses: lists.size, literals: lists.sum(list => list.size) }
 }

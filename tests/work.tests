@@ -1,0 +1,134 @@
+// The bound on work.
+import normalforms {
+  Formula, Limit, TooLarge, to_cnf, to_cnf_with_helpers, to_dnf, to_dnf_with_helpers, to_nnf,
+}
+import ./samples {
+  Letter, any_pair, conditions, if_else, in_turn, parity, random_formulas, similar_halves,
+}
+
+type Rule = Formula<Int>
+
+// The least bound under which the rule has an and of ors.
+fn work_of(rule: Rule) -> Size {
+  var low: Size = 0, high: Size = 1 << 30
+  while low < high {
+    middle = (low + high) / 2
+    if to_cnf(rule, Limit { work: middle }) succeeds { high = middle } else { low = middle + 1 }
+  }
+
+  low
+}
+
+test "a bound stops a flat form although its prediction fits, and not NNF" {
+  (rule, limit) = (any_pair(5), Limit { work: 0 })
+  expect to_cnf(rule, limit) fails :too_much_work(0)
+  expect to_dnf(rule, limit) fails :too_much_work(0)
+  expect to_nnf(rule, limit) == to_nnf(rule)
+}
+
+expect "{TooLarge.too_much_work(5000)}" == "expanding would pass the bound of 5,000 units of work"
+
+// As the bound rises, the call fails for that bound, until it gives the whole form from then on.
+fn check_rising_bounds(rewrite: fn(Limit) -> Text fails TooLarge) {
+  whole = rewrite(Limit {})
+  var work: Size = 0, successes = 0
+  while successes < 4 {
+    limit = Limit { work }
+    work += work / 2 + 1
+    form = rewrite(limit) catch e {
+      expect successes == 0 and e is :too_much_work(bound) and bound == limit.work
+      continue
+    }
+
+    expect form == whole
+    successes += 1
+  }
+
+  expect rewrite(Limit { work: 1 << 56 }) == whole
+}
+
+fn check_bounds(formula: Formula<Letter>) {
+  check_rising_bounds(limit => "{to_cnf(formula, limit)}")
+  check_rising_bounds(limit => "{to_dnf(formula, limit)}")
+}
+
+test "a bound never changes a form, and raising it never loses one" (formula: Formula<Letter>) {
+  check_bounds(formula)
+}
+
+test "nor of a larger formula" {
+  for formula in random_formulas(150, depth: 5) { check_bounds(formula) }
+}
+
+test "the count is the same on every machine" {
+  // Callers have chosen their bounds by these. If they change, measure README.md's table again.
+  expect [any_pair(5), parity(6), Rule.negation(if_else(20)), similar_halves(4)].map(
+    rule => work_of(rule)
+  ) == [1703, 3978, 35_437, 16_150]
+}
+
+test "merges that cancel are counted" {
+  // Each of 1,000 clauses with the condition -1 meets each of 1,000 with its negation.
+  rule: Rule = :any_of([
+    :all_of(conditions(0, 1000).map(other => Rule.any_of([:condition(-1), other]))),
+    :all_of(conditions(1000, 2000).map(other => Rule.implies(:condition(-1), other))),
+  ])
+
+  expect to_cnf(rule).clauses == []
+  expect to_cnf(rule, Limit { work: 1_000_000 }) fails :too_much_work(1_000_000)
+}
+
+test "the search for absorbed clauses is counted" {
+  // All else that this takes comes to less than the bound.
+  expect to_dnf(if_else(100), Limit { work: 2_000_000 }) fails :too_much_work(2_000_000)
+}
+
+test "the plain attempt has the tighter of the two bounds, and then turns to helpers" {
+  rule = any_pair(4)
+  needed = work_of(rule)
+  bounds: List<Size?> = [none, 0, Size(needed - 1), needed]
+  (limit, within) = (Limit { work: each(bounds) }, Limit { work: each(bounds) })
+  is_short = [limit.work, within.work].any(bound => bound is some(work) and work < needed)
+  helper_count = if is_short { 4 } else { 0 }
+  expect to_cnf_with_helpers(rule, limit, within).definitions.size == helper_count
+  expect to_dnf_with_helpers(Rule.negation(rule), limit, within).definitions.size == helper_count
+}
+
+test "going back to the plain form has all of the limit's bound" {
+  // The plain form has 8 clauses, and the one with helpers has 10.
+  rule = any_pair(3)
+  needed = work_of(rule)
+  within = Limit { work: each(0, needed - 1) }
+  named = to_cnf_with_helpers(rule, Limit { clauses: 8, work: needed }, within)
+  expect "{named.form}" == "{to_cnf(rule)}"
+  expect to_cnf_with_helpers(rule, Limit { clauses: 8 }, within).form == named.form
+
+  short = Limit { clauses: 8, work: needed - 1 }
+  expect to_cnf_with_helpers(rule, short, within) fails :too_many_clauses(8)
+}
+
+test "so it does for an or of ands" {
+  // With helpers and their definitions, it has 7 terms.
+  rule: Rule = :all_of([:any_of(conditions(0, 3)), :any_of(conditions(1, 4))])
+  (needed, within) = (work_of(:negation(rule)), Limit { work: 0 })
+  named = to_dnf_with_helpers(rule, Limit { clauses: 6, work: needed }, within)
+  expect "{named.form}" == "(0 and 3) or 1 or 2"
+
+  short = Limit { clauses: 6, work: needed - 1 }
+  expect to_dnf_with_helpers(rule, short, within) fails :too_many_clauses(6)
+}
+
+test "naming subformulas isn't charged" {
+  rule = each(any_pair(30), parity(30), in_turn(30), if_else(30), similar_halves(5))
+  (no_work, at_once) = (Limit { work: 0 }, Limit { clauses: 0 })
+  expect to_cnf_with_helpers(rule, no_work).form
+    == to_cnf_with_helpers(rule, expand_within: at_once).form
+  expect to_dnf_with_helpers(rule, no_work).form
+    == to_dnf_with_helpers(rule, expand_within: at_once).form
+}
+
+test "nor is finding that the form with helpers is too large" {
+  (rule, no_work) = (any_pair(10_001), Limit { work: 0 })
+  expect to_cnf_with_helpers(rule, no_work) fails :too_many_clauses(10_000)
+  expect to_dnf_with_helpers(rule, no_work) fails :too_many_clauses(10_000)
+}
