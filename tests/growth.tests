@@ -1,9 +1,10 @@
 // Formulas that can be made in any length, for test/growth.sh to count the work of rewriting them.
 // Each function that it calls says whether the form was right.
 import normalforms {
-  Formula, predict, to_cnf, to_cnf_with_helpers, to_dnf, to_dnf_with_helpers, to_nnf,
+  Formula, Limit, predict, to_cnf, to_cnf_with_helpers, to_dnf, to_dnf_with_helpers, to_nnf,
 }
 import random
+import ./samples { conditions, if_else, in_turn, parity, similar_halves }
 
 type Rule = Formula<Int>
 
@@ -43,12 +44,12 @@ fn decision_list(seed: u64, length: Size) -> Rule {
 type FlatCall = cnf | dnf | cnf_with_helpers | dnf_with_helpers
 
 // The terms of the rule, or the clauses of its negation, which are as many.
-fn term_count(call: FlatCall, rule: Rule) -> Int {
+fn term_count(call: FlatCall, rule: Rule, limit: Limit = Limit {}) -> Int {
   match call {
-    :cnf => to_cnf(:negation(rule)).clauses.size
-    :dnf => to_dnf(rule).terms.size
-    :cnf_with_helpers => to_cnf_with_helpers(:negation(rule)).form.clauses.size
-    :dnf_with_helpers => to_dnf_with_helpers(rule).form.terms.size
+    :cnf => to_cnf(:negation(rule), limit).clauses.size
+    :dnf => to_dnf(rule, limit).terms.size
+    :cnf_with_helpers => to_cnf_with_helpers(:negation(rule), limit).form.clauses.size
+    :dnf_with_helpers => to_dnf_with_helpers(rule, limit).form.terms.size
   }
 }
 
@@ -107,4 +108,32 @@ fn flattens_or_chain(call: Call, seed: u64, length: Size) -> Bool {
 
 test "a chain of one operator becomes a flat list" (call: Call, seed: u64) {
   expect flattens_or_chain(call, seed, 30)
+}
+
+// With no bound, the work of each one's or of ands grows much faster than its length.
+type SlowShape = if_else | in_turn | shared_start | similar_halves | canceling
+
+fn slow_rule(shape: SlowShape, scale: Size) -> Rule {
+  match shape {
+    :if_else => if_else(150 * scale)
+    :in_turn => in_turn(500 * scale)
+    :shared_start =>
+      :all_of(conditions(1, 1000 * scale).map(other => Rule.any_of([:condition(0), other])))
+    :similar_halves => :negation(similar_halves(8 + scale))
+    :canceling => :xor(parity(9 + scale), parity(9 + scale))
+  }
+}
+
+// The plain calls fail for work, and the others give a form.
+fn stops_at_bound(call: FlatCall, shape: SlowShape, scale: Size) -> Bool {
+  is_plain = call is :cnf | :dnf
+  _ = term_count(call, slow_rule(shape, scale), Limit { clauses: 1 << 20, work: 500_000 }) catch e {
+    return is_plain and e == :too_much_work(500_000)
+  }
+
+  not is_plain
+}
+
+test "a bound stops each slow shape" {
+  expect stops_at_bound(each(FlatCall.all), each(SlowShape.all), scale: 1)
 }

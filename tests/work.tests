@@ -1,4 +1,4 @@
-// The bound on work.
+// The bound on work. test/bounded.stet has the formulas that use up the recommended bound.
 import normalforms {
   Formula, Limit, TooLarge, to_cnf, to_cnf_with_helpers, to_dnf, to_dnf_with_helpers, to_nnf,
 }

@@ -1,0 +1,124 @@
+// Runs each slow or memory-hungry shape through the built package, under the bound that README.md
+// recommends. It checks the answers, and logs the times for README.md's table. To measure the
+// memory of one shape, give its name as the argument.
+import normalforms {
+  Formula, Limit, TooLarge, to_cnf, to_cnf_with_helpers, to_dnf, to_dnf_with_helpers,
+}
+
+type Rule = Formula<Int>
+
+data WrongAnswer { name: Text, expected: Text, found: Text }
+
+const recommended = 50_000_000
+const bounded = Limit { work: recommended }
+const out_of_work = "expanding would pass the bound of 50,000,000 units of work"
+const too_large = "the form would pass the limit of 10,000 clauses"
+
+fn conditions(from: Int, to: Int) -> List<Rule> {
+  List.filled_by(to - from, n => Rule.condition(from + n))
+}
+
+fn any_pair(count: Size, first: Int = 0) -> Rule {
+  :any_of(List.filled_by(count, n => Rule.all_of(conditions(first + 2 * n, first + 2 * n + 2))))
+}
+
+fn chain(length: Size, join: fn(take Rule, Int) -> Rule) -> Rule {
+  var rule: Rule = :condition(0)
+  for n in 1..length { rule = join(take rule, n) }
+  rule
+}
+
+fn if_else(branches: Size) -> Rule {
+  chain(branches + 1, (take rest, n) => :any_of([
+    :all_of(conditions(2 * n, 2 * n + 2)),
+    :all_of([:negation(:condition(2 * n)), rest]),
+  ]))
+}
+
+fn cnf(rule: Rule, limit: Limit = bounded) -> Text { "{to_cnf(rule, limit).clauses.size} clauses" }
+
+fn named_cnf(rule: Rule, limit: Limit = bounded, within: Limit? = none) -> Text {
+  named = to_cnf_with_helpers(rule, limit, within)
+  "{named.definitions.size} helpers, {named.form.clauses.size} clauses"
+}
+
+type Shape = ordinary | if_else | in_turn | ten_starts | similar_halves | canceling | held_levels
+
+fn Shape.timed(self, expected: Str, answer: fn() -> Text fails TooLarge) {
+  start = Clock.monotonic()
+  found = answer() catch e { "{e}" }
+  Log.line("{self}: {found} in {(Clock.monotonic() - start).ms()} ms")
+  if found != expected { fail WrongAnswer { name: @name, expected, found } }
+}
+
+fn Shape.run(self) {
+  match self {
+    :ordinary => {
+      (pairs, branches) = (to_cnf(any_pair(13)), to_dnf(if_else(200)))
+      @timed(
+        "true",
+        () => "{to_cnf(any_pair(13), bounded) == pairs and pairs.clauses.size == 8192}",
+      )
+      @timed(
+        "true",
+        () => "{to_dnf(if_else(200), bounded) == branches and branches.terms.size == 201}",
+      )
+    }
+    :if_else => {
+      rule = if_else(2000)
+      @timed(out_of_work, () => "{to_dnf(rule, bounded).terms.size} terms")
+      @timed("5997 helpers", () => "{to_dnf_with_helpers(rule, bounded).definitions.size} helpers")
+    }
+    :in_turn => {
+      rule = chain(4000, (take inner, n) => {
+        parts: List<Rule> = [inner, :condition(n)]
+        if n % 2 == 0 { :all_of(parts) } else { :any_of(parts) }
+      })
+
+      @timed(out_of_work, () => cnf(rule))
+      @timed(too_large, () => named_cnf(rule))
+      @timed(
+        "3998 helpers, 11995 clauses",
+        () => named_cnf(rule, Limit { clauses: 100_000 }, Limit { work: 0 }),
+      )
+    }
+    :ten_starts => {
+      rule: Rule =
+        :any_of(List.filled_by(1000, n => Rule.all_of([:condition(n % 10), :condition(10 + n)])))
+      @timed(out_of_work, () => cnf(rule))
+      @timed("1000 helpers, 3001 clauses", () => named_cnf(rule))
+    }
+    :similar_halves => {
+      rule: Rule = :any_of(conditions(-2, 0)
+        .map(own => Rule.all_of([:any_of([any_pair(13), own]), :condition(-3)])))
+      @timed(out_of_work, () => cnf(rule))
+      @timed("17 helpers, 76 clauses", () => named_cnf(rule))
+    }
+    :canceling => {
+      parity = chain(14, (take rule, n) => :xor(rule, :condition(n)))
+      rule: Rule = :xor(parity, :negation(parity))
+      @timed("expanding would pass the bound of 500,000 units of work", () => cnf(rule, Limit {
+        work: recommended / 100,
+      }))
+
+      // Its two sides fit this bound, so only the merges that cancel can pass it.
+      @timed(out_of_work, () => cnf(rule))
+      @timed("14 helpers, 58 clauses", () => named_cnf(rule))
+    }
+    :held_levels => {
+      // Each level holds 8,192 clauses while those inside it are expanded.
+      rule = chain(1000, (take inner, n) => :all_of([
+        any_pair(13, first: 26 * n),
+        :any_of([:condition(-n), inner]),
+      ]))
+      @timed(out_of_work, () => cnf(rule))
+      @timed(too_large, () => named_cnf(rule))
+    }
+  }
+}
+
+fn main() {
+  for shape in Shape.all {
+    if Env.args().all(wanted => "{wanted}" == shape.name) { shape.run() }
+  }
+}
