@@ -16,7 +16,9 @@ import ./forms { Cnf, Dnf, Literal, is_part_of, is_tidy }
 import ./formula { Assignment }
 import ./limit { Limit, TooLarge, is_within }
 
-pub fn cnf_of<T: Owned + Copy + Key>(circuit: Circuit<T>, limit: Limit) -> Cnf<T> fails TooLarge {
+// The conditions in `leading` sort before all others.
+pub fn cnf_of<T: Owned + Copy + Key>(circuit: Circuit<T>, limit: Limit, leading: [T] = []) -> Cnf<T>
+    fails TooLarge {
   claim if succeeds {
     every under: Assignment<T> { result.holds(under) == circuit.holds(under) }
   }
@@ -27,7 +29,7 @@ pub fn cnf_of<T: Owned + Copy + Key>(circuit: Circuit<T>, limit: Limit) -> Cnf<T
   claim if succeeds { bulk_of(result.clauses).at_most(full_bulk(circuit, false)) }
   claim if is_folded(circuit) and full_bulk(circuit, false).fits(limit) { succeeds }
 
-  var conditions = Set<T>()
+  var conditions = Set.of(leading)
   gather_conditions(circuit, edit conditions)
 
   // A part can be larger than the whole, so a small limit still gets the default one's room to

@@ -9,8 +9,8 @@ import ./forms { Cnf, Dnf, Literal, is_tidy }
 import ./formula { Assignment }
 import ./limit { Limit, TooLarge, is_within }
 import ./naming {
-  Variable, agree, are_gates, extends, extension_obeys, gate_bulks, is_ordered, leaves_saved,
-  name_subformulas, obedient_agree, obeys, without_helpers,
+  Named, Variable, agree, are_gates, extends, extension_obeys, gate_bulks, input_count, is_ordered,
+  leaves_saved, name_every_subformula, name_subformulas, obedient_agree, obeys, without_helpers,
 }
 
 // Helper n stands for definitions[n], which only mentions conditions and earlier helpers. If the
@@ -23,6 +23,9 @@ pub type WithHelpers<Form: Owned, T: Owned> {
 
 // A definition is one operator, so it's at most twice as large as that was in the formula.
 const no_limit = Limit { clauses: 1 << 56, literals: 1 << 56 }
+
+// The costliest operator to give a helper is an exclusive-or, whose clauses take 350 units of work.
+const work_per_condition = 500
 
 // Extends an assignment of the conditions, by giving each helper the value of its definition.
 pub fn WithHelpers.helper_values(self, is_true: fn(T) -> Bool) -> List<Bool> {
@@ -93,6 +96,20 @@ pub fn cnf_with_helpers<T: Owned + Copy + Key>(
   }
 
   named = name_subformulas(circuit, is_negated: false)
+  named_cnf(named, in_proportion(limit, circuit), leading: []) catch :too_much_work(_) {
+    // If the outer helpers sort first, each clause starts with the helper that it defines. So the
+    // search for absorbed ones only meets the clauses of that operator and its parts.
+    all_named = name_every_subformula(circuit, is_negated: false)
+    helpers = List.filled_by(all_named.definitions.size, number => Variable<T>.helper(number))
+    named_cnf(all_named, Limit { ..limit, work: none }, leading: helpers.reversed())
+  }
+}
+
+fn named_cnf<T: Owned + Copy + Key>(
+  take named: Named<T>,
+  limit: Limit,
+  leading: [Variable<T>],
+) -> WithHelpers<Cnf<Variable<T>>, T> fails TooLarge {
   spec root = named.root
   spec circuits = named.definitions
   var parts: List<Circuit<Variable<T>>> = [named.root]
@@ -115,12 +132,14 @@ pub fn cnf_with_helpers<T: Owned + Copy + Key>(
     parts.push(:negation(:xor(:input(:helper(number)), definition)))
   }
 
-  proof if is_folded(circuit) { ties_are_small(parts, circuits, circuits.size) }
+  proof if are_gates(circuits) { ties_are_small(parts, circuits, circuits.size) }
 
   // The root may be a constant, and an expansion is only known to fit if none is inside an and.
   whole: Circuit<Variable<T>> = if parts.size == 1 { parts.remove(0) } else { :all_of(parts) }
-  prove if is_folded(circuit) { is_folded(whole) and full_bulk(whole, false).at_most(most) }
-  form = cnf_of(whole, uncharged(limit)) catch e { fail refusal(e, whole, definitions: [], limit) }
+  form = cnf_of(whole, limit, leading) catch e {
+    fail refusal(e, whole, definitions: [], limit, leading)
+  }
+
   WithHelpers { form, definitions: written_out(named.definitions) }
 }
 
@@ -162,27 +181,33 @@ pub fn dnf_with_helpers<T: Owned + Copy + Key>(
     return WithHelpers { form, definitions: [] }
   }
 
-  named = name_subformulas(negated(circuit), is_negated: true)
-  spec root_bulk = full_bulk(named.root, false)
-  spec saved = leaves_saved(named.definitions)
-  proof if is_folded(old circuit) { gates_are_small(named.definitions) }
-  prove if is_folded(old circuit) {
-    saved >= 0
-      and root_bulk.clauses + 2 * saved <= most.clauses
-      and root_bulk.literals + 4 * saved <= most.literals
+  opposite = negated(circuit)
+  named = name_subformulas(opposite, is_negated: true)
+  named_dnf(named, in_proportion(limit, opposite)) catch :too_much_work(_) {
+    named_dnf(name_every_subformula(opposite, is_negated: true), Limit { ..limit, work: none })
   }
+}
 
+fn named_dnf<T: Owned + Copy + Key>(
+  named: Named<T>,
+  limit: Limit,
+) -> WithHelpers<Dnf<Variable<T>>, T> fails TooLarge {
   root = negated(named.root)
   definitions = written_out(named.definitions)
-  form = dnf_of(root, uncharged(limit)) catch e { fail refusal(e, named.root, definitions, limit) }
+  form = dnf_of(root, limit) catch e { fail refusal(e, named.root, definitions, limit) }
 
   // This form means nothing without its definitions, so they count towards the limit.
   check_total(form.terms, definitions, limit)
   WithHelpers { form, definitions }
 }
 
-// Helpers are the way out for a call that has run out of work, so the bound isn't for them.
-fn uncharged(limit: Limit) -> Limit { Limit { ..limit, work: none } }
+// A form with helpers isn't charged to the caller's bound, since it's the way out when that's used
+// up. But although it's small, expanding it can take quadratic work. So if there's a bound, it gets
+// work in proportion to the circuit. Past that every subformula is named, which needs no bound.
+fn in_proportion<T: Owned>(limit: Limit, circuit: Circuit<T>) -> Limit {
+  if limit.work is none { return limit }
+  Limit { ..limit, work: Size(work_per_condition * input_count(circuit)) }
+}
 
 // Says why a circuit whose subformulas are named was refused. Its form is in proportion to it, so
 // an expansion that was given up can be finished, to see whether only that step was too large.
@@ -191,10 +216,11 @@ fn refusal<T: Owned + Copy + Key>(
   named: Circuit<T>,
   definitions: [Dnf<T>],
   limit: Limit,
+  leading: [T] = [],
 ) -> TooLarge {
-  if failure is :too_many_clauses(_) | :too_many_literals(_) { return failure }
+  if failure is not :too_many_clauses_in_step(_) | :too_many_literals_in_step(_) { return failure }
 
-  finished = cnf_of(named, no_limit) catch _ { return failure }
+  finished = cnf_of(named, Limit { ..no_limit, work: limit.work }, leading) catch e { return e }
   check_total(finished.clauses, definitions, limit) catch e { return e }
   failure
 }

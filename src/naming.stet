@@ -77,6 +77,20 @@ pub fn name_subformulas<T: Owned + Copy + Key>(circuit: Circuit<T>, is_negated: 
   Named { root, definitions: definitions.into_list() }
 }
 
+// The same, but it leaves nothing alone, so the root is one operator.
+pub fn name_every_subformula<T: Owned + Copy + Key>(
+  circuit: Circuit<T>,
+  is_negated: Bool,
+) -> Named<T> {
+  claim stands_for(result.root, circuit, result.definitions) and is_ordered(result.definitions)
+  claim if is_folded(circuit) { result.is_in_proportion_to(circuit) }
+
+  var definitions = Set<Circuit<Variable<T>>>()
+  root = with_parts_named(circuit, is_negated, edit definitions)
+  proof if is_gate(root) { gate_bulks(root) }
+  Named { root, definitions: definitions.into_list() }
+}
+
 pub fn without_helpers<T: Owned + Copy>(circuit: Circuit<T>) -> Circuit<Variable<T>> {
   claim stands_for(result, circuit, [])
   claim same_shape(result, circuit)
@@ -191,7 +205,7 @@ fn literal_for<T: Owned + Copy + Key>(
   negated_if(is_negated, Circuit<Variable<T>>.input(:helper(number)))
 }
 
-fn input_count<T: Owned>(circuit: Circuit<T>) -> Int {
+pub fn input_count<T: Owned>(circuit: Circuit<T>) -> Int {
   claim result == circuit.leaf_count()
 
   match circuit {

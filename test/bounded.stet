@@ -4,6 +4,7 @@
 import normalforms {
   Formula, Limit, TooLarge, to_cnf, to_cnf_with_helpers, to_dnf, to_dnf_with_helpers,
 }
+import random
 
 type Rule = Formula<Int>
 
@@ -42,7 +43,15 @@ fn named_cnf(rule: Rule, limit: Limit = bounded, within: Limit? = none) -> Text 
   "{named.definitions.size} helpers, {named.form.clauses.size} clauses"
 }
 
-type Shape = ordinary | if_else | in_turn | ten_starts | similar_halves | canceling | held_levels
+type Shape =
+  | ordinary
+  | if_else
+  | in_turn
+  | ten_starts
+  | similar_halves
+  | canceling
+  | held_levels
+  | overlapping
 
 fn Shape.timed(self, expected: Str, answer: fn() -> Text fails TooLarge) {
   start = Clock.monotonic()
@@ -113,6 +122,17 @@ fn Shape.run(self) {
       ]))
       @timed(out_of_work, () => cnf(rule))
       @timed(too_large, () => named_cnf(rule))
+    }
+    :overlapping => {
+      // It's flat already, but each long clause has all but one literal of every other.
+      var rng = random.new(1)
+      rule: Rule = :all_of(List.filled_by(4000, n => {
+        shared = conditions(0, 24).filter(_ => n % 2 == 0 or rng.below(2) == 0)
+        Rule.any_of(shared + conditions(24 + n, 25 + n))
+      }))
+
+      @timed(out_of_work, () => cnf(rule))
+      @timed("4000 helpers, 8000 clauses", () => named_cnf(rule))
     }
   }
 }

@@ -35,7 +35,7 @@ for seed in 1 2 3; do
 done
 
 # Under a fixed bound, only the formula's length can add to the work.
-for shape in if_else in_turn shared_start similar_halves canceling; do
+for shape in if_else in_turn shared_start similar_halves canceling overlapping nested_overlapping; do
   for call in cnf dnf cnf_with_helpers dnf_with_helpers; do
     at_most 2.5 "stops_at_bound(:$call, :$shape, each(1, 2))"
   done

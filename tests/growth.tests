@@ -4,7 +4,7 @@ import normalforms {
   Formula, Limit, predict, to_cnf, to_cnf_with_helpers, to_dnf, to_dnf_with_helpers, to_nnf,
 }
 import random
-import ./samples { conditions, if_else, in_turn, parity, similar_halves }
+import ./samples { conditions, if_else, in_turn, overlapping_clauses, parity, similar_halves }
 
 type Rule = Formula<Int>
 
@@ -111,7 +111,14 @@ test "a chain of one operator becomes a flat list" (call: Call, seed: u64) {
 }
 
 // With no bound, the work of each one's or of ands grows much faster than its length.
-type SlowShape = if_else | in_turn | shared_start | similar_halves | canceling
+type SlowShape =
+  | if_else
+  | in_turn
+  | shared_start
+  | similar_halves
+  | canceling
+  | overlapping
+  | nested_overlapping
 
 fn slow_rule(shape: SlowShape, scale: Size) -> Rule {
   match shape {
@@ -121,6 +128,9 @@ fn slow_rule(shape: SlowShape, scale: Size) -> Rule {
       :all_of(conditions(1, 1000 * scale).map(other => Rule.any_of([:condition(0), other])))
     :similar_halves => :negation(similar_halves(8 + scale))
     :canceling => :xor(parity(9 + scale), parity(9 + scale))
+    :overlapping => :negation(overlapping_clauses(3000 * scale))
+    :nested_overlapping =>
+      :negation(:any_of(conditions(0, 24) + [overlapping_clauses(2000 * scale)]))
   }
 }
 

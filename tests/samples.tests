@@ -115,6 +115,16 @@ pub fn similar_halves(pair_count: Size) -> Formula<Int> {
   }))
 }
 
+// An and of ors that's flat already. Each long clause has all but the last literal of every other
+// clause, so it takes a long search to find that none is absorbed.
+pub fn overlapping_clauses(count: Size) -> Formula<Int> {
+  var rng = random.new(1)
+  :all_of(List.filled_by(count, n => {
+    shared = conditions(0, 24).filter(_ => n % 2 == 0 or rng.below(2) == 0)
+    Formula<Int>.any_of(shared + conditions(24 + n, 25 + n))
+  }))
+}
+
 pub fn extent_of<T: Owned>(lists: [List<Literal<T>>]) -> Extent {
   Extent { clauses: lists.size, literals: lists.sum(list => list.size) }
 }

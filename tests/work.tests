@@ -132,3 +132,19 @@ test "nor is finding that the form with helpers is too large" {
   expect to_cnf_with_helpers(rule, no_work) fails :too_many_clauses(10_000)
   expect to_dnf_with_helpers(rule, no_work) fails :too_many_clauses(10_000)
 }
+
+test "under a bound, a part that hardly grows is named too if it's slow to expand" {
+  // Each of the 280 levels goes through the long clause again.
+  var rule: Rule = :any_of(conditions(-12_000, 0))
+  for n in 0..140 {
+    rule = :any_of([:condition(2 * n), :all_of([:condition(2 * n + 1), rule])])
+  }
+
+  // The long clause's helper takes a clause for each of its literals.
+  expect to_cnf_with_helpers(rule, Limit { work: 0 }) fails :too_many_clauses(10_000)
+
+  (limit, helper_count) = each((Limit {}, 0), (Limit { clauses: 13_000, work: 0 }, 280))
+  cnf = to_cnf_with_helpers(rule, limit, Limit { work: 0 })
+  dnf = to_dnf_with_helpers(Rule.negation(rule), limit, Limit { work: 0 })
+  expect cnf.definitions.size == helper_count and dnf.definitions.size == helper_count
+}
