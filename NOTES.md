@@ -1,7 +1,7 @@
 # Notes
 
 ## Open questions
-- **May a bound on work change a form with helpers?** Naming isn't charged, and yet time has to stay in proportion to the bound and the formula. Those clash where the usual form with helpers is itself slow to make, as when thousands of clauses nearly absorb each other. Here, if the limit has any bound, that form gets 500 units of work for each condition, and past that every subformula is named. That form is larger, so it may be refused where the usual one would have fitted. The alternative is to let such a call take quadratic time.
+- **May a bound on work change a form with helpers?** Naming isn't charged, and yet time has to stay in proportion to the bound and the formula. Those clash where the usual form with helpers is itself slow to make, as when thousands of clauses nearly absorb each other. Here, if the limit has a bound, that form gets the whole bound afresh, or 500 units for each condition if that's more, and past that every subformula is named. That form is larger, so it may be refused where the usual one would have fitted. The alternative is to let such a call take quadratic time.
 
 ## Rules that must always hold
 1. A form without helpers is true exactly when my formula is, under every assignment.

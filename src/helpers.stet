@@ -203,10 +203,11 @@ fn named_dnf<T: Owned + Copy + Key>(
 
 // A form with helpers isn't charged to the caller's bound, since it's the way out when that's used
 // up. But although it's small, expanding it can take quadratic work. So if there's a bound, it gets
-// work in proportion to the circuit. Past that every subformula is named, which needs no bound.
+// that afresh, or work in proportion to the circuit if that's more. Past that every subformula is
+// named, which needs no bound.
 fn in_proportion<T: Owned>(limit: Limit, circuit: Circuit<T>) -> Limit {
-  if limit.work is none { return limit }
-  Limit { ..limit, work: Size(work_per_condition * input_count(circuit)) }
+  bound = limit.work else return limit
+  Limit { ..limit, work: max(bound, Size(work_per_condition * input_count(circuit))) }
 }
 
 // Says why a circuit whose subformulas are named was refused. Its form is in proportion to it, so

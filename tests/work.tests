@@ -143,7 +143,9 @@ test "under a bound, a part that hardly grows is named too if it's slow to expan
   // The long clause's helper takes a clause for each of its literals.
   expect to_cnf_with_helpers(rule, Limit { work: 0 }) fails :too_many_clauses(10_000)
 
-  (limit, helper_count) = each((Limit {}, 0), (Limit { clauses: 13_000, work: 0 }, 280))
+  // A bound that's never reached is as good as none.
+  (limit, helper_count) =
+    each((Limit { clauses: 13_000, work: 0 }, 280), (Limit { work: 50_000_000 }, 0), (Limit {}, 0))
   cnf = to_cnf_with_helpers(rule, limit, Limit { work: 0 })
   dnf = to_dnf_with_helpers(Rule.negation(rule), limit, Limit { work: 0 })
   expect cnf.definitions.size == helper_count and dnf.definitions.size == helper_count
