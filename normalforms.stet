@@ -82,7 +82,9 @@ pub fn to_cnf<T: Owned + Copy + Key>(formula: Formula<T>, limit: Limit = Limit {
   claim if succeeds { limits.is_within(result.clauses, limit) }
   claim if succeeds { forms.is_tidy(result.clauses) }
   claim if succeeds { growth.covers(predict(formula).cnf, result.clauses) }
-  claim if growth.is_within(predict(formula).cnf, limit) { succeeds }
+  claim if growth.is_within(predict(formula).cnf, limit) and limit.work is none { succeeds }
+  claim if growth.is_within(predict(formula).cnf, limit) { succeeds or fails :too_much_work(_) }
+  claim if fails TooLarge(failure) { limits.has_right_number(failure, limit) }
 
   cnf_of(Circuit.of(formula), limit)
 }
@@ -99,7 +101,9 @@ pub fn to_dnf<T: Owned + Copy + Key>(formula: Formula<T>, limit: Limit = Limit {
   claim if succeeds { limits.is_within(result.terms, limit) }
   claim if succeeds { forms.is_tidy(result.terms) }
   claim if succeeds { growth.covers(predict(formula).dnf, result.terms) }
-  claim if growth.is_within(predict(formula).dnf, limit) { succeeds }
+  claim if growth.is_within(predict(formula).dnf, limit) and limit.work is none { succeeds }
+  claim if growth.is_within(predict(formula).dnf, limit) { succeeds or fails :too_much_work(_) }
+  claim if fails TooLarge(failure) { limits.has_right_number(failure, limit) }
 
   dnf_of(Circuit.of(formula), limit)
 }
@@ -141,9 +145,13 @@ pub fn to_cnf_with_helpers<T: Owned + Copy + Key>(
     forms.is_tidy(result.form.clauses) and helpers.are_tidy(result.definitions)
   }
 
-  claim if growth.is_within(predict(formula).cnf, limit) { succeeds }
+  claim if fails TooLarge(failure) { limits.has_right_number(failure, limit) }
+  claim never fails :too_much_work(_)
+  claim if growth.is_within(predict(formula).cnf, limit) and limit.work is none { succeeds }
   claim if growth.is_within(predict(formula).cnf, limit)
-      and growth.is_within(predict(formula).cnf, expand_within else limit) {
+      and growth.is_within(predict(formula).cnf, expand_within else limit)
+      and limit.work is none
+      and (expand_within else limit).work is none {
     succeeds and result.definitions.is_empty()
   }
 
@@ -195,9 +203,13 @@ pub fn to_dnf_with_helpers<T: Owned + Copy + Key>(
     forms.is_tidy(result.form.terms) and helpers.are_tidy(result.definitions)
   }
 
-  claim if growth.is_within(predict(formula).dnf, limit) { succeeds }
+  claim if fails TooLarge(failure) { limits.has_right_number(failure, limit) }
+  claim never fails :too_much_work(_)
+  claim if growth.is_within(predict(formula).dnf, limit) and limit.work is none { succeeds }
   claim if growth.is_within(predict(formula).dnf, limit)
-      and growth.is_within(predict(formula).dnf, expand_within else limit) {
+      and growth.is_within(predict(formula).dnf, expand_within else limit)
+      and limit.work is none
+      and (expand_within else limit).work is none {
     succeeds and result.definitions.is_empty()
   }
 

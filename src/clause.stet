@@ -4,7 +4,7 @@ part proofs/clause
 
 import ./budget { Budget, clause_cost }
 import ./bulk { bulk_of }
-import ./limit { TooLarge }
+import ./limit { TooLarge, is_for_work }
 
 // A literal: twice its condition's number, plus one if it's negated. So a condition's two literals
 // sort next to each other.
@@ -69,6 +69,8 @@ pub fn merged(left: [Code], right: [Code]) -> Clause? {
 // Sorts the clauses, and drops each that repeats another or has all of another's literals.
 pub fn without_absorbed(take clauses: List<Clause>, edit budget: Budget) -> List<Clause>
     fails TooLarge {
+  claim budget.bound == (old budget).bound
+  claim if fails TooLarge(failure) { is_for_work(failure, budget.bound) }
   claim if succeeds {
     every values: Values { all_hold(result, values) == all_hold(old clauses, values) }
   }
@@ -79,14 +81,24 @@ pub fn without_absorbed(take clauses: List<Clause>, edit budget: Budget) -> List
   budget.spend(clauses.sum(clause => clause_cost + clause.size))
   sort_distinct(edit clauses)
   shortest = clauses.map(clause => clause.size).min() else return []
-  kept = clauses.filter(
-    clause => clause.size == shortest
-      or not has_subset(clauses, clause, clause.size - 1, edit budget)
-  )
+  var kept = List<Clause>()
+  for at, clause in clauses {
+    invariant are_distinct(kept) and bulk_of(kept).at_most(bulk_of(clauses[..at]))
+    invariant every done in kept { clauses[..at].has(done) }
+    invariant if are_rising(clauses) {
+      every done in kept {
+        every other in clauses { other.size >= done.size or not absorbs(other, done) }
+      }
+    }
 
-  // Whatever was dropped has a shorter subset, although that may have been dropped too.
-  prove every clause in clauses {
-    kept.has(clause) or any other in clauses { other.size < clause.size and absorbs(other, clause) }
+    // Whatever was dropped has a shorter subset, although that may have been dropped too.
+    invariant every done in clauses[..at] {
+      kept.has(done) or any other in clauses { other.size < done.size and absorbs(other, done) }
+    }
+
+    if clause.size == shortest or not has_subset(clauses, clause, clause.size - 1, edit budget) {
+      kept.push(clause)
+    }
   }
 
   prove every values: Values {
@@ -95,12 +107,6 @@ pub fn without_absorbed(take clauses: List<Clause>, edit budget: Budget) -> List
     }
   } by {
     kept_absorb_all(clauses, kept, values, at)
-  }
-
-  prove if are_rising(clauses) {
-    every clause in kept {
-      every other in clauses { other.size >= clause.size or not absorbs(other, clause) }
-    }
   }
 
   proof if are_rising(clauses) { only_shorter_absorb(kept) }
@@ -133,6 +139,8 @@ const branch_cost = 3
 // enters the branches whose prefix is in `clause`, so it seldom looks at more than a few clauses.
 pub fn has_subset(sorted: [Clause], clause: [Code], max_size: Int, edit budget: Budget) -> Bool
     fails TooLarge {
+  claim budget.bound == (old budget).bound
+  claim if fails TooLarge(failure) { is_for_work(failure, budget.bound) }
   claim terminates
   claim if succeeds and result {
     any other in sorted { other.size <= max_size and absorbs(other, clause) }
@@ -192,6 +200,8 @@ pub fn has_subset(sorted: [Clause], clause: [Code], max_size: Int, edit budget: 
 }
 
 fn is_subset(small: [Code], large: [Code], edit budget: Budget) -> Bool fails TooLarge {
+  claim budget.bound == (old budget).bound
+  claim if fails TooLarge(failure) { is_for_work(failure, budget.bound) }
   claim if succeeds and result { absorbs(small, large) }
   claim if succeeds and is_rising(small) and is_rising(large) and absorbs(small, large) { result }
 

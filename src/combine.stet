@@ -13,7 +13,7 @@ import ./clause {
   Clause, Code, Values, all_hold, any_holds, are_rising, clause_of, has_subset, is_rising, merged,
   none_absorbed, without_absorbed,
 }
-import ./limit { Limit, TooLarge }
+import ./limit { Limit, TooLarge, may_stop_step }
 
 // Below this many literals, looking for absorbed clauses before the end isn't worth the time.
 const first_sweep = 1 << 16
@@ -37,10 +37,14 @@ pub fn Conjunction.new(room: Limit) -> Conjunction {
 
 pub fn Conjunction.add_all(edit self, take clauses: List<Clause>, edit budget: Budget)
     fails TooLarge {
+  claim budget.bound == (old budget).bound
   claim if (old self).is_rising() and are_rising(old clauses) { @is_rising() }
   spec most = (old self).bulk().plus(bulk_of(old clauses))
   claim @room == old @room and @bulk().at_most(most)
-  claim if most.fits(@room) { succeeds }
+  claim if fails TooLarge(failure) {
+    may_stop_step(failure, most.fits(@room), @room, budget.bound)
+  }
+
   claim if succeeds {
     every values: Values {
       @holds(values) == ((old self).holds(values) and all_hold(old clauses, values))
@@ -53,7 +57,9 @@ pub fn Conjunction.add_all(edit self, take clauses: List<Clause>, edit budget: B
 }
 
 pub fn Conjunction.finish(take self, edit budget: Budget) -> List<Clause> fails TooLarge {
-  claim if (old self).bulk().fits(old @room) { succeeds }
+  claim budget.bound == (old budget).bound
+  spec fits = (old self).bulk().fits(old @room)
+  claim if fails TooLarge(failure) { may_stop_step(failure, fits, old @room, budget.bound) }
   claim if succeeds { bulk_of(result).at_most((old self).bulk()) }
   claim if succeeds and (old self).is_rising() { are_rising(result) and none_absorbed(result) }
   claim if succeeds {
@@ -65,10 +71,14 @@ pub fn Conjunction.finish(take self, edit budget: Budget) -> List<Clause> fails 
 }
 
 fn Conjunction.add(edit self, take clause: Clause, edit budget: Budget) fails TooLarge {
+  claim budget.bound == (old budget).bound
   claim if (old self).is_rising() and is_rising(old clause) { @is_rising() }
   spec most = (old self).bulk().plus(one_clause((old clause).size))
   claim @room == old @room and @bulk().at_most(most)
-  claim if most.fits(@room) { succeeds }
+  claim if fails TooLarge(failure) {
+    may_stop_step(failure, most.fits(@room), @room, budget.bound)
+  }
+
   claim if succeeds {
     every values: Values {
       @holds(values) == ((old self).holds(values) and any_holds(old clause, values))
@@ -81,9 +91,11 @@ fn Conjunction.add(edit self, take clause: Clause, edit budget: Budget) fails To
 }
 
 fn Conjunction.sweep(edit self, edit budget: Budget) fails TooLarge {
+  claim budget.bound == (old budget).bound
   claim if (old self).is_rising() { @is_rising() and none_absorbed(@clauses) }
   claim @room == old @room and @bulk().at_most((old self).bulk())
-  claim if (old self).bulk().fits(@room) { succeeds }
+  spec fits = (old self).bulk().fits(old @room)
+  claim if fails TooLarge(failure) { may_stop_step(failure, fits, @room, budget.bound) }
   claim if succeeds {
     every values: Values { @holds(values) == (old self).holds(values) }
   }
@@ -111,10 +123,12 @@ pub fn Disjunction.new(room: Limit) -> Disjunction {
 }
 
 pub fn Disjunction.add(edit self, clauses: [Clause], edit budget: Budget) fails TooLarge {
+  claim budget.bound == (old budget).bound
   claim if (old self).is_tidy() and are_rising(clauses) { @is_tidy() }
   spec most = (old self).bulk().times(bulk_of(clauses))
   claim @room == old @room
-  claim if (old self).bulk().fits(@room) and most.fits(@room) { succeeds }
+  spec fits = (old self).bulk().fits(old @room) and most.fits(old @room)
+  claim if fails TooLarge(failure) { may_stop_step(failure, fits, @room, budget.bound) }
   claim if succeeds { @bulk().at_most(most) }
   claim if succeeds {
     every values: Values {
@@ -137,7 +151,9 @@ pub fn Disjunction.add(edit self, clauses: [Clause], edit budget: Budget) fails 
 }
 
 pub fn Disjunction.finish(take self, edit budget: Budget) -> List<Clause> fails TooLarge {
-  claim if (old self).has_none_pending() or (old self).bulk().fits(old @room) { succeeds }
+  claim budget.bound == (old budget).bound
+  spec fits = (old self).has_none_pending() or (old self).bulk().fits(old @room)
+  claim if fails TooLarge(failure) { may_stop_step(failure, fits, old @room, budget.bound) }
   claim if succeeds { bulk_of(result).at_most((old self).bulk()) }
   claim if succeeds and (old self).is_tidy() { are_rising(result) and none_absorbed(result) }
   claim if succeeds {
@@ -149,13 +165,15 @@ pub fn Disjunction.finish(take self, edit budget: Budget) -> List<Clause> fails 
 }
 
 fn Disjunction.flush(edit self, edit budget: Budget) fails TooLarge {
+  claim budget.bound == (old budget).bound
   claim if succeeds {
     every values: Values { all_hold(@clauses, values) == (old self).holds(values) }
   }
 
   claim if (old self).is_tidy() { @is_tidy() }
   claim @pending.is_empty() and @room == old @room
-  claim if (old self).has_none_pending() or (old self).bulk().fits(@room) { succeeds }
+  spec fits = (old self).has_none_pending() or (old self).bulk().fits(old @room)
+  claim if fails TooLarge(failure) { may_stop_step(failure, fits, @room, budget.bound) }
   claim if succeeds { bulk_of(@clauses).at_most((old self).bulk()) }
 
   if @pending.is_empty() { return }
@@ -168,8 +186,9 @@ fn Disjunction.flush(edit self, edit budget: Budget) fails TooLarge {
 // The or of two lists: each clause of one merged with each clause of the other.
 pub fn product(left: [Clause], right: [Clause], room: Limit, edit budget: Budget) -> List<Clause>
     fails TooLarge {
+  claim budget.bound == (old budget).bound
   spec most = bulk_of(left).times(bulk_of(right))
-  claim if most.fits(room) { succeeds }
+  claim if fails TooLarge(failure) { may_stop_step(failure, most.fits(room), room, budget.bound) }
   claim if succeeds { bulk_of(result).at_most(most) }
   claim if succeeds and are_rising(left) and are_rising(right) {
     are_rising(result) and none_absorbed(result)
@@ -243,13 +262,15 @@ fn pass_shared(
   edit all: Conjunction,
   edit budget: Budget,
 ) -> List<Clause> fails TooLarge {
+  claim budget.bound == (old budget).bound
   claim if succeeds and (old all).is_rising() and are_rising(clauses) {
     all.is_rising() and are_rising(result)
   }
 
   spec most = (old all).bulk().plus(bulk_of(clauses))
   claim all.room == (old all).room
-  claim if others.is_empty() or most.fits(all.room) { succeeds }
+  spec fits = others.is_empty() or most.fits((old all).room)
+  claim if fails TooLarge(failure) { may_stop_step(failure, fits, all.room, budget.bound) }
   claim if succeeds { bulk_of(result).at_most(bulk_of(clauses)) }
   claim if succeeds { all.bulk().plus(bulk_of(result)).at_most(most) }
   claim if others.is_empty() { all.bulk() == (old all).bulk() }

@@ -14,7 +14,7 @@ import ./clause {
 import ./combine { Conjunction, Disjunction, product }
 import ./forms { Cnf, Dnf, Literal, is_part_of, is_tidy }
 import ./formula { Assignment }
-import ./limit { Limit, TooLarge, is_within }
+import ./limit { Limit, TooLarge, has_right_number, is_for_work, is_within, may_stop_step }
 
 // The conditions in `leading` sort before all others.
 pub fn cnf_of<T: Owned + Copy + Key>(circuit: Circuit<T>, limit: Limit, leading: [T] = []) -> Cnf<T>
@@ -25,9 +25,14 @@ pub fn cnf_of<T: Owned + Copy + Key>(circuit: Circuit<T>, limit: Limit, leading:
 
   claim if succeeds { is_within(result.clauses, limit) }
   claim if succeeds { is_tidy(result.clauses) }
-  claim if succeeds { come_from(result.clauses, circuit) }
+  claim if succeeds { come_from(result.clauses, circuit, leading) }
   claim if succeeds { bulk_of(result.clauses).at_most(full_bulk(circuit, false)) }
-  claim if is_folded(circuit) and full_bulk(circuit, false).fits(limit) { succeeds }
+  claim if fails TooLarge(failure) { has_right_number(failure, limit) }
+  claim if is_folded(circuit)
+      and full_bulk(circuit, false).fits(limit)
+      and fails TooLarge(failure) {
+    is_for_work(failure, limit.work)
+  }
 
   var conditions = Set.of(leading)
   gather_conditions(circuit, edit conditions)
@@ -58,9 +63,14 @@ pub fn dnf_of<T: Owned + Copy + Key>(take circuit: Circuit<T>, limit: Limit) -> 
 
   claim if succeeds { is_within(result.terms, limit) }
   claim if succeeds { is_tidy(result.terms) }
-  claim if succeeds { come_from(result.terms, old circuit) }
+  claim if succeeds { come_from(result.terms, old circuit, []) }
   claim if succeeds { bulk_of(result.terms).at_most(full_bulk(old circuit, true)) }
-  claim if is_folded(old circuit) and full_bulk(old circuit, true).fits(limit) { succeeds }
+  claim if fails TooLarge(failure) { has_right_number(failure, limit) }
+  claim if is_folded(old circuit)
+      and full_bulk(old circuit, true).fits(limit)
+      and fails TooLarge(failure) {
+    is_for_work(failure, limit.work)
+  }
 
   Cnf { clauses } = cnf_of(negated(circuit), limit)
   spec before = clauses
@@ -129,10 +139,11 @@ fn expand<T: Owned + Copy + Key>(
   room: Limit,
   edit budget: Budget,
 ) -> Sides fails TooLarge {
+  claim budget.bound == (old budget).bound
   spec has_room = is_folded(circuit)
     and (wanted.positive or wanted.negative)
     and bulks_of(circuit).fit(wanted, room)
-  claim if has_room { succeeds }
+  claim if fails TooLarge(failure) { may_stop_step(failure, has_room, room, budget.bound) }
   claim if succeeds {
     result.are_tidy() and result.are_at_most(bulks_of(circuit), wanted)
   }
@@ -218,6 +229,7 @@ fn SidesOfAnd.new(wanted: Wanted, room: Limit) -> SidesOfAnd {
 }
 
 fn SidesOfAnd.add(edit self, take part: Sides, edit budget: Budget) fails TooLarge {
+  claim budget.bound == (old budget).bound
   claim if (old self).are_tidy() and (old part).are_tidy() { @are_tidy() }
   claim @wanted == old @wanted
   claim every room: Limit {
@@ -228,10 +240,13 @@ fn SidesOfAnd.add(edit self, take part: Sides, edit budget: Budget) fails TooLar
     every next: Bulks {
       if (old self).are_at_most(so_far) and (old part).are_at_most(next, @wanted) {
         (if succeeds { @are_at_most(so_far.and_also(next)) }) and every room: Limit {
-          if (old self).has(room)
-              and so_far.fit(@wanted, room)
-              and so_far.and_also(next).fit(@wanted, room) {
-            succeeds
+          if (old self).has(room) and fails TooLarge(failure) {
+            may_stop_step(
+              failure,
+              so_far.fit(@wanted, room) and so_far.and_also(next).fit(@wanted, room),
+              room,
+              budget.bound,
+            )
           }
         }
       }
@@ -255,10 +270,13 @@ fn SidesOfAnd.add(edit self, take part: Sides, edit budget: Budget) fails TooLar
 }
 
 fn SidesOfAnd.finish(take self, edit budget: Budget) -> Sides fails TooLarge {
+  claim budget.bound == (old budget).bound
   claim every most: Bulks {
     if (old self).are_at_most(most) {
       (if succeeds { result.are_at_most(most, old @wanted) }) and every room: Limit {
-        if (old self).has(room) and most.fit(old @wanted, room) { succeeds }
+        if (old self).has(room) and fails TooLarge(failure) {
+          may_stop_step(failure, most.fit(old @wanted, room), room, budget.bound)
+        }
       }
     }
   }
@@ -292,7 +310,9 @@ fn sides_of_xor(a: Sides, b: Sides, wanted: Wanted, room: Limit, edit budget: Bu
 // The clauses of "(a or b) and (not a or not b)".
 fn differ(a: Sides, b: [Clause], not_b: [Clause], room: Limit, edit budget: Budget) -> List<Clause>
     fails TooLarge {
-  claim if differ_bulk(a, b, not_b).fits(room) { succeeds }
+  claim budget.bound == (old budget).bound
+  spec fits = differ_bulk(a, b, not_b).fits(room)
+  claim if fails TooLarge(failure) { may_stop_step(failure, fits, room, budget.bound) }
   claim if succeeds { bulk_of(result).at_most(differ_bulk(a, b, not_b)) }
   claim if succeeds and a.are_tidy() and are_rising(b) and are_rising(not_b) {
     are_rising(result) and none_absorbed(result)
@@ -342,10 +362,17 @@ spec fn literals_hold<T: Owned>(parts: [Circuit<T>], under: Assignment<T>) -> Bo
   }
 }
 
-// Whether the lists only have conditions that the circuit has.
-pub spec fn come_from<T: Owned>(lists: [List<Literal<T>>], circuit: Circuit<T>) -> Bool {
+// Whether the lists only have conditions that the circuit has, or that are among the others.
+pub spec fn come_from<T: Owned>(
+  lists: [List<Literal<T>>],
+  circuit: Circuit<T>,
+  others: [T],
+) -> Bool {
   every list in lists {
-    every literal in list { circuit.mentions(literal.condition) }
+    every literal in list {
+      circuit.mentions(literal.condition)
+        or any other in others { identical(other, literal.condition) }
+    }
   }
 }
 

@@ -7,10 +7,11 @@ import ./circuit { Circuit, is_folded, is_reduced, negated }
 import ./expand { cnf_of, dnf_of }
 import ./forms { Cnf, Dnf, Literal, is_tidy }
 import ./formula { Assignment }
-import ./limit { Limit, TooLarge, is_within }
+import ./limit { Limit, TooLarge, has_right_number, is_for_work, is_within }
 import ./naming {
   Named, Variable, agree, are_gates, extends, extension_obeys, gate_bulks, input_count, is_ordered,
-  leaves_saved, name_every_subformula, name_subformulas, obedient_agree, obeys, without_helpers,
+  leaves_saved, needs_only, name_every_subformula, name_subformulas, obedient_agree, obeys,
+  without_helpers,
 }
 
 // Helper n stands for definitions[n], which only mentions conditions and earlier helpers. If the
@@ -80,8 +81,14 @@ pub fn cnf_with_helpers<T: Owned + Copy + Key>(
     is_tidy(result.form.clauses) and are_tidy(result.definitions)
   }
 
-  claim if is_folded(circuit) and full_bulk(circuit, false).fits(plain_limit) {
+  claim if is_folded(circuit)
+      and full_bulk(circuit, false).fits(plain_limit)
+      and plain_limit.work is none {
     succeeds and result.definitions.is_empty()
+  }
+
+  claim if is_folded(circuit) and fails TooLarge(failure) {
+    has_right_number(failure, limit) and failure is not :too_much_work(_)
   }
 
   spec most = cnf_allowance(circuit.leaf_count())
@@ -96,22 +103,53 @@ pub fn cnf_with_helpers<T: Owned + Copy + Key>(
   }
 
   named = name_subformulas(circuit, is_negated: false)
-  named_cnf(named, in_proportion(limit, circuit), leading: []) catch :too_much_work(_) {
+  (form, definitions) = named_cnf(named, in_proportion(limit, circuit)) catch :too_much_work(_) {
     // If the outer helpers sort first, each clause starts with the helper that it defines. So the
     // search for absorbed ones only meets the clauses of that operator and its parts.
     all_named = name_every_subformula(circuit, is_negated: false)
     helpers = List.filled_by(all_named.definitions.size, number => Variable<T>.helper(number))
     named_cnf(all_named, Limit { ..limit, work: none }, leading: helpers.reversed())
   }
+
+  WithHelpers { form, definitions }
 }
 
+// Returns the form, and the definitions of its helpers.
 fn named_cnf<T: Owned + Copy + Key>(
   take named: Named<T>,
   limit: Limit,
-  leading: [Variable<T>],
-) -> WithHelpers<Cnf<Variable<T>>, T> fails TooLarge {
-  spec root = named.root
-  spec circuits = named.definitions
+  leading: [Variable<T>] = [],
+) -> (Cnf<Variable<T>>, List<Dnf<Variable<T>>>) fails TooLarge {
+  spec root = (old named).root
+  spec circuits = (old named).definitions
+  claim if succeeds { are_written_out(circuits, result.1) }
+  claim if succeeds {
+    every extended: Assignment<Variable<T>> {
+      result.0.holds(extended) == (root.holds(extended) and obeys(extended, circuits))
+    }
+  }
+
+  claim if succeeds {
+    is_within(result.0.clauses, limit) and is_tidy(result.0.clauses)
+  }
+
+  spec is_closed = needs_only(root, circuits.size) and is_ordered(circuits)
+  spec leads_with_known = every variable in leading {
+    variable is :helper(number) and number < circuits.size
+  }
+
+  claim if succeeds and is_closed and leads_with_known {
+    have_helpers_below(result.0.clauses, circuits.size)
+  }
+
+  claim if are_gates(circuits) and fails TooLarge(failure) { has_right_number(failure, limit) }
+  spec is_small = (old named).is_small()
+  spec most = cnf_allowance(max((old named).leaf_count(), 0))
+  claim if is_small and succeeds { bulk_of(result.0.clauses).at_most(most) }
+  claim if is_small and most.fits(limit) and fails TooLarge(failure) {
+    is_for_work(failure, limit.work)
+  }
+
   var parts: List<Circuit<Variable<T>>> = [named.root]
   for number, definition in named.definitions {
     invariant every extended: Assignment<Variable<T>> {
@@ -121,9 +159,11 @@ fn named_cnf<T: Owned + Copy + Key>(
 
     invariant parts.size == number + 1 and identical(parts[0], root)
     invariant every i in 0..number { is_tie(parts[i + 1], circuits[i]) }
-    invariant every part in parts {
-      every helper: Size {
-        if part.mentions(:helper(helper)) { helper < circuits.size }
+    invariant if is_closed {
+      every part in parts {
+        every helper: Size {
+          if part.mentions(:helper(helper)) { helper < circuits.size }
+        }
       }
     }
 
@@ -136,11 +176,12 @@ fn named_cnf<T: Owned + Copy + Key>(
 
   // The root may be a constant, and an expansion is only known to fit if none is inside an and.
   whole: Circuit<Variable<T>> = if parts.size == 1 { parts.remove(0) } else { :all_of(parts) }
+  prove if is_small { is_folded(whole) and full_bulk(whole, false).at_most(most) }
   form = cnf_of(whole, limit, leading) catch e {
     fail refusal(e, whole, definitions: [], limit, leading)
   }
 
-  WithHelpers { form, definitions: written_out(named.definitions) }
+  (form, written_out(named.definitions))
 }
 
 pub fn dnf_with_helpers<T: Owned + Copy + Key>(
@@ -166,8 +207,14 @@ pub fn dnf_with_helpers<T: Owned + Copy + Key>(
   }
 
   claim if succeeds { is_tidy(result.form.terms) and are_tidy(result.definitions) }
-  claim if is_folded(old circuit) and full_bulk(old circuit, true).fits(plain_limit) {
+  claim if is_folded(old circuit)
+      and full_bulk(old circuit, true).fits(plain_limit)
+      and plain_limit.work is none {
     succeeds and result.definitions.is_empty()
+  }
+
+  claim if is_folded(old circuit) and fails TooLarge(failure) {
+    has_right_number(failure, limit) and failure is not :too_much_work(_)
   }
 
   spec most = dnf_allowance((old circuit).leaf_count())
@@ -183,22 +230,59 @@ pub fn dnf_with_helpers<T: Owned + Copy + Key>(
 
   opposite = negated(circuit)
   named = name_subformulas(opposite, is_negated: true)
-  named_dnf(named, in_proportion(limit, opposite)) catch :too_much_work(_) {
+  (form, definitions) = named_dnf(named, in_proportion(limit, opposite)) catch :too_much_work(_) {
     named_dnf(name_every_subformula(opposite, is_negated: true), Limit { ..limit, work: none })
   }
+
+  WithHelpers { form, definitions }
 }
 
+// The same, for the or of ands of the root's negation.
 fn named_dnf<T: Owned + Copy + Key>(
   named: Named<T>,
   limit: Limit,
-) -> WithHelpers<Dnf<Variable<T>>, T> fails TooLarge {
+) -> (Dnf<Variable<T>>, List<Dnf<Variable<T>>>) fails TooLarge {
+  claim if succeeds { are_written_out(named.definitions, result.1) }
+  claim if succeeds {
+    every extended: Assignment<Variable<T>> {
+      result.0.holds(extended) != named.root.holds(extended)
+    }
+  }
+
+  claim if succeeds {
+    total_bulk(result.0, result.1).fits(limit) and is_tidy(result.0.terms)
+  }
+
+  claim if succeeds and needs_only(named.root, named.definitions.size) {
+    have_helpers_below(result.0.terms, named.definitions.size)
+  }
+
+  claim if are_gates(named.definitions) and fails TooLarge(failure) {
+    has_right_number(failure, limit)
+  }
+
+  spec most = dnf_allowance(max(named.leaf_count(), 0))
+  claim if named.is_small() and succeeds { total_bulk(result.0, result.1).at_most(most) }
+  claim if named.is_small() and most.fits(limit) and fails TooLarge(failure) {
+    is_for_work(failure, limit.work)
+  }
+
+  spec root_bulk = full_bulk(named.root, false)
+  spec saved = leaves_saved(named.definitions)
+  proof if named.is_small() { gates_are_small(named.definitions) }
+  prove if named.is_small() {
+    saved >= 0
+      and root_bulk.clauses + 2 * saved <= most.clauses
+      and root_bulk.literals + 4 * saved <= most.literals
+  }
+
   root = negated(named.root)
   definitions = written_out(named.definitions)
   form = dnf_of(root, limit) catch e { fail refusal(e, named.root, definitions, limit) }
 
   // This form means nothing without its definitions, so they count towards the limit.
   check_total(form.terms, definitions, limit)
-  WithHelpers { form, definitions }
+  (form, definitions)
 }
 
 // A form with helpers isn't charged to the caller's bound, since it's the way out when that's used
@@ -221,7 +305,10 @@ fn refusal<T: Owned + Copy + Key>(
 ) -> TooLarge {
   if failure is not :too_many_clauses_in_step(_) | :too_many_literals_in_step(_) { return failure }
 
-  finished = cnf_of(named, Limit { ..no_limit, work: limit.work }, leading) catch e { return e }
+  finished = cnf_of(named, Limit { ..no_limit, work: limit.work }, leading) catch e {
+    return if e is :too_much_work(_) { e } else { failure }
+  }
+
   check_total(finished.clauses, definitions, limit) catch e { return e }
   failure
 }
@@ -243,12 +330,7 @@ fn literal_count<T: Owned>(definitions: [Dnf<T>]) -> Int {
 fn written_out<T: Owned + Copy + Key>(
   circuits: List<Circuit<Variable<T>>>,
 ) -> List<Dnf<Variable<T>>> fails TooLarge {
-  claim if succeeds {
-    every extended: Assignment<Variable<T>> { meets(extended, result) == obeys(extended, circuits) }
-  }
-
-  claim if succeeds and is_ordered(circuits) { is_met_once(result) and are_in_order(result) }
-  claim if succeeds { are_tidy(result) and result.size == circuits.size }
+  claim if succeeds { are_written_out(circuits, result) }
   claim if are_gates(circuits) {
     succeeds
       and result.sum(dnf => dnf.terms.size) <= 2 * leaves_saved(circuits)
@@ -268,6 +350,19 @@ fn plain_cnf<T: Owned + Copy + Key>(circuit: Circuit<T>, limit: Limit) -> Cnf<Va
 
 fn plain_dnf<T: Owned + Copy + Key>(circuit: Circuit<T>, limit: Limit) -> Dnf<Variable<T>>? {
   dnf_of(without_helpers(circuit), limit) catch _ { return none }
+}
+
+// Whether the definitions mean what the circuits do, and are fit to give to a user.
+spec fn are_written_out<T: Owned + Equal>(
+  circuits: [Circuit<Variable<T>>],
+  definitions: [Dnf<Variable<T>>],
+) -> Bool {
+  definitions.size == circuits.size
+    and are_tidy(definitions)
+    and (every extended: Assignment<Variable<T>> {
+      meets(extended, definitions) == obeys(extended, circuits)
+    })
+    and if is_ordered(circuits) { is_met_once(definitions) and are_in_order(definitions) }
 }
 
 // Whether each helper has the value of its definition.

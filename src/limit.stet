@@ -56,3 +56,30 @@ TooLarge is Shown {
 pub spec fn is_within<Item: Exact>(clauses: [List<Item>], limit: Limit) -> Bool {
   clauses.size <= limit.clauses and clauses.sum(clause => clause.size) <= limit.literals
 }
+
+// Whether there's a bound on work, and the failure names it.
+pub spec fn is_for_work(failure: TooLarge, bound: Size?) -> Bool {
+  failure is :too_much_work(most) and bound == most
+}
+
+// Whether a step may fail like this: for work, or for its room unless it's known to fit. It may
+// never blame the form.
+pub spec fn may_stop_step(failure: TooLarge, fits: Bool, room: Limit, bound: Size?) -> Bool {
+  match failure {
+    :too_many_clauses(_) | :too_many_literals(_) => false
+    :too_many_clauses_in_step(most) => not fits and most == room.clauses
+    :too_many_literals_in_step(most) => not fits and most == room.literals
+    :too_much_work(most) => bound == most
+  }
+}
+
+// Whether the failure holds the number that README.md says it does.
+pub spec fn has_right_number(failure: TooLarge, limit: Limit) -> Bool {
+  match failure {
+    :too_many_clauses(most) => most == limit.clauses
+    :too_many_literals(most) => most == limit.literals
+    :too_many_clauses_in_step(most) => most == max(limit.clauses, 10_000)
+    :too_many_literals_in_step(most) => most == max(limit.literals, 1_000_000)
+    :too_much_work(most) => limit.work == most
+  }
+}

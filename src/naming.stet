@@ -147,6 +147,10 @@ fn with_parts_named<T: Owned + Copy + Key>(
       and keeps_leaves(circuit, (old definitions).keys(), result, definitions.keys())
   }
 
+  claim if is_folded(circuit) and not is_reduced(circuit) {
+    same_shape(result, circuit) and definitions.size == (old definitions).size
+  }
+
   match circuit {
     :input(condition) => :input(:condition(condition))
     :negation(inner) => :negation(with_parts_named(inner, not is_negated, edit definitions))
@@ -154,6 +158,7 @@ fn with_parts_named<T: Owned + Copy + Key>(
       var named = List<Circuit<Variable<T>>>()
       for at, part in parts {
         invariant named.size == at and grew((old definitions).keys(), definitions.keys())
+        invariant if at == 0 { definitions.size == (old definitions).size }
         invariant if is_reduced(circuit) {
           (every done in named { is_literal(done) })
             and (if are_gates((old definitions).keys()) { are_gates(definitions.keys()) })
@@ -287,8 +292,14 @@ spec fn grew<T: Owned>(before: [Circuit<Variable<T>>], after: [Circuit<Variable<
 
 // Whether the leaves were only shared out, between a root that hardly grows and single operators.
 pub spec fn Named.is_in_proportion_to(self, circuit: Circuit<T>) -> Bool {
+  @is_small() and @leaf_count() <= circuit.leaf_count()
+}
+
+pub spec fn Named.leaf_count(self) -> Int { @root.leaf_count() + leaves_saved(@definitions) }
+
+// Whether the root hardly grows, and each definition is a single operator.
+pub spec fn Named.is_small(self) -> Bool {
   are_gates(@definitions)
-    and @root.leaf_count() + leaves_saved(@definitions) <= circuit.leaf_count()
     and (is_tame(@root)
       or (@definitions.is_empty()
         and is_folded(@root)
