@@ -283,7 +283,6 @@ fn pass_shared(
     // The prover can find this one, but only by a long search.
     invariant every values: Values { is_split(clauses[..at], others, rest, old all, all, values) }
 
-    invariant all.room == (old all).room and bulk_of(rest).at_most(bulk_of(clauses[..at]))
     invariant all.bulk().plus(bulk_of(rest)).at_most((old all).bulk().plus(bulk_of(clauses[..at])))
 
     if has_subset(others, clause, clause.size, edit budget) {

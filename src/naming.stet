@@ -158,7 +158,6 @@ fn with_parts_named<T: Owned + Copy + Key>(
       var named = List<Circuit<Variable<T>>>()
       for at, part in parts {
         invariant named.size == at and grew((old definitions).keys(), definitions.keys())
-        invariant if at == 0 { definitions.size == (old definitions).size }
         invariant if is_reduced(circuit) {
           (every done in named { is_literal(done) })
             and (if are_gates((old definitions).keys()) { are_gates(definitions.keys()) })
