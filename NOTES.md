@@ -1,19 +1,27 @@
 # Notes
 
 ## Open questions
-- **May a bound on work change a form with helpers?** Naming isn't charged, and yet time has to stay in proportion to the bound and the formula. Those clash where the usual form with helpers is itself slow to make, as when thousands of clauses nearly absorb each other. Here, if the limit has a bound, that form gets the whole bound afresh, or 500 units for each condition if that's more, and past that every subformula is named. That form is larger, so it may be refused where the usual one would have fitted. The alternative is to let such a call take quadratic time.
+- **Does a condition that constants fold away count as appearing first?** If couch and sofa imply each other, "(couch and false) or sofa" could become either. Here it's "sofa", since constants are folded first, as they are for sorting.
 
 ## Rules that must always hold
-1. A form without helpers is true exactly when my formula is, under every assignment.
-2. With helpers, an assignment that satisfies my formula extends in exactly one way, and any other in none.
-3. I never get a form that's over my limit, or one that's cut short. I'm told why, and I'm told that the form would pass my limit only when it really would. From a `_with_helpers` call, that's the form with helpers.
+An assignment is *possible* if it keeps every fact that I passed. With no facts, all of them are.
+
+1. A form without helpers is true exactly when my formula is, under every possible assignment.
+2. With helpers, a possible assignment that satisfies my formula extends in exactly one way, and any other possible one in none.
+3. I never get a form that's over my limit, or one that's cut short. I'm told why, and I'm told that the form would pass my limit only when it really would. From a `_with_helpers` call, that's the form with helpers. With facts, my limit counts the reduced form, and the room for a step counts what's left of that step.
 4. The prediction is never too low, and if it's within my limit then the expansion succeeds, unless it would pass a bound on work that I set. Allowing helpers never gets a formula refused that `to_cnf` or `to_dnf` would accept, whatever `expand_within` is.
 5. No clause that I get is absorbed by another, repeats a condition, or has one both ways.
 6. I only get helpers when `to_cnf` or `to_dnf` would refuse my formula, under the tighter of my limit and `expand_within`. That takes a form that passes that limit, a step on the way that passes both it and the default one, or more work than a bound that I set. So with no bound, it never happens if the prediction is within that limit.
 7. A form with helpers grows in proportion to my formula: at most 12 literals for each condition that I wrote, or 4 for a DNF with its definitions.
 8. A bound on work never changes a form from `to_cnf` or `to_dnf`. I get the whole of the same form, or a failure, and raising the bound never loses me that form.
-9. Work is counted, so every machine gives the same answer. Under a bound, time and memory stay roughly in proportion to the bound plus my formula's length.
+9. Work is counted, so every machine gives the same answer. Under a bound, time and memory stay roughly in proportion to the bound plus the lengths of my formula and my facts. Reasoning from facts counts as work.
 10. A `_with_helpers` call never fails for work, and `predict` and `to_nnf` ignore the bound.
+11. A bound on work may change a form with helpers. If the limit has a bound, that form gets the whole of it afresh, or 500 units for each condition if that's more, and past that every subformula is named. That form is larger, so it may be refused where the usual one would have fitted.
+12. A plain form that's made with facts is the usual one, reduced until none of these is left: a term that never holds or a clause that always does, a literal that its term or clause means the same without, a term that implies another or a clause that another implies, and a condition that means the same as one that appears earlier. It only mentions my formula's conditions.
+13. With no bound on work, facts never get a formula refused that's accepted without them.
+14. The order of my facts doesn't matter, and nor do repeats, of a fact or within a list.
+15. With no facts, or an empty set of them, nothing is reduced and no work is added.
+16. The `_with_helpers` calls use the facts in every attempt at a plain form, and ignore them once they name subformulas.
 
 ## Other rules
 - Constants are folded away first, so a form contains one only if that's the whole form.
@@ -21,3 +29,5 @@
 - A repeated subformula shares its helper wherever the definition would be written the same way.
 - With helpers, a part of a CNF's outermost and (or a DNF's outermost or) is still expanded if that at most doubles its literals. So a form can pass `expand_within` and have no helpers.
 - Whether a step is too large can depend on the order of the parts. The or of every pair from two lists of 14 has a CNF of 2 clauses, which is returned if the pairs come row by row, and given up if the diagonal comes first.
+- A `_with_helpers` call that gives up on the plain form ignores the facts even if it then needs no helper. So a form with no definitions isn't always reduced.
+- If a step is too large with facts, the expansion is tried once more without them, and reduced at the end. Both attempts count towards one bound on work.
