@@ -6,6 +6,7 @@ pub module
 import ./src/bulk { bulk_of, full_bulk }
 import ./src/circuit { Circuit }
 import ./src/expand { cnf_of, dnf_of }
+import ./src/facts as stated
 import ./src/forms
 import ./src/formula as formulas
 import ./src/growth
@@ -15,6 +16,8 @@ import ./src/naming
 import ./src/nnf { push_negations }
 
 pub type Formula<T: Owned> = formulas.Formula<T>
+pub type Fact<T: Owned> = stated.Fact<T>
+pub type Facts<T: Owned + Key> = stated.Facts<T>
 pub type Literal<T: Owned> = forms.Literal<T>
 pub type Nnf<T: Owned> = forms.Nnf<T>
 pub type Cnf<T: Owned> = forms.Cnf<T>
