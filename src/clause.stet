@@ -221,7 +221,7 @@ fn is_subset(small: [Code], large: [Code], edit budget: Budget) -> Bool fails To
 
 // Gives the same answer as partition_point, but sooner if that's near the start, as it mostly is
 // here.
-fn gallop<T>(items: [T], is_before: fn(T) -> Bool) -> Size {
+pub fn gallop<T>(items: [T], is_before: fn(T) -> Bool) -> Size {
   claim result <= items.size
   claim if every item in items { is_before(item) returns _ } {
     (result == 0 or is_before(items[result - 1]))

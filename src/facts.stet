@@ -1,20 +1,62 @@
 // What a user has said about how their conditions are related.
 
+import ./answers { Answer, Answers }
+import ./budget { Budget }
+import ./clause { code_of }
 import ./formula { Assignment, is_given_by }
+import ./limit { TooLarge, is_for_work }
 
 // The first condition implies the second, or at most one of the list holds. It may be that none
 // does, and a condition that's listed twice only counts once.
 pub type Fact<T: Owned> = implies(T, T) | at_most_one(List<T>)
 
-// Make this once, and pass it to any number of rewrites.
-pub type Facts<T: Owned + Key> { stated: List<Fact<T>> }
+// Make this once, and pass it to any number of rewrites. Each only reads the facts that its own
+// conditions lead to.
+pub type Facts<T: Owned + Key> { stated: List<Fact<T>>, conditions: Set<T>, links: List<Links> }
+
+// What's stated of one condition: the positions of those that it implies, and of the facts that
+// list it. Repeats are left out, so that they can't change the count of work.
+data Links { implied: List<Size> = [], lists: List<Size> = [] }
+
+// The work of following a link, which takes a lookup in a set that may be large.
+const link_cost = 8
 
 pub fn Facts.new<T: Owned + Copy + Key>(take stated: List<Fact<T>>) -> Facts<T> {
   claim every under: Assignment<T> {
     result.allow(under) == every fact in old stated { fact.holds(under) }
   }
 
-  Facts { stated }
+  var conditions = Set<T>()
+  for fact in stated {
+    match fact {
+      :implies(premise, conclusion) => conditions.extend([premise, conclusion])
+      :at_most_one(members) => conditions.extend(members)
+    }
+  }
+
+  var links = List.filled(conditions.size, Links {})
+  var implications = Set<(Size, Size)>(), lists = Set<List<Size>>()
+  for at, fact in stated {
+    match fact {
+      :implies(premise, conclusion) => {
+        (from, to) = (position_in(conditions, premise), position_in(conditions, conclusion))
+        if implications.add((from, to)) { links[from].implied.push(to) }
+      }
+      :at_most_one(members) => {
+        var positions = members.map(member => position_in(conditions, member)).sorted()
+        positions.dedup()
+        if lists.add(positions) {
+          for position in positions { links[position].lists.push(at) }
+        }
+      }
+    }
+  }
+
+  Facts { stated, conditions, links }
+}
+
+fn position_in<T: Owned + Key>(conditions: Set<T>, condition: T) -> Size {
+  conditions.position(condition) else panic("every condition has been gathered")
 }
 
 // Says whether an assignment keeps every fact, given a way to test each condition.
@@ -38,6 +80,59 @@ fn is_kept<T: Owned + Key>(fact: Fact<T>, is_true: fn(T) -> Bool) -> Bool {
       members.all(member => member == members[first] or not is_true(member))
     }
   }
+}
+
+// Works out the answers that each literal of a formula's conditions gives. The result is empty if
+// the facts mention none of them.
+//
+// The questions are whether each of those conditions holds, and then which member of each list
+// does. A condition answers for all that it implies. Its negation only answers for itself, which is
+// enough for the two to clash, and so nothing has to follow an implication backwards.
+pub fn answers_for<T: Owned + Copy + Key>(
+  conditions: Set<T>,
+  facts: Facts<T>,
+  edit budget: Budget,
+) -> Answers fails TooLarge {
+  claim budget.bound == (old budget).bound
+  claim if fails TooLarge(failure) { is_for_work(failure, budget.bound) }
+
+  mentioned = Set.of(conditions.filter_map(condition => facts.conditions.position(condition)))
+  if mentioned.is_empty() { return [] }
+
+  var answers = List.filled(2 * conditions.size, List<Answer>())
+  for number in 0..conditions.size {
+    start = facts.conditions.position(conditions.key_at(number)) else continue
+    answers[code_of(number, false)] = answers_from(start, facts.links, mentioned, edit budget)
+    answers[code_of(number, true)] = [Answer { question: start, choice: 0 }]
+  }
+
+  answers
+}
+
+// The answers that follow if the condition at `start` holds.
+fn answers_from(
+  start: Size,
+  links: [Links],
+  mentioned: Set<Int>,
+  edit budget: Budget,
+) -> List<Answer> fails TooLarge {
+  claim budget.bound == (old budget).bound
+  claim if fails TooLarge(failure) { is_for_work(failure, budget.bound) }
+
+  var reached = Set.of([start]), answers = List<Answer>()
+  for at in 0..links.size {
+    if at == reached.size { break }
+    position = reached.key_at(at)
+    Links { implied, lists } = links[position]
+    budget.spend(link_cost * (1 + implied.size + lists.size))
+    reached.extend(implied)
+    if mentioned.has(position) { answers.push(Answer { question: position, choice: 1 }) }
+    for list in lists {
+      answers.push(Answer { question: links.size + list, choice: position })
+    }
+  }
+
+  answers
 }
 
 pub spec fn Fact.holds(self, under: Assignment<T>) -> Bool {

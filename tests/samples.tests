@@ -1,5 +1,5 @@
 // Formulas for the other tests, and a plain model of what they mean.
-import normalforms { Extent, Formula, Literal }
+import normalforms { Extent, Fact, Formula, Literal }
 import random
 
 // With so few conditions they often repeat, and a test can try every assignment.
@@ -55,7 +55,7 @@ pub fn random_formulas(count: Size, depth: Int) -> List<Formula<Letter>> {
 
 fn random_formula(edit rng: random.Rng, depth: Int) -> Formula<Letter> {
   if rng.below(40) == 0 { return :constant(rng.below(2) == 0) }
-  if depth == 0 { return :condition(Letter.all[rng.below(Letter.all.size)]) }
+  if depth == 0 { return :condition(random_letter(edit rng)) }
 
   below = depth - 1
   match rng.below(9) {
@@ -67,6 +67,26 @@ fn random_formula(edit rng: random.Rng, depth: Int) -> Formula<Letter> {
     7 => :negation(random_formula(edit rng, depth))
     else => :xor(random_formula(edit rng, below), random_formula(edit rng, below))
   }
+}
+
+// Up to five facts, which are mostly implications, and may have repeats and circles.
+pub fn random_facts(edit rng: random.Rng) -> List<Fact<Letter>> {
+  List.filled_by(rng.below(6), _ => if rng.below(4) == 0 {
+    Fact.at_most_one(List.filled_by(2 + rng.below(3), _ => random_letter(edit rng)))
+  } else {
+    Fact.implies(random_letter(edit rng), random_letter(edit rng))
+  })
+}
+
+fn random_letter(edit rng: random.Rng) -> Letter { Letter.all[rng.below(Letter.all.size)] }
+
+// The rows of a truth table that keep every fact.
+pub fn possible_rows(stated: [Fact<Letter>]) -> u32 {
+  table_where(assignment => stated.all(fact => match fact {
+    :implies(premise, conclusion) =>
+      not is_set(assignment, premise) or is_set(assignment, conclusion)
+    :at_most_one(members) => Set.of(members).count(member => is_set(assignment, member)) <= 1
+  }))
 }
 
 pub fn conditions(from: Int, to: Int) -> List<Formula<Int>> {
