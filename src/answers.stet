@@ -6,7 +6,7 @@
 // with that one's opposite. This way a list of 10,000 takes 10,000 answers, and not all its pairs.
 
 import ./budget { Budget }
-import ./clause { Code, Values, code_holds, gallop }
+import ./clause { Code, Values, code_holds, gallop, opposite }
 import ./limit { TooLarge, is_for_work }
 
 pub data Answer { question: Size, choice: Size }
@@ -34,7 +34,7 @@ pub fn Index.new(codes: [Code], answers: Answers, edit budget: Budget) -> Index 
 
   var entries = List<Entry>()
   for code in codes {
-    budget.spend(1 + answer_cost * answers[code].size)
+    budget.spend(answer_cost * answers[code].size)
     for answer in answers[code] { entries.push(Entry { answer, code }) }
   }
 
@@ -63,7 +63,7 @@ pub fn Index.clashing(self, given: [Answer], edit budget: Budget) -> List<Code> 
     }
   }
 
-  budget.spend(1 + answer_cost * given.size)
+  budget.spend(answer_cost * given.size)
   var found = List<Code>()
   for answer in given {
     var at = @entries.partition_point(entry => entry.answer.question < answer.question)
@@ -81,6 +81,35 @@ pub fn Index.clashing(self, given: [Answer], edit budget: Budget) -> List<Code> 
   }
 
   found
+}
+
+// Drops the questions that cause no clash of their own. There may be thousands, since a condition
+// at the start of a chain answers for every list along it.
+pub fn without_idle_questions(take answers: Answers, edit budget: Budget) -> Answers
+    fails TooLarge {
+  claim budget.bound == (old budget).bound
+  claim if fails TooLarge(failure) { is_for_work(failure, budget.bound) }
+
+  codes = List.filled_by(answers.size, code => Code(code))
+  useful = Index.new(codes, answers, edit budget).useful_questions()
+  for edit given in answers { given.retain(answer => useful.has(answer.question)) }
+
+  answers
+}
+
+// A question is of no use if it only sets a literal against its own opposite, or if it splits the
+// literals just as another did.
+fn Index.useful_questions(self) -> Set<Size> {
+  var useful = Set<Size>(), splits = Set<List<List<Code>>>()
+  for asked in @entries.chunks_by(entry => entry.answer.question) {
+    if asked is [one, other] and one.code == opposite(other.code) { continue }
+    sides = asked.chunks_by(entry => entry.answer.choice)
+    if sides.size > 1 and splits.put(sides.map(side => side.map(entry => entry.code)).sorted()) {
+      useful.add(asked[0].answer.question)
+    }
+  }
+
+  useful
 }
 
 pub fn differ(a: Answer, b: Answer) -> Bool { a.question == b.question and a.choice != b.choice }

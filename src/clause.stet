@@ -19,6 +19,8 @@ pub fn number_of(code: Code) -> Size { code / 2 }
 
 pub fn is_negated(code: Code) -> Bool { code % 2 == 1 }
 
+pub fn opposite(code: Code) -> Code { code_of(number_of(code), not is_negated(code)) }
+
 // Makes a clause from literals in any order. Returns none if it would always be true.
 pub fn clause_of(take codes: List<Code>) -> Clause? {
   claim every values: Values {

@@ -1,0 +1,165 @@
+// Reduces clauses by what the facts say of a formula's conditions.
+//
+// A reduced list only depends on what its clauses mean. So reducing each step of an expansion gives
+// the same form as reducing once at the end.
+
+import ./answers { Answer, Answers, Index, are_consistent, differ, without_idle_questions }
+import ./budget { Budget, clause_cost }
+import ./bulk { bulk_of }
+import ./clause {
+  Clause, Code, Values, all_hold, any_holds, are_rising, clause_of, code_holds, code_of, has_subset,
+  is_rising, none_absorbed, opposite, without_absorbed,
+}
+import ./limit { TooLarge, is_for_work }
+
+// Each literal's stand-in is the first that means the same, or none if it never holds. Both lists
+// are empty if the conditions are unrelated.
+pub type Relations { answers: Answers, stand_ins: List<Code?> }
+
+pub const unrelated = Relations { answers: [], stand_ins: [] }
+
+pub fn Relations.new(take answers: Answers, edit budget: Budget) -> Relations fails TooLarge {
+  claim budget.bound == (old budget).bound
+  claim if fails TooLarge(failure) { is_for_work(failure, budget.bound) }
+
+  stand_ins = stand_ins_of(answers, edit budget)
+  useful = without_idle_questions(answers, edit budget)
+  if useful.all(given => given.is_empty()) { return unrelated }
+  Relations { answers: useful, stand_ins }
+}
+
+pub fn Relations.is_empty(self) -> Bool { @answers.is_empty() }
+
+fn Relations.is_related(self, code: Code) -> Bool {
+  not (@answers[code].is_empty() and @answers[opposite(code)].is_empty())
+}
+
+fn stand_ins_of(answers: Answers, edit budget: Budget) -> List<Code?> fails TooLarge {
+  claim budget.bound == (old budget).bound
+  claim if fails TooLarge(failure) { is_for_work(failure, budget.bound) }
+
+  // Conditions that imply each other lead to the same facts, and so give the same answers.
+  var first_to_give = Map<List<Answer>, Code>(), stand_ins = List<Code?>()
+  for number in 0..answers.size / 2 {
+    code = code_of(number, false)
+    if answers[code].is_empty() {
+      stand_ins.extend([code, opposite(code)])
+    } else if Index.new([code], answers, edit budget).has_clash() {
+      stand_ins.extend([none, opposite(code)])
+    } else {
+      first = first_to_give.get_or_insert(answers[code].sorted(), code)
+      same = if implies(code, first, answers) and implies(first, code, answers) {
+        first
+      } else {
+        code
+      }
+
+      stand_ins.extend([same, opposite(same)])
+    }
+  }
+
+  stand_ins
+}
+
+fn implies(premise: Code, conclusion: Code, answers: Answers) -> Bool {
+  answers[premise].any(one => answers[opposite(conclusion)].any(other => differ(one, other)))
+}
+
+// Sorts the clauses, and drops each clause and literal that isn't needed.
+pub fn Relations.reduced(self, take clauses: List<Clause>, edit budget: Budget) -> List<Clause>
+    fails TooLarge {
+  claim budget.bound == (old budget).bound
+  claim if fails TooLarge(failure) { is_for_work(failure, budget.bound) }
+  claim if succeeds {
+    every values: Values {
+      if @allow(values) { all_hold(result, values) == all_hold(old clauses, values) }
+    }
+  }
+
+  claim if succeeds and are_rising(old clauses) { are_rising(result) and none_absorbed(result) }
+  claim if succeeds { bulk_of(result).at_most(bulk_of(old clauses)) }
+
+  if @is_empty() { return without_absorbed(clauses, edit budget) }
+
+  var short = List<Clause>()
+  for clause in take clauses {
+    if @shortened(clause, edit budget) is some(kept) { short.push(kept) }
+  }
+
+  @without_implied(without_absorbed(short, edit budget), edit budget)
+}
+
+// Drops each literal that implies another in the clause. Returns none if the clause always holds.
+fn Relations.shortened(self, take clause: Clause, edit budget: Budget) -> Clause? fails TooLarge {
+  claim budget.bound == (old budget).bound
+  claim if fails TooLarge(failure) { is_for_work(failure, budget.bound) }
+
+  if not clause.any(code => @is_related(code)) { return clause }
+  budget.spend(clause_cost + clause.size)
+  var codes = try clause_of(clause.filter_map(code => @stand_ins[code]))
+
+  // These all hold wherever the clause doesn't.
+  opposites = Index.new(codes.map(opposite), @answers, edit budget)
+  if opposites.has_clash() { return none }
+
+  var dropped = Set<Code>()
+  for code in codes {
+    implied = opposites.clashing(@answers[code], edit budget).map(opposite)
+    if implied.any(other => other != code and not dropped.has(other)) { dropped.add(code) }
+  }
+
+  codes.retain(code => not dropped.has(code))
+  codes
+}
+
+// Drops each of the sorted clauses that another implies.
+fn Relations.without_implied(self, clauses: [Clause], edit budget: Budget) -> List<Clause>
+    fails TooLarge {
+  claim budget.bound == (old budget).bound
+  claim if fails TooLarge(failure) { is_for_work(failure, budget.bound) }
+
+  // Only the literals that are in use matter. A list's members are mostly used just one way round,
+  // and then none of them implies another.
+  var in_use = Set<Code>()
+  for clause in clauses {
+    in_use.extend(clause.filter(code => not @answers[code].is_empty()))
+  }
+
+  index = Index.new(in_use.keys(), @answers, edit budget)
+  var kept = List<Clause>()
+  for at, clause in clauses {
+    // A clause implies this one if it only has literals that do.
+    wide = @widened(clause, index, edit budget) else continue
+    is_implied = wide.size > clause.size
+      and (has_subset(kept, wide, wide.size, edit budget)
+        or has_subset(clauses[at + 1..], wide, wide.size, edit budget))
+    if not is_implied { kept.push(clause) }
+  }
+
+  kept
+}
+
+// Adds each literal in the index that implies the clause, which leaves its meaning as it was.
+fn Relations.widened(self, clause: Clause, index: Index, edit budget: Budget) -> Clause?
+    fails TooLarge {
+  claim budget.bound == (old budget).bound
+  claim if fails TooLarge(failure) { is_for_work(failure, budget.bound) }
+
+  var codes = copy clause
+  for code in clause {
+    codes.append(index.clashing(@answers[opposite(code)], edit budget))
+  }
+
+  clause_of(codes)
+}
+
+// Whether the values agree with all that's known of the conditions.
+pub spec fn Relations.allow(self, values: Values) -> Bool {
+  are_consistent(@answers, values) and stand_in_well(@stand_ins, values)
+}
+
+spec fn stand_in_well(stand_ins: [Code?], values: Values) -> Bool {
+  every code, stand_in in stand_ins {
+    code_holds(code, values) == (stand_in is some(same) and code_holds(same, values))
+  }
+}

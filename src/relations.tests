@@ -1,0 +1,51 @@
+import random
+import ../tests/samples { Letter, is_set, possible_rows, random_facts, table_where }
+import ./clause { is_negated, number_of }
+import ./facts { Fact, Facts, answers_for }
+
+fn relations_of<T: Owned + Copy + Key>(conditions: [T], stated: List<Fact<T>>) -> Relations {
+  var budget = Budget.new(none)
+  Relations.new(answers_for(Set.of(conditions), Facts.new(stated), edit budget), edit budget)
+}
+
+// The possible assignments under which the clause holds.
+fn rows_of(clause: [Code], possible: u32) -> u32 {
+  possible & table_where(assignment => {
+    clause.any(code => is_set(assignment, Letter.all[number_of(code)]) != is_negated(code))
+  })
+}
+
+test "a reduced list has one shortest clause for each of the strongest" {
+  var rng = random.new(u64(each(0..400))), budget = Budget.new(none)
+  stated = random_facts(edit rng)
+  possible = possible_rows(stated)
+  clauses = List
+    .filled_by(6, _ => List.filled_by(1 + rng.below(4), _ => Code(rng.below(10))))
+    .filter_map(codes => clause_of(codes))
+  reduced = relations_of(Letter.all, stated).reduced(clauses, edit budget)
+
+  meanings = Set.of(clauses.map(clause => rows_of(clause, possible))).keys()
+  strongest = meanings.filter(rows => {
+    rows != possible and not meanings.any(other => other != rows and (other & ~rows) == 0)
+  })
+
+  expect reduced.map(clause => rows_of(clause, possible)).sorted() == strongest.sorted()
+  for clause in reduced {
+    for code in clause {
+      expect rows_of(clause.filter(other => other != code), possible) != rows_of(clause, possible)
+    }
+  }
+}
+
+test "conditions are unrelated if their facts don't meet" {
+  expect relations_of([1, 2], [:implies(1, 3), :implies(2, 3), :at_most_one([3, 4])]).is_empty()
+}
+
+test "many lists that say the same of the conditions only leave one question" {
+  // Two chains, and at each level at most one of them holds.
+  stated = List
+    .filled_by(50, n => n + 1)
+    .flat_map(n => [Fact.implies(n, n + 1), Fact.implies(-n - 1, -n), Fact.at_most_one([n, -n])])
+
+  expect relations_of([1, -50], stated).answers.map(given => given.size) == [1, 0, 1, 0]
+}
