@@ -75,11 +75,19 @@ pub fn to_nnf<T: Owned + Copy>(formula: Formula<T>, limit: Limit = Limit {}) -> 
 // absorbed the excess. Neither can happen if the prediction is within the limit.
 //
 // If the limit has a bound on work, it also fails when it would pass that, whatever was predicted.
-pub fn to_cnf<T: Owned + Copy + Key>(formula: Formula<T>, limit: Limit = Limit {}) -> Cnf<T>
-    fails TooLarge {
+//
+// With facts, it also drops each clause and literal that they make needless, and the limit counts
+// what's left. The form may then be wrong for an assignment that breaks them.
+pub fn to_cnf<T: Owned + Copy + Key>(
+  formula: Formula<T>,
+  limit: Limit = Limit {},
+  facts: Facts<T> = Facts.new([]),
+) -> Cnf<T> fails TooLarge {
   claim terminates
   claim if succeeds {
-    every under: Assignment<T> { result.holds(under) == formula.holds(under) }
+    every under: Assignment<T> {
+      if facts.allow(under) { result.holds(under) == formula.holds(under) }
+    }
   }
 
   claim if succeeds { limits.is_within(result.clauses, limit) }
@@ -89,16 +97,21 @@ pub fn to_cnf<T: Owned + Copy + Key>(formula: Formula<T>, limit: Limit = Limit {
   claim if growth.is_within(predict(formula).cnf, limit) { succeeds or fails :too_much_work(_) }
   claim if fails TooLarge(failure) { limits.has_right_number(failure, limit) }
 
-  cnf_of(Circuit.of(formula), limit)
+  cnf_of(Circuit.of(formula), limit, facts: facts)
 }
 
 // Expands to an or of ands, and drops the terms that are always false or that others absorb. It
 // fails in the same cases as to_cnf.
-pub fn to_dnf<T: Owned + Copy + Key>(formula: Formula<T>, limit: Limit = Limit {}) -> Dnf<T>
-    fails TooLarge {
+pub fn to_dnf<T: Owned + Copy + Key>(
+  formula: Formula<T>,
+  limit: Limit = Limit {},
+  facts: Facts<T> = Facts.new([]),
+) -> Dnf<T> fails TooLarge {
   claim terminates
   claim if succeeds {
-    every under: Assignment<T> { result.holds(under) == formula.holds(under) }
+    every under: Assignment<T> {
+      if facts.allow(under) { result.holds(under) == formula.holds(under) }
+    }
   }
 
   claim if succeeds { limits.is_within(result.terms, limit) }
@@ -108,7 +121,7 @@ pub fn to_dnf<T: Owned + Copy + Key>(formula: Formula<T>, limit: Limit = Limit {
   claim if growth.is_within(predict(formula).dnf, limit) { succeeds or fails :too_much_work(_) }
   claim if fails TooLarge(failure) { limits.has_right_number(failure, limit) }
 
-  dnf_of(Circuit.of(formula), limit)
+  dnf_of(Circuit.of(formula), limit, facts: facts)
 }
 
 // Expands as to_cnf does if that fits, and otherwise names subformulas with helper variables. The

@@ -1,6 +1,7 @@
 // Takes the and, or the or, of lists of clauses. Each list stands for the and of its clauses, and
-// is sorted, with none absorbed. Every step fails if it would need more than its `room`, or
-// more work than is left in its budget.
+// is sorted, with none absorbed. Each sweep also reduces the list by the `relations`. Every step
+// fails if what's left would need more than its `room`, or if it needs more work than is left in
+// its budget.
 //
 // Merges and sweeps are charged. Copying a list needn't be, since it was paid for when it was
 // swept, and is only used by the operator that's next above it.
@@ -11,9 +12,10 @@ import ./budget { Budget, clause_cost }
 import ./bulk { Bulk, bulk_of, one_clause, times_keeps_order }
 import ./clause {
   Clause, Code, Values, all_hold, any_holds, are_rising, clause_of, has_subset, is_rising, merged,
-  none_absorbed, without_absorbed,
+  none_absorbed,
 }
 import ./limit { Limit, TooLarge, may_stop_step }
+import ./relations { Relations }
 
 // Below this many literals, looking for absorbed clauses before the end isn't worth the time.
 const first_sweep = 1 << 16
@@ -35,8 +37,12 @@ pub fn Conjunction.new(room: Limit) -> Conjunction {
   Conjunction { room }
 }
 
-pub fn Conjunction.add_all(edit self, take clauses: List<Clause>, edit budget: Budget)
-    fails TooLarge {
+pub fn Conjunction.add_all(
+  edit self,
+  take clauses: List<Clause>,
+  relations: Relations,
+  edit budget: Budget,
+) fails TooLarge {
   claim budget.bound == (old budget).bound
   claim if (old self).is_rising() and are_rising(old clauses) { @is_rising() }
   spec most = (old self).bulk().plus(bulk_of(old clauses))
@@ -47,30 +53,36 @@ pub fn Conjunction.add_all(edit self, take clauses: List<Clause>, edit budget: B
 
   claim if succeeds {
     every values: Values {
-      @holds(values) == ((old self).holds(values) and all_hold(old clauses, values))
+      if relations.allow(values) {
+        @holds(values) == ((old self).holds(values) and all_hold(old clauses, values))
+      }
     }
   }
 
   @literals += clauses.sum(clause => clause.size)
   @clauses.append(clauses)
-  if @literals > @next_sweep { @sweep(edit budget) }
+  if @literals > @next_sweep { @sweep(relations, edit budget) }
 }
 
-pub fn Conjunction.finish(take self, edit budget: Budget) -> List<Clause> fails TooLarge {
+pub fn Conjunction.finish(take self, relations: Relations, edit budget: Budget) -> List<Clause>
+    fails TooLarge {
   claim budget.bound == (old budget).bound
   spec fits = (old self).bulk().fits(old @room)
   claim if fails TooLarge(failure) { may_stop_step(failure, fits, old @room, budget.bound) }
   claim if succeeds { bulk_of(result).at_most((old self).bulk()) }
   claim if succeeds and (old self).is_rising() { are_rising(result) and none_absorbed(result) }
   claim if succeeds {
-    every values: Values { all_hold(result, values) == (old self).holds(values) }
+    every values: Values {
+      if relations.allow(values) { all_hold(result, values) == (old self).holds(values) }
+    }
   }
 
-  @sweep(edit budget)
+  @sweep(relations, edit budget)
   take @clauses
 }
 
-fn Conjunction.add(edit self, take clause: Clause, edit budget: Budget) fails TooLarge {
+fn Conjunction.add(edit self, take clause: Clause, relations: Relations, edit budget: Budget)
+    fails TooLarge {
   claim budget.bound == (old budget).bound
   claim if (old self).is_rising() and is_rising(old clause) { @is_rising() }
   spec most = (old self).bulk().plus(one_clause((old clause).size))
@@ -81,26 +93,30 @@ fn Conjunction.add(edit self, take clause: Clause, edit budget: Budget) fails To
 
   claim if succeeds {
     every values: Values {
-      @holds(values) == ((old self).holds(values) and any_holds(old clause, values))
+      if relations.allow(values) {
+        @holds(values) == ((old self).holds(values) and any_holds(old clause, values))
+      }
     }
   }
 
   @literals += clause.size
   @clauses.push(clause)
-  if @literals > @next_sweep { @sweep(edit budget) }
+  if @literals > @next_sweep { @sweep(relations, edit budget) }
 }
 
-fn Conjunction.sweep(edit self, edit budget: Budget) fails TooLarge {
+fn Conjunction.sweep(edit self, relations: Relations, edit budget: Budget) fails TooLarge {
   claim budget.bound == (old budget).bound
   claim if (old self).is_rising() { @is_rising() and none_absorbed(@clauses) }
   claim @room == old @room and @bulk().at_most((old self).bulk())
   spec fits = (old self).bulk().fits(old @room)
   claim if fails TooLarge(failure) { may_stop_step(failure, fits, @room, budget.bound) }
   claim if succeeds {
-    every values: Values { @holds(values) == (old self).holds(values) }
+    every values: Values {
+      if relations.allow(values) { @holds(values) == (old self).holds(values) }
+    }
   }
 
-  @clauses = without_absorbed(replace(edit @clauses, []), edit budget)
+  @clauses = relations.reduced(replace(edit @clauses, []), edit budget)
   @literals = @clauses.sum(clause => clause.size)
   @room.check_step(clauses: @clauses.size, literals: @literals)
   @next_sweep = max(2 * @literals, first_sweep)
@@ -122,7 +138,8 @@ pub fn Disjunction.new(room: Limit) -> Disjunction {
   Disjunction { room }
 }
 
-pub fn Disjunction.add(edit self, clauses: [Clause], edit budget: Budget) fails TooLarge {
+pub fn Disjunction.add(edit self, clauses: [Clause], relations: Relations, edit budget: Budget)
+    fails TooLarge {
   claim budget.bound == (old budget).bound
   claim if (old self).is_tidy() and are_rising(clauses) { @is_tidy() }
   spec most = (old self).bulk().times(bulk_of(clauses))
@@ -132,42 +149,49 @@ pub fn Disjunction.add(edit self, clauses: [Clause], edit budget: Budget) fails 
   claim if succeeds { @bulk().at_most(most) }
   claim if succeeds {
     every values: Values {
-      @holds(values) == ((old self).holds(values) or all_hold(clauses, values))
+      if relations.allow(values) {
+        @holds(values) == ((old self).holds(values) or all_hold(clauses, values))
+      }
     }
   }
 
   if clauses is [only] {
     @pending.extend(only)
   } else {
-    @flush(edit budget)
+    @flush(relations, edit budget)
     proof times_keeps_order(
       bulk_of(@clauses),
       (old self).bulk(),
       bulk_of(clauses),
       bulk_of(clauses),
     )
-    @clauses = product(@clauses, clauses, @room, edit budget)
+    @clauses = product(@clauses, clauses, @room, relations, edit budget)
   }
 }
 
-pub fn Disjunction.finish(take self, edit budget: Budget) -> List<Clause> fails TooLarge {
+pub fn Disjunction.finish(take self, relations: Relations, edit budget: Budget) -> List<Clause>
+    fails TooLarge {
   claim budget.bound == (old budget).bound
   spec fits = (old self).has_none_pending() or (old self).bulk().fits(old @room)
   claim if fails TooLarge(failure) { may_stop_step(failure, fits, old @room, budget.bound) }
   claim if succeeds { bulk_of(result).at_most((old self).bulk()) }
   claim if succeeds and (old self).is_tidy() { are_rising(result) and none_absorbed(result) }
   claim if succeeds {
-    every values: Values { all_hold(result, values) == (old self).holds(values) }
+    every values: Values {
+      if relations.allow(values) { all_hold(result, values) == (old self).holds(values) }
+    }
   }
 
-  @flush(edit budget)
+  @flush(relations, edit budget)
   take @clauses
 }
 
-fn Disjunction.flush(edit self, edit budget: Budget) fails TooLarge {
+fn Disjunction.flush(edit self, relations: Relations, edit budget: Budget) fails TooLarge {
   claim budget.bound == (old budget).bound
   claim if succeeds {
-    every values: Values { all_hold(@clauses, values) == (old self).holds(values) }
+    every values: Values {
+      if relations.allow(values) { all_hold(@clauses, values) == (old self).holds(values) }
+    }
   }
 
   claim if (old self).is_tidy() { @is_tidy() }
@@ -178,14 +202,19 @@ fn Disjunction.flush(edit self, edit budget: Budget) fails TooLarge {
 
   if @pending.is_empty() { return }
   @clauses = match clause_of(replace(edit @pending, [])) {
-    some(clause) => product(@clauses, [clause], @room, edit budget)
+    some(clause) => product(@clauses, [clause], @room, relations, edit budget)
     none => []
   }
 }
 
 // The or of two lists: each clause of one merged with each clause of the other.
-pub fn product(left: [Clause], right: [Clause], room: Limit, edit budget: Budget) -> List<Clause>
-    fails TooLarge {
+pub fn product(
+  left: [Clause],
+  right: [Clause],
+  room: Limit,
+  relations: Relations,
+  edit budget: Budget,
+) -> List<Clause> fails TooLarge {
   claim budget.bound == (old budget).bound
   spec most = bulk_of(left).times(bulk_of(right))
   claim if fails TooLarge(failure) { may_stop_step(failure, most.fits(room), room, budget.bound) }
@@ -196,18 +225,20 @@ pub fn product(left: [Clause], right: [Clause], room: Limit, edit budget: Budget
 
   claim if succeeds {
     every values: Values {
-      all_hold(result, values) == (all_hold(left, values) or all_hold(right, values))
+      if relations.allow(values) {
+        all_hold(result, values) == (all_hold(left, values) or all_hold(right, values))
+      }
     }
   }
 
   var all = Conjunction.new(room)
-  rows = pass_shared(left, right, edit all, edit budget)
+  rows = pass_shared(left, right, edit all, relations, edit budget)
 
   // All of `left` follows from `right`, which would only add clauses that are absorbed.
-  if rows.is_empty() { return all.finish(edit budget) }
+  if rows.is_empty() { return all.finish(relations, edit budget) }
 
   spec left_shared = all.bulk()
-  columns = pass_shared(right, left, edit all, edit budget)
+  columns = pass_shared(right, left, edit all, relations, edit budget)
   proof sharing_saves(
     bulk_of(left),
     bulk_of(right),
@@ -219,8 +250,10 @@ pub fn product(left: [Clause], right: [Clause], room: Limit, edit budget: Budget
   spec shared = all
   for i, row in rows {
     invariant every values: Values {
-      all.holds(values)
-        == (shared.holds(values) and (all_hold(rows[..i], values) or all_hold(columns, values)))
+      if relations.allow(values) {
+        all.holds(values)
+          == (shared.holds(values) and (all_hold(rows[..i], values) or all_hold(columns, values)))
+      }
     }
 
     invariant all.room == room
@@ -231,8 +264,11 @@ pub fn product(left: [Clause], right: [Clause], room: Limit, edit budget: Budget
     spec earlier = all
     for j, column in columns {
       invariant every values: Values {
-        all.holds(values)
-          == (earlier.holds(values) and (any_holds(row, values) or all_hold(columns[..j], values)))
+        if relations.allow(values) {
+          all.holds(values)
+            == (earlier.holds(values)
+              and (any_holds(row, values) or all_hold(columns[..j], values)))
+        }
       }
 
       invariant if are_rising(left) and are_rising(right) { all.is_rising() }
@@ -246,11 +282,11 @@ pub fn product(left: [Clause], right: [Clause], room: Limit, edit budget: Budget
 
       // A merge that cancels leaves nothing to sweep, so each is charged here.
       budget.spend(clause_cost + row.size + column.size)
-      if merged(row, column) is some(clause) { all.add(clause, edit budget) }
+      if merged(row, column) is some(clause) { all.add(clause, relations, edit budget) }
     }
   }
 
-  all.finish(edit budget)
+  all.finish(relations, edit budget)
 }
 
 // A clause that contains one from the other side is in the product as it is, and absorbs all of its
@@ -260,6 +296,7 @@ fn pass_shared(
   clauses: [Clause],
   others: [Clause],
   edit all: Conjunction,
+  relations: Relations,
   edit budget: Budget,
 ) -> List<Clause> fails TooLarge {
   claim budget.bound == (old budget).bound
@@ -275,18 +312,22 @@ fn pass_shared(
   claim if succeeds { all.bulk().plus(bulk_of(result)).at_most(most) }
   claim if others.is_empty() { all.bulk() == (old all).bulk() }
   claim if succeeds {
-    every values: Values { is_split(clauses, others, result, old all, all, values) }
+    every values: Values {
+      if relations.allow(values) { is_split(clauses, others, result, old all, all, values) }
+    }
   }
 
   var rest = List<Clause>()
   for at, clause in clauses {
     // The prover can find this one, but only by a long search.
-    invariant every values: Values { is_split(clauses[..at], others, rest, old all, all, values) }
+    invariant every values: Values {
+      if relations.allow(values) { is_split(clauses[..at], others, rest, old all, all, values) }
+    }
 
     invariant all.bulk().plus(bulk_of(rest)).at_most((old all).bulk().plus(bulk_of(clauses[..at])))
 
     if has_subset(others, clause, clause.size, edit budget) {
-      all.add(clause, edit budget)
+      all.add(clause, relations, edit budget)
     } else {
       rest.push(clause)
     }

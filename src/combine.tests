@@ -1,3 +1,6 @@
+import ./clause { without_absorbed }
+import ./relations { unrelated }
+
 type SmallCode = Int where 0 <= it < 8
 
 fn swept(clauses: List<Clause>) -> List<Clause> {
@@ -7,7 +10,7 @@ fn swept(clauses: List<Clause>) -> List<Clause> {
 
 fn unbounded_product(left: [Clause], right: [Clause], room: Limit) -> List<Clause> {
   var budget = Budget.new(none)
-  product(left, right, room, edit budget)
+  product(left, right, room, unrelated, edit budget)
 }
 
 fn clause_list(lists: [List<SmallCode>]) -> List<Clause> {
@@ -27,11 +30,11 @@ test "an or is the product of all of its parts" (parts: List<List<List<SmallCode
   var disjunction = Disjunction.new(Limit {}), expected: List<Clause> = [[]]
   var budget = Budget.new(none)
   for part in parts {
-    disjunction.add(clause_list(part), edit budget)
+    disjunction.add(clause_list(part), unrelated, edit budget)
     expected = plain_product(expected, clause_list(part))
   }
 
-  expect disjunction.finish(edit budget) == expected
+  expect disjunction.finish(unrelated, edit budget) == expected
 }
 
 test "a product may fill its room, but not pass it" {
@@ -51,8 +54,8 @@ test "a product of 100 million clauses is given up early" {
 
 test "clauses that come one at a time are refused at the first sweep past the room" {
   var conjunction = Conjunction.new(Limit { clauses: 1000 }), budget = Budget.new(none)
-  for clause in singles(0, first_sweep) { conjunction.add(clause, edit budget) }
-  expect conjunction.add([1], edit budget) fails :too_many_clauses_in_step(1000)
+  for clause in singles(0, first_sweep) { conjunction.add(clause, unrelated, edit budget) }
+  expect conjunction.add([1], unrelated, edit budget) fails :too_many_clauses_in_step(1000)
 }
 
 test "what both sides share isn't multiplied out" {
@@ -66,7 +69,10 @@ test "a side that follows from the other is the whole product" {
 
 test "repeated clauses don't use up the room, or the memory" {
   var conjunction = Conjunction.new(Limit { clauses: 1000 }), budget = Budget.new(none)
-  for _ in 0..150 { conjunction.add_all(singles(0, 1000), edit budget) }
+  for _ in 0..150 {
+    conjunction.add_all(singles(0, 1000), unrelated, edit budget)
+  }
+
   expect conjunction.clauses.size <= first_sweep
-  expect conjunction.finish(edit budget) == singles(0, 1000)
+  expect conjunction.finish(unrelated, edit budget) == singles(0, 1000)
 }

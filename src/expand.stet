@@ -12,15 +12,23 @@ import ./clause {
   number_of,
 }
 import ./combine { Conjunction, Disjunction, product }
+import ./facts { Facts, answers_for, values_of }
 import ./forms { Cnf, Dnf, Literal, is_part_of, is_tidy }
 import ./formula { Assignment }
 import ./limit { Limit, TooLarge, has_right_number, is_for_work, is_within, may_stop_step }
+import ./relations { Relations }
 
 // The conditions in `leading` sort before all others.
-pub fn cnf_of<T: Owned + Copy + Key>(circuit: Circuit<T>, limit: Limit, leading: [T] = []) -> Cnf<T>
-    fails TooLarge {
+pub fn cnf_of<T: Owned + Copy + Key>(
+  circuit: Circuit<T>,
+  limit: Limit,
+  leading: [T] = [],
+  facts: Facts<T> = Facts.new([]),
+) -> Cnf<T> fails TooLarge {
   claim if succeeds {
-    every under: Assignment<T> { result.holds(under) == circuit.holds(under) }
+    every under: Assignment<T> {
+      if facts.allow(under) { result.holds(under) == circuit.holds(under) }
+    }
   }
 
   claim if succeeds { is_within(result.clauses, limit) }
@@ -46,8 +54,15 @@ pub fn cnf_of<T: Owned + Copy + Key>(circuit: Circuit<T>, limit: Limit, leading:
   }
 
   var budget = Budget.new(limit.work)
-  sides = expand(circuit, Wanted { positive: true, negative: false }, conditions, room, edit budget)
-  clauses = sides.positive
+  relations = Relations.new(answers_for(conditions, facts, edit budget), edit budget)
+  wanted = Wanted { positive: true, negative: false }
+  var clauses = expand(circuit, wanted, conditions, room, relations, edit budget).positive
+
+  // A lone literal is never swept.
+  if is_literal(circuit) and not relations.is_empty() {
+    clauses = relations.reduced(clauses, edit budget)
+  }
+
   limit.check(clauses: clauses.size, literals: clauses.sum(clause => clause.size))
   lists = clauses.map(clause => literals_of(clause, conditions))
   proof spelling_keeps_tidy(clauses, lists, conditions)
@@ -55,10 +70,15 @@ pub fn cnf_of<T: Owned + Copy + Key>(circuit: Circuit<T>, limit: Limit, leading:
 }
 
 // By De Morgan's laws, the terms of a circuit are the negated clauses of its negation.
-pub fn dnf_of<T: Owned + Copy + Key>(take circuit: Circuit<T>, limit: Limit) -> Dnf<T>
-    fails TooLarge {
+pub fn dnf_of<T: Owned + Copy + Key>(
+  take circuit: Circuit<T>,
+  limit: Limit,
+  facts: Facts<T> = Facts.new([]),
+) -> Dnf<T> fails TooLarge {
   claim if succeeds {
-    every under: Assignment<T> { result.holds(under) == (old circuit).holds(under) }
+    every under: Assignment<T> {
+      if facts.allow(under) { result.holds(under) == (old circuit).holds(under) }
+    }
   }
 
   claim if succeeds { is_within(result.terms, limit) }
@@ -72,7 +92,7 @@ pub fn dnf_of<T: Owned + Copy + Key>(take circuit: Circuit<T>, limit: Limit) -> 
     is_for_work(failure, limit.work)
   }
 
-  Cnf { clauses } = cnf_of(negated(circuit), limit)
+  Cnf { clauses } = cnf_of(negated(circuit), limit, facts: facts)
   spec before = clauses
   var terms = take clauses
   for edit term in terms { negate_each(edit term) }
@@ -137,6 +157,7 @@ fn expand<T: Owned + Copy + Key>(
   wanted: Wanted,
   conditions: Set<T>,
   room: Limit,
+  relations: Relations,
   edit budget: Budget,
 ) -> Sides fails TooLarge {
   claim budget.bound == (old budget).bound
@@ -150,7 +171,9 @@ fn expand<T: Owned + Copy + Key>(
 
   claim if succeeds {
     every under: Assignment<T> {
-      result.say(circuit.holds(under), wanted, values_of(conditions, under))
+      if relations.allow(values_of(conditions, under)) {
+        result.say(circuit.holds(under), wanted, values_of(conditions, under))
+      }
     }
   }
 
@@ -161,7 +184,7 @@ fn expand<T: Owned + Copy + Key>(
     }
     :negation(inner) => {
       swapped = Wanted { positive: wanted.negative, negative: wanted.positive }
-      sides = expand(inner, swapped, conditions, room, edit budget)
+      sides = expand(inner, swapped, conditions, room, relations, edit budget)
       Sides { positive: sides.negative, negative: sides.positive }
     }
     :all_of(parts) => {
@@ -170,7 +193,9 @@ fn expand<T: Owned + Copy + Key>(
       // Literals go first, since they may absorb much of what the other parts multiply out to.
       for at, part in parts {
         invariant every under: Assignment<T> {
-          sides.say(literals_hold(parts[..at], under), values_of(conditions, under))
+          if relations.allow(values_of(conditions, under)) {
+            sides.say(literals_hold(parts[..at], under), values_of(conditions, under))
+          }
         }
 
         invariant sides.wanted == wanted and sides.has(room) and sides.are_tidy()
@@ -178,17 +203,23 @@ fn expand<T: Owned + Copy + Key>(
 
         proof literal_step(parts, at)
         if is_literal(part) {
-          sides.add(expand(part, wanted, conditions, room, edit budget), edit budget)
+          sides.add(
+            expand(part, wanted, conditions, room, relations, edit budget),
+            relations,
+            edit budget,
+          )
         }
       }
 
       proof literals_come_first(parts)
       for at, part in parts {
         invariant every under: Assignment<T> {
-          sides.say(
-            literals_hold(parts, under) and every done in parts[..at] { done.holds(under) },
-            values_of(conditions, under),
-          )
+          if relations.allow(values_of(conditions, under)) {
+            sides.say(
+              literals_hold(parts, under) and every done in parts[..at] { done.holds(under) },
+              values_of(conditions, under),
+            )
+          }
         }
 
         invariant sides.wanted == wanted and sides.has(room) and sides.are_tidy()
@@ -196,23 +227,27 @@ fn expand<T: Owned + Copy + Key>(
 
         proof other_step(parts, at)
         if not is_literal(part) {
-          sides.add(expand(part, wanted, conditions, room, edit budget), edit budget)
+          sides.add(
+            expand(part, wanted, conditions, room, relations, edit budget),
+            relations,
+            edit budget,
+          )
         }
       }
 
-      sides.finish(edit budget)
+      sides.finish(relations, edit budget)
     }
     :xor(left, right) => {
       // Both sides of each part are needed, and none of the four is larger than the whole.
       proof if has_room { xor_covers_parts(left, right, wanted, room) }
       (a, b) = (
-        expand(left, both, conditions, room, edit budget),
-        expand(right, both, conditions, room, edit budget),
+        expand(left, both, conditions, room, relations, edit budget),
+        expand(right, both, conditions, room, relations, edit budget),
       )
 
       // Dropping clauses from the parts can only make their products smaller.
       proof xor_keeps_order(a, b, left, right)
-      sides_of_xor(a, b, wanted, room, edit budget)
+      sides_of_xor(a, b, wanted, room, relations, edit budget)
     }
   }
 }
@@ -228,7 +263,8 @@ fn SidesOfAnd.new(wanted: Wanted, room: Limit) -> SidesOfAnd {
   SidesOfAnd { wanted, positive: Conjunction.new(room), negative: Disjunction.new(room) }
 }
 
-fn SidesOfAnd.add(edit self, take part: Sides, edit budget: Budget) fails TooLarge {
+fn SidesOfAnd.add(edit self, take part: Sides, relations: Relations, edit budget: Budget)
+    fails TooLarge {
   claim budget.bound == (old budget).bound
   claim if (old self).are_tidy() and (old part).are_tidy() { @are_tidy() }
   claim @wanted == old @wanted
@@ -255,21 +291,26 @@ fn SidesOfAnd.add(edit self, take part: Sides, edit budget: Budget) fails TooLar
 
   claim if succeeds {
     every values: Values {
-      every so_far: Bool {
-        every value: Bool {
-          if (old self).say(so_far, values) and (old part).say(value, @wanted, values) {
-            @say(so_far and value, values)
+      if relations.allow(values) {
+        every so_far: Bool {
+          every value: Bool {
+            if (old self).say(so_far, values) and (old part).say(value, @wanted, values) {
+              @say(so_far and value, values)
+            }
           }
         }
       }
     }
   }
 
-  if @wanted.positive { @positive.add_all(take part.positive, edit budget) }
-  if @wanted.negative { @negative.add(part.negative, edit budget) }
+  if @wanted.positive {
+    @positive.add_all(take part.positive, relations, edit budget)
+  }
+
+  if @wanted.negative { @negative.add(part.negative, relations, edit budget) }
 }
 
-fn SidesOfAnd.finish(take self, edit budget: Budget) -> Sides fails TooLarge {
+fn SidesOfAnd.finish(take self, relations: Relations, edit budget: Budget) -> Sides fails TooLarge {
   claim budget.bound == (old budget).bound
   claim every most: Bulks {
     if (old self).are_at_most(most) {
@@ -284,32 +325,49 @@ fn SidesOfAnd.finish(take self, edit budget: Budget) -> Sides fails TooLarge {
   claim if succeeds and (old self).are_tidy() { result.are_tidy() }
   claim if succeeds {
     every values: Values {
-      every value: Bool {
-        if (old self).say(value, values) { result.say(value, old @wanted, values) }
+      if relations.allow(values) {
+        every value: Bool {
+          if (old self).say(value, values) { result.say(value, old @wanted, values) }
+        }
       }
     }
   }
 
-  Sides { positive: @positive.finish(edit budget), negative: @negative.finish(edit budget) }
+  Sides {
+    positive: @positive.finish(relations, edit budget),
+    negative: @negative.finish(relations, edit budget),
+  }
 }
 
-fn sides_of_xor(a: Sides, b: Sides, wanted: Wanted, room: Limit, edit budget: Budget) -> Sides
-    fails TooLarge {
+fn sides_of_xor(
+  a: Sides,
+  b: Sides,
+  wanted: Wanted,
+  room: Limit,
+  relations: Relations,
+  edit budget: Budget,
+) -> Sides fails TooLarge {
   var sides = Sides {}
   if wanted.positive {
-    sides.positive = differ(a, b.positive, b.negative, room, edit budget)
+    sides.positive = differ(a, b.positive, b.negative, room, relations, edit budget)
   }
 
   if wanted.negative {
-    sides.negative = differ(a, b.negative, b.positive, room, edit budget)
+    sides.negative = differ(a, b.negative, b.positive, room, relations, edit budget)
   }
 
   sides
 }
 
 // The clauses of "(a or b) and (not a or not b)".
-fn differ(a: Sides, b: [Clause], not_b: [Clause], room: Limit, edit budget: Budget) -> List<Clause>
-    fails TooLarge {
+fn differ(
+  a: Sides,
+  b: [Clause],
+  not_b: [Clause],
+  room: Limit,
+  relations: Relations,
+  edit budget: Budget,
+) -> List<Clause> fails TooLarge {
   claim budget.bound == (old budget).bound
   spec fits = differ_bulk(a, b, not_b).fits(room)
   claim if fails TooLarge(failure) { may_stop_step(failure, fits, room, budget.bound) }
@@ -320,20 +378,18 @@ fn differ(a: Sides, b: [Clause], not_b: [Clause], room: Limit, edit budget: Budg
 
   claim if succeeds {
     every values: Values {
-      all_hold(result, values)
-        == ((all_hold(a.positive, values) or all_hold(b, values))
-          and (all_hold(a.negative, values) or all_hold(not_b, values)))
+      if relations.allow(values) {
+        all_hold(result, values)
+          == ((all_hold(a.positive, values) or all_hold(b, values))
+            and (all_hold(a.negative, values) or all_hold(not_b, values)))
+      }
     }
   }
 
   var all = Conjunction.new(room)
-  all.add_all(product(a.positive, b, room, edit budget), edit budget)
-  all.add_all(product(a.negative, not_b, room, edit budget), edit budget)
-  all.finish(edit budget)
-}
-
-spec fn values_of<T: Owned + Copy + Key>(conditions: Set<T>, under: Assignment<T>) -> Values {
-  Values { by_number: conditions.keys().map(condition => under.has(condition)) }
+  all.add_all(product(a.positive, b, room, relations, edit budget), relations, edit budget)
+  all.add_all(product(a.negative, not_b, room, relations, edit budget), relations, edit budget)
+  all.finish(relations, edit budget)
 }
 
 // Whether the wanted sides are right for a circuit that has this value.

@@ -1,6 +1,7 @@
 import ./growth { Extent, predict }
 import ../tests/samples { Letter, random_formulas }
 import ./formula { Formula }
+import ./relations { unrelated }
 
 // The public calls never give an expansion less room than the default limit, which small formulas
 // come nowhere near. So this gives it just what was predicted.
@@ -17,7 +18,7 @@ fn check_room(formula: Formula<Letter>) {
     }
 
     wanted = Wanted { positive: is_positive, negative: not is_positive }
-    expect expand(circuit, wanted, conditions, room, edit budget) succeeds
+    expect expand(circuit, wanted, conditions, room, unrelated, edit budget) succeeds
   }
 }
 

@@ -1,8 +1,8 @@
 // What a user has said about how their conditions are related.
 
-import ./answers { Answer, Answers }
+import ./answers { Answer, Answers, are_consistent }
 import ./budget { Budget }
-import ./clause { code_of }
+import ./clause { Values, code_of }
 import ./formula { Assignment, is_given_by }
 import ./limit { TooLarge, is_for_work }
 
@@ -95,6 +95,11 @@ pub fn answers_for<T: Owned + Copy + Key>(
 ) -> Answers fails TooLarge {
   claim budget.bound == (old budget).bound
   claim if fails TooLarge(failure) { is_for_work(failure, budget.bound) }
+  claim if succeeds {
+    every under: Assignment<T> {
+      if facts.allow(under) { are_consistent(result, values_of(conditions, under)) }
+    }
+  }
 
   mentioned = Set.of(conditions.filter_map(condition => facts.conditions.position(condition)))
   if mentioned.is_empty() { return [] }
@@ -133,6 +138,10 @@ fn answers_from(
   }
 
   answers
+}
+
+pub spec fn values_of<T: Owned + Copy + Key>(conditions: Set<T>, under: Assignment<T>) -> Values {
+  Values { by_number: conditions.keys().map(condition => under.has(condition)) }
 }
 
 pub spec fn Fact.holds(self, under: Assignment<T>) -> Bool {

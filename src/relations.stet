@@ -21,6 +21,11 @@ pub const unrelated = Relations { answers: [], stand_ins: [] }
 pub fn Relations.new(take answers: Answers, edit budget: Budget) -> Relations fails TooLarge {
   claim budget.bound == (old budget).bound
   claim if fails TooLarge(failure) { is_for_work(failure, budget.bound) }
+  claim if succeeds {
+    every values: Values {
+      if are_consistent(old answers, values) { result.allow(values) }
+    }
+  }
 
   stand_ins = stand_ins_of(answers, edit budget)
   useful = without_idle_questions(answers, edit budget)

@@ -1,6 +1,6 @@
 // Stating facts, and the forms that are made with them.
-import normalforms { Facts }
-import ./shop { shop }
+import normalforms { Facts, Limit, to_cnf, to_dnf }
+import ./shop { Filter, has, has_all, has_any, lacks, shop }
 
 fn is_possible(true_ones: List<Text>, facts: Facts<Text> = shop()) -> Bool {
   facts.is_possible(condition => true_ones.has(condition))
@@ -16,4 +16,49 @@ test "an assignment is possible if it keeps every fact" {
 test "a condition that's listed twice can still hold" {
   facts = Facts<Text>.new([:at_most_one(["red", "red", "blue", "red"]), :at_most_one([])])
   expect is_possible(["red"], facts) and not is_possible(["red", "blue"], facts)
+}
+
+fn cnf(filter: Filter) -> Text { "{to_cnf(filter, facts: shop())}" }
+
+fn dnf(filter: Filter) -> Text { "{to_dnf(filter, facts: shop())}" }
+
+test "terms that never hold are dropped, and the limit counts what's left" {
+  filter: Filter = :all_of([
+    has_any(["red", "blue"]),
+    has_any(["blue", "green"]),
+    has_all(["price<10", "price<50"]),
+  ])
+
+  expect "{to_dnf(filter, Limit { clauses: 1, literals: 2 }, shop())}" == "blue and price<10"
+  expect cnf(filter) == "(red or blue) and (blue or green) and price<10"
+}
+
+test "a literal or a term that adds nothing is dropped" {
+  red: Filter = :all_of([has("red"), lacks("blue")])
+  expect cnf(red) == "red" and dnf(red) == "red"
+
+  sale: Filter = :any_of([has_all(["red", "sale"]), :all_of([lacks("blue"), has("sale")])])
+  expect cnf(sale) == "sale and not blue" and dnf(sale) == "sale and not blue"
+}
+
+test "facts chain through a condition that the formula doesn't mention" {
+  filter: Filter = :all_of([has("price<10"), lacks("price<50")])
+  expect to_dnf(filter, facts: shop()).terms == []
+  expect to_cnf(Filter.negation(filter), facts: shop()).clauses == []
+  expect cnf(filter) == "price<10 and not price<50"
+}
+
+test "facts can leave a condition unable to hold" {
+  expect cnf(has_any(["teal", "sale"])) == "sale" and dnf(has_any(["teal", "sale"])) == "sale"
+  expect to_dnf(lacks("teal"), facts: shop()).terms == [[]]
+  expect to_cnf(lacks("teal"), facts: shop()).clauses == []
+}
+
+test "of conditions that imply each other, only the first is used" {
+  filter: Filter =
+    :any_of([has_all(["couch", "sale"]), has_all(["sofa", "sale"]), has_all(["sofa", "red"])])
+  expect dnf(filter) == "(couch and sale) or (couch and red)"
+  expect cnf(filter) == "couch and (sale or red)"
+  expect dnf(has_any(["sofa", "couch"])) == "sofa"
+  expect dnf(:any_of([:all_of([has("couch"), :constant(false)]), has("sofa")])) == "sofa"
 }

@@ -16,3 +16,15 @@ pub fn shop_facts() -> List<Fact<Text>> {
 }
 
 pub fn shop() -> Facts<Text> { Facts.new(shop_facts()) }
+
+pub fn has(condition: Str) -> Filter { :condition(condition) }
+
+pub fn lacks(condition: Str) -> Filter { :negation(:condition(condition)) }
+
+pub fn has_all(conditions: List<Text>) -> Filter {
+  :all_of(conditions.map(condition => has(condition)))
+}
+
+pub fn has_any(conditions: List<Text>) -> Filter {
+  :any_of(conditions.map(condition => has(condition)))
+}
