@@ -1,6 +1,7 @@
 // Stating facts, and the forms that are made with them.
-import normalforms { Facts, Limit, to_cnf, to_dnf }
-import ./shop { Filter, has, has_all, has_any, lacks, shop }
+import normalforms { Extent, Facts, Limit, predict, to_cnf, to_dnf }
+import ./samples { extent_of }
+import ./shop { Filter, has, has_all, has_any, lacks, numbered, rising_qs, shop, twenty_rules }
 
 fn is_possible(true_ones: List<Text>, facts: Facts<Text> = shop()) -> Bool {
   facts.is_possible(condition => true_ones.has(condition))
@@ -61,4 +62,30 @@ test "of conditions that imply each other, only the first is used" {
   expect cnf(filter) == "couch and (sale or red)"
   expect dnf(has_any(["sofa", "couch"])) == "sofa"
   expect dnf(:any_of([:all_of([has("couch"), :constant(false)]), has("sofa")])) == "sofa"
+}
+
+test "facts rescue an expansion whose steps would double" {
+  (rule, facts) = (twenty_rules(), rising_qs())
+  expect predict(rule).dnf?.clauses == 1_048_576
+  expect to_dnf(rule) fails :too_many_clauses_in_step(10_000)
+
+  form = to_dnf(rule, Limit { clauses: 30 }, facts)
+  expect extent_of(form.terms) == Extent { clauses: 21, literals: 230 }
+  expected = List.filled_by(21, count => {
+    numbered("not c", 1, count) + numbered("q", count + 1, 20).first_items(1)
+  })
+
+  expect Set.of(form.terms.map(term => term.map(literal => "{literal}"))) == Set.of(expected)
+  expect to_dnf(rule, Limit { clauses: 20 }, facts) fails :too_many_clauses(20)
+  expect to_dnf(rule, Limit { work: 0 }, facts) fails :too_much_work(0)
+}
+
+test "and one whose merges mostly never hold" {
+  filter: Filter =
+    :all_of([has_any(numbered("brand", 1, 300)), has_any(numbered("brand", 201, 500))])
+  expect to_dnf(filter) fails :too_many_clauses_in_step(10_000)
+
+  facts = Facts<Text>.new([:at_most_one(numbered("brand", 1, 10_000))])
+  expect "{to_dnf(filter, Limit { work: 50_000_000 }, facts)}"
+    == numbered("brand", 201, 300).join(" or ")
 }

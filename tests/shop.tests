@@ -28,3 +28,20 @@ pub fn has_all(conditions: List<Text>) -> Filter {
 pub fn has_any(conditions: List<Text>) -> Filter {
   :any_of(conditions.map(condition => has(condition)))
 }
+
+// "name1", "name2" and so on, with both ends.
+pub fn numbered(name: Str, first: Int, last: Int) -> List<Text> {
+  List.filled_by(last + 1 - first, n => "{name}{first + n}")
+}
+
+// Each condition implies the next.
+pub fn chain(conditions: List<Text>) -> List<Fact<Text>> {
+  List.filled_by(conditions.size - 1, at => Fact.implies(conditions[at], conditions[at + 1]))
+}
+
+// "(c1 implies q1) and ... and (c20 implies q20)".
+pub fn twenty_rules() -> Filter {
+  :all_of(List.filled_by(20, n => Filter.implies(has("c{n + 1}"), has("q{n + 1}"))))
+}
+
+pub fn rising_qs() -> Facts<Text> { Facts.new(chain(numbered("q", 1, 20))) }
