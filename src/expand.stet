@@ -16,7 +16,7 @@ import ./facts { Facts, answers_for, values_of }
 import ./forms { Cnf, Dnf, Literal, is_part_of, is_tidy }
 import ./formula { Assignment }
 import ./limit { Limit, TooLarge, has_right_number, is_for_work, is_within, may_stop_step }
-import ./relations { Relations }
+import ./relations { Relations, unrelated }
 
 // The conditions in `leading` sort before all others.
 pub fn cnf_of<T: Owned + Copy + Key>(
@@ -55,14 +55,7 @@ pub fn cnf_of<T: Owned + Copy + Key>(
 
   var budget = Budget.new(limit.work)
   relations = Relations.new(answers_for(conditions, facts, edit budget), edit budget)
-  wanted = Wanted { positive: true, negative: false }
-  var clauses = expand(circuit, wanted, conditions, room, relations, edit budget).positive
-
-  // A lone literal is never swept.
-  if is_literal(circuit) and not relations.is_empty() {
-    clauses = relations.reduced(clauses, edit budget)
-  }
-
+  clauses = clauses_of(circuit, conditions, room, relations, edit budget)
   limit.check(clauses: clauses.size, literals: clauses.sum(clause => clause.size))
   lists = clauses.map(clause => literals_of(clause, conditions))
   proof spelling_keeps_tidy(clauses, lists, conditions)
@@ -151,6 +144,47 @@ data Sides { positive: List<Clause> = [], negative: List<Clause> = [] }
 data Wanted { positive: Bool, negative: Bool }
 
 const both = Wanted { positive: true, negative: true }
+
+fn clauses_of<T: Owned + Copy + Key>(
+  circuit: Circuit<T>,
+  conditions: Set<T>,
+  room: Limit,
+  relations: Relations,
+  edit budget: Budget,
+) -> List<Clause> fails TooLarge {
+  claim budget.bound == (old budget).bound
+  spec has_room = is_folded(circuit) and full_bulk(circuit, false).fits(room)
+  claim if fails TooLarge(failure) { may_stop_step(failure, has_room, room, budget.bound) }
+  claim if succeeds { are_rising(result) and none_absorbed(result) }
+  claim if succeeds { bulk_of(result).at_most(full_bulk(circuit, false)) }
+  claim if succeeds {
+    every under: Assignment<T> {
+      if relations.allow(values_of(conditions, under)) {
+        all_hold(result, values_of(conditions, under)) == circuit.holds(under)
+      }
+    }
+  }
+
+  wanted = Wanted { positive: true, negative: false }
+  sides = expand(circuit, wanted, conditions, room, relations, edit budget) catch failure {
+    if relations.is_empty() or failure is :too_much_work(_) { fail failure }
+
+    // Shorter clauses move the sweeps, and one may now come before the clause that would have
+    // absorbed the excess. Facts must never lose a form, so this tries the steps without them.
+    usual = expand(circuit, wanted, conditions, room, unrelated, edit budget) catch e {
+      fail if e is :too_much_work(_) { e } else { failure }
+    }
+
+    return relations.reduced(usual.positive, edit budget)
+  }
+
+  // A lone literal is never swept.
+  if is_literal(circuit) and not relations.is_empty() {
+    return relations.reduced(sides.positive, edit budget)
+  }
+
+  sides.positive
+}
 
 fn expand<T: Owned + Copy + Key>(
   circuit: Circuit<T>,

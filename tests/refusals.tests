@@ -1,6 +1,6 @@
 // What a caller is told when a rewrite is refused for its size.
 import normalforms {
-  Extent, Formula, Limit, TooLarge, to_cnf, to_cnf_with_helpers, to_dnf, to_dnf_with_helpers,
+  Extent, Facts, Formula, Limit, TooLarge, to_cnf, to_cnf_with_helpers, to_dnf, to_dnf_with_helpers,
 }
 import random
 import ./samples { any_pair, conditions, extent_of }
@@ -97,4 +97,29 @@ test "a form is only said to pass the limit if it really does" {
       :too_much_work(_) => false
     }
   }
+}
+
+test "facts don't get a formula refused by changing when a step is measured" {
+  // Without the fact, the first part is so long that the step isn't measured again until the last
+  // part has absorbed the 12,000 clauses in between. With it, the first part always holds.
+  rule: Rule = :all_of([
+    :any_of(
+      [:implies(:condition(-1), :condition(-2)), :all_of(conditions(100, 200))]
+        + conditions(1000, 2000)
+    ),
+    :any_of(conditions(0, 5) + [:all_of(conditions(10_000, 16_000))]),
+    :any_of(conditions(0, 5) + [:all_of(conditions(20_000, 26_000))]),
+    :any_of(conditions(0, 2)),
+  ])
+
+  facts = Facts<Int>.new([:implies(-1, -2)])
+  expect to_cnf(rule).clauses.size == 101
+  expect "{to_cnf(rule, Limit { clauses: 1 }, facts)}" == "0 or 1"
+  expect "{to_dnf(Rule.negation(rule), Limit { clauses: 1 }, facts)}" == "not 0 and not 1"
+}
+
+test "a step that's too large even with facts is blamed" {
+  (rule, facts) = (absorbed_pairs(15), Facts<Int>.new([:implies(2, 3)]))
+  expect to_cnf(rule, Limit { clauses: 30 }, facts) fails :too_many_clauses_in_step(10_000)
+  expect "{to_cnf(rule, Limit { clauses: 20_000 }, facts)}" == "0 and 1"
 }
