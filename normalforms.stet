@@ -133,10 +133,13 @@ pub fn to_dnf<T: Owned + Copy + Key>(
 //
 // Running out of work brings helpers, and is never the failure. The plain attempt has the tighter
 // of the two bounds, and going back to the plain form has the limit's.
+//
+// Both of those attempts use the facts. Naming subformulas ignores them.
 pub fn to_cnf_with_helpers<T: Owned + Copy + Key>(
   formula: Formula<T>,
   limit: Limit = Limit {},
   expand_within: Limit? = none,
+  facts: Facts<T> = Facts.new([]),
 ) -> CnfWithHelpers<T> fails TooLarge {
   claim terminates
   claim if succeeds { helpers.is_met_once(result.definitions) }
@@ -148,7 +151,7 @@ pub fn to_cnf_with_helpers<T: Owned + Copy + Key>(
   claim if succeeds {
     every under: Assignment<T> {
       every extended: Assignment<Variable<T>> {
-        if naming.extends(extended, under) {
+        if facts.allow(under) and naming.extends(extended, under) {
           result.form.holds(extended)
             == (formula.holds(under) and helpers.meets(extended, result.definitions))
         }
@@ -178,11 +181,11 @@ pub fn to_cnf_with_helpers<T: Owned + Copy + Key>(
   }
 
   plain_limit = limits.tighter(limit, expand_within else limit)
-  cnf_with_helpers(Circuit.of(formula), limit, plain_limit) catch e {
+  cnf_with_helpers(Circuit.of(formula), limit, plain_limit, facts) catch e {
     if plain_limit == limit { fail e }
 
     // The form with helpers can be the larger one, so the plain one may still fit.
-    cnf_with_helpers(Circuit.of(formula), limit, plain_limit: limit)
+    cnf_with_helpers(Circuit.of(formula), limit, plain_limit: limit, facts)
   }
 }
 
@@ -193,6 +196,7 @@ pub fn to_dnf_with_helpers<T: Owned + Copy + Key>(
   formula: Formula<T>,
   limit: Limit = Limit {},
   expand_within: Limit? = none,
+  facts: Facts<T> = Facts.new([]),
 ) -> DnfWithHelpers<T> fails TooLarge {
   claim terminates
   claim if succeeds { helpers.is_met_once(result.definitions) }
@@ -204,7 +208,9 @@ pub fn to_dnf_with_helpers<T: Owned + Copy + Key>(
   claim if succeeds {
     every under: Assignment<T> {
       every extended: Assignment<Variable<T>> {
-        if naming.extends(extended, under) and helpers.meets(extended, result.definitions) {
+        if facts.allow(under)
+            and naming.extends(extended, under)
+            and helpers.meets(extended, result.definitions) {
           result.form.holds(extended) == formula.holds(under)
         }
       }
@@ -236,10 +242,10 @@ pub fn to_dnf_with_helpers<T: Owned + Copy + Key>(
   }
 
   plain_limit = limits.tighter(limit, expand_within else limit)
-  dnf_with_helpers(Circuit.of(formula), limit, plain_limit) catch e {
+  dnf_with_helpers(Circuit.of(formula), limit, plain_limit, facts) catch e {
     if plain_limit == limit { fail e }
 
     // The form with helpers can be the larger one, so the plain one may still fit.
-    dnf_with_helpers(Circuit.of(formula), limit, plain_limit: limit)
+    dnf_with_helpers(Circuit.of(formula), limit, plain_limit: limit, facts)
   }
 }

@@ -5,13 +5,13 @@ part proofs/helpers
 import ./bulk { Bulk, bulk_of, first_parts_bulk, full_bulk }
 import ./circuit { Circuit, is_folded, is_reduced, negated }
 import ./expand { cnf_of, dnf_of }
+import ./facts { Facts }
 import ./forms { Cnf, Dnf, Literal, is_tidy }
 import ./formula { Assignment }
 import ./limit { Limit, TooLarge, has_right_number, is_for_work, is_within }
 import ./naming {
   Named, Variable, agree, are_gates, extends, extension_obeys, gate_bulks, input_count, is_ordered,
   leaves_saved, needs_only, name_every_subformula, name_subformulas, obedient_agree, obeys,
-  without_helpers,
 }
 
 // Helper n stands for definitions[n], which only mentions conditions and earlier helpers. If the
@@ -58,13 +58,14 @@ pub fn cnf_with_helpers<T: Owned + Copy + Key>(
   circuit: Circuit<T>,
   limit: Limit,
   plain_limit: Limit,
+  facts: Facts<T>,
 ) -> WithHelpers<Cnf<Variable<T>>, T> fails TooLarge {
   require plain_limit.clauses <= limit.clauses, plain_limit.literals <= limit.literals
   claim if succeeds { is_met_once(result.definitions) }
   claim if succeeds {
     every under: Assignment<T> {
       every extended: Assignment<Variable<T>> {
-        if extends(extended, under) {
+        if facts.allow(under) and extends(extended, under) {
           result.form.holds(extended)
             == (circuit.holds(under) and meets(extended, result.definitions))
         }
@@ -97,7 +98,7 @@ pub fn cnf_with_helpers<T: Owned + Copy + Key>(
     bulk_of(result.form.clauses).at_most(most)
   }
 
-  if plain_cnf(circuit, plain_limit) is some(form) {
+  if plain_cnf(circuit, plain_limit, facts) is some(form) {
     proof met_once<T>([], [])
     return WithHelpers { form, definitions: [] }
   }
@@ -188,13 +189,14 @@ pub fn dnf_with_helpers<T: Owned + Copy + Key>(
   take circuit: Circuit<T>,
   limit: Limit,
   plain_limit: Limit,
+  facts: Facts<T>,
 ) -> WithHelpers<Dnf<Variable<T>>, T> fails TooLarge {
   require plain_limit.clauses <= limit.clauses, plain_limit.literals <= limit.literals
   claim if succeeds { is_met_once(result.definitions) }
   claim if succeeds {
     every under: Assignment<T> {
       every extended: Assignment<Variable<T>> {
-        if extends(extended, under) and meets(extended, result.definitions) {
+        if facts.allow(under) and extends(extended, under) and meets(extended, result.definitions) {
           result.form.holds(extended) == (old circuit).holds(under)
         }
       }
@@ -223,7 +225,7 @@ pub fn dnf_with_helpers<T: Owned + Copy + Key>(
     total_bulk(result.form, result.definitions).at_most(most)
   }
 
-  if plain_dnf(circuit, plain_limit) is some(form) {
+  if plain_dnf(circuit, plain_limit, facts) is some(form) {
     proof met_once<T>([], [])
     return WithHelpers { form, definitions: [] }
   }
@@ -344,12 +346,31 @@ fn written_out<T: Owned + Copy + Key>(
   definitions
 }
 
-fn plain_cnf<T: Owned + Copy + Key>(circuit: Circuit<T>, limit: Limit) -> Cnf<Variable<T>>? {
-  cnf_of(without_helpers(circuit), limit) catch _ { return none }
+fn plain_cnf<T: Owned + Copy + Key>(
+  circuit: Circuit<T>,
+  limit: Limit,
+  facts: Facts<T>,
+) -> Cnf<Variable<T>>? {
+  form = cnf_of(circuit, limit, facts: facts) catch _ { return none }
+  Cnf { clauses: as_variables(form.clauses) }
 }
 
-fn plain_dnf<T: Owned + Copy + Key>(circuit: Circuit<T>, limit: Limit) -> Dnf<Variable<T>>? {
-  dnf_of(without_helpers(circuit), limit) catch _ { return none }
+fn plain_dnf<T: Owned + Copy + Key>(
+  circuit: Circuit<T>,
+  limit: Limit,
+  facts: Facts<T>,
+) -> Dnf<Variable<T>>? {
+  form = dnf_of(circuit, limit, facts) catch _ { return none }
+  Dnf { terms: as_variables(form.terms) }
+}
+
+fn as_variables<T: Owned + Copy + Key>(
+  lists: [List<Literal<T>>],
+) -> List<List<Literal<Variable<T>>>> {
+  lists.map(list => list.map(literal => Literal<Variable<T>> {
+    condition: :condition(literal.condition),
+    is_negated: literal.is_negated,
+  }))
 }
 
 // Whether the definitions mean what the circuits do, and are fit to give to a user.

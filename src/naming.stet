@@ -91,7 +91,7 @@ pub fn name_every_subformula<T: Owned + Copy + Key>(
   Named { root, definitions: definitions.into_list() }
 }
 
-pub fn without_helpers<T: Owned + Copy>(circuit: Circuit<T>) -> Circuit<Variable<T>> {
+fn without_helpers<T: Owned + Copy>(circuit: Circuit<T>) -> Circuit<Variable<T>> {
   claim stands_for(result, circuit, [])
   claim same_shape(result, circuit)
 

@@ -1,5 +1,7 @@
 // Stating facts, and the forms that are made with them.
-import normalforms { Extent, Facts, Limit, predict, to_cnf, to_dnf }
+import normalforms {
+  Extent, Facts, Limit, predict, to_cnf, to_cnf_with_helpers, to_dnf, to_dnf_with_helpers,
+}
 import ./samples { extent_of }
 import ./shop { Filter, has, has_all, has_any, lacks, numbered, rising_qs, shop, twenty_rules }
 
@@ -88,4 +90,25 @@ test "and one whose merges mostly never hold" {
   facts = Facts<Text>.new([:at_most_one(numbered("brand", 1, 10_000))])
   expect "{to_dnf(filter, Limit { work: 50_000_000 }, facts)}"
     == numbered("brand", 201, 300).join(" or ")
+}
+
+test "facts can spare a formula its helpers, and are ignored if it gets them" {
+  (rule, facts, limit) = (twenty_rules(), rising_qs(), Limit { clauses: 30 })
+  plain = to_dnf_with_helpers(rule, limit, facts: facts)
+  expect plain.definitions.is_empty() and "{plain.form}" == "{to_dnf(rule, limit, facts)}"
+
+  named = to_dnf_with_helpers(rule, Limit { work: 0 }, facts: facts)
+  usual = to_dnf_with_helpers(rule, Limit { work: 0 })
+  expect named.definitions.size == 20
+  expect named.form == usual.form and named.definitions == usual.definitions
+}
+
+test "going back to the plain form uses the facts too" {
+  (rule, facts) = (twenty_rules(), rising_qs())
+  (limit, within) = (Limit { clauses: 21 }, Limit { work: 0 })
+  expect "{to_dnf_with_helpers(rule, limit, within, facts).form}" == "{to_dnf(rule, limit, facts)}"
+
+  opposite = Filter.negation(rule)
+  expect "{to_cnf_with_helpers(opposite, limit, within, facts).form}"
+    == "{to_cnf(opposite, limit, facts)}"
 }

@@ -1,6 +1,9 @@
 // Compares the forms that are made with facts against a slow model, which starts from the usual
 // form and applies the rules for dropping things by truth tables.
-import normalforms { Fact, Facts, Formula, Limit, Literal, Nnf, to_cnf, to_dnf, to_nnf }
+import normalforms {
+  Fact, Facts, Formula, Limit, Literal, Nnf, to_cnf, to_cnf_with_helpers, to_dnf,
+  to_dnf_with_helpers, to_nnf,
+}
 import random
 import ./samples { Letter, extent_of, possible_rows, random_facts, random_formulas, truth_table }
 
@@ -97,5 +100,29 @@ test "so is that of a larger formula" {
   var rng = random.new(3)
   for formula in random_formulas(500, depth: each(1, 3, 5)) {
     check_reduced(formula, random_facts(edit rng))
+  }
+}
+
+test "a call with helpers gives the reduced form if that fits, and else ignores the facts" {
+  var rng = random.new(4)
+  for formula in random_formulas(200, depth: 4) {
+    (facts, within) = (Facts.new(random_facts(edit rng)), Limit { clauses: rng.below(4) })
+    named_cnf = to_cnf_with_helpers(formula, expand_within: within, facts: facts)
+    cnf = to_cnf(formula, facts: facts)
+    if cnf.clauses.size <= within.clauses {
+      expect named_cnf.definitions.is_empty() and "{named_cnf.form}" == "{cnf}"
+    } else {
+      usual = to_cnf_with_helpers(formula, expand_within: within)
+      expect named_cnf.form == usual.form and named_cnf.definitions == usual.definitions
+    }
+
+    named_dnf = to_dnf_with_helpers(formula, expand_within: within, facts: facts)
+    dnf = to_dnf(formula, facts: facts)
+    if dnf.terms.size <= within.clauses {
+      expect named_dnf.definitions.is_empty() and "{named_dnf.form}" == "{dnf}"
+    } else {
+      usual = to_dnf_with_helpers(formula, expand_within: within)
+      expect named_dnf.form == usual.form and named_dnf.definitions == usual.definitions
+    }
   }
 }
