@@ -19,7 +19,7 @@ pub type Facts<T: Owned + Key> { stated: List<Fact<T>>, conditions: Set<T>, link
 data Links { implied: List<Size> = [], lists: List<Size> = [] }
 
 // The work of following a link, which takes a lookup in a set that may be large.
-const link_cost = 8
+const link_cost = 12
 
 pub fn Facts.new<T: Owned + Copy + Key>(take stated: List<Fact<T>>) -> Facts<T> {
   claim every under: Assignment<T> {

@@ -1,0 +1,166 @@
+// Runs filters beside large facts through the built package, under the bound that README.md
+// recommends. It checks the answers, and logs the times. To measure the memory of one shape, give
+// its name as the argument.
+import normalforms { Fact, Facts, Formula, Limit, TooLarge, to_cnf, to_dnf }
+import random
+
+type Filter = Formula<Text>
+
+data WrongAnswer { name: Text, expected: Text, found: Text }
+
+const bounded = Limit { work: 50_000_000 }
+const out_of_work = "expanding would pass the bound of 50,000,000 units of work"
+
+fn numbered(name: Str, count: Size) -> List<Text> { List.filled_by(count, n => "{name}{n + 1}") }
+
+fn each_of(conditions: [Text]) -> List<Filter> {
+  conditions.map(condition => Filter.condition(condition))
+}
+
+fn any_of(conditions: [Text]) -> Filter { :any_of(each_of(conditions)) }
+
+// Each condition implies the next.
+fn chain(conditions: [Text]) -> List<Fact<Text>> {
+  List.filled_by(conditions.size - 1, at => Fact.implies(conditions[at], conditions[at + 1]))
+}
+
+fn catalog() -> List<Fact<Text>> {
+  shop: List<Fact<Text>> = [
+    :at_most_one(["red", "blue", "green"]),
+    :implies("teal", "blue"),
+    :implies("teal", "green"),
+    :at_most_one(numbered("brand", 10_000)),
+  ]
+
+  shop
+    + chain(["price<10", "price<20", "price<50"])
+    + chain(["sofa", "couch", "sofa"])
+    + chain(numbered("weight", 1000))
+}
+
+fn thirteen_pairs() -> Filter {
+  :any_of(List.filled_by(13, n => Filter.all_of(each_of(["a{n + 1}", "b{n + 1}"]))))
+}
+
+fn cnf(filter: Filter, facts: Facts<Text>) -> Text {
+  "{to_cnf(filter, bounded, facts).clauses.size} clauses"
+}
+
+fn dnf(filter: Filter, facts: Facts<Text>) -> Text {
+  "{to_dnf(filter, bounded, facts).terms.size} terms"
+}
+
+type Shape =
+  | small_filter
+  | pairs
+  | every_brand
+  | every_weight
+  | brand_pairs
+  | brands_both_ways
+  | long_chain
+  | shared_chain
+  | many_lists
+  | tangle
+
+fn Shape.timed(self, expected: Str, answer: fn() -> Text fails TooLarge) {
+  start = Clock.monotonic()
+  found = answer() catch e { "{e}" }
+  Log.line("{self}: {found} in {(Clock.monotonic() - start).ms()} ms")
+  if found != expected { fail WrongAnswer { name: @name, expected, found } }
+}
+
+fn Shape.run(self) {
+  match self {
+    :small_filter => {
+      facts = Facts.new(catalog())
+      filter: Filter = :all_of(
+        [any_of(["red", "blue"]), any_of(["blue", "green"])]
+          + each_of(["price<10", "price<50", "weight1"])
+      )
+      @timed("1000 times", () => {
+        forms = List.filled_by(1000, _ => to_dnf(filter, bounded, facts))
+        "{forms.count(form => "{form}" == "blue and price<10 and weight1")} times"
+      })
+    }
+    :pairs => {
+      (facts, usual) = (Facts.new(catalog()), to_cnf(thirteen_pairs()))
+      @timed("true", () => {
+        "{to_cnf(thirteen_pairs(), bounded, facts) == usual and usual.clauses.size == 8192}"
+      })
+
+      // Each of its conditions is related to another, but no clause to another clause.
+      related = Facts<Text>.new([:at_most_one(numbered("a", 13) + numbered("b", 13))])
+      @timed("8192 clauses", () => cnf(thirteen_pairs(), related))
+    }
+    :every_brand => {
+      (filter, facts) = (any_of(numbered("brand", 10_000)), Facts.new(catalog()))
+      @timed("10000 terms", () => dnf(filter, facts))
+      @timed("10000 clauses", () => cnf(:negation(filter), facts))
+      @timed("1 clauses", () => cnf(filter, facts))
+    }
+    :every_weight => {
+      (filter, facts) = (any_of(numbered("weight", 1000)), Facts.new(catalog()))
+      @timed("weight1000", () => "{to_dnf(filter, bounded, facts)}")
+      @timed("weight1000", () => "{to_cnf(filter, bounded, facts)}")
+    }
+    :brand_pairs => {
+      // Of its 25 million merges, none can hold.
+      (brands, facts) = (numbered("brand", 10_000), Facts.new(catalog()))
+      filter: Filter = :all_of([any_of(brands[..5000]), any_of(brands[5000..])])
+      @timed(out_of_work, () => dnf(filter, facts))
+    }
+    :brands_both_ways => {
+      // Each brand implies that 9,999 others don't hold.
+      facts = Facts.new(catalog())
+      filter: Filter = :xor(any_of(numbered("brand", 10_000)), :condition("sale"))
+      @timed(out_of_work, () => dnf(filter, facts))
+    }
+    :long_chain => {
+      weights = numbered("weight", 100_000)
+      (filter, facts) = (any_of(weights), Facts.new(chain(weights)))
+      @timed(out_of_work, () => dnf(filter, facts))
+      @timed(out_of_work, () => dnf(any_of(weights.last_items(1900)), facts))
+    }
+    :shared_chain => {
+      // Each of the filter's conditions leads to a million others, which are scattered in memory.
+      starts = numbered("start", 1000)
+      var stated = chain(numbered("link", 1_000_000)), rng = random.new(1)
+      stated.append(starts.map(start => Fact<Text>.implies(start, "link1")))
+      rng.shuffle(edit stated)
+      facts = Facts.new(stated)
+      @timed(out_of_work, () => dnf(any_of(starts), facts))
+    }
+    :many_lists => {
+      // Each "a" leads to 100,000 lists, and so does each "b", which it rules out.
+      (lows, highs) = (numbered("low", 100_000), numbered("high", 100_000))
+      facts = Facts.new(
+        chain(numbered("a", 13) + lows)
+          + chain(numbered("b", 13) + highs)
+          + List.filled_by(lows.size, at => Fact<Text>.at_most_one([lows[at], highs[at]]))
+      )
+      @timed("0 terms", () => dnf(:all_of(each_of(["a1", "b1"])), facts))
+      @timed(out_of_work, () => dnf(thirteen_pairs(), facts))
+    }
+    :tangle => {
+      // Each of 300 conditions implies about a third of 300 others, in no pattern.
+      var rng = random.new(1)
+      (lows, highs) = (numbered("low", 300), numbered("high", 300))
+      facts = Facts.new(lows.flat_map(low => {
+        highs.filter(_ => rng.below(3) == 0).map(high => Fact<Text>.implies(low, high))
+      }))
+
+      filter: Filter = :any_of(List.filled_by(20_000, n => {
+        side = if n % 2 == 0 { lows } else { highs }
+        Filter.all_of(List.filled_by(8, _ => Filter.condition(side[rng.below(300)])))
+      }))
+
+      @timed(out_of_work, () => dnf(filter, facts))
+    }
+  }
+}
+
+fn main() {
+  for shape in Shape.all {
+    if Env.args().all(wanted => "{wanted}" == shape.name) { shape.run() }
+  }
+}
