@@ -41,4 +41,8 @@ for shape in if_else in_turn shared_start similar_halves canceling overlapping n
   done
 done
 
+# A small filter doesn't read the facts that it can't lead to, and a long list isn't taken in pairs.
+at_most 1.1 'filters_beside_catalog(each(500, 1000))'
+at_most 2.5 'expands_every_brand(each(2000, 4000))'
+
 exit $status

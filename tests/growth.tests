@@ -1,7 +1,8 @@
 // Formulas that can be made in any length, for test/growth.sh to count the work of rewriting them.
 // Each function that it calls says whether the form was right.
 import normalforms {
-  Formula, Limit, predict, to_cnf, to_cnf_with_helpers, to_dnf, to_dnf_with_helpers, to_nnf,
+  Fact, Facts, Formula, Limit, predict, to_cnf, to_cnf_with_helpers, to_dnf, to_dnf_with_helpers,
+  to_nnf,
 }
 import random
 import ./samples { conditions, if_else, in_turn, overlapping_clauses, parity, similar_halves }
@@ -147,3 +148,20 @@ fn stops_at_bound(call: FlatCall, shape: SlowShape, scale: Size) -> Bool {
 test "a bound stops each slow shape" {
   expect stops_at_bound(each(FlatCall.all), each(SlowShape.all), scale: 1)
 }
+
+fn brands(count: Size) -> Fact<Int> { :at_most_one(List.filled_by(count, n => n)) }
+
+// The catalog has a list of brands, and as many categories that all imply the condition -1.
+fn filters_beside_catalog(size: Size) -> Bool {
+  facts = Facts.new([brands(size)] + List.filled_by(size, n => Fact<Int>.implies(-2 - n, -1)))
+  rule: Rule = :all_of([:any_of(conditions(0, 2)), :any_of(conditions(1, 3))] + conditions(-2, 0))
+  List.filled_by(500, _ => to_dnf(rule, facts: facts)).all(form => "{form}" == "1 and -2")
+}
+
+expect filters_beside_catalog(10)
+
+fn expands_every_brand(count: Size) -> Bool {
+  to_dnf(Rule.any_of(conditions(0, count)), facts: Facts.new([brands(count)])).terms.size == count
+}
+
+expect expands_every_brand(10)

@@ -1,19 +1,26 @@
 // The bound on work. test/bounded.stet has the formulas that use up the recommended bound.
 import normalforms {
-  Formula, Limit, TooLarge, to_cnf, to_cnf_with_helpers, to_dnf, to_dnf_with_helpers, to_nnf,
+  Fact, Facts, Formula, Limit, TooLarge, to_cnf, to_cnf_with_helpers, to_dnf, to_dnf_with_helpers,
+  to_nnf,
 }
+import random
 import ./samples {
-  Letter, any_pair, conditions, if_else, in_turn, parity, random_formulas, similar_halves,
+  Letter, any_pair, conditions, if_else, in_turn, parity, random_facts, random_formulas,
+  similar_halves,
 }
 
 type Rule = Formula<Int>
 
 // The least bound under which the rule has an and of ors.
-fn work_of(rule: Rule) -> Size {
+fn work_of<T: Owned + Copy + Key>(rule: Formula<T>, facts: Facts<T> = Facts.new([])) -> Size {
   var low: Size = 0, high: Size = 1 << 30
   while low < high {
     middle = (low + high) / 2
-    if to_cnf(rule, Limit { work: middle }) succeeds { high = middle } else { low = middle + 1 }
+    if to_cnf(rule, Limit { work: middle }, facts) succeeds {
+      high = middle
+    } else {
+      low = middle + 1
+    }
   }
 
   low
@@ -110,7 +117,7 @@ test "going back to the plain form has all of the limit's bound" {
 test "so it does for an or of ands" {
   // With helpers and their definitions, it has 7 terms.
   rule: Rule = :all_of([:any_of(conditions(0, 3)), :any_of(conditions(1, 4))])
-  (needed, within) = (work_of(:negation(rule)), Limit { work: 0 })
+  (needed, within) = (work_of(Rule.negation(rule)), Limit { work: 0 })
   named = to_dnf_with_helpers(rule, Limit { clauses: 6, work: needed }, within)
   expect "{named.form}" == "(0 and 3) or 1 or 2"
 
@@ -149,4 +156,50 @@ test "under a bound, a part that hardly grows is named too if it's slow to expan
   cnf = to_cnf_with_helpers(rule, limit, Limit { work: 0 })
   dnf = to_dnf_with_helpers(Rule.negation(rule), limit, Limit { work: 0 })
   expect cnf.definitions.size == helper_count and dnf.definitions.size == helper_count
+}
+
+test "with facts too, a bound never changes a form, and raising it never loses one" {
+  var rng = random.new(5)
+  for formula in random_formulas(100, depth: 4) {
+    facts = Facts.new(random_facts(edit rng))
+    check_rising_bounds(limit => "{to_cnf(formula, limit, facts)}")
+    check_rising_bounds(limit => "{to_dnf(formula, limit, facts)}")
+  }
+}
+
+test "facts that are empty, or about other conditions, add no work" {
+  rule = each(any_pair(5), parity(6), Rule.condition(0))
+  expect work_of(rule, Facts<Int>.new([])) == work_of(rule)
+  expect work_of(rule, Facts<Int>.new([:implies(-1, -2), :at_most_one([-1, -3])])) == work_of(rule)
+}
+
+test "the order of facts and their repeats change neither the form nor the work" {
+  var rng = random.new(6)
+  for formula in random_formulas(100, depth: 3) {
+    stated = random_facts(edit rng)
+    var jumbled = stated + stated.map(fact => match fact {
+      :at_most_one(members) => Fact.at_most_one(members.reversed() + members)
+      :implies(_, _) => fact
+    })
+
+    rng.shuffle(edit jumbled)
+    (facts, same) = (Facts.new(stated), Facts.new(jumbled))
+    expect to_cnf(formula, facts: same) == to_cnf(formula, facts: facts)
+    expect work_of(formula, same) == work_of(formula, facts)
+  }
+}
+
+test "following a chain of facts is counted" {
+  facts = Facts.new(List.filled_by(5000, n => Fact<Int>.implies(n, n + 1)))
+  limit = Limit { work: 5000 }
+  expect to_cnf(Rule.condition(0), limit, facts) fails :too_much_work(5000)
+  expect "{to_cnf(Rule.condition(4990), limit, facts)}" == "4990"
+}
+
+test "so is the search for clauses that others imply" {
+  // Each of 400 members implies that 400 others don't hold, and all else takes less than the bound.
+  facts = Facts<Int>.new([:at_most_one(List.filled_by(800, n => n))])
+  rule: Rule = :all_of(conditions(0, 400) + conditions(400, 800).map(other => Rule.negation(other)))
+  expect to_cnf(rule, facts: facts).clauses.size == 400
+  expect to_cnf(rule, Limit { work: 300_000 }, facts) fails :too_much_work(300_000)
 }
