@@ -17,7 +17,7 @@ import ./src/nnf { push_negations }
 
 pub type Formula<T: Owned> = formulas.Formula<T>
 pub type Fact<T: Owned> = stated.Fact<T>
-pub type Facts<T: Owned + Key> = stated.Facts<T>
+pub type Facts<T: Owned + Copy + Key> = stated.Facts<T>
 pub type Literal<T: Owned> = forms.Literal<T>
 pub type Nnf<T: Owned> = forms.Nnf<T>
 pub type Cnf<T: Owned> = forms.Cnf<T>

@@ -30,7 +30,7 @@ pub type Index { entries: List<Entry> }
 pub fn Index.new(codes: [Code], answers: Answers, edit budget: Budget) -> Index fails TooLarge {
   claim budget.bound == (old budget).bound
   claim if fails TooLarge(failure) { is_for_work(failure, budget.bound) }
-  claim if succeeds { result.is_from(codes, answers) }
+  claim if succeeds { result.is_from(answers) and result.is_among(codes) }
 
   var entries = List<Entry>()
   for code in codes {
@@ -44,6 +44,12 @@ pub fn Index.new(codes: [Code], answers: Answers, edit budget: Budget) -> Index 
 
 // Says whether two of the literals clash, or one clashes with itself.
 pub fn Index.has_clash(self) -> Bool {
+  claim if result {
+    any a in @entries {
+      any b in @entries { differ(a.answer, b.answer) }
+    }
+  }
+
   for at in 1..@entries.size {
     if differ(@entries[at - 1].answer, @entries[at].answer) { return true }
   }
@@ -89,6 +95,11 @@ pub fn without_idle_questions(take answers: Answers, edit budget: Budget) -> Ans
     fails TooLarge {
   claim budget.bound == (old budget).bound
   claim if fails TooLarge(failure) { is_for_work(failure, budget.bound) }
+  claim if succeeds {
+    every values: Values {
+      if are_consistent(old answers, values) { are_consistent(result, values) }
+    }
+  }
 
   codes = List.filled_by(answers.size, code => Code(code))
   useful = Index.new(codes, answers, edit budget).useful_questions()
@@ -114,9 +125,13 @@ fn Index.useful_questions(self) -> Set<Size> {
 
 pub fn differ(a: Answer, b: Answer) -> Bool { a.question == b.question and a.choice != b.choice }
 
-pub spec fn Index.is_from(self, codes: [Code], answers: Answers) -> Bool {
+pub spec fn Index.is_among(self, codes: [Code]) -> Bool {
+  every entry in @entries { codes.has(entry.code) }
+}
+
+pub spec fn Index.is_from(self, answers: Answers) -> Bool {
   every entry in @entries {
-    codes.has(entry.code) and entry.code < answers.size and answers[entry.code].has(entry.answer)
+    entry.code < answers.size and answers[entry.code].has(entry.answer)
   }
 }
 

@@ -1,8 +1,10 @@
 // What a user has said about how their conditions are related.
 
+part proofs/facts
+
 import ./answers { Answer, Answers, are_consistent }
 import ./budget { Budget }
-import ./clause { Values, code_of }
+import ./clause { Values, code_holds, code_of }
 import ./formula { Assignment, is_given_by }
 import ./limit { TooLarge, is_for_work }
 
@@ -12,7 +14,12 @@ pub type Fact<T: Owned> = implies(T, T) | at_most_one(List<T>)
 
 // Make this once, and pass it to any number of rewrites. Each only reads the facts that its own
 // conditions lead to.
-pub type Facts<T: Owned + Key> { stated: List<Fact<T>>, conditions: Set<T>, links: List<Links> }
+pub type Facts<T: Owned + Copy + Key> {
+  stated: List<Fact<T>>,
+  conditions: Set<T>,
+  links: List<Links>,
+}
+  claim are_stated(@links, @conditions.keys(), @stated)
 
 // What's stated of one condition: the positions of those that it implies, and of the facts that
 // list it. Repeats are left out, so that they can't change the count of work.
@@ -37,6 +44,8 @@ pub fn Facts.new<T: Owned + Copy + Key>(take stated: List<Fact<T>>) -> Facts<T> 
   var links = List.filled(conditions.size, Links {})
   var implications = Set<(Size, Size)>(), lists = Set<List<Size>>()
   for at, fact in stated {
+    invariant are_stated(links, conditions.keys(), stated)
+
     match fact {
       :implies(premise, conclusion) => {
         (from, to) = (position_in(conditions, premise), position_in(conditions, conclusion))
@@ -46,7 +55,11 @@ pub fn Facts.new<T: Owned + Copy + Key>(take stated: List<Fact<T>>) -> Facts<T> 
         var positions = members.map(member => position_in(conditions, member)).sorted()
         positions.dedup()
         if lists.add(positions) {
-          for position in positions { links[position].lists.push(at) }
+          for position in positions {
+            invariant are_stated(links, conditions.keys(), stated)
+
+            links[position].lists.push(at)
+          }
         }
       }
     }
@@ -104,11 +117,40 @@ pub fn answers_for<T: Owned + Copy + Key>(
   mentioned = Set.of(conditions.filter_map(condition => facts.conditions.position(condition)))
   if mentioned.is_empty() { return [] }
 
+  prove every under: Assignment<T> {
+    if facts.allow(under) { are_kept(facts.links, values_of(facts.conditions, under)) }
+  } by {
+    links_are_kept(facts, under)
+  }
+
   var answers = List.filled(2 * conditions.size, List<Answer>())
   for number in 0..conditions.size {
+    invariant answers.size == 2 * conditions.size
+    invariant every under: Assignment<T> {
+      if facts.allow(under) {
+        are_right(
+          answers,
+          values_of(conditions, under),
+          facts.links,
+          values_of(facts.conditions, under),
+        )
+      }
+    }
+
     start = facts.conditions.position(conditions.key_at(number)) else continue
     answers[code_of(number, false)] = answers_from(start, facts.links, mentioned, edit budget)
     answers[code_of(number, true)] = [Answer { question: start, choice: 0 }]
+  }
+
+  prove every under: Assignment<T> {
+    if facts.allow(under) { are_consistent(answers, values_of(conditions, under)) }
+  } by {
+    right_answers_agree(
+      answers,
+      values_of(conditions, under),
+      facts.links,
+      values_of(facts.conditions, under),
+    )
   }
 
   answers
@@ -123,9 +165,23 @@ fn answers_from(
 ) -> List<Answer> fails TooLarge {
   claim budget.bound == (old budget).bound
   claim if fails TooLarge(failure) { is_for_work(failure, budget.bound) }
+  claim if succeeds {
+    every truth: Values {
+      if are_kept(links, truth) and is_true_in(truth, start) {
+        every answer in result { is_right(answer, links, truth) }
+      }
+    }
+  }
 
   var reached = Set.of([start]), answers = List<Answer>()
   for at in 0..links.size {
+    invariant every truth: Values {
+      if are_kept(links, truth) and is_true_in(truth, start) {
+        (every position in reached { is_true_in(truth, position) })
+          and every answer in answers { is_right(answer, links, truth) }
+      }
+    }
+
     if at == reached.size { break }
     position = reached.key_at(at)
     Links { implied, lists } = links[position]

@@ -42,10 +42,20 @@ fn Relations.is_related(self, code: Code) -> Bool {
 fn stand_ins_of(answers: Answers, edit budget: Budget) -> List<Code?> fails TooLarge {
   claim budget.bound == (old budget).bound
   claim if fails TooLarge(failure) { is_for_work(failure, budget.bound) }
+  claim if succeeds {
+    every values: Values {
+      if are_consistent(answers, values) { stand_in_well(result, values) }
+    }
+  }
 
   // Conditions that imply each other lead to the same facts, and so give the same answers.
   var first_to_give = Map<List<Answer>, Code>(), stand_ins = List<Code?>()
   for number in 0..answers.size / 2 {
+    invariant stand_ins.size == 2 * number
+    invariant every values: Values {
+      if are_consistent(answers, values) { stand_in_well(stand_ins, values) }
+    }
+
     code = code_of(number, false)
     if answers[code].is_empty() {
       stand_ins.extend([code, opposite(code)])
@@ -67,6 +77,12 @@ fn stand_ins_of(answers: Answers, edit budget: Budget) -> List<Code?> fails TooL
 }
 
 fn implies(premise: Code, conclusion: Code, answers: Answers) -> Bool {
+  claim every values: Values {
+    if result and are_consistent(answers, values) and code_holds(premise, values) {
+      code_holds(conclusion, values)
+    }
+  }
+
   answers[premise].any(one => answers[opposite(conclusion)].any(other => differ(one, other)))
 }
 
@@ -87,7 +103,15 @@ pub fn Relations.reduced(self, take clauses: List<Clause>, edit budget: Budget) 
   if @is_empty() { return without_absorbed(clauses, edit budget) }
 
   var short = List<Clause>()
-  for clause in take clauses {
+  for at, clause in take clauses {
+    invariant if are_rising(old clauses) { are_rising(short) }
+    invariant bulk_of(short).at_most(bulk_of((old clauses)[..at]))
+    invariant every values: Values {
+      if @allow(values) {
+        all_hold(short, values) == all_hold((old clauses)[..at], values)
+      }
+    }
+
     if @shortened(clause, edit budget) is some(kept) { short.push(kept) }
   }
 
@@ -98,6 +122,18 @@ pub fn Relations.reduced(self, take clauses: List<Clause>, edit budget: Budget) 
 fn Relations.shortened(self, take clause: Clause, edit budget: Budget) -> Clause? fails TooLarge {
   claim budget.bound == (old budget).bound
   claim if fails TooLarge(failure) { is_for_work(failure, budget.bound) }
+  claim if succeeds and result is some(short) {
+    short.size <= (old clause).size and if is_rising(old clause) { is_rising(short) }
+  }
+
+  claim if succeeds {
+    every values: Values {
+      if @allow(values) {
+        any_holds(old clause, values)
+          == if result is some(short) { any_holds(short, values) } else { true }
+      }
+    }
+  }
 
   if not clause.any(code => @is_related(code)) { return clause }
   budget.spend(clause_cost + clause.size)
@@ -109,6 +145,12 @@ fn Relations.shortened(self, take clause: Clause, edit budget: Budget) -> Clause
 
   var dropped = Set<Code>()
   for code in codes {
+    invariant every values: Values {
+      if @allow(values) and any_holds(codes, values) {
+        any other in codes { not dropped.has(other) and code_holds(other, values) }
+      }
+    }
+
     implied = opposites.clashing(@answers[code], edit budget).map(opposite)
     if implied.any(other => other != code and not dropped.has(other)) { dropped.add(code) }
   }
@@ -122,6 +164,16 @@ fn Relations.without_implied(self, clauses: [Clause], edit budget: Budget) -> Li
     fails TooLarge {
   claim budget.bound == (old budget).bound
   claim if fails TooLarge(failure) { is_for_work(failure, budget.bound) }
+  claim if succeeds and are_rising(clauses) and none_absorbed(clauses) {
+    are_rising(result) and none_absorbed(result)
+  }
+
+  claim if succeeds { bulk_of(result).at_most(bulk_of(clauses)) }
+  claim if succeeds {
+    every values: Values {
+      if @allow(values) { all_hold(result, values) == all_hold(clauses, values) }
+    }
+  }
 
   // Only the literals that are in use matter. A list's members are mostly used just one way round,
   // and then none of them implies another.
@@ -133,6 +185,15 @@ fn Relations.without_implied(self, clauses: [Clause], edit budget: Budget) -> Li
   index = Index.new(in_use.keys(), @answers, edit budget)
   var kept = List<Clause>()
   for at, clause in clauses {
+    invariant bulk_of(kept).at_most(bulk_of(clauses[..at]))
+    invariant every done in kept { clauses[..at].has(done) }
+    invariant if none_absorbed(clauses) { none_absorbed(kept) }
+    invariant every values: Values {
+      if @allow(values) {
+        (all_hold(kept, values) and all_hold(clauses[at..], values)) == all_hold(clauses, values)
+      }
+    }
+
     // A clause implies this one if it only has literals that do.
     wide = @widened(clause, index, edit budget) else continue
     is_implied = wide.size > clause.size
@@ -149,9 +210,23 @@ fn Relations.widened(self, clause: Clause, index: Index, edit budget: Budget) ->
     fails TooLarge {
   claim budget.bound == (old budget).bound
   claim if fails TooLarge(failure) { is_for_work(failure, budget.bound) }
+  claim if succeeds and index.is_from(@answers) {
+    every values: Values {
+      if @allow(values) {
+        any_holds(clause, values)
+          == if result is some(wide) { any_holds(wide, values) } else { true }
+      }
+    }
+  }
 
   var codes = copy clause
   for code in clause {
+    invariant every values: Values {
+      if index.is_from(@answers) and @allow(values) {
+        any_holds(codes, values) == any_holds(clause, values)
+      }
+    }
+
     codes.append(index.clashing(@answers[opposite(code)], edit budget))
   }
 
