@@ -2,7 +2,7 @@
 // nobody can call, so these laws say the same with the calls that a user makes.
 
 import ./normalforms {
-  Formula, Limit, Variable, to_cnf, to_cnf_with_helpers, to_dnf, to_dnf_with_helpers, to_nnf,
+  Facts, Formula, Limit, Variable, to_cnf, to_cnf_with_helpers, to_dnf, to_dnf_with_helpers, to_nnf,
 }
 import ./src/formula { Assignment }
 import ./src/helpers { has_helper_values, is_met_by }
@@ -14,24 +14,54 @@ fn value_of(formula: Formula<Text>, true_ones: List<Text>) -> Bool {
   formula.evaluate(condition => true_ones.has(condition))
 }
 
+fn is_possible(facts: Facts<Text>, true_ones: List<Text>) -> Bool {
+  claim result == facts.allow(Assignment { true_conditions: true_ones })
+
+  facts.is_possible(condition => true_ones.has(condition))
+}
+
+// So with no facts, the laws below hold under every assignment.
+pub fn no_facts_allow_all(true_ones: List<Text>) -> Bool {
+  claim result
+
+  is_possible(Facts.new([]), true_ones)
+}
+
+// Facts can't clash with each other, which would leave those laws saying nothing.
+pub fn some_assignment_is_possible(facts: Facts<Text>) -> Bool {
+  claim result
+
+  is_possible(facts, [])
+}
+
 pub fn nnf_agrees(formula: Formula<Text>, limit: Limit, true_ones: List<Text>) -> Bool {
   claim if succeeds { result }
 
   value_of(to_nnf(formula, limit).to_formula(), true_ones) == value_of(formula, true_ones)
 }
 
-pub fn cnf_agrees(formula: Formula<Text>, limit: Limit, true_ones: List<Text>) -> Bool {
-  claim if succeeds { result }
+pub fn cnf_agrees(
+  formula: Formula<Text>,
+  limit: Limit,
+  facts: Facts<Text>,
+  true_ones: List<Text>,
+) -> Bool {
+  claim if succeeds and is_possible(facts, true_ones) { result }
 
-  (cnf, expected) = (to_cnf(formula, limit), value_of(formula, true_ones))
+  (cnf, expected) = (to_cnf(formula, limit, facts), value_of(formula, true_ones))
   cnf.evaluate(condition => true_ones.has(condition)) == expected
     and value_of(cnf.to_formula(), true_ones) == expected
 }
 
-pub fn dnf_agrees(formula: Formula<Text>, limit: Limit, true_ones: List<Text>) -> Bool {
-  claim if succeeds { result }
+pub fn dnf_agrees(
+  formula: Formula<Text>,
+  limit: Limit,
+  facts: Facts<Text>,
+  true_ones: List<Text>,
+) -> Bool {
+  claim if succeeds and is_possible(facts, true_ones) { result }
 
-  (dnf, expected) = (to_dnf(formula, limit), value_of(formula, true_ones))
+  (dnf, expected) = (to_dnf(formula, limit, facts), value_of(formula, true_ones))
   dnf.evaluate(condition => true_ones.has(condition)) == expected
     and value_of(dnf.to_formula(), true_ones) == expected
 }
@@ -40,11 +70,12 @@ pub fn cnf_with_helpers_agrees(
   formula: Formula<Text>,
   limit: Limit,
   within: Limit?,
+  facts: Facts<Text>,
   true_ones: List<Text>,
 ) -> Bool {
-  claim if succeeds { result }
+  claim if succeeds and is_possible(facts, true_ones) { result }
 
-  named = to_cnf_with_helpers(formula, limit, within)
+  named = to_cnf_with_helpers(formula, limit, within, facts)
   values = named.helper_values(condition => true_ones.has(condition))
   value = named.form.evaluate(variable => is_true(variable, true_ones, values))
   prove every extended: Assignment<Variable<Text>> {
@@ -60,11 +91,12 @@ pub fn dnf_with_helpers_agrees(
   formula: Formula<Text>,
   limit: Limit,
   within: Limit?,
+  facts: Facts<Text>,
   true_ones: List<Text>,
 ) -> Bool {
-  claim if succeeds { result }
+  claim if succeeds and is_possible(facts, true_ones) { result }
 
-  named = to_dnf_with_helpers(formula, limit, within)
+  named = to_dnf_with_helpers(formula, limit, within, facts)
   values = named.helper_values(condition => true_ones.has(condition))
   value = named.form.evaluate(variable => is_true(variable, true_ones, values))
   prove every extended: Assignment<Variable<Text>> {
