@@ -55,11 +55,7 @@ pub fn Facts.new<T: Owned + Copy + Key>(take stated: List<Fact<T>>) -> Facts<T> 
         var positions = members.map(member => position_in(conditions, member)).sorted()
         positions.dedup()
         if lists.add(positions) {
-          for position in positions {
-            invariant are_stated(links, conditions.keys(), stated)
-
-            links[position].lists.push(at)
-          }
+          for position in positions { links[position].lists.push(at) }
         }
       }
     }

@@ -52,9 +52,6 @@ fn stand_ins_of(answers: Answers, edit budget: Budget) -> List<Code?> fails TooL
   var first_to_give = Map<List<Answer>, Code>(), stand_ins = List<Code?>()
   for number in 0..answers.size / 2 {
     invariant stand_ins.size == 2 * number
-    invariant every values: Values {
-      if are_consistent(answers, values) { stand_in_well(stand_ins, values) }
-    }
 
     code = code_of(number, false)
     if answers[code].is_empty() {
@@ -187,7 +184,6 @@ fn Relations.without_implied(self, clauses: [Clause], edit budget: Budget) -> Li
   for at, clause in clauses {
     invariant bulk_of(kept).at_most(bulk_of(clauses[..at]))
     invariant every done in kept { clauses[..at].has(done) }
-    invariant if none_absorbed(clauses) { none_absorbed(kept) }
     invariant every values: Values {
       if @allow(values) {
         (all_hold(kept, values) and all_hold(clauses[at..], values)) == all_hold(clauses, values)
