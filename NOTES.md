@@ -1,7 +1,7 @@
 # Notes
 
 ## Open questions
-- **Does a condition that constants fold away count as appearing first?** If couch and sofa imply each other, "(couch and false) or sofa" could become either. Here it's "sofa", since constants are folded first, as they are for sorting.
+- **Should `facts_to_cnf` pair a condition that can never hold with the others?** Such a condition implies every other, and can't hold with any. So by the ticket's words, "teal and sale" would give "not teal", "not teal or sale" and "not teal or not sale". The first absorbs the others, which rule 5 forbids, so here it gives just "not teal". That means the same.
 
 ## Rules that must always hold
 An assignment is *possible* if it keeps every fact that I passed. With no facts, all of them are.
@@ -22,12 +22,15 @@ An assignment is *possible* if it keeps every fact that I passed. With no facts,
 14. The order of my facts doesn't matter, and nor do repeats, of a fact or within a list.
 15. With no facts, or an empty set of them, nothing is reduced and no work is added.
 16. The `_with_helpers` calls use the facts in every attempt at a plain form, and ignore them once they name subformulas.
+17. An assignment of my formula's conditions satisfies the CNF from `facts_to_cnf` exactly when some possible assignment agrees with it. That CNF is a form of my facts, and not of my formula, so rules 1, 4, 12 and 13 aren't about it. Rules 3, 5, 8, 9, 14 and 15 hold of it as they do of `to_cnf`.
+18. For each of my formula's conditions a, that CNF has "not a" if a can never hold. For any two that can hold, it has "not a or b" if a implies b, and "not a or not b" if they can't both hold. It has no other clauses, and no helpers. Making them counts as work.
 
 ## Other rules
-- Constants are folded away first, so a form contains one only if that's the whole form.
+- Constants are folded away first, so a form contains one only if that's the whole form. A condition that they fold away isn't one of my formula's, for `facts_to_cnf` or in deciding which appears first. So if couch and sofa imply each other, "(couch and false) or sofa" becomes "sofa".
 - NNF keeps the formula's order. Without helpers, a flat form's literals and clauses are sorted by where each condition first appears.
 - A repeated subformula shares its helper wherever the definition would be written the same way.
 - With helpers, a part of a CNF's outermost and (or a DNF's outermost or) is still expanded if that at most doubles its literals. So a form can pass `expand_within` and have no helpers.
 - Whether a step is too large can depend on the order of the parts. The or of every pair from two lists of 14 has a CNF of 2 clauses, which is returned if the pairs come row by row, and given up if the diagonal comes first.
 - A `_with_helpers` call that gives up on the plain form ignores the facts even if it then needs no helper. So a form with no definitions isn't always reduced.
 - If a step is too large with facts, the expansion is tried once more without them, and reduced at the end. Both attempts count towards one bound on work.
+- `facts_to_cnf` stops once the clauses that it has found pass my limit. So if the whole CNF would pass both its clauses and its literals, I may be told of either.
