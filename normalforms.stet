@@ -5,7 +5,7 @@ pub module
 
 import ./src/bulk { bulk_of, full_bulk }
 import ./src/circuit { Circuit }
-import ./src/expand { cnf_of, dnf_of }
+import ./src/expand { cnf_of, cnf_of_facts, dnf_of }
 import ./src/facts as stated
 import ./src/forms
 import ./src/formula as formulas
@@ -248,4 +248,17 @@ pub fn to_dnf_with_helpers<T: Owned + Copy + Key>(
     // The form with helpers can be the larger one, so the plain one may still fit.
     dnf_with_helpers(Circuit.of(formula), limit, plain_limit: limit, facts)
   }
+}
+
+// Writes what the facts say of the formula's conditions, to send to a solver beside its own form.
+// That's "not a" if a never holds. Of two that can hold, it's "not a or b" if a implies b, and
+// "not a or not b" if they never hold together. A condition that constants fold away is left out.
+//
+// It fails if the result would pass the limit, or if finding it would pass a bound on work.
+pub fn facts_to_cnf<T: Owned + Copy + Key>(
+  formula: Formula<T>,
+  facts: Facts<T>,
+  limit: Limit = Limit {},
+) -> Cnf<T> fails TooLarge {
+  cnf_of_facts(Circuit.of(formula), facts, limit)
 }

@@ -94,6 +94,19 @@ pub fn dnf_of<T: Owned + Copy + Key>(
   Dnf { terms }
 }
 
+// What the facts say of the circuit's conditions.
+pub fn cnf_of_facts<T: Owned + Copy + Key>(
+  circuit: Circuit<T>,
+  facts: Facts<T>,
+  limit: Limit,
+) -> Cnf<T> fails TooLarge {
+  var conditions = Set<T>(), budget = Budget.new(limit.work)
+  gather_conditions(circuit, edit conditions)
+  relations = Relations.new(answers_for(conditions, facts, edit budget), edit budget)
+  clauses = relations.to_clauses(limit, edit budget)
+  Cnf { clauses: clauses.map(clause => literals_of(clause, conditions)) }
+}
+
 fn negate_each<T: Owned>(edit literals: List<Literal<T>>) {
   claim literals.size == (old literals).size
   claim are_opposite(old literals, literals)

@@ -14,7 +14,7 @@ pub type TooLarge =
   | too_many_literals_in_step(Size)
   | too_much_work(Size)
 
-// This is only for a whole form, since later clauses may absorb those of one that's unfinished.
+// This is only for clauses that are sure to be in the form. Later ones may absorb those of a step.
 internal fn Limit.check(self, clauses: Int, literals: Int) fails TooLarge {
   if clauses > @clauses { fail :too_many_clauses(@clauses) }
   if literals > @literals { fail :too_many_literals(@literals) }

@@ -1,4 +1,4 @@
-// Reduces clauses by what the facts say of a formula's conditions.
+// Reduces clauses by what the facts say of a formula's conditions, or writes that out as clauses.
 //
 // A reduced list only depends on what its clauses mean. So reducing each step of an expansion gives
 // the same form as reducing once at the end.
@@ -8,9 +8,9 @@ import ./budget { Budget, clause_cost }
 import ./bulk { bulk_of }
 import ./clause {
   Clause, Code, Values, all_hold, any_holds, are_rising, clause_of, code_holds, code_of, has_subset,
-  is_rising, none_absorbed, opposite, without_absorbed,
+  is_rising, none_absorbed, number_of, opposite, without_absorbed,
 }
-import ./limit { TooLarge, is_for_work }
+import ./limit { Limit, TooLarge, is_for_work }
 
 // Each literal's stand-in is the first that means the same, or none if it never holds. Both lists
 // are empty if the conditions are unrelated.
@@ -38,6 +38,8 @@ pub fn Relations.is_empty(self) -> Bool { @answers.is_empty() }
 fn Relations.is_related(self, code: Code) -> Bool {
   not (@answers[code].is_empty() and @answers[opposite(code)].is_empty())
 }
+
+fn Relations.can_hold(self, code: Code) -> Bool { @stand_ins[code] is not none }
 
 fn stand_ins_of(answers: Answers, edit budget: Budget) -> List<Code?> fails TooLarge {
   claim budget.bound == (old budget).bound
@@ -227,6 +229,43 @@ fn Relations.widened(self, clause: Clause, index: Index, edit budget: Budget) ->
   }
 
   clause_of(codes)
+}
+
+// Makes a clause against each literal that never holds, and against each two others that clash.
+// They come out sorted, and none is dropped later, so this can stop as soon as they pass the limit.
+pub fn Relations.to_clauses(self, limit: Limit, edit budget: Budget) -> List<Clause>
+    fails TooLarge {
+  codes = List.filled_by(@answers.size, code => Code(code))
+  index = Index.new(codes.filter(code => @can_hold(code)), @answers, edit budget)
+  var clauses = List<Clause>(), literals = 0
+  for first in 0..@answers.size {
+    found = @clauses_starting_with(first, index, edit budget)
+    literals += found.sum(clause => clause.size)
+    clauses.append(found)
+    limit.check(clauses: clauses.size, literals)
+  }
+
+  clauses
+}
+
+// The index only has literals that can hold, since a clause against any other would be absorbed.
+fn Relations.clauses_starting_with(
+  self,
+  first: Code,
+  index: Index,
+  edit budget: Budget,
+) -> List<Clause> fails TooLarge {
+  if not @can_hold(opposite(first)) {
+    budget.spend(clause_cost + 1)
+    return [[first]]
+  }
+
+  var seconds = index.clashing(@answers[opposite(first)], edit budget).map(opposite)
+  seconds.retain(second => number_of(second) > number_of(first))
+  seconds.sort()
+  seconds.dedup()
+  budget.spend((clause_cost + 2) * seconds.size)
+  seconds.map(second => [first, second])
 }
 
 // Whether the values agree with all that's known of the conditions.

@@ -8,6 +8,7 @@ pub fn shop_facts() -> List<Fact<Text>> {
     :at_most_one(["red", "blue", "green"]),
     :implies("price<10", "price<20"),
     :implies("price<20", "price<50"),
+    :implies("navy", "blue"),
     :implies("teal", "blue"),
     :implies("teal", "green"),
     :implies("sofa", "couch"),
