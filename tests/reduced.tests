@@ -1,11 +1,12 @@
 // Compares the forms that are made with facts against a slow model, which starts from the usual
 // form and applies the rules for dropping things by truth tables.
 import normalforms {
-  Fact, Facts, Formula, Limit, Literal, Nnf, to_cnf, to_cnf_with_helpers, to_dnf,
-  to_dnf_with_helpers, to_nnf,
+  Fact, Facts, Formula, Limit, Literal, to_cnf, to_cnf_with_helpers, to_dnf, to_dnf_with_helpers,
 }
 import random
-import ./samples { Letter, extent_of, possible_rows, random_facts, random_formulas, truth_table }
+import ./samples {
+  Letter, extent_of, letters_of, possible_rows, random_facts, random_formulas, truth_table,
+}
 
 type Literals = List<Literal<Letter>>
 
@@ -27,15 +28,8 @@ fn Kind.settled_by(self, list: Literals, possible: u32) -> u32 {
   }
 }
 
-fn letters_in(nnf: Nnf<Letter>) -> List<Letter> {
-  match nnf {
-    :literal(literal) => [literal.condition]
-    :all_of(parts) | :any_of(parts) => parts.flat_map(part => letters_in(part))
-  }
-}
-
 fn model(kind: Kind, formula: Formula<Letter>, possible: u32) -> List<Literals> {
-  order = Set.of(letters_in(to_nnf(formula))).keys()
+  order = letters_of(formula)
   var lists = List<Literals>()
   for usual in kind.form(formula, Limit {}, Facts.new([])) {
     rows = kind.settled_by(usual, possible)

@@ -1,5 +1,5 @@
 // Formulas for the other tests, and a plain model of what they mean.
-import normalforms { Extent, Fact, Formula, Literal }
+import normalforms { Extent, Fact, Formula, Literal, Nnf, to_nnf }
 import random
 
 // With so few conditions they often repeat, and a test can try every assignment.
@@ -44,6 +44,18 @@ pub fn table_where(holds: fn(Int) -> Bool) -> u32 {
   }
 
   rows
+}
+
+// The letters that constants don't fold away, in order of first appearance.
+pub fn letters_of(formula: Formula<Letter>) -> List<Letter> {
+  Set.of(letters_in(to_nnf(formula))).keys()
+}
+
+fn letters_in(nnf: Nnf<Letter>) -> List<Letter> {
+  match nnf {
+    :literal(literal) => [literal.condition]
+    :all_of(parts) | :any_of(parts) => parts.flat_map(part => letters_in(part))
+  }
 }
 
 // Generated formulas are mostly tiny or collapse to a constant, so these are bushier, and have few

@@ -1,7 +1,7 @@
 // The bound on work. test/bounded.stet has the formulas that use up the recommended bound.
 import normalforms {
-  Fact, Facts, Formula, Limit, TooLarge, to_cnf, to_cnf_with_helpers, to_dnf, to_dnf_with_helpers,
-  to_nnf,
+  Fact, Facts, Formula, Limit, TooLarge, facts_to_cnf, to_cnf, to_cnf_with_helpers, to_dnf,
+  to_dnf_with_helpers, to_nnf,
 }
 import random
 import ./samples {
@@ -13,14 +13,18 @@ type Rule = Formula<Int>
 
 // The least bound under which the rule has an and of ors.
 fn work_of<T: Owned + Copy + Key>(rule: Formula<T>, facts: Facts<T> = Facts.new([])) -> Size {
+  least_bound(limit => to_cnf(rule, limit, facts) succeeds)
+}
+
+fn work_of_facts<T: Owned + Copy + Key>(rule: Formula<T>, facts: Facts<T>) -> Size {
+  least_bound(limit => facts_to_cnf(rule, facts, limit) succeeds)
+}
+
+fn least_bound(is_enough: fn(Limit) -> Bool) -> Size {
   var low: Size = 0, high: Size = 1 << 30
   while low < high {
     middle = (low + high) / 2
-    if to_cnf(rule, Limit { work: middle }, facts) succeeds {
-      high = middle
-    } else {
-      low = middle + 1
-    }
+    if is_enough(Limit { work: middle }) { high = middle } else { low = middle + 1 }
   }
 
   low
@@ -164,6 +168,7 @@ test "with facts too, a bound never changes a form, and raising it never loses o
     facts = Facts.new(random_facts(edit rng))
     check_rising_bounds(limit => "{to_cnf(formula, limit, facts)}")
     check_rising_bounds(limit => "{to_dnf(formula, limit, facts)}")
+    check_rising_bounds(limit => "{facts_to_cnf(formula, facts, limit)}")
   }
 }
 
@@ -186,6 +191,8 @@ test "the order of facts and their repeats change neither the form nor the work"
     (facts, same) = (Facts.new(stated), Facts.new(jumbled))
     expect to_cnf(formula, facts: same) == to_cnf(formula, facts: facts)
     expect work_of(formula, same) == work_of(formula, facts)
+    expect facts_to_cnf(formula, same) == facts_to_cnf(formula, facts)
+    expect work_of_facts(formula, same) == work_of_facts(formula, facts)
   }
 }
 
@@ -208,4 +215,17 @@ test "the count with facts is the same on every machine" {
   // If these change, measure test/catalog.stet again.
   facts = Facts<Int>.new([:at_most_one([0, 2, 4]), :implies(1, 20), :implies(20, 3)])
   expect [any_pair(5), parity(6)].map(rule => work_of(rule, facts)) == [5164, 11_126]
+}
+
+test "writing the facts as clauses counts both the reasoning and the clauses" {
+  chain = Facts.new(List.filled_by(5000, n => Fact<Int>.implies(n, n + 1)))
+  limit = Limit { work: 5000 }
+  expect facts_to_cnf(Rule.any_of(conditions(0, 2)), chain, limit) fails :too_much_work(5000)
+  expect "{facts_to_cnf(Rule.any_of(conditions(4990, 4992)), chain, limit)}" == "not 4990 or 4991"
+
+  // All else that its 4,950 clauses take comes to less than the bound.
+  (rule, list) = (Rule.any_of(conditions(0, 100)), Fact.at_most_one(List.filled_by(100, n => n)))
+  expect facts_to_cnf(rule, Facts<Int>.new([list]), Limit { work: 75_000 }) fails :too_much_work(
+    75_000
+  )
 }
