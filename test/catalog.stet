@@ -1,7 +1,7 @@
 // Runs filters beside large facts through the built package, under the bound that README.md
 // recommends. It checks the answers, and logs the times. To measure the memory of one shape, give
 // its name as the argument.
-import normalforms { Fact, Facts, Formula, Limit, TooLarge, to_cnf, to_dnf }
+import normalforms { Fact, Facts, Formula, Limit, TooLarge, facts_to_cnf, to_cnf, to_dnf }
 import random
 
 type Filter = Formula<Text>
@@ -10,6 +10,10 @@ data WrongAnswer { name: Text, expected: Text, found: Text }
 
 const bounded = Limit { work: 50_000_000 }
 const out_of_work = "expanding would pass the bound of 50,000,000 units of work"
+const too_many = "the form would pass the limit of 10,000 clauses"
+
+// Only the work can stop a call under this.
+const roomy = Limit { ..bounded, clauses: 1 << 40, literals: 1 << 40 }
 
 fn numbered(name: Str, count: Size) -> List<Text> { List.filled_by(count, n => "{name}{n + 1}") }
 
@@ -50,6 +54,10 @@ fn dnf(filter: Filter, facts: Facts<Text>) -> Text {
   "{to_dnf(filter, bounded, facts).terms.size} terms"
 }
 
+fn told(filter: Filter, facts: Facts<Text>, limit: Limit = bounded) -> Text {
+  "{facts_to_cnf(filter, facts, limit).clauses.size} clauses of facts"
+}
+
 type Shape =
   | small_filter
   | pairs
@@ -61,6 +69,10 @@ type Shape =
   | shared_chain
   | many_lists
   | tangle
+  | told_small_filter
+  | told_brands
+  | told_most_brands
+  | told_overlapping_lists
 
 fn Shape.timed(self, expected: Str, answer: fn() -> Text fails TooLarge) {
   start = Clock.monotonic()
@@ -102,6 +114,7 @@ fn Shape.run(self) {
       (filter, facts) = (any_of(numbered("weight", 1000)), Facts.new(catalog()))
       @timed("weight1000", () => "{to_dnf(filter, bounded, facts)}")
       @timed("weight1000", () => "{to_cnf(filter, bounded, facts)}")
+      @timed(too_many, () => told(filter, facts))
     }
     :brand_pairs => {
       // Of its 25 million merges, none can hold.
@@ -120,6 +133,7 @@ fn Shape.run(self) {
       (filter, facts) = (any_of(weights), Facts.new(chain(weights)))
       @timed(out_of_work, () => dnf(filter, facts))
       @timed(out_of_work, () => dnf(any_of(weights.last_items(1900)), facts))
+      @timed(out_of_work, () => told(filter, facts))
     }
     :shared_chain => {
       // Each of the filter's conditions leads to a million others, which are scattered in memory.
@@ -129,6 +143,7 @@ fn Shape.run(self) {
       rng.shuffle(edit stated)
       facts = Facts.new(stated)
       @timed(out_of_work, () => dnf(any_of(starts), facts))
+      @timed(out_of_work, () => told(any_of(starts), facts))
     }
     :many_lists => {
       // Each "a" leads to 100,000 lists, and so does each "b", which it rules out.
@@ -140,6 +155,7 @@ fn Shape.run(self) {
       )
       @timed("0 terms", () => dnf(:all_of(each_of(["a1", "b1"])), facts))
       @timed(out_of_work, () => dnf(thirteen_pairs(), facts))
+      @timed("1 clauses of facts", () => told(any_of(["a1", "b1"]), facts))
     }
     :tangle => {
       // Each of 300 conditions implies about a third of 300 others, in no pattern.
@@ -155,6 +171,37 @@ fn Shape.run(self) {
       }))
 
       @timed(out_of_work, () => dnf(filter, facts))
+    }
+    :told_small_filter => {
+      facts = Facts.new(catalog())
+      filter: Filter = :all_of(
+        [any_of(["red", "blue"]), any_of(["blue", "green"])] + each_of(["price<10", "price<50"])
+      )
+      @timed("1000 times", () => {
+        forms = List.filled_by(1000, _ => facts_to_cnf(filter, facts, bounded))
+        "{forms.count(form => form.clauses.size == 4)} times"
+      })
+    }
+    :told_brands => {
+      (brands, facts) = (numbered("brand", 10_000), Facts.new(catalog()))
+      @timed("9870 clauses of facts", () => told(any_of(brands[..141]), facts))
+      @timed(too_many, () => told(any_of(brands), facts))
+      @timed(too_many, () => told(any_of(brands), facts, Limit {}))
+    }
+    :told_most_brands => {
+      (brands, facts) = (numbered("brand", 10_000), Facts.new(catalog()))
+      @timed("2643850 clauses of facts", () => told(any_of(brands[..2300]), facts, roomy))
+      @timed(out_of_work, () => told(any_of(brands), facts, roomy))
+    }
+    :told_overlapping_lists => {
+      // Each of 5,000 lists has about half of 140 brands, so each pair is found many times over.
+      var rng = random.new(1)
+      brands = numbered("brand", 140)
+      facts = Facts.new(List.filled_by(5000, _ => {
+        Fact<Text>.at_most_one(brands.filter(_ => rng.below(2) == 0))
+      }))
+
+      @timed(out_of_work, () => told(any_of(brands), facts))
     }
   }
 }
