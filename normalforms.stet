@@ -260,5 +260,17 @@ pub fn facts_to_cnf<T: Owned + Copy + Key>(
   facts: Facts<T>,
   limit: Limit = Limit {},
 ) -> Cnf<T> fails TooLarge {
+  claim terminates
+  claim if succeeds {
+    every under: Assignment<T> {
+      if facts.allow(under) { result.holds(under) }
+    }
+  }
+
+  claim if succeeds { limits.is_within(result.clauses, limit) }
+  claim if succeeds { forms.is_tidy(result.clauses) }
+  claim if succeeds { expand.come_from(result.clauses, Circuit.of(formula), []) }
+  claim if fails TooLarge(failure) { limits.has_right_number(failure, limit) }
+
   cnf_of_facts(Circuit.of(formula), facts, limit)
 }

@@ -129,6 +129,10 @@ pub spec fn Index.is_among(self, codes: [Code]) -> Bool {
   every entry in @entries { codes.has(entry.code) }
 }
 
+pub spec fn Index.has(self, code: Int) -> Bool {
+  any entry in @entries { entry.code == code }
+}
+
 pub spec fn Index.is_from(self, answers: Answers) -> Bool {
   every entry in @entries {
     entry.code < answers.size and answers[entry.code].has(entry.answer)

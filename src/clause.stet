@@ -246,6 +246,10 @@ pub spec fn code_holds(code: Int, values: Values) -> Bool {
   (values.by_number.get(code / 2) else false) != (code % 2 == 1)
 }
 
+pub spec fn opposite_of(code: Int) -> Int {
+  if code % 2 == 0 { code + 1 } else { code - 1 }
+}
+
 pub spec fn any_holds(codes: [Code], values: Values) -> Bool {
   any code in codes { code_holds(code, values) }
 }

@@ -100,11 +100,24 @@ pub fn cnf_of_facts<T: Owned + Copy + Key>(
   facts: Facts<T>,
   limit: Limit,
 ) -> Cnf<T> fails TooLarge {
+  claim if succeeds {
+    every under: Assignment<T> {
+      if facts.allow(under) { result.holds(under) }
+    }
+  }
+
+  claim if succeeds { is_within(result.clauses, limit) }
+  claim if succeeds { is_tidy(result.clauses) }
+  claim if succeeds { come_from(result.clauses, circuit, []) }
+  claim if fails TooLarge(failure) { has_right_number(failure, limit) }
+
   var conditions = Set<T>(), budget = Budget.new(limit.work)
   gather_conditions(circuit, edit conditions)
   relations = Relations.new(answers_for(conditions, facts, edit budget), edit budget)
   clauses = relations.to_clauses(limit, edit budget)
-  Cnf { clauses: clauses.map(clause => literals_of(clause, conditions)) }
+  lists = clauses.map(clause => literals_of(clause, conditions))
+  proof spelling_keeps_tidy(clauses, lists, conditions)
+  Cnf { clauses: lists }
 }
 
 fn negate_each<T: Owned>(edit literals: List<Literal<T>>) {

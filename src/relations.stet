@@ -8,9 +8,9 @@ import ./budget { Budget, clause_cost }
 import ./bulk { bulk_of }
 import ./clause {
   Clause, Code, Values, all_hold, any_holds, are_rising, clause_of, code_holds, code_of, has_subset,
-  is_rising, none_absorbed, number_of, opposite, without_absorbed,
+  is_rising, none_absorbed, number_of, opposite, opposite_of, without_absorbed,
 }
-import ./limit { Limit, TooLarge, is_for_work }
+import ./limit { Limit, TooLarge, has_right_number, is_for_work, is_within }
 
 // Each literal's stand-in is the first that means the same, or none if it never holds. Both lists
 // are empty if the conditions are unrelated.
@@ -235,10 +235,30 @@ fn Relations.widened(self, clause: Clause, index: Index, edit budget: Budget) ->
 // They come out sorted, and none is dropped later, so this can stop as soon as they pass the limit.
 pub fn Relations.to_clauses(self, limit: Limit, edit budget: Budget) -> List<Clause>
     fails TooLarge {
+  claim if budget.bound == limit.work and fails TooLarge(failure) {
+    has_right_number(failure, limit)
+  }
+
+  claim budget.bound == (old budget).bound
+  claim if succeeds { is_within(result, limit) }
+  claim if succeeds { are_rising(result) and none_absorbed(result) }
+  claim if succeeds {
+    every values: Values {
+      if @allow(values) { all_hold(result, values) }
+    }
+  }
+
   codes = List.filled_by(@answers.size, code => Code(code))
   index = Index.new(codes.filter(code => @can_hold(code)), @answers, edit budget)
   var clauses = List<Clause>(), literals = 0
   for first in 0..@answers.size {
+    invariant literals == clauses.sum(clause => clause.size) and is_within(clauses, limit)
+    invariant every clause in clauses { @is_tidy(clause) and clause[0] < first }
+    invariant none_absorbed(clauses)
+    invariant every values: Values {
+      if @allow(values) { all_hold(clauses, values) }
+    }
+
     found = @clauses_starting_with(first, index, edit budget)
     literals += found.sum(clause => clause.size)
     clauses.append(found)
@@ -255,17 +275,52 @@ fn Relations.clauses_starting_with(
   index: Index,
   edit budget: Budget,
 ) -> List<Clause> fails TooLarge {
+  claim budget.bound == (old budget).bound
+  claim if fails TooLarge(failure) { is_for_work(failure, budget.bound) }
+  claim if succeeds and @can_all_hold(index) {
+    every clause in result { @is_tidy(clause) and clause[0] == first }
+  }
+
+  claim if succeeds { none_absorbed(result) }
+  claim if succeeds and index.is_from(@answers) {
+    every values: Values {
+      if @allow(values) { all_hold(result, values) }
+    }
+  }
+
   if not @can_hold(opposite(first)) {
     budget.spend(clause_cost + 1)
     return [[first]]
   }
 
   var seconds = index.clashing(@answers[opposite(first)], edit budget).map(opposite)
+  prove every values: Values {
+    every second in seconds {
+      if index.is_from(@answers) and @allow(values) {
+        code_holds(first, values) or code_holds(second, values)
+      }
+    }
+  }
+
   seconds.retain(second => number_of(second) > number_of(first))
   seconds.sort()
   seconds.dedup()
   budget.spend((clause_cost + 2) * seconds.size)
-  seconds.map(second => [first, second])
+  paired(first, seconds)
+}
+
+fn paired(first: Code, seconds: [Code]) -> List<Clause> {
+  claim every values: Values {
+    all_hold(result, values)
+      == (code_holds(first, values) or every second in seconds { code_holds(second, values) })
+  }
+
+  pairs: List<Clause> = seconds.map(second => [first, second])
+  prove every at, second in seconds {
+    pairs[at].size == 2 and pairs[at][0] == first and pairs[at][1] == second
+  }
+
+  pairs
 }
 
 // Whether the values agree with all that's known of the conditions.
@@ -276,5 +331,25 @@ pub spec fn Relations.allow(self, values: Values) -> Bool {
 spec fn stand_in_well(stand_ins: [Code?], values: Values) -> Bool {
   every code, stand_in in stand_ins {
     code_holds(code, values) == (stand_in is some(same) and code_holds(same, values))
+  }
+}
+
+// Whether the clause is against one literal that never holds, or against two in order that can.
+spec fn Relations.is_tidy(self, clause: [Code]) -> Bool {
+  match clause {
+    [only] => not @is_live(opposite_of(only))
+    [first, second] =>
+      first / 2 < second / 2 and @is_live(opposite_of(first)) and @is_live(opposite_of(second))
+    else => false
+  }
+}
+
+spec fn Relations.is_live(self, code: Int) -> Bool {
+  0 <= code < @stand_ins.size and @stand_ins[code] is not none
+}
+
+spec fn Relations.can_all_hold(self, index: Index) -> Bool {
+  every code: Code {
+    if index.has(code) { @is_live(code) }
   }
 }
