@@ -155,3 +155,8 @@ pub spec fn are_consistent(answers: Answers, values: Values) -> Bool {
     }
   }
 }
+
+// Whether each condition has a negation, which gives at most one answer.
+pub spec fn are_paired(answers: Answers) -> Bool {
+  answers.size % 2 == 0 and every code, given in answers { code % 2 == 0 or given.size <= 1 }
+}

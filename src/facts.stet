@@ -2,10 +2,10 @@
 
 part proofs/facts
 
-import ./answers { Answer, Answers, are_consistent }
+import ./answers { Answer, Answers, are_consistent, are_paired }
 import ./budget { Budget }
 import ./clause { Values, code_holds, code_of }
-import ./formula { Assignment, is_given_by }
+import ./formula { Assignment, agree_on, is_given_by }
 import ./limit { TooLarge, is_for_work }
 
 // The first condition implies the second, or at most one of the list holds. It may be that none
@@ -20,6 +20,7 @@ pub type Facts<T: Owned + Copy + Key> {
   links: List<Links>,
 }
   claim are_stated(@links, @conditions.keys(), @stated)
+  claim every fact in @stated { is_linked(fact, @links, @conditions) }
 
 // What's stated of one condition: the positions of those that it implies, and of the facts that
 // list it. Repeats are left out, so that they can't change the count of work.
@@ -45,7 +46,11 @@ pub fn Facts.new<T: Owned + Copy + Key>(take stated: List<Fact<T>>) -> Facts<T> 
   var implications = Set<(Size, Size)>(), lists = Set<List<Size>>()
   for at, fact in stated {
     invariant are_stated(links, conditions.keys(), stated)
+    invariant every done in stated[..at] { is_linked(done, links, conditions) }
+    invariant every pair in implications { has_link(links, pair.0, pair.1) }
+    invariant every known in lists { share_a_list(links, known) }
 
+    spec before = links
     match fact {
       :implies(premise, conclusion) => {
         (from, to) = (position_in(conditions, premise), position_in(conditions, conclusion))
@@ -54,11 +59,28 @@ pub fn Facts.new<T: Owned + Copy + Key>(take stated: List<Fact<T>>) -> Facts<T> 
       :at_most_one(members) => {
         var positions = members.map(member => position_in(conditions, member)).sorted()
         positions.dedup()
-        if lists.add(positions) {
-          for position in positions { links[position].lists.push(at) }
+        prove every position in positions {
+          position < conditions.size
+            and any member in members { identical(member, conditions.keys()[position]) }
         }
+
+        if lists.add(positions) {
+          for done, position in positions {
+            invariant are_stated(links, conditions.keys(), stated)
+            invariant has_grown(before, links)
+            invariant every earlier in positions[..done] { is_listed(links, earlier, at) }
+
+            links[position].lists.push(at)
+          }
+
+          proof list_is_shared(links, positions, at)
+        }
+
+        proof members_are_linked(fact, positions, links, conditions)
       }
     }
+
+    proof growing_keeps_links(before, links, conditions)
   }
 
   Facts { stated, conditions, links }
@@ -110,7 +132,19 @@ pub fn answers_for<T: Owned + Copy + Key>(
     }
   }
 
+  claim if succeeds { are_paired(result) }
+  claim if succeeds {
+    every under: Assignment<T> {
+      if are_consistent(result, values_of(conditions, under)) {
+        any possible: Assignment<T> {
+          facts.allow(possible) and agree_on(conditions.keys(), possible, under)
+        }
+      }
+    }
+  }
+
   mentioned = Set.of(conditions.filter_map(condition => facts.conditions.position(condition)))
+  proof if mentioned.is_empty() { full_answers_suffice([], conditions, facts, mentioned) }
   if mentioned.is_empty() { return [] }
 
   prove every under: Assignment<T> {
@@ -122,6 +156,8 @@ pub fn answers_for<T: Owned + Copy + Key>(
   var answers = List.filled(2 * conditions.size, List<Answer>())
   for number in 0..conditions.size {
     invariant answers.size == 2 * conditions.size
+    invariant are_paired(answers)
+    invariant are_full(answers, conditions.keys()[..number], facts, mentioned)
     invariant every under: Assignment<T> {
       if facts.allow(under) {
         are_right(
@@ -149,6 +185,7 @@ pub fn answers_for<T: Owned + Copy + Key>(
     )
   }
 
+  proof full_answers_suffice(answers, conditions, facts, mentioned)
   answers
 }
 
@@ -169,6 +206,10 @@ fn answers_from(
     }
   }
 
+  claim if succeeds and start < links.size and stay_inside(links) {
+    leads_to(result, start, links, mentioned)
+  }
+
   var reached = Set.of([start]), answers = List<Answer>()
   for at in 0..links.size {
     invariant every truth: Values {
@@ -178,15 +219,41 @@ fn answers_from(
       }
     }
 
+    invariant at <= reached.size and reached.has(start)
+    invariant if start < links.size and stay_inside(links) {
+      every position in reached.keys() { position < links.size }
+    }
+
+    invariant every position in reached.keys()[..at] {
+      is_answered(position, answers, links, mentioned)
+    }
+
+    invariant every position in reached.keys()[..at] {
+      position < links.size and every to in links[position].implied { reached.has(to) }
+    }
+
     if at == reached.size { break }
     position = reached.key_at(at)
     Links { implied, lists } = links[position]
     budget.spend(link_cost * (1 + implied.size + lists.size))
     reached.extend(implied)
+    spec before = answers
     if mentioned.has(position) { answers.push(Answer { question: position, choice: 1 }) }
-    for list in lists {
+    for done, list in lists {
+      invariant before.is_prefix_of(answers)
+      invariant if mentioned.has(position) { gives(answers, position, 1) }
+      invariant every earlier in lists[..done] { gives(answers, links.size + earlier, position) }
+
       answers.push(Answer { question: links.size + list, choice: position })
     }
+
+    prove is_answered(position, answers, links, mentioned)
+    proof stays_answered(before, answers, links, mentioned)
+  }
+
+  proof if start < links.size and stay_inside(links) {
+    pigeonhole_in_range(reached.keys(), position => position, 0, links.size)
+    reach_leads_to(Reach { positions: reached.keys() }, answers, start, links, mentioned)
   }
 
   answers

@@ -114,6 +114,10 @@ pub spec fn is_given_by<T: Owned>(under: Assignment<T>, is_true: fn(T) -> Bool) 
   every condition: T { is_true(condition) == under.has(condition) }
 }
 
+pub spec fn agree_on<T: Owned>(conditions: [T], a: Assignment<T>, b: Assignment<T>) -> Bool {
+  every condition in conditions { a.has(condition) == b.has(condition) }
+}
+
 pub spec fn Formula.holds(self, under: Assignment<T>) -> Bool {
   match self {
     :condition(condition) => under.has(condition)
