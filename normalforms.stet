@@ -92,6 +92,7 @@ pub fn to_cnf<T: Owned + Copy + Key>(
 
   claim if succeeds { limits.is_within(result.clauses, limit) }
   claim if succeeds { forms.is_tidy(result.clauses) }
+  claim if succeeds { expand.come_from(result.clauses, Circuit.of(formula), []) }
   claim if succeeds { growth.covers(predict(formula).cnf, result.clauses) }
   claim if growth.is_within(predict(formula).cnf, limit) and limit.work is none { succeeds }
   claim if growth.is_within(predict(formula).cnf, limit) { succeeds or fails :too_much_work(_) }
@@ -264,6 +265,12 @@ pub fn facts_to_cnf<T: Owned + Copy + Key>(
   claim if succeeds {
     every under: Assignment<T> {
       if facts.allow(under) { result.holds(under) }
+    }
+  }
+
+  claim if succeeds {
+    every under: Assignment<T> {
+      result.holds(under) == expand.can_occur(under, Circuit.of(formula), facts)
     }
   }
 

@@ -2,8 +2,11 @@
 // nobody can call, so these laws say the same with the calls that a user makes.
 
 import ./normalforms {
-  Facts, Formula, Limit, Variable, to_cnf, to_cnf_with_helpers, to_dnf, to_dnf_with_helpers, to_nnf,
+  Cnf, Facts, Formula, Limit, Variable, facts_to_cnf, to_cnf, to_cnf_with_helpers, to_dnf,
+  to_dnf_with_helpers, to_nnf,
 }
+import ./src/circuit { Circuit }
+import ./src/expand { can_occur, come_from }
 import ./src/formula { Assignment }
 import ./src/helpers { has_helper_values, is_met_by }
 
@@ -18,6 +21,12 @@ fn is_possible(facts: Facts<Text>, true_ones: List<Text>) -> Bool {
   claim result == facts.allow(Assignment { true_conditions: true_ones })
 
   facts.is_possible(condition => true_ones.has(condition))
+}
+
+fn satisfies(cnf: Cnf<Text>, true_ones: List<Text>) -> Bool {
+  claim result == cnf.holds(Assignment { true_conditions: true_ones })
+
+  cnf.evaluate(condition => true_ones.has(condition))
 }
 
 // So with no facts, the laws below hold under every assignment.
@@ -106,6 +115,42 @@ pub fn dnf_with_helpers_agrees(
   }
 
   value == value_of(formula, true_ones)
+}
+
+// Whether a solver that's sent a formula's CNF and its facts' could answer with `true_ones`.
+pub fn solver_accepts(
+  formula: Formula<Text>,
+  limit: Limit,
+  facts: Facts<Text>,
+  true_ones: List<Text>,
+) -> Bool {
+  // It never finds an answer for a formula that nothing possible matches, and never loses a match.
+  claim if succeeds and result { can_match(formula, facts) }
+  claim if succeeds and is_possible(facts, true_ones) and value_of(formula, true_ones) { result }
+
+  (own, told) = (to_cnf(formula, limit, facts), facts_to_cnf(formula, facts, limit))
+  proof answers_are_real(formula, facts, Circuit.of(formula), own)
+  satisfies(own, true_ones) and satisfies(told, true_ones)
+}
+
+pub spec fn can_match<T: Owned + Copy + Key>(formula: Formula<T>, facts: Facts<T>) -> Bool {
+  any under: Assignment<T> { facts.allow(under) and formula.holds(under) }
+}
+
+proof fn answers_are_real<T: Owned + Copy + Key>(
+  formula: Formula<T>,
+  facts: Facts<T>,
+  circuit: Circuit<T>,
+  own: Cnf<T>,
+) {
+  require come_from(own.clauses, circuit, [])
+  require every under: Assignment<T> {
+    if facts.allow(under) { own.holds(under) == formula.holds(under) }
+  }
+
+  claim every under: Assignment<T> {
+    if own.holds(under) and can_occur(under, circuit, facts) { can_match(formula, facts) }
+  }
 }
 
 fn is_true(variable: Variable<Text>, true_ones: List<Text>, helper_values: [Bool]) -> Bool {

@@ -111,10 +111,20 @@ pub fn cnf_of_facts<T: Owned + Copy + Key>(
   claim if succeeds { come_from(result.clauses, circuit, []) }
   claim if fails TooLarge(failure) { has_right_number(failure, limit) }
 
+  claim if succeeds {
+    every under: Assignment<T> {
+      if result.holds(under) { can_occur(under, circuit, facts) }
+    }
+  }
+
   var conditions = Set<T>(), budget = Budget.new(limit.work)
   gather_conditions(circuit, edit conditions)
   relations = Relations.new(answers_for(conditions, facts, edit budget), edit budget)
   clauses = relations.to_clauses(limit, edit budget)
+  prove every under: Assignment<T> {
+    if all_hold(clauses, values_of(conditions, under)) { can_occur(under, circuit, facts) }
+  }
+
   lists = clauses.map(clause => literals_of(clause, conditions))
   proof spelling_keeps_tidy(clauses, lists, conditions)
   Cnf { clauses: lists }
@@ -136,6 +146,10 @@ fn gather_conditions<T: Owned + Copy + Key>(circuit: Circuit<T>, edit conditions
   claim every condition in conditions.keys() {
     circuit.mentions(condition)
       or any known in (old conditions).keys() { identical(known, condition) }
+  }
+
+  claim every condition: T {
+    if circuit.mentions(condition) or (old conditions).has(condition) { conditions.has(condition) }
   }
 
   match circuit {
@@ -488,6 +502,19 @@ pub spec fn come_from<T: Owned>(
     every literal in list {
       circuit.mentions(literal.condition)
         or any other in others { identical(other, literal.condition) }
+    }
+  }
+}
+
+// Whether some possible assignment agrees with this one on the circuit's conditions.
+pub spec fn can_occur<T: Owned + Copy + Key>(
+  under: Assignment<T>,
+  circuit: Circuit<T>,
+  facts: Facts<T>,
+) -> Bool {
+  any possible: Assignment<T> {
+    facts.allow(possible) and every condition: T {
+      if circuit.mentions(condition) { possible.has(condition) == under.has(condition) }
     }
   }
 }

@@ -3,7 +3,11 @@
 // A reduced list only depends on what its clauses mean. So reducing each step of an expansion gives
 // the same form as reducing once at the end.
 
-import ./answers { Answer, Answers, Index, are_consistent, differ, without_idle_questions }
+part proofs/relations
+
+import ./answers {
+  Answer, Answers, Index, are_consistent, are_paired, clash, differ, without_idle_questions,
+}
 import ./budget { Budget, clause_cost }
 import ./bulk { bulk_of }
 import ./clause {
@@ -24,6 +28,12 @@ pub fn Relations.new(take answers: Answers, edit budget: Budget) -> Relations fa
   claim if succeeds {
     every values: Values {
       if are_consistent(old answers, values) { result.allow(values) }
+    }
+  }
+
+  claim if succeeds and are_paired(old answers) {
+    result.is_complete() and every values: Values {
+      if are_consistent(result.answers, values) { are_consistent(old answers, values) }
     }
   }
 
@@ -50,10 +60,13 @@ fn stand_ins_of(answers: Answers, edit budget: Budget) -> List<Code?> fails TooL
     }
   }
 
+  claim if succeeds and are_paired(answers) { rule_out_clashes(result, answers) }
+
   // Conditions that imply each other lead to the same facts, and so give the same answers.
   var first_to_give = Map<List<Answer>, Code>(), stand_ins = List<Code?>()
   for number in 0..answers.size / 2 {
     invariant stand_ins.size == 2 * number
+    invariant if are_paired(answers) { rule_out_clashes(stand_ins, answers) }
 
     code = code_of(number, false)
     if answers[code].is_empty() {
@@ -248,13 +261,29 @@ pub fn Relations.to_clauses(self, limit: Limit, edit budget: Budget) -> List<Cla
     }
   }
 
+  claim if succeeds and @is_complete() {
+    every values: Values {
+      if all_hold(result, values) { are_consistent(@answers, values) }
+    }
+  }
+
   codes = List.filled_by(@answers.size, code => Code(code))
   index = Index.new(codes.filter(code => @can_hold(code)), @answers, edit budget)
+  prove every code in 0..@answers.size {
+    codes[code] == code and if @is_live(code) { index.covers(code, @answers) }
+  }
+
   var clauses = List<Clause>(), literals = 0
   for first in 0..@answers.size {
     invariant literals == clauses.sum(clause => clause.size) and is_within(clauses, limit)
     invariant every clause in clauses { @is_tidy(clause) and clause[0] < first }
     invariant none_absorbed(clauses)
+    invariant every values: Values {
+      every done in 0..first {
+        if all_hold(clauses, values) { @is_settled(opposite_of(done), values) }
+      }
+    }
+
     invariant every values: Values {
       if @allow(values) { all_hold(clauses, values) }
     }
@@ -263,6 +292,12 @@ pub fn Relations.to_clauses(self, limit: Limit, edit budget: Budget) -> List<Cla
     literals += found.sum(clause => clause.size)
     clauses.append(found)
     limit.check(clauses: clauses.size, literals)
+  }
+
+  prove every values: Values {
+    if @is_complete() and all_hold(clauses, values) { are_consistent(@answers, values) }
+  } by {
+    settled_literals_agree(self, values)
   }
 
   clauses
@@ -288,6 +323,12 @@ fn Relations.clauses_starting_with(
     }
   }
 
+  claim if succeeds and @are_all_in(index) {
+    every values: Values {
+      if all_hold(result, values) { @is_settled(opposite_of(first), values) }
+    }
+  }
+
   if not @can_hold(opposite(first)) {
     budget.spend(clause_cost + 1)
     return [[first]]
@@ -302,9 +343,33 @@ fn Relations.clauses_starting_with(
     }
   }
 
+  prove every other in 0..@answers.size {
+    if @are_all_in(index)
+        and @is_live(other)
+        and clash(@answers[opposite_of(first)], @answers[other]) {
+      any second in seconds { second == opposite_of(other) }
+    }
+  }
+
   seconds.retain(second => number_of(second) > number_of(first))
   seconds.sort()
   seconds.dedup()
+  prove every later in 0..@answers.size {
+    if @are_all_in(index)
+        and later / 2 > first / 2
+        and @is_live(later)
+        and clash(@answers[opposite_of(first)], @answers[later]) {
+      any second in seconds { second == opposite_of(later) }
+    }
+  }
+
+  prove every values: Values {
+    if @are_all_in(index)
+        and (code_holds(first, values) or every second in seconds { code_holds(second, values) }) {
+      @is_settled(opposite_of(first), values)
+    }
+  }
+
   budget.spend((clause_cost + 2) * seconds.size)
   paired(first, seconds)
 }
@@ -334,22 +399,13 @@ spec fn stand_in_well(stand_ins: [Code?], values: Values) -> Bool {
   }
 }
 
-// Whether the clause is against one literal that never holds, or against two in order that can.
-spec fn Relations.is_tidy(self, clause: [Code]) -> Bool {
-  match clause {
-    [only] => not @is_live(opposite_of(only))
-    [first, second] =>
-      first / 2 < second / 2 and @is_live(opposite_of(first)) and @is_live(opposite_of(second))
-    else => false
-  }
+// Whether each literal has an opposite, and each that clashes with itself is known never to hold.
+pub spec fn Relations.is_complete(self) -> Bool {
+  @answers.size % 2 == 0 and rule_out_clashes(@stand_ins, @answers)
 }
 
-spec fn Relations.is_live(self, code: Int) -> Bool {
-  0 <= code < @stand_ins.size and @stand_ins[code] is not none
-}
-
-spec fn Relations.can_all_hold(self, index: Index) -> Bool {
-  every code: Code {
-    if index.has(code) { @is_live(code) }
+spec fn rule_out_clashes(stand_ins: [Code?], answers: Answers) -> Bool {
+  every code in 0..min(stand_ins.size, answers.size) {
+    if clash(answers[code], answers[code]) { stand_ins[code] is none }
   }
 }
