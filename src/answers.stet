@@ -63,10 +63,6 @@ pub fn Index.has_clash(self) -> Bool {
   }
 
   for at in 1..@entries.size {
-    invariant every j in 0..min(at, @entries.size) {
-      every i in 0..j { not differ(@entries[i].answer, @entries[j].answer) }
-    }
-
     if differ(@entries[at - 1].answer, @entries[at].answer) { return true }
   }
 
@@ -96,12 +92,6 @@ pub fn Index.clashing(self, given: [Answer], edit budget: Budget) -> List<Code> 
   budget.spend(answer_cost * given.size)
   var found = List<Code>()
   for done, answer in given {
-    invariant every entry in @entries {
-      every earlier in given[..done] {
-        if differ(entry.answer, earlier) { found.has(entry.code) }
-      }
-    }
-
     var at = @entries.partition_point(entry => entry.answer.question < answer.question)
     while at < @entries.size and @entries[at].answer.question == answer.question {
       invariant every entry in @entries {
@@ -146,7 +136,6 @@ pub fn without_idle_questions(take answers: Answers, edit budget: Budget) -> Ans
 
   codes = List.filled_by(answers.size, code => Code(code))
   index = Index.new(codes, answers, edit budget)
-  prove every code in 0..answers.size { codes[code] == code and index.covers(code, answers) }
   useful = index.useful_questions()
   for edit given in answers { given.retain(answer => useful.has(answer.question)) }
 

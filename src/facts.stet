@@ -239,10 +239,8 @@ fn answers_from(
     reached.extend(implied)
     spec before = answers
     if mentioned.has(position) { answers.push(Answer { question: position, choice: 1 }) }
-    for done, list in lists {
-      invariant before.is_prefix_of(answers)
+    for list in lists {
       invariant if mentioned.has(position) { gives(answers, position, 1) }
-      invariant every earlier in lists[..done] { gives(answers, links.size + earlier, position) }
 
       answers.push(Answer { question: links.size + list, choice: position })
     }

@@ -66,7 +66,6 @@ fn stand_ins_of(answers: Answers, edit budget: Budget) -> List<Code?> fails TooL
   var first_to_give = Map<List<Answer>, Code>(), stand_ins = List<Code?>()
   for number in 0..answers.size / 2 {
     invariant stand_ins.size == 2 * number
-    invariant if are_paired(answers) { rule_out_clashes(stand_ins, answers) }
 
     code = code_of(number, false)
     if answers[code].is_empty() {
@@ -269,23 +268,22 @@ pub fn Relations.to_clauses(self, limit: Limit, edit budget: Budget) -> List<Cla
 
   codes = List.filled_by(@answers.size, code => Code(code))
   index = Index.new(codes.filter(code => @can_hold(code)), @answers, edit budget)
-  prove every code in 0..@answers.size {
-    codes[code] == code and if @is_live(code) { index.covers(code, @answers) }
-  }
 
   var clauses = List<Clause>(), literals = 0
   for first in 0..@answers.size {
     invariant literals == clauses.sum(clause => clause.size) and is_within(clauses, limit)
     invariant every clause in clauses { @is_tidy(clause) and clause[0] < first }
     invariant none_absorbed(clauses)
+
+    // The clauses so far rule out nothing that's possible, and every clash of the earlier literals.
+    invariant every values: Values {
+      if @allow(values) { all_hold(clauses, values) }
+    }
+
     invariant every values: Values {
       every done in 0..first {
         if all_hold(clauses, values) { @is_settled(opposite_of(done), values) }
       }
-    }
-
-    invariant every values: Values {
-      if @allow(values) { all_hold(clauses, values) }
     }
 
     found = @clauses_starting_with(first, index, edit budget)
@@ -380,12 +378,7 @@ fn paired(first: Code, seconds: [Code]) -> List<Clause> {
       == (code_holds(first, values) or every second in seconds { code_holds(second, values) })
   }
 
-  pairs: List<Clause> = seconds.map(second => [first, second])
-  prove every at, second in seconds {
-    pairs[at].size == 2 and pairs[at][0] == first and pairs[at][1] == second
-  }
-
-  pairs
+  seconds.map(second => [first, second])
 }
 
 // Whether the values agree with all that's known of the conditions.

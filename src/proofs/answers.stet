@@ -89,13 +89,6 @@ proof fn each_clash_is_asked(entries: [Entry]) {
   }
 
   runs_are_groups(entries, entry => entry.answer.question)
-  prove every one in entries {
-    every other in entries {
-      if one.answer.question == other.answer.question {
-        any asked in runs { asked.has(one) and asked.has(other) }
-      }
-    }
-  }
 }
 
 spec fn is_one_question(asked: [Entry], entries: [Entry]) -> Bool {
@@ -162,7 +155,6 @@ proof fn useful_questions_suffice(
       if a != opposite_of(b) and clash(before[a], before[b]) { clash(after[a], after[b]) }
     }
   } by {
-    prove clash_in(index.entries, a, b)
     prove clash_over(index.entries, useful, a, b)
   }
 }

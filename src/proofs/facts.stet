@@ -320,10 +320,7 @@ proof fn forced_is_possible<T: Owned + Copy + Key>(
     }
   } by {
     prove code_holds(2 * number, values) == under.has(condition)
-    prove code_holds(2 * number + 1, values) != under.has(condition)
   }
-
-  prove agree_on(conditions.keys(), overlaid(under, facts.conditions, truth), under)
 }
 
 proof fn full_answers_suffice<T: Owned + Copy + Key>(
