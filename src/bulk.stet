@@ -1,6 +1,7 @@
 // The arithmetic of flat forms' sizes, for claims. These numbers can't overflow.
 
 import ./circuit { Circuit, is_reduced }
+import ./growth { Extent }
 import ./limit { Limit }
 
 pub spec data Bulk { clauses: Int, literals: Int } where clauses >= 0 and literals >= 0
@@ -31,6 +32,13 @@ pub spec fn Bulk.at_most(self, other: Bulk) -> Bool {
 
 pub spec fn Bulk.fits(self, limit: Limit) -> Bool {
   @clauses <= limit.clauses and @literals <= limit.literals
+}
+
+// Whether it fits both alone and along with more.
+pub spec fn Bulk.fits_beside(self, more: Extent, limit: Limit) -> Bool {
+  @fits(limit)
+    and @clauses + more.clauses <= limit.clauses
+    and @literals + more.literals <= limit.literals
 }
 
 // The and of ors of the circuit, or of its negation, if no clause is ever dropped or shortened.

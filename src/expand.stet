@@ -15,15 +15,19 @@ import ./combine { Conjunction, Disjunction, product }
 import ./facts { Facts, answers_for, values_of }
 import ./forms { Cnf, Dnf, Literal, is_part_of, is_tidy }
 import ./formula { Assignment }
+import ./growth { Extent, no_clauses }
 import ./limit { Limit, TooLarge, has_right_number, is_for_work, is_within, may_stop_step }
 import ./relations { Relations, unrelated }
 
-// The conditions in `leading` sort before all others.
+// The conditions in `leading` sort before all others. What's `beside` the form counts towards its
+// limit too. Each literal gets its own copy of a condition, which may be long, so that's left until
+// the form is known to fit.
 pub fn cnf_of<T: Owned + Copy + Key>(
   circuit: Circuit<T>,
   limit: Limit,
   leading: [T] = [],
   facts: Facts<T> = Facts.new([]),
+  beside: Extent = no_clauses,
 ) -> Cnf<T> fails TooLarge {
   claim if succeeds {
     every under: Assignment<T> {
@@ -31,13 +35,13 @@ pub fn cnf_of<T: Owned + Copy + Key>(
     }
   }
 
-  claim if succeeds { is_within(result.clauses, limit) }
+  claim if succeeds { bulk_of(result.clauses).fits_beside(beside, limit) }
   claim if succeeds { is_tidy(result.clauses) }
   claim if succeeds { come_from(result.clauses, circuit, leading) }
   claim if succeeds { bulk_of(result.clauses).at_most(full_bulk(circuit, false)) }
   claim if fails TooLarge(failure) { has_right_number(failure, limit) }
   claim if is_folded(circuit)
-      and full_bulk(circuit, false).fits(limit)
+      and full_bulk(circuit, false).fits_beside(beside, limit)
       and fails TooLarge(failure) {
     is_for_work(failure, limit.work)
   }
@@ -56,10 +60,26 @@ pub fn cnf_of<T: Owned + Copy + Key>(
   var budget = Budget.new(limit.work)
   relations = Relations.new(answers_for(conditions, facts, edit budget), edit budget)
   clauses = clauses_of(circuit, conditions, room, relations, edit budget)
-  limit.check(clauses: clauses.size, literals: clauses.sum(clause => clause.size))
+  literals = clauses.sum(clause => clause.size)
+  limit.check(clauses: clauses.size, literals)
+  limit.check(clauses: clauses.size + beside.clauses, literals: literals + beside.literals)
   lists = clauses.map(clause => literals_of(clause, conditions))
   proof spelling_keeps_tidy(clauses, lists, conditions)
   Cnf { clauses: lists }
+}
+
+// The size of a circuit's and of ors, with the limit as the room for each step.
+pub fn extent_of_cnf<T: Owned + Copy + Key>(
+  circuit: Circuit<T>,
+  limit: Limit,
+  leading: [T],
+) -> Extent fails TooLarge {
+  claim if fails TooLarge(failure) { may_stop_step(failure, false, limit, limit.work) }
+
+  var conditions = Set.of(leading), budget = Budget.new(limit.work)
+  gather_conditions(circuit, edit conditions)
+  clauses = clauses_of(circuit, conditions, limit, unrelated, edit budget)
+  Extent { clauses: clauses.size, literals: clauses.sum(clause => clause.size) }
 }
 
 // By De Morgan's laws, the terms of a circuit are the negated clauses of its negation.
@@ -67,6 +87,7 @@ pub fn dnf_of<T: Owned + Copy + Key>(
   take circuit: Circuit<T>,
   limit: Limit,
   facts: Facts<T> = Facts.new([]),
+  beside: Extent = no_clauses,
 ) -> Dnf<T> fails TooLarge {
   claim if succeeds {
     every under: Assignment<T> {
@@ -74,18 +95,18 @@ pub fn dnf_of<T: Owned + Copy + Key>(
     }
   }
 
-  claim if succeeds { is_within(result.terms, limit) }
+  claim if succeeds { bulk_of(result.terms).fits_beside(beside, limit) }
   claim if succeeds { is_tidy(result.terms) }
   claim if succeeds { come_from(result.terms, old circuit, []) }
   claim if succeeds { bulk_of(result.terms).at_most(full_bulk(old circuit, true)) }
   claim if fails TooLarge(failure) { has_right_number(failure, limit) }
   claim if is_folded(old circuit)
-      and full_bulk(old circuit, true).fits(limit)
+      and full_bulk(old circuit, true).fits_beside(beside, limit)
       and fails TooLarge(failure) {
     is_for_work(failure, limit.work)
   }
 
-  Cnf { clauses } = cnf_of(negated(circuit), limit, facts: facts)
+  Cnf { clauses } = cnf_of(negated(circuit), limit, facts: facts, beside: beside)
   spec before = clauses
   var terms = take clauses
   for edit term in terms { negate_each(edit term) }

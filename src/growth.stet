@@ -12,7 +12,7 @@ pub data Extent { clauses: Int, literals: Int }
 // is dropped or shortened, so the real ones may be smaller.
 pub data Prediction { nnf_literals: Int?, cnf: Extent?, dnf: Extent? }
 
-const no_clauses = Extent { clauses: 0, literals: 0 }
+pub const no_clauses = Extent { clauses: 0, literals: 0 }
 const one_empty_clause = Extent { clauses: 1, literals: 0 }
 const one_literal = Extent { clauses: 1, literals: 1 }
 

@@ -4,10 +4,11 @@ part proofs/helpers
 
 import ./bulk { Bulk, bulk_of, first_parts_bulk, full_bulk }
 import ./circuit { Circuit, is_folded, is_reduced, negated }
-import ./expand { cnf_of, dnf_of }
+import ./expand { cnf_of, dnf_of, extent_of_cnf }
 import ./facts { Facts }
 import ./forms { Cnf, Dnf, Literal, is_tidy }
 import ./formula { Assignment }
+import ./growth { Extent, no_clauses }
 import ./limit { Limit, TooLarge, has_right_number, is_for_work, is_within }
 import ./naming {
   Named, Variable, agree, are_gates, extends, extension_obeys, gate_bulks, input_count, is_ordered,
@@ -179,7 +180,7 @@ fn named_cnf<T: Owned + Copy + Key>(
   whole: Circuit<Variable<T>> = if parts.size == 1 { parts.remove(0) } else { :all_of(parts) }
   prove if is_small { is_folded(whole) and full_bulk(whole, false).at_most(most) }
   form = cnf_of(whole, limit, leading) catch e {
-    fail refusal(e, whole, definitions: [], limit, leading)
+    fail refusal(e, whole, beside: no_clauses, limit, leading)
   }
 
   (form, written_out(named.definitions))
@@ -280,10 +281,10 @@ fn named_dnf<T: Owned + Copy + Key>(
 
   root = negated(named.root)
   definitions = written_out(named.definitions)
-  form = dnf_of(root, limit) catch e { fail refusal(e, named.root, definitions, limit) }
 
   // This form means nothing without its definitions, so they count towards the limit.
-  check_total(form.terms, definitions, limit)
+  beside = extent_of(definitions)
+  form = dnf_of(root, limit, beside: beside) catch e { fail refusal(e, named.root, beside, limit) }
   (form, definitions)
 }
 
@@ -301,32 +302,34 @@ fn in_proportion<T: Owned>(limit: Limit, circuit: Circuit<T>) -> Limit {
 fn refusal<T: Owned + Copy + Key>(
   failure: TooLarge,
   named: Circuit<T>,
-  definitions: [Dnf<T>],
+  beside: Extent,
   limit: Limit,
   leading: [T] = [],
 ) -> TooLarge {
   if failure is not :too_many_clauses_in_step(_) | :too_many_literals_in_step(_) { return failure }
 
-  finished = cnf_of(named, Limit { ..no_limit, work: limit.work }, leading) catch e {
+  finished = extent_of_cnf(named, Limit { ..no_limit, work: limit.work }, leading) catch e {
     return if e is :too_much_work(_) { e } else { failure }
   }
 
-  check_total(finished.clauses, definitions, limit) catch e { return e }
+  limit.check(
+    clauses: finished.clauses + beside.clauses,
+    literals: finished.literals + beside.literals,
+  ) catch e {
+    return e
+  }
+
   failure
 }
 
-fn check_total<T: Owned>(lists: [List<Literal<T>>], definitions: [Dnf<T>], limit: Limit)
-    fails TooLarge {
-  limit.check(
-    clauses: lists.size + definitions.sum(definition => definition.terms.size),
-    literals: lists.sum(list => list.size) + literal_count(definitions),
-  )
-}
+fn extent_of<T: Owned>(definitions: [Dnf<T>]) -> Extent {
+  claim result.clauses == definitions.sum(dnf => dnf.terms.size)
+  claim result.literals == definitions.sum(dnf => dnf.terms.sum(term => term.size))
 
-fn literal_count<T: Owned>(definitions: [Dnf<T>]) -> Int {
-  claim result == definitions.sum(dnf => dnf.terms.sum(term => term.size))
-
-  definitions.sum(definition => definition.literal_count())
+  Extent {
+    clauses: definitions.sum(definition => definition.terms.size),
+    literals: definitions.sum(definition => definition.literal_count()),
+  }
 }
 
 fn written_out<T: Owned + Copy + Key>(
@@ -364,13 +367,27 @@ fn plain_dnf<T: Owned + Copy + Key>(
   Dnf { terms: as_variables(form.terms) }
 }
 
+// Each list is dropped as soon as it's converted, so the conditions are never all held twice.
 fn as_variables<T: Owned + Copy + Key>(
-  lists: [List<Literal<T>>],
+  take lists: List<List<Literal<T>>>,
 ) -> List<List<Literal<Variable<T>>>> {
-  lists.map(list => list.map(literal => Literal<Variable<T>> {
-    condition: :condition(literal.condition),
-    is_negated: literal.is_negated,
-  }))
+  claim identical(result, (old lists).map(list => list.map(literal => as_variable(literal))))
+
+  var converted = List<List<Literal<Variable<T>>>>()
+  for at, list in take lists {
+    invariant identical(
+      converted,
+      (old lists)[..at].map(done => done.map(literal => as_variable(literal))),
+    )
+
+    converted.push(list.map(literal => as_variable(literal)))
+  }
+
+  converted
+}
+
+fn as_variable<T: Owned + Copy + Key>(literal: Literal<T>) -> Literal<Variable<T>> {
+  Literal { condition: :condition(literal.condition), is_negated: literal.is_negated }
 }
 
 // Whether the definitions mean what the circuits do, and are fit to give to a user.
