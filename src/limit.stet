@@ -2,7 +2,8 @@
 
 // The terms of an or of ands count as its clauses, and a literal counts each time that it's
 // written. `work` bounds the work of expanding, in units of about one literal that's merged, sorted
-// or searched for. README.md recommends a bound for strangers' formulas.
+// or searched for. README.md recommends a bound for strangers' formulas. None of these counts the
+// size of a condition, which a form copies for each literal.
 pub data Limit { clauses: Size = 10_000, literals: Size = 1_000_000, work: Size? = none }
 
 // Each case holds the number that would have been passed. The first two are of a whole form. The

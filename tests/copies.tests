@@ -96,3 +96,9 @@ test "each route gives a form with hundreds of the long condition's literals, or
   expect Route.all.map(route => long_literals(call, route, length: 1))
     == [512, 500, 500, 0, 0, 0, 0]
 }
+
+test "equal texts are one condition, though they were frozen apart" {
+  names: List<Text> = ["red", "sale", "red"]
+  rule = Formula<Frozen<Text>>.all_of(names.map(name => :condition(Frozen.of(name))))
+  expect to_dnf(rule).terms.flatten().map(literal => "{literal.condition.value}") == ["red", "sale"]
+}
