@@ -7,7 +7,7 @@
 An assignment is *possible* if it keeps every fact that I passed. With no facts, all of them are.
 
 1. A form without helpers is true exactly when my formula is, under every possible assignment.
-2. With helpers, a possible assignment that satisfies my formula extends in exactly one way, and any other possible one in none.
+2. With helpers, a possible assignment that satisfies my formula extends in exactly one way, and any other possible one in none. A helper's number only means something within its own result.
 3. I never get a form that's over my limit, or one that's cut short. I'm told why, and I'm told that the form would pass my limit only when it really would. From a `_with_helpers` call, that's the form with helpers. With facts, my limit counts the reduced form, and the room for a step counts what's left of that step.
 4. The prediction is never too low, and if it's within my limit then the expansion succeeds, unless it would pass a bound on work that I set. Allowing helpers never gets a formula refused that `to_cnf` or `to_dnf` would accept, whatever `expand_within` is.
 5. No clause that I get is absorbed by another, repeats a condition, or has one both ways.

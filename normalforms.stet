@@ -127,6 +127,8 @@ pub fn to_dnf<T: Owned + Copy + Key>(
 
 // Expands as to_cnf does if that fits, and otherwise names subformulas with helper variables. The
 // form includes the clauses that force each helper's value, so it can go to a solver as it is.
+// But a helper's number only means something within its own result, so never join two such forms.
+// To send several rules, rewrite their all_of.
 //
 // It fails if to_cnf would, and the form with helpers would pass the limit too. That has at most 4
 // clauses and 12 literals for each condition in the formula. To turn to helpers sooner than the

@@ -8,7 +8,8 @@ import ./circuit { Circuit, is_folded, is_literal, is_reduced, negated_if }
 import ./formula { Assignment }
 import ./growth { predict }
 
-// Helpers are numbered from 0. They have a case of their own, so none can clash with a condition.
+// Each result numbers its own helpers from 0. They have a case of their own, so none can clash with
+// a condition.
 pub type Variable<T: Owned> = condition(T) | helper(Size)
 
 Variable<T: Owned + Shown> is Shown {

@@ -4,7 +4,7 @@ import normalforms {
 }
 import random
 import ./samples {
-  Letter, any_pair, assignment_count, conditions, extent_of, is_set, is_tidy, parity,
+  Letter, a, any_pair, assignment_count, b, c, conditions, d, e, extent_of, is_set, is_tidy, parity,
   random_formulas, truth_table,
 }
 
@@ -93,6 +93,38 @@ test "so do those of larger formulas" {
     check_cnf(formula)
     check_dnf(formula)
   }
+}
+
+// The assignment of the conditions in each solution that a solver could find.
+fn solutions(cnf: Cnf<Variable<Letter>>, helper_count: Int) -> List<Int> {
+  List
+    .filled_by(assignment_count, assignment => {
+      extensions(cnf, assignment, [], helper_count).map(_ => assignment)
+    })
+    .flatten()
+}
+
+fn check_together(rules: List<Formula<Letter>>) -> List<Int> {
+  named = to_cnf_with_helpers(Formula.all_of(rules), expand_within: Limit { work: 0 })
+  found = solutions(named.form, named.definitions.size)
+  expect found == List
+    .filled_by(assignment_count, assignment => assignment)
+    .filter(assignment => rules.all(rule => holds(rule, assignment)))
+  found
+}
+
+test "several rules go to a solver as one formula, since each result has its own helper 0" {
+  rules: List<Formula<Letter>> = [:xor(:all_of([a, b]), c), :xor(:all_of([d, e]), :negation(c))]
+  just_a_and_b = 0b00011
+  found = check_together(rules)
+  expect found.size == 6 and found.has(just_a_and_b)
+
+  apart = rules.map(rule => to_cnf_with_helpers(rule, expand_within: Limit { work: 0 }))
+  expect solutions(Cnf { clauses: apart[0].form.clauses + apart[1].form.clauses }, 1) == []
+}
+
+test "sent that way, any rules have one solution for each assignment that satisfies them all" {
+  for rules in random_formulas(150, depth: 2).chunks(3) { _ = check_together(rules) }
 }
 
 test "a form that just fits has no helpers" {
