@@ -1,7 +1,7 @@
 # Notes
 
 ## Open questions
-- **Should `facts_to_cnf` pair a condition that can never hold with the others?** Such a condition implies every other, and can't hold with any. So by the ticket's words, "teal and sale" would give "not teal", "not teal or sale" and "not teal or not sale". The first absorbs the others, which rule 5 forbids, so here it gives just "not teal". That means the same.
+None.
 
 ## Rules that must always hold
 An assignment is *possible* if it keeps every fact that I passed. With no facts, all of them are.
@@ -23,7 +23,7 @@ An assignment is *possible* if it keeps every fact that I passed. With no facts,
 15. With no facts, or an empty set of them, nothing is reduced and no work is added.
 16. The `_with_helpers` calls use the facts in every attempt at a plain form, and ignore them once they name subformulas.
 17. An assignment of my formula's conditions satisfies the CNF from `facts_to_cnf` exactly when some possible assignment agrees with it. That CNF is a form of my facts, and not of my formula, so rules 1, 4, 12 and 13 aren't about it. Rules 3, 5, 8, 9, 14 and 15 hold of it as they do of `to_cnf`.
-18. For each of my formula's conditions a, that CNF has "not a" if a can never hold. For any two that can hold, it has "not a or b" if a implies b, and "not a or not b" if they can't both hold. It has no other clauses, and no helpers. Making them counts as work.
+18. For each of my formula's conditions a, that CNF has "not a" if a can never hold, and then a is in no other clause. For any two that can hold, it has "not a or b" if a implies b, and "not a or not b" if they can't both hold. It has no other clauses, and no helpers. Making them counts as work.
 
 ## Other rules
 - Constants are folded away first, so a form contains one only if that's the whole form. A condition that they fold away isn't one of my formula's, for `facts_to_cnf` or in deciding which appears first. So if couch and sofa imply each other, "(couch and false) or sofa" becomes "sofa".
