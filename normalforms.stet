@@ -10,7 +10,7 @@ import ./src/facts as stated
 import ./src/forms
 import ./src/formula as formulas
 import ./src/growth
-import ./src/helpers { cnf_with_helpers, dnf_with_helpers }
+import ./src/helpers { cnf_with_helpers, dnf_with_helpers, last_resort_cnf, last_resort_dnf }
 import ./src/limit as limits
 import ./src/naming
 import ./src/nnf { push_negations }
@@ -130,8 +130,9 @@ pub fn to_dnf<T: Owned + Copy + Key>(
 // But a helper's number only means something within its own result, so never join two such forms.
 // To send several rules, rewrite their all_of.
 //
-// It fails if to_cnf would, and the form with helpers would pass the limit too. That has at most 4
-// clauses and 12 literals for each condition in the formula. To turn to helpers sooner than the
+// It fails if to_cnf would, and the form with helpers would pass the limit too, even with every
+// subformula named as a last resort. That form has at most 4 clauses and 12 literals for each
+// condition in the formula. To turn to helpers sooner than the
 // limit demands, give expand_within a smaller one. You still get the plain form if only that fits.
 //
 // Running out of work brings helpers, and is never the failure. The plain attempt has the tighter
@@ -184,11 +185,15 @@ pub fn to_cnf_with_helpers<T: Owned + Copy + Key>(
   }
 
   plain_limit = limits.tighter(limit, expand_within else limit)
-  cnf_with_helpers(Circuit.of(formula), limit, plain_limit, facts) catch e {
-    if plain_limit == limit { fail e }
+  {
+    cnf_with_helpers(Circuit.of(formula), limit, plain_limit, facts) catch e {
+      if plain_limit == limit { fail e }
 
-    // The form with helpers can be the larger one, so the plain one may still fit.
-    cnf_with_helpers(Circuit.of(formula), limit, plain_limit: limit, facts)
+      // The form with helpers can be the larger one, so the plain one may still fit.
+      cnf_with_helpers(Circuit.of(formula), limit, plain_limit: limit, facts)
+    }
+  } catch failure {
+    last_resort_cnf(Circuit.of(formula), limit) catch _ { fail failure }
   }
 }
 
@@ -245,11 +250,15 @@ pub fn to_dnf_with_helpers<T: Owned + Copy + Key>(
   }
 
   plain_limit = limits.tighter(limit, expand_within else limit)
-  dnf_with_helpers(Circuit.of(formula), limit, plain_limit, facts) catch e {
-    if plain_limit == limit { fail e }
+  {
+    dnf_with_helpers(Circuit.of(formula), limit, plain_limit, facts) catch e {
+      if plain_limit == limit { fail e }
 
-    // The form with helpers can be the larger one, so the plain one may still fit.
-    dnf_with_helpers(Circuit.of(formula), limit, plain_limit: limit, facts)
+      // The form with helpers can be the larger one, so the plain one may still fit.
+      dnf_with_helpers(Circuit.of(formula), limit, plain_limit: limit, facts)
+    }
+  } catch failure {
+    last_resort_dnf(Circuit.of(formula), limit) catch _ { fail failure }
   }
 }
 

@@ -106,14 +106,32 @@ pub fn cnf_with_helpers<T: Owned + Copy + Key>(
 
   named = name_subformulas(circuit, is_negated: false)
   (form, definitions) = named_cnf(named, in_proportion(limit, circuit)) catch :too_much_work(_) {
-    // If the outer helpers sort first, each clause starts with the helper that it defines. So the
-    // search for absorbed ones only meets the clauses of that operator and its parts.
-    all_named = name_every_subformula(circuit, is_negated: false)
-    helpers = List.filled_by(all_named.definitions.size, number => Variable<T>.helper(number))
-    named_cnf(all_named, Limit { ..limit, work: none }, leading: helpers.reversed())
+    all_named_cnf(circuit, Limit { ..limit, work: none })
   }
 
   WithHelpers { form, definitions }
+}
+
+// Names every subformula, which can make a smaller form than usual if one is repeated. No step on
+// the way is too large, since the form is in proportion to the circuit.
+pub fn last_resort_cnf<T: Owned + Copy + Key>(
+  circuit: Circuit<T>,
+  limit: Limit,
+) -> WithHelpers<Cnf<Variable<T>>, T> fails TooLarge {
+  (form, definitions) = all_named_cnf(circuit, no_limit)
+  limit.check(clauses: form.clauses.size, literals: form.literal_count())
+  WithHelpers { form, definitions }
+}
+
+// If the outer helpers sort first, each clause starts with the helper that it defines. So the
+// search for absorbed ones only meets the clauses of that operator and its parts.
+fn all_named_cnf<T: Owned + Copy + Key>(
+  circuit: Circuit<T>,
+  limit: Limit,
+) -> (Cnf<Variable<T>>, List<Dnf<Variable<T>>>) fails TooLarge {
+  named = name_every_subformula(circuit, is_negated: false)
+  helpers = List.filled_by(named.definitions.size, number => Variable<T>.helper(number))
+  named_cnf(named, limit, leading: helpers.reversed())
 }
 
 // Returns the form, and the definitions of its helpers.
@@ -240,7 +258,17 @@ pub fn dnf_with_helpers<T: Owned + Copy + Key>(
   WithHelpers { form, definitions }
 }
 
-// The same, for the or of ands of the root's negation.
+// A root of one operator has no step that's larger than its form, so the limit's room is enough.
+pub fn last_resort_dnf<T: Owned + Copy + Key>(
+  take circuit: Circuit<T>,
+  limit: Limit,
+) -> WithHelpers<Dnf<Variable<T>>, T> fails TooLarge {
+  named = name_every_subformula(negated(circuit), is_negated: true)
+  (form, definitions) = named_dnf(named, Limit { ..limit, work: none })
+  WithHelpers { form, definitions }
+}
+
+// As named_cnf, for the or of ands of the root's negation.
 fn named_dnf<T: Owned + Copy + Key>(
   named: Named<T>,
   limit: Limit,

@@ -17,7 +17,7 @@ fn term_counts(rule: Filter, limit: Limit = Limit {}) -> List<Int> {
 test "eleven roles that share 1,000 ids aren't refused" {
   (rule, limit) = (roles(11), each(Limit {}, Limit { work: 50_000_000 }))
   expect term_counts(rule, limit) == [11, 1000] + List.filled(11, 1)
-  expect to_cnf_with_helpers(Filter.negation(rule), limit).form.clauses.size == 1045
+  expect to_cnf_with_helpers(Filter.negation(rule), limit).form.clauses.size == 1023
 }
 
 test "they still are if the list alone fills the limit" {
