@@ -1,0 +1,78 @@
+// Runs filters of ranges along chains of facts through the built package. It checks the answers,
+// and logs the times for README.md. To measure the memory of one shape, give its name as the
+// argument.
+//
+// Each call has a bound on work that a few seconds use up, so a slow machine gives the same answer.
+import normalforms { Fact, Facts, Formula, Limit, TooLarge, to_cnf, to_dnf }
+
+type Filter = Formula<Text>
+
+data WrongAnswer { name: Text, expected: Text, found: Text }
+
+const recommended = Limit { work: 50_000_000 }
+const a_few_seconds = Limit { work: 1_500_000_000 }
+
+fn has(name: Str, n: Int) -> Filter { :condition("{name}{n}") }
+
+fn lacks(name: Str, n: Int) -> Filter { :negation(has(name, n)) }
+
+// p0 implies p1, which implies p2, and so on.
+fn thresholds(count: Size) -> Facts<Text> {
+  Facts.new(List.filled_by(count - 1, n => Fact<Text>.implies("p{n}", "p{n + 1}")))
+}
+
+fn band(low: Int, high: Int) -> Filter { :all_of([lacks("p", low), has("p", high)]) }
+
+fn any_band(count: Size) -> Filter { :any_of(List.filled_by(count, n => band(2 * n, 2 * n + 1))) }
+
+type Shape = few_bands | bands | overlapping_bands
+
+fn Shape.timed(self, expected: Str, answer: fn() -> Text fails TooLarge) {
+  start = Clock.monotonic()
+  found = answer() catch e { "{e}" }
+  Log.line("{self}: {found.first_bytes(80)} in {(Clock.monotonic() - start).ms()} ms")
+  if found != expected {
+    fail WrongAnswer {
+      name: @name,
+      expected: expected.first_bytes(80),
+      found: found.first_bytes(80),
+    }
+  }
+}
+
+fn Shape.check_bands(self, count: Size, limit: Limit) {
+  (filter, facts) = (any_band(count), thresholds(2 * count))
+  gaps = List.filled_by(count - 1, n => "(not p{2 * n + 1} and p{2 * n + 2})").join(" or ")
+  @timed(
+    "p0 or {gaps} or not p{2 * count - 1}",
+    () => "{to_dnf(Filter.negation(filter), limit, facts)}",
+  )
+  @timed("{count + 1} clauses, {2 * count} literals", () => {
+    cnf = to_cnf(filter, limit, facts)
+    "{cnf.clauses.size} clauses, {cnf.literal_count()} literals"
+  })
+}
+
+fn Shape.run(self) {
+  match self {
+    :few_bands => {
+      @check_bands(3, recommended)
+      @check_bands(200, recommended)
+    }
+    :bands => @check_bands(1000, a_few_seconds)
+    :overlapping_bands => {
+      filter: Filter = :all_of(List.filled_by(2, shift => {
+        Filter.any_of(List.filled_by(1000, n => band(4 * n + shift, 4 * n + 2 + shift)))
+      }))
+
+      overlaps = List.filled_by(1000, n => "(p{4 * n + 2} and not p{4 * n + 1})").join(" or ")
+      @timed(overlaps, () => "{to_dnf(filter, a_few_seconds, thresholds(4000))}")
+    }
+  }
+}
+
+fn main() {
+  for shape in Shape.all {
+    if Env.args().all(wanted => "{wanted}" == shape.name) { shape.run() }
+  }
+}
