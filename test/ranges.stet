@@ -25,7 +25,28 @@ fn band(low: Int, high: Int) -> Filter { :all_of([lacks("p", low), has("p", high
 
 fn any_band(count: Size) -> Filter { :any_of(List.filled_by(count, n => band(2 * n, 2 * n + 1))) }
 
-type Shape = few_bands | bands | overlapping_bands
+// before(d) implies before(d+1), from(d+1) implies from(d), and no day is both before and from d.
+fn calendar(days: Size) -> Facts<Text> {
+  Facts.new(
+    List.filled_by(days, d => Fact<Text>.implies("before{d}", "before{d + 1}"))
+      + List.filled_by(days, d => Fact<Text>.implies("from{d + 1}", "from{d}"))
+      + List.filled_by(days + 1, d => Fact<Text>.at_most_one(["before{d}", "from{d}"]))
+  )
+}
+
+// Each is a room in some week, which is written in either of two ways.
+fn any_booking(count: Size, days: Size) -> Filter {
+  :any_of(List.filled_by(count, n => {
+    day = (n / 2) % (days - 6)
+    if n % 2 == 0 {
+      Filter.all_of([has("room", n), has("from", day), has("before", day + 7)])
+    } else {
+      Filter.all_of([has("room", n), lacks("before", day), lacks("from", day + 7)])
+    }
+  }))
+}
+
+type Shape = few_bands | bands | overlapping_bands | bookings
 
 fn Shape.timed(self, expected: Str, answer: fn() -> Text fails TooLarge) {
   start = Clock.monotonic()
@@ -67,6 +88,14 @@ fn Shape.run(self) {
 
       overlaps = List.filled_by(1000, n => "(p{4 * n + 2} and not p{4 * n + 1})").join(" or ")
       @timed(overlaps, () => "{to_dnf(filter, a_few_seconds, thresholds(4000))}")
+    }
+    :bookings => {
+      (filter, facts) = (any_booking(10_000, days: 1826), calendar(1826))
+      usual = to_dnf(filter)
+      @timed("the usual 10000 terms, with 30000 literals", () => {
+        dnf = to_dnf(filter, a_few_seconds, facts)
+        "{if dnf == usual { "the usual" } else { "other" }} {dnf.terms.size} terms, with {dnf.literal_count()} literals"
+      })
     }
   }
 }
