@@ -2,10 +2,11 @@
 # Checks how much more work a rewrite takes when its formula doubles. The work is counted and not
 # timed, so a slow or busy machine gives the same answer.
 status=0
+file=tests/growth.tests
 
 # The call has just two cases, a length and its double, and both have to return true.
 at_most() {
-  stet eval tests/growth.tests --cost "$2" | awk -v most="$1" -v call="$2" '
+  stet eval $file --cost "$2" | awk -v most="$1" -v call="$2" '
     { printed = printed $0 "\n" }
     / => true / { is_right = /all 2 cases/ }
     /^ *cost for [0-9]+: / { work[++count] = $4 }
@@ -44,5 +45,15 @@ done
 # A small filter doesn't read the facts that it can't lead to, and a long list isn't taken in pairs.
 at_most 1.1 'filters_beside_catalog(each(500, 1000))'
 at_most 2.5 'expands_every_brand(each(2000, 4000))'
+
+# Ranges along chains of facts take at most the square of their number, however they're written.
+file=tests/ranges.tests
+for seed in 1 2 3; do
+  at_most 5 "finds_gaps($seed, each(100, 200))"
+  at_most 5 "finds_overlaps($seed, each(100, 200))"
+  for scale in one_chain two_chains with_days; do
+    at_most 5 "keeps_bookings(:$scale, $seed, each(100, 200))"
+  done
+done
 
 exit $status
