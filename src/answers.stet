@@ -10,6 +10,7 @@ part proofs/answers
 import ./budget { Budget }
 import ./clause { Code, Values, code_holds, gallop, opposite, opposite_of }
 import ./limit { TooLarge, is_for_work }
+import ./splits { Split, are_split, set_apart, with_fewer_answers }
 
 pub data Answer { question: Size, choice: Size }
 
@@ -119,63 +120,73 @@ pub fn Index.clashing(self, given: [Answer], edit budget: Budget) -> List<Code> 
   found
 }
 
-// Drops the questions that cause no clash of their own. There may be thousands, since a condition
-// at the start of a chain answers for every list along it.
-pub fn without_idle_questions(take answers: Answers, edit budget: Budget) -> Answers
-    fails TooLarge {
+// Asks new questions, which give the same clashes with fewer answers. There may be thousands of the
+// old ones, since a condition at the start of a chain answers for everything along it.
+pub fn condensed(answers: Answers, edit budget: Budget) -> Answers fails TooLarge {
   claim budget.bound == (old budget).bound
   claim if fails TooLarge(failure) { is_for_work(failure, budget.bound) }
-  claim if succeeds {
-    every values: Values {
-      if are_consistent(old answers, values) { are_consistent(result, values) }
-    }
-  }
-
-  claim if succeeds { have_same_clashes(old answers, result) }
-  claim if succeeds and are_paired(old answers) { are_paired(result) }
+  claim if succeeds { have_same_clashes(answers, result) }
 
   codes = List.filled_by(answers.size, code => Code(code))
-  index = Index.new(codes, answers, edit budget)
-  useful = index.useful_questions()
-  for edit given in answers { given.retain(answer => useful.has(answer.question)) }
-
-  proof useful_questions_suffice(index, useful, old answers, answers)
-  answers
+  splits = Index.new(codes, answers, edit budget).useful_splits()
+  answers_to(with_fewer_answers(splits, edit budget), answers.size)
 }
 
 // A question is of no use if it only sets a literal against its own opposite, or if it splits the
 // literals just as another did.
-fn Index.useful_questions(self) -> Set<Size> {
-  claim keep_clashes(result, @entries, @entries)
+fn Index.useful_splits(self) -> List<Split> {
+  claim every a: Code {
+    every b: Code {
+      a == opposite_of(b) or set_apart(result, a, b) == clash_in(@entries, a, b)
+    }
+  }
 
   proof each_clash_is_asked(@entries)
   spec runs = @entries.chunks_by(entry => entry.answer.question)
-  var useful = Set<Size>(), splits = Set<List<List<Code>>>()
+  var splits = Set<Split>()
   for at, asked in @entries.chunks_by(entry => entry.answer.question) {
-    invariant every done in runs[..at] { keep_clashes(useful, done, @entries) }
-    invariant every split in splits {
-      every a: Code {
-        every b: Code {
-          if are_split(split, a, b) { clash_over(@entries, useful, a, b) }
-        }
+    invariant every a: Code {
+      every b: Code {
+        a == opposite_of(b)
+          or set_apart(splits.keys(), a, b) == any done in runs[..at] { clash_in(done, a, b) }
       }
     }
 
     prove is_one_question(asked, @entries)
     if asked is [one, other] and one.code == opposite(other.code) { continue }
-    split = split_by(asked) else continue
-    if splits.put(split) {
-      spec before = useful
-      useful.add(asked[0].answer.question)
-      proof asking_keeps_clashes(@entries, asked, before, useful)
+    if split_by(asked) is some(split) { splits.put(split) }
+  }
+
+  splits.into_list()
+}
+
+// Each split is a question, and its sides are the choices.
+fn answers_to(splits: [Split], code_count: Size) -> Answers {
+  claim result.size == code_count
+  claim every a in 0..code_count {
+    every b in 0..code_count { clash(result[a], result[b]) == set_apart(splits, a, b) }
+  }
+
+  var answers = List.filled(code_count, List<Answer>())
+  for question, sides in splits {
+    invariant are_given_up_to(answers, splits, question, 0, 0)
+
+    for choice, side in sides {
+      invariant are_given_up_to(answers, splits, question, choice, 0)
+
+      for at, code in side {
+        invariant are_given_up_to(answers, splits, question, choice, at)
+
+        answers[code].push(Answer { question, choice })
+      }
     }
   }
 
-  useful
+  answers
 }
 
-// The literals that make each choice for one question, or none if they all make the same.
-fn split_by(asked: [Entry]) -> List<List<Code>>? {
+// How one question splits the literals, or none if they all make the same choice.
+fn split_by(asked: [Entry]) -> Split? {
   claim if are_sorted(asked)
       and every entry in asked { entry.answer.question == asked[0].answer.question } {
     every a: Code {

@@ -5,9 +5,7 @@
 
 part proofs/relations
 
-import ./answers {
-  Answer, Answers, Index, are_consistent, are_paired, clash, differ, without_idle_questions,
-}
+import ./answers { Answer, Answers, Index, are_consistent, are_paired, clash, differ, condensed }
 import ./budget { Budget, clause_cost }
 import ./bulk { bulk_of }
 import ./clause {
@@ -38,7 +36,7 @@ pub fn Relations.new(take answers: Answers, edit budget: Budget) -> Relations fa
   }
 
   stand_ins = stand_ins_of(answers, edit budget)
-  useful = without_idle_questions(answers, edit budget)
+  useful = condensed(answers, edit budget)
   if useful.all(given => given.is_empty()) { return unrelated }
   Relations { answers: useful, stand_ins }
 }

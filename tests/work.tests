@@ -196,6 +196,18 @@ test "the order of facts and their repeats change neither the form nor the work"
   }
 }
 
+test "nor does it along long chains, whose count is the same on every machine" {
+  // Two chains of 20 run opposite ways, and at each level at most one of them holds.
+  var rng = random.new(u64(each(0..3)))
+  var stated = List
+    .filled_by(20, n => n + 1)
+    .flat_map(n => [Fact.implies(n, n + 1), Fact.implies(-n - 1, -n), Fact.at_most_one([n, -n])])
+  rng.shuffle(edit stated)
+  rule: Rule =
+    :any_of(List.filled_by(20, n => Rule.all_of([:condition(-n - 1), :condition(n + 2)])))
+  expect work_of(Rule.negation(rule), Facts.new(stated)) == 54_289
+}
+
 test "following a chain of facts is counted" {
   facts = Facts.new(List.filled_by(5000, n => Fact<Int>.implies(n, n + 1)))
   limit = Limit { work: 5000 }

@@ -12,28 +12,7 @@ spec fn is_no_later(a: Answer, b: Answer) -> Bool {
   a.question < b.question or (a.question == b.question and a.choice <= b.choice)
 }
 
-// Whether the two literals clash over one of these questions.
-spec fn clash_over(entries: [Entry], questions: Set<Size>, a: Int, b: Int) -> Bool {
-  opaque
-  any one in entries {
-    any other in entries {
-      one.code == a
-        and other.code == b
-        and differ(one.answer, other.answer)
-        and questions.has(one.answer.question)
-    }
-  }
-}
-
-// Whether they're on different sides.
-spec fn are_split(sides: [List<Code>], a: Code, b: Code) -> Bool {
-  opaque
-  any i in 0..sides.size {
-    any j in 0..sides.size { i != j and sides[i].has(a) and sides[j].has(b) }
-  }
-}
-
-// Whether they clash at all.
+// Whether the two literals clash.
 spec fn clash_in(entries: [Entry], a: Int, b: Int) -> Bool {
   opaque
   any one in entries {
@@ -105,56 +84,29 @@ proof fn sorting_keeps_split(sides: [List<Code>], sorted: [List<Code>]) {
   }
 }
 
-proof fn asking_keeps_clashes(
-  entries: [Entry],
-  asked: [Entry],
-  before: Set<Size>,
-  after: Set<Size>,
-) {
-  require is_one_question(asked, entries) and after.has(asked[0].answer.question)
-  require every question in before { after.has(question) }
-  claim every a: Code {
-    every b: Code {
-      if clash_over(entries, before, a, b) or clash_in(asked, a, b) {
-        clash_over(entries, after, a, b)
+// Whether the literals give just the answers that the splits have before this place in them.
+spec fn are_given_up_to(
+  answers: Answers,
+  splits: [Split],
+  question: Int,
+  choice: Int,
+  at: Int,
+) -> Bool {
+  (every code, given in answers {
+    every answer in given {
+      answer.question < splits.size
+        and answer.choice < splits[answer.question].size
+        and any own in splits[answer.question][answer.choice] { own == code }
+    }
+  })
+    and every q, sides in splits {
+      every c, side in sides {
+        every i, code in side {
+          if q < question or (q == question and (c < choice or (c == choice and i < at))) {
+            code < answers.size
+              and any answer in answers[code] { answer.question == q and answer.choice == c }
+          }
+        }
       }
     }
-  }
-}
-
-spec fn keep_clashes(questions: Set<Size>, asked: [Entry], entries: [Entry]) -> Bool {
-  every a: Code {
-    every b: Code {
-      if clash_in(asked, a, b) and a != opposite_of(b) { clash_over(entries, questions, a, b) }
-    }
-  }
-}
-
-proof fn useful_questions_suffice(
-  index: Index,
-  useful: Set<Size>,
-  before: Answers,
-  after: Answers,
-) {
-  require index.is_from(before), every code in 0..before.size { index.covers(code, before) }
-  require keep_clashes(useful, index.entries, index.entries), after.size == before.size
-  require every code, given in before {
-    every answer in given {
-      if useful.has(answer.question) { after[code].has(answer) }
-    }
-  }
-
-  require every code, given in after {
-    every answer in given { before[code].has(answer) }
-  }
-
-  claim have_same_clashes(before, after)
-
-  prove every a in 0..before.size {
-    every b in 0..before.size {
-      if a != opposite_of(b) and clash(before[a], before[b]) { clash(after[a], after[b]) }
-    }
-  } by {
-    prove clash_over(index.entries, useful, a, b)
-  }
 }
