@@ -1,7 +1,7 @@
 // Takes the and, or the or, of lists of clauses. Each list stands for the and of its clauses, and
-// is sorted, with none absorbed. Each sweep also reduces the list by the `relations`. Every step
-// fails if what's left would need more than its `room`, or if it needs more work than is left in
-// its budget.
+// is sorted, with none absorbed or implied by another, since each sweep reduces it by the
+// `relations`. Every step fails if what's left would need more than its `room`, or if it needs more
+// work than is left in its budget.
 //
 // Merges and sweeps are charged. Copying a list needn't be, since it was paid for when it was
 // swept, and is only used by the operator that's next above it.
@@ -21,20 +21,21 @@ import ./relations { Relations }
 const first_sweep = 1 << 16
 
 // Collects clauses. It drops the absorbed ones each time that it has doubled, so it never holds
-// much more than twice its room.
+// much more than twice its room. Many of them may come unchanged from the list `before`.
 pub type Conjunction {
   pub readonly room: Limit,
+  before: [Clause],
   clauses: List<Clause> = [],
   literals: Int = 0,
   next_sweep: Int = first_sweep,
 }
 
-pub fn Conjunction.new(room: Limit) -> Conjunction {
+pub fn Conjunction.new(room: Limit, before: [Clause] = []) -> Conjunction {
   claim every values: Values { result.holds(values) }
   claim result.is_rising()
   claim result.room == room and result.bulk() == Bulk { clauses: 0, literals: 0 }
 
-  Conjunction { room }
+  Conjunction { room, before }
 }
 
 pub fn Conjunction.add_all(
@@ -116,7 +117,7 @@ fn Conjunction.sweep(edit self, relations: Relations, edit budget: Budget) fails
     }
   }
 
-  @clauses = relations.reduced(replace(edit @clauses, []), edit budget)
+  @clauses = relations.reduced(replace(edit @clauses, []), edit budget, @before)
   @literals = @clauses.sum(clause => clause.size)
   @room.check_step(clauses: @clauses.size, literals: @literals)
   @next_sweep = max(2 * @literals, first_sweep)
@@ -231,7 +232,7 @@ pub fn product(
     }
   }
 
-  var all = Conjunction.new(room)
+  var all = Conjunction.new(room, before: if left.size >= right.size { left } else { right })
   rows = pass_shared(left, right, edit all, relations, edit budget)
 
   // All of `left` follows from `right`, which would only add clauses that are absorbed.

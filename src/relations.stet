@@ -95,9 +95,14 @@ fn implies(premise: Code, conclusion: Code, answers: Answers) -> Bool {
   answers[premise].any(one => answers[opposite(conclusion)].any(other => differ(one, other)))
 }
 
-// Sorts the clauses, and drops each clause and literal that isn't needed.
-pub fn Relations.reduced(self, take clauses: List<Clause>, edit budget: Budget) -> List<Clause>
-    fails TooLarge {
+// Sorts the clauses, and drops each clause and literal that isn't needed. It's quicker if many of
+// them are also in a list that was reduced `before`, since none of those implies another.
+pub fn Relations.reduced(
+  self,
+  take clauses: List<Clause>,
+  edit budget: Budget,
+  before: [Clause] = [],
+) -> List<Clause> fails TooLarge {
   claim budget.bound == (old budget).bound
   claim if fails TooLarge(failure) { is_for_work(failure, budget.bound) }
   claim if succeeds {
@@ -124,7 +129,7 @@ pub fn Relations.reduced(self, take clauses: List<Clause>, edit budget: Budget) 
     if @shortened(clause, edit budget) is some(kept) { short.push(kept) }
   }
 
-  @without_implied(without_absorbed(short, edit budget), edit budget)
+  @without_implied(without_absorbed(short, edit budget), before, edit budget)
 }
 
 // Drops each literal that implies another in the clause. Returns none if the clause always holds.
@@ -169,8 +174,12 @@ fn Relations.shortened(self, take clause: Clause, edit budget: Budget) -> Clause
 }
 
 // Drops each of the sorted clauses that another implies.
-fn Relations.without_implied(self, clauses: [Clause], edit budget: Budget) -> List<Clause>
-    fails TooLarge {
+fn Relations.without_implied(
+  self,
+  clauses: [Clause],
+  before: [Clause],
+  edit budget: Budget,
+) -> List<Clause> fails TooLarge {
   claim budget.bound == (old budget).bound
   claim if fails TooLarge(failure) { is_for_work(failure, budget.bound) }
   claim if succeeds and are_rising(clauses) and none_absorbed(clauses) {
@@ -184,14 +193,8 @@ fn Relations.without_implied(self, clauses: [Clause], edit budget: Budget) -> Li
     }
   }
 
-  // Only the literals that are in use matter. A list's members are mostly used just one way round,
-  // and then none of them implies another.
-  var in_use = Set<Code>()
-  for clause in clauses {
-    in_use.extend(clause.filter(code => not @answers[code].is_empty()))
-  }
-
-  index = Index.new(in_use.keys(), @answers, edit budget)
+  index = @index_of(clauses, edit budget)
+  is_safe = @find_safe(clauses, before, edit budget)
   var kept = List<Clause>()
   for at, clause in clauses {
     invariant bulk_of(kept).at_most(bulk_of(clauses[..at]))
@@ -200,6 +203,11 @@ fn Relations.without_implied(self, clauses: [Clause], edit budget: Budget) -> Li
       if @allow(values) {
         (all_hold(kept, values) and all_hold(clauses[at..], values)) == all_hold(clauses, values)
       }
+    }
+
+    if is_safe[at] {
+      kept.push(clause)
+      continue
     }
 
     // A clause implies this one if it only has literals that do.
@@ -211,6 +219,41 @@ fn Relations.without_implied(self, clauses: [Clause], edit budget: Budget) -> Li
   }
 
   kept
+}
+
+// Finds the clauses that were there before, and that no new one implies. Searching all of the
+// others for each would take the square of their number, though a step often only changes a few.
+fn Relations.find_safe(self, clauses: [Clause], before: [Clause], edit budget: Budget) -> List<Bool>
+    fails TooLarge {
+  claim budget.bound == (old budget).bound
+  claim if fails TooLarge(failure) { is_for_work(failure, budget.bound) }
+
+  new = clauses.filter(clause => not is_among(clause, before))
+
+  // If most are new, the search is little shorter, and it would be done twice for some.
+  if 2 * new.size > clauses.size { return List.filled(clauses.size, false) }
+
+  index = @index_of(new, edit budget)
+  clauses.map(
+    clause => is_among(clause, before)
+      and @widened(clause, index, edit budget) is some(wide)
+      and not has_subset(new, wide, wide.size, edit budget)
+  )
+}
+
+fn is_among(clause: Clause, sorted: [Clause]) -> Bool {
+  sorted.get(sorted.partition_point(other => other < clause)) == clause
+}
+
+// Only the literals that are in use matter. A list's members are mostly used just one way round,
+// and then none of them implies another.
+fn Relations.index_of(self, clauses: [Clause], edit budget: Budget) -> Index fails TooLarge {
+  var in_use = Set<Code>()
+  for clause in clauses {
+    in_use.extend(clause.filter(code => not @answers[code].is_empty()))
+  }
+
+  Index.new(in_use.keys(), @answers, edit budget)
 }
 
 // Adds each literal in the index that implies the clause, which leaves its meaning as it was.

@@ -22,7 +22,14 @@ test "a reduced list has one shortest clause for each of the strongest" {
   clauses = List
     .filled_by(6, _ => List.filled_by(1 + rng.below(4), _ => Code(rng.below(10))))
     .filter_map(codes => clause_of(codes))
-  reduced = relations_of(Letter.all, stated).reduced(clauses, edit budget)
+  relations = relations_of(Letter.all, stated)
+  reduced = relations.reduced(clauses, edit budget)
+
+  // It's the same if some of them were reduced before.
+  for count in 0..=clauses.size {
+    before = relations.reduced(clauses[..count], edit budget)
+    expect relations.reduced(before + clauses[count..], edit budget, before) == reduced
+  }
 
   meanings = Set.of(clauses.map(clause => rows_of(clause, possible))).keys()
   strongest = meanings.filter(rows => {

@@ -226,7 +226,7 @@ test "so is the search for clauses that others imply" {
 test "the count with facts is the same on every machine" {
   // If these change, measure test/catalog.stet again.
   facts = Facts<Int>.new([:at_most_one([0, 2, 4]), :implies(1, 20), :implies(20, 3)])
-  expect [any_pair(5), parity(6)].map(rule => work_of(rule, facts)) == [5164, 11_126]
+  expect [any_pair(5), parity(6)].map(rule => work_of(rule, facts)) == [5164, 11_223]
   expect work_of_facts(any_pair(5), facts) == 574
 }
 
