@@ -121,7 +121,10 @@ fn grouped(take rivalries: List<Rivalry>) -> List<List<Rivalry>> {
       }
     }
 
-    shared = rivalry.side.max_by(code => groups.get(code)?.size else 0) else continue
+    // Sides that slide along a chain keep their middle literal for longer than one at an end.
+    side = rivalry.side
+    known = side.filter(code => groups.has(code))
+    shared = known.max_by(code => groups[code].size) else side[side.size / 2]
     groups.get_or_insert(shared, []).push(rivalry)
   }
 

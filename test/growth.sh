@@ -48,6 +48,7 @@ at_most 2.5 'expands_every_brand(each(2000, 4000))'
 
 # Ranges along chains of facts take at most the square of their number, however they're written.
 file=tests/ranges.tests
+at_most 5 'finds_gaps_across(each(150, 300))'
 for seed in 1 2 3; do
   at_most 5 "finds_gaps($seed, each(100, 200))"
   at_most 5 "finds_overlaps($seed, each(100, 200))"

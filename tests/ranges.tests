@@ -52,6 +52,21 @@ fn finds_gaps(seed: u64, count: Size) -> Bool {
   to_cnf(filter, facts: facts).clauses.size == count + 1
 }
 
+// Two chains cross at every link, as when the sale price is under each threshold that the list
+// price is. Each band starts on one and ends on the other.
+fn finds_gaps_across(count: Size) -> Bool {
+  facts = Facts.new(List
+    .filled_by(2 * count, n => n + 1)
+    .flat_map(n => [Fact.implies(n, n + 1), Fact.implies(-n, -n - 1), Fact.implies(n, -n)]))
+  filter = Formula<Int>.any_of(List.filled_by(count, n => {
+    Formula<Int>.all_of([:negation(:condition(-2 * n - 1)), :condition(2 * n + 2)])
+  }))
+
+  to_cnf(filter, facts: facts).clauses.size == count + 1
+}
+
+expect finds_gaps_across(20)
+
 // Each band of one list overlaps just one of the other.
 fn finds_overlaps(seed: u64, count: Size) -> Bool {
   var rng = random.new(seed)
