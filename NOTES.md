@@ -16,7 +16,7 @@ An assignment is *possible* if it keeps every fact that I passed. With no facts,
 8. A bound on work never changes a form from `to_cnf` or `to_dnf`. I get the whole of the same form, or a failure, and raising the bound never loses me that form.
 9. Work is counted, so every machine gives the same answer. Under a bound, time and memory stay roughly in proportion to the bound plus the lengths of my formula and my facts. A form, even an NNF, also costs one copy of a condition for each literal, and the `_with_helpers` calls don't double that. Reasoning from facts counts as work.
 10. A `_with_helpers` call never fails for work, and `predict` and `to_nnf` ignore the bound.
-11. A bound on work may change a form with helpers. If the limit has a bound, that form gets the whole of it afresh, or 500 units for each condition if that's more, and past that every subformula is named. That form is larger, so it may be refused where the usual one would have fitted.
+11. A bound on work may change a form with helpers. If the limit has a bound, that form gets the whole of it afresh, or 500 units for each condition if that's more, and past that every subformula is named. That form is usually larger, so it may be refused where the usual one would have fitted.
 12. A plain form that's made with facts is the usual one, reduced until none of these is left: a term that never holds or a clause that always does, a literal that its term or clause means the same without, a term that implies another or a clause that another implies, and a condition that means the same as one that appears earlier. It only mentions my formula's conditions.
 13. With no bound on work, facts never get a formula refused that's accepted without them.
 14. The order of my facts doesn't matter, and nor do repeats, of a fact or within a list.

@@ -46,7 +46,7 @@ fn any_booking(count: Size, days: Size) -> Filter {
   }))
 }
 
-type Shape = few_bands | bands | overlapping_bands | bookings
+type Shape = few_bands | bands | overlapping_bands | bookings | most_that_fit
 
 fn Shape.timed(self, expected: Str, answer: fn() -> Text fails TooLarge) {
   start = Clock.monotonic()
@@ -74,6 +74,24 @@ fn Shape.check_bands(self, count: Size, limit: Limit) {
   })
 }
 
+fn Shape.check_overlaps(self, count: Size, limit: Limit) {
+  filter: Filter = :all_of(List.filled_by(2, shift => {
+    Filter.any_of(List.filled_by(count, n => band(4 * n + shift, 4 * n + 2 + shift)))
+  }))
+
+  overlaps = List.filled_by(count, n => "(p{4 * n + 2} and not p{4 * n + 1})").join(" or ")
+  @timed(overlaps, () => "{to_dnf(filter, limit, thresholds(4 * count))}")
+}
+
+fn Shape.check_bookings(self, count: Size, days: Size, limit: Limit) {
+  (filter, facts) = (any_booking(count, days), calendar(days))
+  usual = to_dnf(filter)
+  @timed("{count} terms, {3 * count} literals, as without facts: true", () => {
+    dnf = to_dnf(filter, limit, facts)
+    "{dnf.terms.size} terms, {dnf.literal_count()} literals, as without facts: {dnf == usual}"
+  })
+}
+
 fn Shape.run(self) {
   match self {
     :few_bands => {
@@ -81,21 +99,14 @@ fn Shape.run(self) {
       @check_bands(200, recommended)
     }
     :bands => @check_bands(1000, a_few_seconds)
-    :overlapping_bands => {
-      filter: Filter = :all_of(List.filled_by(2, shift => {
-        Filter.any_of(List.filled_by(1000, n => band(4 * n + shift, 4 * n + 2 + shift)))
-      }))
-
-      overlaps = List.filled_by(1000, n => "(p{4 * n + 2} and not p{4 * n + 1})").join(" or ")
-      @timed(overlaps, () => "{to_dnf(filter, a_few_seconds, thresholds(4000))}")
-    }
-    :bookings => {
-      (filter, facts) = (any_booking(10_000, days: 1826), calendar(1826))
-      usual = to_dnf(filter)
-      @timed("the usual 10000 terms, with 30000 literals", () => {
-        dnf = to_dnf(filter, a_few_seconds, facts)
-        "{if dnf == usual { "the usual" } else { "other" }} {dnf.terms.size} terms, with {dnf.literal_count()} literals"
-      })
+    :overlapping_bands => @check_overlaps(1000, a_few_seconds)
+    :bookings => @check_bookings(10_000, days: 1826, a_few_seconds)
+    :most_that_fit => {
+      @check_bands(320, recommended)
+      @check_overlaps(260, recommended)
+      @check_bookings(6000, days: 365, recommended)
+      any_price: Filter = :any_of(List.filled_by(1300, n => has("p", n)))
+      @timed("p1299", () => "{to_dnf(any_price, recommended, thresholds(1300))}")
     }
   }
 }
