@@ -172,8 +172,6 @@ fn answers_to(splits: [Split], code_count: Size) -> Answers {
     invariant are_given_up_to(answers, splits, question, 0, 0)
 
     for choice, side in sides {
-      invariant are_given_up_to(answers, splits, question, choice, 0)
-
       for at, code in side {
         invariant are_given_up_to(answers, splits, question, choice, at)
 

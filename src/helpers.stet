@@ -177,6 +177,7 @@ fn named_cnf<T: Owned + Copy + Key>(
         == (root.holds(extended) and obeys(extended, circuits[..number]))
     }
 
+    // The root comes first, and then the tie of each helper to its definition.
     invariant parts.size == number + 1 and identical(parts[0], root)
     invariant every i in 0..number { is_tie(parts[i + 1], circuits[i]) }
     invariant if is_closed {
@@ -196,7 +197,6 @@ fn named_cnf<T: Owned + Copy + Key>(
 
   // The root may be a constant, and an expansion is only known to fit if none is inside an and.
   whole: Circuit<Variable<T>> = if parts.size == 1 { parts.remove(0) } else { :all_of(parts) }
-  prove if is_small { is_folded(whole) and full_bulk(whole, false).at_most(most) }
   form = cnf_of(whole, limit, leading) catch e {
     fail refusal(e, whole, beside: no_clauses, limit, leading)
   }
@@ -402,14 +402,7 @@ fn as_variables<T: Owned + Copy + Key>(
   claim identical(result, (old lists).map(list => list.map(literal => as_variable(literal))))
 
   var converted = List<List<Literal<Variable<T>>>>()
-  for at, list in take lists {
-    invariant identical(
-      converted,
-      (old lists)[..at].map(done => done.map(literal => as_variable(literal))),
-    )
-
-    converted.push(list.map(literal => as_variable(literal)))
-  }
+  for list in take lists { converted.push(list.map(literal => as_variable(literal))) }
 
   converted
 }

@@ -402,13 +402,6 @@ fn Relations.clauses_starting_with(
     }
   }
 
-  prove every values: Values {
-    if @are_all_in(index)
-        and (code_holds(first, values) or every second in seconds { code_holds(second, values) }) {
-      @is_settled(opposite_of(first), values)
-    }
-  }
-
   budget.spend((clause_cost + 2) * seconds.size)
   paired(first, seconds)
 }
