@@ -3,6 +3,7 @@ import ./samples {
   Letter, a, any_pair, b, c, conditions, d, extent_of, is_tidy, parity, random_formulas,
   truth_table,
 }
+import ./shop { Filter, has_all, numbered }
 
 fn check_flat_forms(formula: Formula<Letter>) {
   (cnf, dnf) = (to_cnf(formula), to_dnf(formula))
@@ -114,4 +115,18 @@ test "a part that's too large is reported, even if the rest would have absorbed 
   formula: Formula<Int> = :all_of([any_pair(14), :condition(0), :condition(1)])
   expect to_cnf(formula) fails :too_many_clauses_in_step(10_000)
   expect "{to_cnf(formula, Limit { clauses: 1 << 14 })}" == "0 and 1"
+}
+
+test "whether a step is too large can depend on the order of the parts" {
+  grid = List.filled_by(14 * 14, n => (n / 14, n % 14))
+  by_row = to_cnf(any_cell(grid))
+  expect by_row.clauses.map(clause => clause.map(literal => literal.condition))
+    == [numbered("a", 0, 13), numbered("b", 0, 13)]
+
+  diagonal_first = grid.sorted_by(((i, j)) => i != j)
+  expect to_cnf(any_cell(diagonal_first)) fails :too_many_clauses_in_step(10_000)
+}
+
+fn any_cell(cells: [(Int, Int)]) -> Filter {
+  :any_of(cells.map(((i, j)) => has_all(["a{i}", "b{j}"])))
 }

@@ -25,3 +25,7 @@ test "an empty list prints as its value, and a list of one as that part" {
   formula: Formula<Letter> = :any_of([:all_of([]), :any_of([]), :all_of([:xor(a, b)])])
   expect "{formula}" == "true or false or (a xor b)"
 }
+
+test "a condition prints without quotes" {
+  expect "{Formula<Text>.negation(:condition("black and white"))}" == "not black and white"
+}

@@ -7,6 +7,7 @@ import ./samples {
   Letter, a, any_pair, assignment_count, b, c, conditions, d, e, extent_of, is_set, is_tidy, parity,
   random_formulas, truth_table,
 }
+import ./shop { Filter, has_any }
 
 const no_expansion = Limit { clauses: 0, literals: 0 }
 
@@ -280,4 +281,13 @@ test "a part is expanded if that doubles its literals, and not if it takes one m
 test "a chain of exclusive-ors that's beyond predicting takes four clauses a link" {
   expect predict(parity(200)).cnf is none
   expect to_cnf_with_helpers(parity(200)).form.clauses.size == 198 * 4 + 2
+}
+
+test "an or of ands is blamed for what it passes alone, before its definitions are counted" {
+  rule: Filter = :all_of([has_any(["a", "b"]), has_any(["c", "d"]), has_any(["e", "f"])])
+  named = to_dnf_with_helpers(rule, Limit { clauses: 7, literals: 9 })
+  expect "{named.form}" == "#0 and #1 and #2"
+  expect named.definitions.map(dnf => "{dnf}") == ["a or b", "c or d", "e or f"]
+  expect to_dnf_with_helpers(rule, Limit { clauses: 6, literals: 3 }) fails :too_many_clauses(6)
+  expect to_dnf_with_helpers(rule, Limit { clauses: 6, literals: 2 }) fails :too_many_literals(2)
 }

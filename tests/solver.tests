@@ -1,5 +1,8 @@
 // The facts as clauses for a solver. test/catalog.stet has the runs that are timed.
-import normalforms { Extent, Fact, Facts, Limit, facts_to_cnf, to_cnf, to_dnf }
+import normalforms {
+  Cnf, Extent, Fact, Facts, Limit, Literal, Variable, facts_to_cnf, to_cnf, to_cnf_with_helpers,
+  to_dnf,
+}
 import ./samples { extent_of }
 import ./shop { Filter, has, has_all, has_any, lacks, numbered, shop_facts }
 
@@ -71,4 +74,48 @@ test "a list has a clause for each pair that's mentioned, and is refused before 
   for count in [142, 10_000] {
     expect told(has_any(numbered("brand", 1, count)), limit) fails :too_many_clauses(10_000)
   }
+}
+
+// Tries every assignment of the variables, and lists those that are true in each solution.
+fn solutions(cnf: Cnf<Variable<Text>>, variables: List<Variable<Text>>) -> List<Text> {
+  var choices: List<List<Variable<Text>>> = [[]]
+  for variable in variables { choices += choices.map(chosen => chosen + [variable]) }
+  choices
+    .filter(chosen => cnf.evaluate(variable => chosen.has(variable)))
+    .map(chosen => chosen.map(variable => "{variable}").join(" "))
+}
+
+test "converted as README.md shows, they go beside a form with helpers" {
+  facts = Facts<Text>.new([:at_most_one(["red", "blue"])])
+  rule: Filter = :xor(has_all(["red", "sale"]), has("blue"))
+  named = to_cnf_with_helpers(rule, expand_within: Limit { work: 0 }, facts: facts)
+  expect named.form.clauses.size == 5
+  expect named.definitions.map(dnf => "{dnf}") == ["red and sale"]
+
+  variables: List<Variable<Text>> = [
+    :condition("red"),
+    :condition("sale"),
+    :condition("blue"),
+    :helper(0),
+  ]
+  expect solutions(named.form, variables).size == 4
+
+  known = facts_to_cnf(rule, facts)
+  expect "{known}" == "not red or not blue"
+  converted = known.clauses.map(clause => clause.map(literal => Literal {
+    condition: Variable<Text>.condition(literal.condition),
+    is_negated: literal.is_negated,
+  }))
+
+  expect solutions(Cnf { clauses: named.form.clauses + converted }, variables)
+    == ["blue", "sale blue", "red sale #0"]
+}
+
+test "a condition that prints as a helper does is still another variable" {
+  rule: Filter = :xor(has_all(["a", "b"]), has("#0"))
+  named = to_cnf_with_helpers(rule, expand_within: Limit { work: 0 })
+  expect named.form.clauses.size == 5 and named.definitions.size == 1
+
+  variables: List<Variable<Text>> = [:condition("a"), :condition("b"), :condition("#0"), :helper(0)]
+  expect solutions(named.form, variables) == ["#0", "a #0", "b #0", "a b #0"]
 }

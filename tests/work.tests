@@ -8,6 +8,7 @@ import ./samples {
   Letter, any_pair, conditions, if_else, in_turn, parity, random_facts, random_formulas,
   similar_halves,
 }
+import ./shop { Filter, chain, has, lacks, numbered }
 
 type Rule = Formula<Int>
 
@@ -206,6 +207,15 @@ test "nor does it along long chains, whose count is the same on every machine" {
   rule: Rule =
     :any_of(List.filled_by(20, n => Rule.all_of([:condition(-n - 1), :condition(n + 2)])))
   expect work_of(Rule.negation(rule), Facts.new(stated)) == 54_289
+}
+
+test "so is the count for bands along one chain" {
+  facts = Facts.new(chain(numbered("p", 0, 39)))
+  bands = List.filled_by(20, n => Filter.all_of([lacks("p{2 * n}"), has("p{2 * n + 1}")]))
+  rule: Filter = :negation(:any_of(bands))
+  form = to_dnf(rule, Limit { work: 162_916 }, facts)
+  expect form.terms.size == 21 and form.literal_count() == 40
+  expect to_dnf(rule, Limit { work: 162_915 }, facts) fails :too_much_work(162_915)
 }
 
 test "following a chain of facts is counted" {
