@@ -145,12 +145,18 @@ test "nor is finding that the form with helpers is too large" {
   expect to_dnf_with_helpers(rule, no_work) fails :too_many_clauses(10_000)
 }
 
-test "under a bound, a part that hardly grows is named too if it's slow to expand" {
-  // Each of the 280 levels goes through the long clause again.
-  var rule: Rule = :any_of(conditions(-12_000, 0))
-  for n in 0..140 {
+// A long clause inside ands and ors in turn. Each of those levels goes through it again.
+fn buried_clause(size: Size, levels: Size) -> Rule {
+  var rule: Rule = :any_of(conditions(-size, 0))
+  for n in 0..levels / 2 {
     rule = :any_of([:condition(2 * n), :all_of([:condition(2 * n + 1), rule])])
   }
+
+  rule
+}
+
+test "under a bound, a part that hardly grows is named too if it's slow to expand" {
+  rule = buried_clause(12_000, levels: 280)
 
   // The long clause's helper takes a clause for each of its literals.
   expect to_cnf_with_helpers(rule, Limit { work: 0 }) fails :too_many_clauses(10_000)
@@ -161,6 +167,19 @@ test "under a bound, a part that hardly grows is named too if it's slow to expan
   cnf = to_cnf_with_helpers(rule, limit, Limit { work: 0 })
   dnf = to_dnf_with_helpers(Rule.negation(rule), limit, Limit { work: 0 })
   expect cnf.definitions.size == helper_count and dnf.definitions.size == helper_count
+}
+
+test "that comes before going back to the plain form, unless it has a step that's too large" {
+  // With the facts, each or absorbs all that's inside it, so the plain form is quick to make.
+  slow = buried_clause(21_000, levels: 400)
+  facts = Facts.new(List.filled_by(200, n => Fact<Int>.implies(2 * n + 1, 2 * n)))
+  (limit, at_once) = (Limit { clauses: 23_000, work: 1_000_000 }, Limit { work: 0 })
+  expect to_cnf_with_helpers(slow, limit, at_once, facts).definitions.size == 400
+
+  // This list's helper takes 23,001 clauses, until they're absorbed because it has to hold.
+  rule: Rule = :all_of([slow, :any_of(conditions(1000, 24_000))])
+  expect to_cnf_with_helpers(rule, limit, at_once, facts).definitions.is_empty()
+  expect to_cnf_with_helpers(rule, limit, at_once).definitions.size == 402
 }
 
 test "with facts too, a bound never changes a form, and raising it never loses one" {
