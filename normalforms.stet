@@ -5,8 +5,9 @@ pub module
 
 import ./src/bulk { bulk_of, full_bulk }
 import ./src/circuit { Circuit }
-import ./src/expand { cnf_of, cnf_of_facts, dnf_of }
+import ./src/fact_clauses { can_occur, cnf_of_facts }
 import ./src/facts as stated
+import ./src/flat { cnf_of, dnf_of }
 import ./src/forms
 import ./src/formula as formulas
 import ./src/growth
@@ -14,6 +15,7 @@ import ./src/helpers { cnf_with_helpers, dnf_with_helpers, last_resort_cnf, last
 import ./src/limit as limits
 import ./src/naming
 import ./src/nnf { push_negations }
+import ./src/numbering { come_from }
 
 pub type Formula<T: Owned> = formulas.Formula<T>
 pub type Fact<T: Owned> = stated.Fact<T>
@@ -92,7 +94,7 @@ pub fn to_cnf<T: Owned + Copy + Key>(
 
   claim if succeeds { limits.is_within(result.clauses, limit) }
   claim if succeeds { forms.is_tidy(result.clauses) }
-  claim if succeeds { expand.come_from(result.clauses, Circuit.of(formula), []) }
+  claim if succeeds { come_from(result.clauses, Circuit.of(formula), []) }
   claim if succeeds { growth.covers(predict(formula).cnf, result.clauses) }
   claim if growth.is_within(predict(formula).cnf, limit) and limit.work is none { succeeds }
   claim if growth.is_within(predict(formula).cnf, limit) { succeeds or fails :too_much_work(_) }
@@ -281,13 +283,13 @@ pub fn facts_to_cnf<T: Owned + Copy + Key>(
 
   claim if succeeds {
     every under: Assignment<T> {
-      result.holds(under) == expand.can_occur(under, Circuit.of(formula), facts)
+      result.holds(under) == can_occur(under, Circuit.of(formula), facts)
     }
   }
 
   claim if succeeds { limits.is_within(result.clauses, limit) }
   claim if succeeds { forms.is_tidy(result.clauses) }
-  claim if succeeds { expand.come_from(result.clauses, Circuit.of(formula), []) }
+  claim if succeeds { come_from(result.clauses, Circuit.of(formula), []) }
   claim if fails TooLarge(failure) { limits.has_right_number(failure, limit) }
 
   cnf_of_facts(Circuit.of(formula), facts, limit)

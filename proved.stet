@@ -6,9 +6,10 @@ import ./normalforms {
   to_dnf_with_helpers, to_nnf,
 }
 import ./src/circuit { Circuit }
-import ./src/expand { can_occur, come_from }
+import ./src/fact_clauses { can_occur }
 import ./src/formula { Assignment }
 import ./src/helpers { has_helper_values, is_met_by }
+import ./src/numbering { come_from }
 
 // In each law, the conditions in `true_ones` are true and all others are false.
 fn value_of(formula: Formula<Text>, true_ones: List<Text>) -> Bool {

@@ -1,4 +1,4 @@
-// Multiplies a circuit out into an and of ors, or an or of ands.
+// Multiplies a circuit out into clauses, over its conditions' numbers.
 
 part proofs/expand
 
@@ -6,196 +6,13 @@ import ./budget { Budget }
 import ./bulk {
   Bulk, bulk_of, first_parts_bulk, full_bulk, has_clauses, one_clause, times_covers_both,
 }
-import ./circuit { Circuit, is_folded, is_literal, is_reduced, negated }
-import ./clause {
-  Clause, Values, absorbs, all_hold, any_holds, are_rising, code_of, is_negated, none_absorbed,
-  number_of,
-}
+import ./circuit { Circuit, is_folded, is_literal, is_reduced }
+import ./clause { Clause, Values, all_hold, are_rising, code_of, none_absorbed }
 import ./combine { Conjunction, Disjunction, product }
-import ./facts { Facts, answers_for, values_of }
-import ./forms { Cnf, Dnf, Literal, is_part_of, is_tidy }
+import ./facts { values_of }
 import ./formula { Assignment }
-import ./growth { Extent, no_clauses }
-import ./limit { Limit, TooLarge, has_right_number, is_for_work, is_within, may_stop_step }
+import ./limit { Limit, TooLarge, may_stop_step }
 import ./relations { Relations, unrelated }
-
-// The conditions in `leading` sort before all others. What's `beside` the form counts towards its
-// limit too. Each literal gets its own copy of a condition, which may be long, so that's left until
-// the form is known to fit.
-pub fn cnf_of<T: Owned + Copy + Key>(
-  circuit: Circuit<T>,
-  limit: Limit,
-  leading: [T] = [],
-  facts: Facts<T> = Facts.new([]),
-  beside: Extent = no_clauses,
-) -> Cnf<T> fails TooLarge {
-  claim if succeeds {
-    every under: Assignment<T> {
-      if facts.allow(under) { result.holds(under) == circuit.holds(under) }
-    }
-  }
-
-  claim if succeeds { bulk_of(result.clauses).fits_beside(beside, limit) }
-  claim if succeeds { is_tidy(result.clauses) }
-  claim if succeeds { come_from(result.clauses, circuit, leading) }
-  claim if succeeds { bulk_of(result.clauses).at_most(full_bulk(circuit, false)) }
-  claim if fails TooLarge(failure) { has_right_number(failure, limit) }
-  claim if is_folded(circuit)
-      and full_bulk(circuit, false).fits_beside(beside, limit)
-      and fails TooLarge(failure) {
-    is_for_work(failure, limit.work)
-  }
-
-  var conditions = Set.of(leading)
-  gather_conditions(circuit, edit conditions)
-
-  // A part can be larger than the whole, so a small limit still gets the default one's room to
-  // work.
-  usual = Limit {}
-  room = Limit {
-    clauses: max(limit.clauses, usual.clauses),
-    literals: max(limit.literals, usual.literals),
-  }
-
-  var budget = Budget.new(limit.work)
-  relations = Relations.new(answers_for(conditions, facts, edit budget), edit budget)
-  clauses = clauses_of(circuit, conditions, room, relations, edit budget)
-  literals = clauses.sum(clause => clause.size)
-  limit.check(clauses: clauses.size, literals)
-  limit.check(clauses: clauses.size + beside.clauses, literals: literals + beside.literals)
-  lists = clauses.map(clause => literals_of(clause, conditions))
-  proof spelling_keeps_tidy(clauses, lists, conditions)
-  Cnf { clauses: lists }
-}
-
-// The size of a circuit's and of ors, with the limit as the room for each step.
-pub fn extent_of_cnf<T: Owned + Copy + Key>(
-  circuit: Circuit<T>,
-  limit: Limit,
-  leading: [T],
-) -> Extent fails TooLarge {
-  claim if fails TooLarge(failure) { may_stop_step(failure, false, limit, limit.work) }
-
-  var conditions = Set.of(leading), budget = Budget.new(limit.work)
-  gather_conditions(circuit, edit conditions)
-  clauses = clauses_of(circuit, conditions, limit, unrelated, edit budget)
-  Extent { clauses: clauses.size, literals: clauses.sum(clause => clause.size) }
-}
-
-// By De Morgan's laws, the terms of a circuit are the negated clauses of its negation.
-pub fn dnf_of<T: Owned + Copy + Key>(
-  take circuit: Circuit<T>,
-  limit: Limit,
-  facts: Facts<T> = Facts.new([]),
-  beside: Extent = no_clauses,
-) -> Dnf<T> fails TooLarge {
-  claim if succeeds {
-    every under: Assignment<T> {
-      if facts.allow(under) { result.holds(under) == (old circuit).holds(under) }
-    }
-  }
-
-  claim if succeeds { bulk_of(result.terms).fits_beside(beside, limit) }
-  claim if succeeds { is_tidy(result.terms) }
-  claim if succeeds { come_from(result.terms, old circuit, []) }
-  claim if succeeds { bulk_of(result.terms).at_most(full_bulk(old circuit, true)) }
-  claim if fails TooLarge(failure) { has_right_number(failure, limit) }
-  claim if is_folded(old circuit)
-      and full_bulk(old circuit, true).fits_beside(beside, limit)
-      and fails TooLarge(failure) {
-    is_for_work(failure, limit.work)
-  }
-
-  Cnf { clauses } = cnf_of(negated(circuit), limit, facts: facts, beside: beside)
-  spec before = clauses
-  var terms = take clauses
-  for edit term in terms { negate_each(edit term) }
-
-  proof negating_keeps_tidy(before, terms)
-  Dnf { terms }
-}
-
-// What the facts say of the circuit's conditions.
-pub fn cnf_of_facts<T: Owned + Copy + Key>(
-  circuit: Circuit<T>,
-  facts: Facts<T>,
-  limit: Limit,
-) -> Cnf<T> fails TooLarge {
-  claim if succeeds {
-    every under: Assignment<T> {
-      if facts.allow(under) { result.holds(under) }
-    }
-  }
-
-  claim if succeeds { is_within(result.clauses, limit) }
-  claim if succeeds { is_tidy(result.clauses) }
-  claim if succeeds { come_from(result.clauses, circuit, []) }
-  claim if fails TooLarge(failure) { has_right_number(failure, limit) }
-
-  claim if succeeds {
-    every under: Assignment<T> {
-      if result.holds(under) { can_occur(under, circuit, facts) }
-    }
-  }
-
-  var conditions = Set<T>(), budget = Budget.new(limit.work)
-  gather_conditions(circuit, edit conditions)
-  relations = Relations.new(answers_for(conditions, facts, edit budget), edit budget)
-  clauses = relations.to_clauses(limit, edit budget)
-  prove every under: Assignment<T> {
-    if all_hold(clauses, values_of(conditions, under)) { can_occur(under, circuit, facts) }
-  }
-
-  lists = clauses.map(clause => literals_of(clause, conditions))
-  proof spelling_keeps_tidy(clauses, lists, conditions)
-  Cnf { clauses: lists }
-}
-
-fn negate_each<T: Owned>(edit literals: List<Literal<T>>) {
-  claim literals.size == (old literals).size
-  claim are_opposite(old literals, literals)
-  claim every under: Assignment<T> {
-    (every literal in literals { literal.holds(under) })
-      != any literal in old literals { literal.holds(under) }
-  }
-
-  for edit literal in literals { literal.is_negated = not literal.is_negated }
-}
-
-// A condition's number is its position in the set, so literals sort in order of first appearance.
-fn gather_conditions<T: Owned + Copy + Key>(circuit: Circuit<T>, edit conditions: Set<T>) {
-  claim every condition in conditions.keys() {
-    circuit.mentions(condition)
-      or any known in (old conditions).keys() { identical(known, condition) }
-  }
-
-  claim every condition: T {
-    if circuit.mentions(condition) or (old conditions).has(condition) { conditions.has(condition) }
-  }
-
-  match circuit {
-    :input(condition) => conditions.add(condition)
-    :negation(inner) => gather_conditions(inner, edit conditions)
-    :all_of(parts) => for part in parts { gather_conditions(part, edit conditions) }
-    :xor(left, right) => {
-      gather_conditions(left, edit conditions)
-      gather_conditions(right, edit conditions)
-    }
-  }
-}
-
-fn literals_of<T: Owned + Copy + Key>(clause: Clause, conditions: Set<T>) -> List<Literal<T>> {
-  claim spells(result, clause, conditions)
-  claim every under: Assignment<T> {
-    (any literal in result { literal.holds(under) })
-      == any_holds(clause, values_of(conditions, under))
-  }
-
-  clause.map(code => Literal {
-    condition: conditions.key_at(number_of(code)),
-    is_negated: is_negated(code),
-  })
-}
 
 // The clauses of a circuit, and those of its negation. A side that wasn't wanted means nothing.
 data Sides { positive: List<Clause> = [], negative: List<Clause> = [] }
@@ -206,7 +23,7 @@ data Wanted { positive: Bool, negative: Bool }
 
 const both = Wanted { positive: true, negative: true }
 
-fn clauses_of<T: Owned + Copy + Key>(
+pub fn clauses_of<T: Owned + Copy + Key>(
   circuit: Circuit<T>,
   conditions: Set<T>,
   room: Limit,
@@ -510,51 +327,5 @@ spec fn SidesOfAnd.say(self, value: Bool, values: Values) -> Bool {
 spec fn literals_hold<T: Owned>(parts: [Circuit<T>], under: Assignment<T>) -> Bool {
   every part in parts {
     if is_literal(part) { part.holds(under) }
-  }
-}
-
-// Whether the lists only have conditions that the circuit has, or that are among the others.
-pub spec fn come_from<T: Owned>(
-  lists: [List<Literal<T>>],
-  circuit: Circuit<T>,
-  others: [T],
-) -> Bool {
-  every list in lists {
-    every literal in list {
-      circuit.mentions(literal.condition)
-        or any other in others { identical(other, literal.condition) }
-    }
-  }
-}
-
-// Whether some possible assignment agrees with this one on the circuit's conditions.
-pub spec fn can_occur<T: Owned + Copy + Key>(
-  under: Assignment<T>,
-  circuit: Circuit<T>,
-  facts: Facts<T>,
-) -> Bool {
-  any possible: Assignment<T> {
-    facts.allow(possible) and every condition: T {
-      if circuit.mentions(condition) { possible.has(condition) == under.has(condition) }
-    }
-  }
-}
-
-// Whether the literals are those that the codes stand for.
-spec fn spells<T: Owned + Copy + Key>(
-  literals: [Literal<T>],
-  clause: Clause,
-  conditions: Set<T>,
-) -> Bool {
-  literals.size == clause.size and every at, code in clause {
-    code / 2 < conditions.size
-      and identical(literals[at].condition, conditions.keys()[code / 2])
-      and literals[at].is_negated == (code % 2 == 1)
-  }
-}
-
-spec fn are_opposite<T: Owned>(a: [Literal<T>], b: [Literal<T>]) -> Bool {
-  a.size == b.size and every at in 0..a.size {
-    identical(a[at].condition, b[at].condition) and a[at].is_negated != b[at].is_negated
   }
 }

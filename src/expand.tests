@@ -1,6 +1,7 @@
 import ./growth { Extent, predict }
 import ../tests/samples { Letter, random_formulas }
 import ./formula { Formula }
+import ./numbering { gather_conditions }
 import ./relations { unrelated }
 
 // The public calls never give an expansion less room than the default limit, which small formulas

@@ -4,8 +4,8 @@ part proofs/helpers
 
 import ./bulk { Bulk, bulk_of, first_parts_bulk, full_bulk }
 import ./circuit { Circuit, is_folded, is_reduced, negated }
-import ./expand { cnf_of, dnf_of, extent_of_cnf }
 import ./facts { Facts }
+import ./flat { cnf_of, dnf_of, extent_of_cnf }
 import ./forms { Cnf, Dnf, Literal, is_tidy }
 import ./formula { Assignment }
 import ./growth { Extent, no_clauses }

@@ -1,31 +1,6 @@
-// Carries what's proved of numbered clauses over to the literals that users get.
+// Shows that no step of an expansion is larger than the prediction for the whole.
 
 part of expand
-
-proof fn spelling_keeps_tidy<T: Owned + Copy + Key>(
-  clauses: [Clause],
-  lists: [List<Literal<T>>],
-  conditions: Set<T>,
-) {
-  require are_rising(clauses), none_absorbed(clauses), lists.size == clauses.size
-  require every at in 0..lists.size { spells(lists[at], clauses[at], conditions) }
-  claim is_tidy(lists)
-
-  prove every i in 0..lists.size {
-    every j in 0..lists.size {
-      if is_part_of(lists[i], lists[j]) { absorbs(clauses[i], clauses[j]) }
-    }
-  }
-}
-
-proof fn negating_keeps_tidy<T: Owned + Equal>(
-  before: [List<Literal<T>>],
-  after: [List<Literal<T>>],
-) {
-  require is_tidy(before), before.size == after.size
-  require every at in 0..before.size { are_opposite(before[at], after[at]) }
-  claim is_tidy(after)
-}
 
 // Bounds on the clauses of a circuit, and on those of its negation.
 spec data Bulks { positive: Bulk, negative: Bulk }
