@@ -100,7 +100,7 @@ pub fn to_cnf<T: Owned + Copy + Key>(
   claim if growth.is_within(predict(formula).cnf, limit) { succeeds or fails :too_much_work(_) }
   claim if fails TooLarge(failure) { limits.has_right_number(failure, limit) }
 
-  cnf_of(Circuit.of(formula), limit, facts: facts)
+  cnf_of(Circuit.of(formula), limit, facts)
 }
 
 // Expands to an or of ands, and drops the terms that are always false or that others absorb. It
@@ -124,7 +124,7 @@ pub fn to_dnf<T: Owned + Copy + Key>(
   claim if growth.is_within(predict(formula).dnf, limit) { succeeds or fails :too_much_work(_) }
   claim if fails TooLarge(failure) { limits.has_right_number(failure, limit) }
 
-  dnf_of(Circuit.of(formula), limit, facts: facts)
+  dnf_of(Circuit.of(formula), limit, facts)
 }
 
 // Expands as to_cnf does if that fits, and otherwise names subformulas with helper variables. The

@@ -21,6 +21,8 @@ pub fn is_negated(code: Code) -> Bool { code % 2 == 1 }
 
 pub fn opposite(code: Code) -> Code { code_of(number_of(code), not is_negated(code)) }
 
+pub fn literal_count(clauses: [Clause]) -> Int { clauses.sum(clause => clause.size) }
+
 // Makes a clause from literals in any order. Returns none if it would always be true.
 pub fn clause_of(take codes: List<Code>) -> Clause? {
   claim every values: Values {

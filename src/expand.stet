@@ -9,7 +9,7 @@ import ./bulk {
 import ./circuit { Circuit, is_folded, is_literal, is_reduced }
 import ./clause { Clause, Values, all_hold, are_rising, code_of, none_absorbed }
 import ./combine { Conjunction, Disjunction, product }
-import ./facts { values_of }
+import ./facts { Facts, values_of }
 import ./formula { Assignment }
 import ./limit { Limit, TooLarge, may_stop_step }
 import ./relations { Relations, unrelated }
@@ -23,26 +23,29 @@ data Wanted { positive: Bool, negative: Bool }
 
 const both = Wanted { positive: true, negative: true }
 
+// The conditions have to include the circuit's. Each step has to fit the room, and all of the work,
+// including the reasoning from facts, has to fit the bound.
 pub fn clauses_of<T: Owned + Copy + Key>(
   circuit: Circuit<T>,
   conditions: Set<T>,
   room: Limit,
-  relations: Relations,
-  edit budget: Budget,
+  bound: Size?,
+  facts: Facts<T> = Facts.new([]),
 ) -> List<Clause> fails TooLarge {
-  claim budget.bound == (old budget).bound
   spec has_room = is_folded(circuit) and full_bulk(circuit, false).fits(room)
-  claim if fails TooLarge(failure) { may_stop_step(failure, has_room, room, budget.bound) }
+  claim if fails TooLarge(failure) { may_stop_step(failure, has_room, room, bound) }
   claim if succeeds { are_rising(result) and none_absorbed(result) }
   claim if succeeds { bulk_of(result).at_most(full_bulk(circuit, false)) }
   claim if succeeds {
     every under: Assignment<T> {
-      if relations.allow(values_of(conditions, under)) {
+      if facts.allow(under) {
         all_hold(result, values_of(conditions, under)) == circuit.holds(under)
       }
     }
   }
 
+  var budget = Budget.new(bound)
+  relations = Relations.among(conditions, facts, edit budget)
   wanted = Wanted { positive: true, negative: false }
   sides = expand(circuit, wanted, conditions, room, relations, edit budget) catch failure {
     if relations.is_empty() or failure is :too_much_work(_) { fail failure }

@@ -1,15 +1,15 @@
 import ./growth { Extent, predict }
 import ../tests/samples { Letter, random_formulas }
 import ./formula { Formula }
-import ./numbering { gather_conditions }
+import ./numbering { conditions_of }
 import ./relations { unrelated }
 
 // The public calls never give an expansion less room than the default limit, which small formulas
 // come nowhere near. So this gives it just what was predicted.
 fn check_room(formula: Formula<Letter>) {
   circuit = Circuit.of(formula)
-  var conditions = Set<Letter>(), budget = Budget.new(none)
-  gather_conditions(circuit, edit conditions)
+  conditions = conditions_of(circuit)
+  var budget = Budget.new(none)
   prediction = predict(circuit)
   for (is_positive, predicted) in [(true, prediction.cnf), (false, prediction.dnf)] {
     Extent { clauses, literals } = predicted else continue

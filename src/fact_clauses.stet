@@ -3,11 +3,11 @@
 import ./budget { Budget }
 import ./circuit { Circuit }
 import ./clause { all_hold }
-import ./facts { Facts, answers_for, values_of }
+import ./facts { Facts, values_of }
 import ./forms { Cnf, is_tidy }
 import ./formula { Assignment }
 import ./limit { Limit, TooLarge, has_right_number, is_within }
-import ./numbering { come_from, gather_conditions, spelled_out }
+import ./numbering { come_from, conditions_of, spelled_out }
 import ./relations { Relations }
 
 // What the facts say of the circuit's conditions.
@@ -33,10 +33,9 @@ pub fn cnf_of_facts<T: Owned + Copy + Key>(
     }
   }
 
-  var conditions = Set<T>(), budget = Budget.new(limit.work)
-  gather_conditions(circuit, edit conditions)
-  relations = Relations.new(answers_for(conditions, facts, edit budget), edit budget)
-  clauses = relations.to_clauses(limit, edit budget)
+  var budget = Budget.new(limit.work)
+  conditions = conditions_of(circuit)
+  clauses = Relations.among(conditions, facts, edit budget).to_clauses(limit, edit budget)
   prove every under: Assignment<T> {
     if all_hold(clauses, values_of(conditions, under)) { can_occur(under, circuit, facts) }
   }

@@ -1,25 +1,19 @@
 // Rewrites a circuit as an and of ors, or an or of ands, within a limit.
 
-import ./budget { Budget }
 import ./bulk { bulk_of, full_bulk }
 import ./circuit { Circuit, is_folded, negated }
+import ./clause { literal_count }
 import ./expand { clauses_of }
-import ./facts { Facts, answers_for }
+import ./facts { Facts }
 import ./forms { Cnf, Dnf, Literal, is_tidy }
 import ./formula { Assignment }
-import ./growth { Extent, no_clauses }
-import ./limit { Limit, TooLarge, has_right_number, is_for_work, may_stop_step }
-import ./numbering { come_from, gather_conditions, spelled_out }
-import ./relations { Relations, unrelated }
+import ./limit { Limit, TooLarge, has_right_number, is_for_work, room_under }
+import ./numbering { come_from, conditions_of, spelled_out }
 
-// The conditions in `leading` sort before all others. What's `beside` the form counts towards its
-// limit too.
 pub fn cnf_of<T: Owned + Copy + Key>(
   circuit: Circuit<T>,
   limit: Limit,
-  leading: [T] = [],
   facts: Facts<T> = Facts.new([]),
-  beside: Extent = no_clauses,
 ) -> Cnf<T> fails TooLarge {
   claim if succeeds {
     every under: Assignment<T> {
@@ -27,49 +21,21 @@ pub fn cnf_of<T: Owned + Copy + Key>(
     }
   }
 
-  claim if succeeds { bulk_of(result.clauses).fits_beside(beside, limit) }
+  claim if succeeds { bulk_of(result.clauses).fits(limit) }
   claim if succeeds { is_tidy(result.clauses) }
-  claim if succeeds { come_from(result.clauses, circuit, leading) }
+  claim if succeeds { come_from(result.clauses, circuit, []) }
   claim if succeeds { bulk_of(result.clauses).at_most(full_bulk(circuit, false)) }
   claim if fails TooLarge(failure) { has_right_number(failure, limit) }
   claim if is_folded(circuit)
-      and full_bulk(circuit, false).fits_beside(beside, limit)
+      and full_bulk(circuit, false).fits(limit)
       and fails TooLarge(failure) {
     is_for_work(failure, limit.work)
   }
 
-  var conditions = Set.of(leading)
-  gather_conditions(circuit, edit conditions)
-
-  // A part can be larger than the whole, so a small limit still gets the default one's room to
-  // work.
-  usual = Limit {}
-  room = Limit {
-    clauses: max(limit.clauses, usual.clauses),
-    literals: max(limit.literals, usual.literals),
-  }
-
-  var budget = Budget.new(limit.work)
-  relations = Relations.new(answers_for(conditions, facts, edit budget), edit budget)
-  clauses = clauses_of(circuit, conditions, room, relations, edit budget)
-  literals = clauses.sum(clause => clause.size)
-  limit.check(clauses: clauses.size, literals)
-  limit.check(clauses: clauses.size + beside.clauses, literals: literals + beside.literals)
+  conditions = conditions_of(circuit)
+  clauses = clauses_of(circuit, conditions, room_under(limit), limit.work, facts)
+  limit.check(clauses: clauses.size, literals: literal_count(clauses))
   spelled_out(clauses, conditions)
-}
-
-// The size of a circuit's and of ors, with the limit as the room for each step.
-pub fn extent_of_cnf<T: Owned + Copy + Key>(
-  circuit: Circuit<T>,
-  limit: Limit,
-  leading: [T],
-) -> Extent fails TooLarge {
-  claim if fails TooLarge(failure) { may_stop_step(failure, false, limit, limit.work) }
-
-  var conditions = Set.of(leading), budget = Budget.new(limit.work)
-  gather_conditions(circuit, edit conditions)
-  clauses = clauses_of(circuit, conditions, limit, unrelated, edit budget)
-  Extent { clauses: clauses.size, literals: clauses.sum(clause => clause.size) }
 }
 
 // By De Morgan's laws, the terms of a circuit are the negated clauses of its negation.
@@ -77,7 +43,6 @@ pub fn dnf_of<T: Owned + Copy + Key>(
   take circuit: Circuit<T>,
   limit: Limit,
   facts: Facts<T> = Facts.new([]),
-  beside: Extent = no_clauses,
 ) -> Dnf<T> fails TooLarge {
   claim if succeeds {
     every under: Assignment<T> {
@@ -85,23 +50,27 @@ pub fn dnf_of<T: Owned + Copy + Key>(
     }
   }
 
-  claim if succeeds { bulk_of(result.terms).fits_beside(beside, limit) }
+  claim if succeeds { bulk_of(result.terms).fits(limit) }
   claim if succeeds { is_tidy(result.terms) }
   claim if succeeds { come_from(result.terms, old circuit, []) }
   claim if succeeds { bulk_of(result.terms).at_most(full_bulk(old circuit, true)) }
   claim if fails TooLarge(failure) { has_right_number(failure, limit) }
   claim if is_folded(old circuit)
-      and full_bulk(old circuit, true).fits_beside(beside, limit)
+      and full_bulk(old circuit, true).fits(limit)
       and fails TooLarge(failure) {
     is_for_work(failure, limit.work)
   }
 
-  Cnf { clauses } = cnf_of(negated(circuit), limit, facts: facts, beside: beside)
+  negation_of(cnf_of(negated(circuit), limit, facts))
+}
+
+pub fn negation_of<T: Owned + Copy + Key>(take cnf: Cnf<T>) -> Dnf<T> {
+  Cnf { clauses } = take cnf
   spec before = clauses
   var terms = take clauses
   for edit term in terms { negate_each(edit term) }
 
-  proof negating_keeps_tidy(before, terms)
+  proof if is_tidy(before) { negating_keeps_tidy(before, terms) }
   Dnf { terms }
 }
 

@@ -4,16 +4,19 @@ part proofs/helpers
 
 import ./bulk { Bulk, bulk_of, first_parts_bulk, full_bulk }
 import ./circuit { Circuit, is_folded, is_reduced, negated }
+import ./clause { Clause, literal_count }
+import ./expand { clauses_of }
 import ./facts { Facts }
-import ./flat { cnf_of, dnf_of, extent_of_cnf }
+import ./flat { cnf_of, dnf_of, negation_of }
 import ./forms { Cnf, Dnf, Literal, is_tidy }
 import ./formula { Assignment }
 import ./growth { Extent, no_clauses }
-import ./limit { Limit, TooLarge, has_right_number, is_for_work, is_within }
+import ./limit { Limit, TooLarge, has_right_number, is_for_work, is_within, room_under }
 import ./naming {
   Named, Variable, agree, are_gates, extends, extension_obeys, gate_bulks, input_count, is_ordered,
   leaves_saved, needs_only, name_every_subformula, name_subformulas, obedient_agree, obeys,
 }
+import ./numbering { come_from, gather_conditions, spelled_out }
 
 // Helper n stands for definitions[n], which only mentions conditions and earlier helpers. If the
 // plain expansion was small enough, there are no definitions.
@@ -197,10 +200,7 @@ fn named_cnf<T: Owned + Copy + Key>(
 
   // The root may be a constant, and an expansion is only known to fit if none is inside an and.
   whole: Circuit<Variable<T>> = if parts.size == 1 { parts.remove(0) } else { :all_of(parts) }
-  form = cnf_of(whole, limit, leading) catch e {
-    fail refusal(e, whole, beside: no_clauses, limit, leading)
-  }
-
+  form = fitted_cnf(whole, leading, beside: no_clauses, limit)
   (form, written_out(named.definitions))
 }
 
@@ -307,13 +307,63 @@ fn named_dnf<T: Owned + Copy + Key>(
       and root_bulk.literals + 4 * saved <= most.literals
   }
 
-  root = negated(named.root)
   definitions = written_out(named.definitions)
 
   // This form means nothing without its definitions, so they count towards the limit.
-  beside = extent_of(definitions)
-  form = dnf_of(root, limit, beside: beside) catch e { fail refusal(e, named.root, beside, limit) }
-  (form, definitions)
+  form = fitted_cnf(named.root, leading: [], beside: extent_of(definitions), limit)
+  (negation_of(form), definitions)
+}
+
+// Expands a circuit whose subformulas are named. The variables in `leading` sort before all others,
+// and what's `beside` the form counts towards its limit too.
+fn fitted_cnf<T: Owned + Copy + Key>(
+  named: Circuit<T>,
+  leading: [T],
+  beside: Extent,
+  limit: Limit,
+) -> Cnf<T> fails TooLarge {
+  claim if succeeds {
+    every under: Assignment<T> { result.holds(under) == named.holds(under) }
+  }
+
+  claim if succeeds { bulk_of(result.clauses).fits_beside(beside, limit) }
+  claim if succeeds { is_tidy(result.clauses) }
+  claim if succeeds { come_from(result.clauses, named, leading) }
+  claim if succeeds { bulk_of(result.clauses).at_most(full_bulk(named, false)) }
+  claim if fails TooLarge(failure) { has_right_number(failure, limit) }
+  claim if is_folded(named)
+      and full_bulk(named, false).fits_beside(beside, limit)
+      and fails TooLarge(failure) {
+    is_for_work(failure, limit.work)
+  }
+
+  var variables = Set.of(leading)
+  gather_conditions(named, edit variables)
+  clauses = clauses_of(named, variables, room_under(limit), limit.work) catch failure {
+    if failure is :too_much_work(_) { fail failure }
+
+    // This form is in proportion to the circuit, so it can be finished, to see whether only that
+    // step was too large.
+    finished = clauses_of(named, variables, no_limit, limit.work) catch e {
+      fail if e is :too_much_work(_) { e } else { failure }
+    }
+
+    check_total(finished, beside, limit)
+    fail failure
+  }
+
+  // What the form passes by itself is blamed first. So if it alone has too many literals, that's
+  // the failure, even though the total has too many clauses as well.
+  limit.check(clauses: clauses.size, literals: literal_count(clauses))
+  check_total(clauses, beside, limit)
+  spelled_out(clauses, variables)
+}
+
+fn check_total(clauses: [Clause], beside: Extent, limit: Limit) fails TooLarge {
+  limit.check(
+    clauses: clauses.size + beside.clauses,
+    literals: literal_count(clauses) + beside.literals,
+  )
 }
 
 // A form with helpers isn't charged to the caller's bound, since it's the way out when that's used
@@ -323,31 +373,6 @@ fn named_dnf<T: Owned + Copy + Key>(
 fn in_proportion<T: Owned>(limit: Limit, circuit: Circuit<T>) -> Limit {
   bound = limit.work else return limit
   Limit { ..limit, work: max(bound, Size(work_per_condition * input_count(circuit))) }
-}
-
-// Says why a circuit whose subformulas are named was refused. Its form is in proportion to it, so
-// an expansion that was given up can be finished, to see whether only that step was too large.
-fn refusal<T: Owned + Copy + Key>(
-  failure: TooLarge,
-  named: Circuit<T>,
-  beside: Extent,
-  limit: Limit,
-  leading: [T] = [],
-) -> TooLarge {
-  if failure is not :too_many_clauses_in_step(_) | :too_many_literals_in_step(_) { return failure }
-
-  finished = extent_of_cnf(named, Limit { ..no_limit, work: limit.work }, leading) catch e {
-    return if e is :too_much_work(_) { e } else { failure }
-  }
-
-  limit.check(
-    clauses: finished.clauses + beside.clauses,
-    literals: finished.literals + beside.literals,
-  ) catch e {
-    return e
-  }
-
-  failure
 }
 
 fn extent_of<T: Owned>(definitions: [Dnf<T>]) -> Extent {
@@ -382,7 +407,7 @@ fn plain_cnf<T: Owned + Copy + Key>(
   limit: Limit,
   facts: Facts<T>,
 ) -> Cnf<Variable<T>>? {
-  form = cnf_of(circuit, limit, facts: facts) catch _ { return none }
+  form = cnf_of(circuit, limit, facts) catch _ { return none }
   Cnf { clauses: as_variables(form.clauses) }
 }
 

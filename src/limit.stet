@@ -26,6 +26,16 @@ internal fn Limit.check_step(self, clauses: Int, literals: Int) fails TooLarge {
   if literals > @literals { fail :too_many_literals_in_step(@literals) }
 }
 
+// How large each step of an expansion may be. A part can be larger than the whole, so a small limit
+// still gets the default one's room.
+pub fn room_under(limit: Limit) -> Limit {
+  usual = Limit {}
+  Limit {
+    clauses: max(limit.clauses, usual.clauses),
+    literals: max(limit.literals, usual.literals),
+  }
+}
+
 // The limit that a form meets if it meets both.
 pub fn tighter(a: Limit, b: Limit) -> Limit {
   work: Size? = if a.work is some(one) and b.work is some(other) {

@@ -8,6 +8,13 @@ import ./forms { Cnf, Literal, is_part_of, is_tidy }
 import ./formula { Assignment }
 
 // A condition's number is its position in the set, so literals sort in order of first appearance.
+pub fn conditions_of<T: Owned + Copy + Key>(circuit: Circuit<T>) -> Set<T> {
+  var conditions = Set<T>()
+  gather_conditions(circuit, edit conditions)
+  conditions
+}
+
+// Adds those that are new, after any that have their numbers already.
 pub fn gather_conditions<T: Owned + Copy + Key>(circuit: Circuit<T>, edit conditions: Set<T>) {
   claim every condition in conditions.keys() {
     circuit.mentions(condition)

@@ -12,6 +12,7 @@ import ./clause {
   Clause, Code, Values, all_hold, any_holds, are_rising, clause_of, code_holds, code_of, has_subset,
   is_rising, none_absorbed, number_of, opposite, opposite_of, without_absorbed,
 }
+import ./facts { Facts, answers_for }
 import ./limit { Limit, TooLarge, has_right_number, is_for_work, is_within }
 
 // Each literal's stand-in is the first that means the same, or none if it never holds. Both lists
@@ -20,7 +21,15 @@ pub type Relations { answers: Answers, stand_ins: List<Code?> }
 
 pub const unrelated = Relations { answers: [], stand_ins: [] }
 
-pub fn Relations.new(take answers: Answers, edit budget: Budget) -> Relations fails TooLarge {
+pub fn Relations.among<T: Owned + Copy + Key>(
+  conditions: Set<T>,
+  facts: Facts<T>,
+  edit budget: Budget,
+) -> Relations fails TooLarge {
+  Relations.new(answers_for(conditions, facts, edit budget), edit budget)
+}
+
+fn Relations.new(take answers: Answers, edit budget: Budget) -> Relations fails TooLarge {
   claim budget.bound == (old budget).bound
   claim if fails TooLarge(failure) { is_for_work(failure, budget.bound) }
   claim if succeeds {

@@ -1,11 +1,11 @@
 import random
 import ../tests/samples { Letter, is_set, possible_rows, random_facts, table_where }
 import ./clause { is_negated, number_of }
-import ./facts { Fact, Facts, answers_for }
+import ./facts { Fact }
 
 fn relations_of<T: Owned + Copy + Key>(conditions: [T], stated: List<Fact<T>>) -> Relations {
   var budget = Budget.new(none)
-  Relations.new(answers_for(Set.of(conditions), Facts.new(stated), edit budget), edit budget)
+  Relations.among(Set.of(conditions), Facts.new(stated), edit budget)
 }
 
 // The possible assignments under which the clause holds.
