@@ -3,15 +3,16 @@
 
 pub module
 
+import ./src/attempts { first_that_fits }
 import ./src/bulk { bulk_of, full_bulk }
-import ./src/circuit { Circuit }
+import ./src/circuit { Circuit, negated }
 import ./src/fact_clauses { can_occur, cnf_of_facts }
 import ./src/facts as stated
 import ./src/flat { cnf_of, dnf_of }
 import ./src/forms
 import ./src/formula as formulas
 import ./src/growth
-import ./src/helpers { cnf_with_helpers, dnf_with_helpers, last_resort_cnf, last_resort_dnf }
+import ./src/helpers { negated_draft }
 import ./src/limit as limits
 import ./src/naming
 import ./src/nnf { push_negations }
@@ -134,8 +135,8 @@ pub fn to_dnf<T: Owned + Copy + Key>(
 //
 // It fails if to_cnf would, and the form with helpers would pass the limit too, even with every
 // subformula named as a last resort. That form has at most 4 clauses and 12 literals for each
-// condition in the formula. To turn to helpers sooner than the
-// limit demands, give expand_within a smaller one. You still get the plain form if only that fits.
+// condition in the formula. To turn to helpers sooner than the limit demands, give expand_within a
+// smaller one. You still get the plain form if only that fits.
 //
 // Running out of work brings helpers, and is never the failure. The plain attempt has the tighter
 // of the two bounds, and going back to the plain form has the limit's.
@@ -186,17 +187,7 @@ pub fn to_cnf_with_helpers<T: Owned + Copy + Key>(
     bulk_of(result.form.clauses).at_most(most)
   }
 
-  plain_limit = limits.tighter(limit, expand_within else limit)
-  {
-    cnf_with_helpers(Circuit.of(formula), limit, plain_limit, facts) catch e {
-      if plain_limit == limit { fail e }
-
-      // The form with helpers can be the larger one, so the plain one may still fit.
-      cnf_with_helpers(Circuit.of(formula), limit, plain_limit: limit, facts)
-    }
-  } catch failure {
-    last_resort_cnf(Circuit.of(formula), limit) catch _ { fail failure }
-  }
+  first_that_fits(:cnf, Circuit.of(formula), limit, expand_within else limit, facts)
 }
 
 // The same for an or of ands. No short one can force its helpers' values, so the form only agrees
@@ -228,7 +219,7 @@ pub fn to_dnf_with_helpers<T: Owned + Copy + Key>(
   }
 
   claim if succeeds {
-    helpers.total_bulk(result.form, result.definitions).fits(limit)
+    helpers.total_bulk(result.form.terms, result.definitions).fits(limit)
   }
 
   claim if succeeds {
@@ -248,20 +239,11 @@ pub fn to_dnf_with_helpers<T: Owned + Copy + Key>(
   spec most = helpers.dnf_allowance(formula.condition_count())
   claim if most.fits(limit) { succeeds }
   claim if succeeds and not result.definitions.is_empty() {
-    helpers.total_bulk(result.form, result.definitions).at_most(most)
+    helpers.total_bulk(result.form.terms, result.definitions).at_most(most)
   }
 
-  plain_limit = limits.tighter(limit, expand_within else limit)
-  {
-    dnf_with_helpers(Circuit.of(formula), limit, plain_limit, facts) catch e {
-      if plain_limit == limit { fail e }
-
-      // The form with helpers can be the larger one, so the plain one may still fit.
-      dnf_with_helpers(Circuit.of(formula), limit, plain_limit: limit, facts)
-    }
-  } catch failure {
-    last_resort_dnf(Circuit.of(formula), limit) catch _ { fail failure }
-  }
+  opposite = negated(Circuit.of(formula))
+  negated_draft(first_that_fits(:dnf, opposite, limit, expand_within else limit, facts))
 }
 
 // Writes what the facts say of the formula's conditions, to send to a solver beside its own form.

@@ -65,6 +65,12 @@ pub fn dnf_of<T: Owned + Copy + Key>(
 }
 
 pub fn negation_of<T: Owned + Copy + Key>(take cnf: Cnf<T>) -> Dnf<T> {
+  claim every under: Assignment<T> { result.holds(under) != (old cnf).holds(under) }
+  claim bulk_of(result.terms) == bulk_of((old cnf).clauses)
+  claim if is_tidy((old cnf).clauses) { is_tidy(result.terms) }
+  claim result.terms.size == (old cnf).clauses.size
+    and every at, term in result.terms { are_opposite((old cnf).clauses[at], term) }
+
   Cnf { clauses } = take cnf
   spec before = clauses
   var terms = take clauses

@@ -1,9 +1,9 @@
-// Flat forms that use helper variables where a plain expansion would be too large.
+// Makes each form that a call with helpers may return. attempts.stet says which is tried when.
 
 part proofs/helpers
 
 import ./bulk { Bulk, bulk_of, first_parts_bulk, full_bulk }
-import ./circuit { Circuit, is_folded, is_reduced, negated }
+import ./circuit { Circuit, is_folded, is_reduced }
 import ./clause { Clause, literal_count }
 import ./expand { clauses_of }
 import ./facts { Facts }
@@ -13,8 +13,8 @@ import ./formula { Assignment }
 import ./growth { Extent, no_clauses }
 import ./limit { Limit, TooLarge, has_right_number, is_for_work, is_within, room_under }
 import ./naming {
-  Named, Variable, agree, are_gates, extends, extension_obeys, gate_bulks, input_count, is_ordered,
-  leaves_saved, needs_only, name_every_subformula, name_subformulas, obedient_agree, obeys,
+  Named, Variable, agree, are_gates, extends, extension_obeys, gate_bulks, is_ordered, leaves_saved,
+  needs_only, name_every_subformula, name_subformulas, obedient_agree, obeys,
 }
 import ./numbering { come_from, gather_conditions, spelled_out }
 
@@ -26,11 +26,16 @@ pub type WithHelpers<Form: Owned, T: Owned> {
 }
   claim are_in_order(@definitions)
 
-// A definition is one operator, so it's at most twice as large as that was in the formula.
-const no_limit = Limit { clauses: 1 << 56, literals: 1 << 56 }
+// The form that the caller asked for. A DNF is made as the CNF of the formula's negation, and is
+// only negated at the end, so until then the two just differ in how they define their helpers.
+pub type Target = cnf | dnf
 
-// The costliest operator to give a helper is an exclusive-or, whose clauses take 350 units of work.
-const work_per_condition = 500
+pub type Draft<T: Owned> = WithHelpers<Cnf<Variable<T>>, T>
+
+// This is for what can't grow out of proportion to the formula, and so can always be finished: a
+// definition, which is one operator, or a circuit whose subformulas are named. The latter gets it
+// as room for its steps, either to find out why it was given up or as the last resort.
+pub const no_limit = Limit { clauses: 1 << 56, literals: 1 << 56 }
 
 // Extends an assignment of the conditions, by giving each helper the value of its definition.
 pub fn WithHelpers.helper_values(self, is_true: fn(T) -> Bool) -> List<Bool> {
@@ -58,89 +63,106 @@ pub fn WithHelpers.helper_values(self, is_true: fn(T) -> Bool) -> List<Bool> {
   values
 }
 
-pub fn cnf_with_helpers<T: Owned + Copy + Key>(
+// The form that to_cnf would give, or none if it would fail.
+pub fn plain_draft<T: Owned + Copy + Key>(
   circuit: Circuit<T>,
   limit: Limit,
-  plain_limit: Limit,
   facts: Facts<T>,
-) -> WithHelpers<Cnf<Variable<T>>, T> fails TooLarge {
-  require plain_limit.clauses <= limit.clauses, plain_limit.literals <= limit.literals
-  claim if succeeds { is_met_once(result.definitions) }
-  claim if succeeds {
+) -> Draft<T>? {
+  claim if result is some(draft) {
+    draft.definitions.is_empty()
+      and is_well_formed(draft)
+      and bulk_of(draft.form.clauses).fits(limit)
+  }
+
+  claim if result is some(draft) {
     every under: Assignment<T> {
-      every extended: Assignment<Variable<T>> {
-        if facts.allow(under) and extends(extended, under) {
-          result.form.holds(extended)
-            == (circuit.holds(under) and meets(extended, result.definitions))
-        }
-      }
+      if facts.allow(under) { Target.cnf.agrees(draft, circuit, under) }
     }
   }
 
-  claim if succeeds { is_within(result.form.clauses, limit) }
+  claim if is_folded(circuit) and full_bulk(circuit, false).fits(limit) and limit.work is none {
+    result is not none
+  }
+
+  form = cnf_of(circuit, limit, facts) catch _ { return none }
+  proof met_once<T>([], [])
+  WithHelpers { form: Cnf { clauses: as_variables(form.clauses) }, definitions: [] }
+}
+
+// Names the subformulas that would make the form grow.
+pub fn usual_draft<T: Owned + Copy + Key>(
+  target: Target,
+  circuit: Circuit<T>,
+  limit: Limit,
+) -> Draft<T> fails TooLarge {
+  claim if succeeds { is_well_formed(result) and target.bulk(result).fits(limit) }
   claim if succeeds {
-    have_helpers_below(result.form.clauses, result.definitions.size)
+    every under: Assignment<T> { target.agrees(result, circuit, under) }
   }
 
-  claim if succeeds {
-    is_tidy(result.form.clauses) and are_tidy(result.definitions)
-  }
-
-  claim if is_folded(circuit)
-      and full_bulk(circuit, false).fits(plain_limit)
-      and plain_limit.work is none {
-    succeeds and result.definitions.is_empty()
-  }
-
+  spec most = target.allowance(circuit.leaf_count())
+  claim if is_folded(circuit) and succeeds { target.bulk(result).at_most(most) }
   claim if is_folded(circuit) and fails TooLarge(failure) {
-    has_right_number(failure, limit) and failure is not :too_much_work(_)
+    has_right_number(failure, limit) and if most.fits(limit) { is_for_work(failure, limit.work) }
   }
 
-  spec most = cnf_allowance(circuit.leaf_count())
-  claim if is_folded(circuit) and most.fits(limit) { succeeds }
-  claim if is_folded(circuit) and succeeds and not result.definitions.is_empty() {
-    bulk_of(result.form.clauses).at_most(most)
-  }
-
-  if plain_cnf(circuit, plain_limit, facts) is some(form) {
-    proof met_once<T>([], [])
-    return WithHelpers { form, definitions: [] }
-  }
-
-  named = name_subformulas(circuit, is_negated: false)
-  (form, definitions) = named_cnf(named, in_proportion(limit, circuit)) catch :too_much_work(_) {
-    all_named_cnf(circuit, Limit { ..limit, work: none })
+  named = name_subformulas(circuit, is_negated: target is :dnf)
+  (form, definitions) = match target {
+    :cnf => with_ties(named, limit, room_under(limit))
+    :dnf => beside_definitions(named, limit, room_under(limit))
   }
 
   WithHelpers { form, definitions }
 }
 
-// Names every subformula, which can make a smaller form than usual if one is repeated. No step on
-// the way is too large, since the form is in proportion to the circuit.
-pub fn last_resort_cnf<T: Owned + Copy + Key>(
+// Names every subformula. That's always quick, so it ignores the limit's bound on work.
+pub fn all_named_draft<T: Owned + Copy + Key>(
+  target: Target,
   circuit: Circuit<T>,
   limit: Limit,
-) -> WithHelpers<Cnf<Variable<T>>, T> fails TooLarge {
-  (form, definitions) = all_named_cnf(circuit, no_limit)
-  limit.check(clauses: form.clauses.size, literals: form.literal_count())
+  room: Limit,
+) -> Draft<T> fails TooLarge {
+  claim if succeeds { is_well_formed(result) and target.bulk(result).fits(limit) }
+  claim if succeeds {
+    every under: Assignment<T> { target.agrees(result, circuit, under) }
+  }
+
+  spec most = target.allowance(circuit.leaf_count())
+  claim if is_folded(circuit) and succeeds { target.bulk(result).at_most(most) }
+  claim if is_folded(circuit) and room == room_under(limit) and fails TooLarge(failure) {
+    has_right_number(failure, Limit { ..limit, work: none }) and not most.fits(limit)
+  }
+
+  named = name_every_subformula(circuit, is_negated: target is :dnf)
+  unbounded = Limit { ..limit, work: none }
+  (form, definitions) = match target {
+    :cnf => {
+      // If the outer helpers sort first, each clause starts with the helper that it defines. So the
+      // search for absorbed ones only meets the clauses of that operator and its parts.
+      helpers = List.filled_by(named.definitions.size, number => Variable<T>.helper(number))
+      with_ties(named, unbounded, room, leading: helpers.reversed())
+    }
+    :dnf => beside_definitions(named, unbounded, room)
+  }
+
   WithHelpers { form, definitions }
 }
 
-// If the outer helpers sort first, each clause starts with the helper that it defines. So the
-// search for absorbed ones only meets the clauses of that operator and its parts.
-fn all_named_cnf<T: Owned + Copy + Key>(
-  circuit: Circuit<T>,
-  limit: Limit,
-) -> (Cnf<Variable<T>>, List<Dnf<Variable<T>>>) fails TooLarge {
-  named = name_every_subformula(circuit, is_negated: false)
-  helpers = List.filled_by(named.definitions.size, number => Variable<T>.helper(number))
-  named_cnf(named, limit, leading: helpers.reversed())
+// Finishes a DNF.
+pub fn negated_draft<T: Owned + Copy + Key>(
+  take draft: Draft<T>,
+) -> WithHelpers<Dnf<Variable<T>>, T> {
+  WithHelpers { form, definitions } = take draft
+  WithHelpers { form: negation_of(form), definitions }
 }
 
-// Returns the form, and the definitions of its helpers.
-fn named_cnf<T: Owned + Copy + Key>(
+// The root's clauses along with those that tie each helper to its definition, as a CNF has them.
+// It returns the definitions too.
+fn with_ties<T: Owned + Copy + Key>(
   take named: Named<T>,
   limit: Limit,
+  room: Limit,
   leading: [Variable<T>] = [],
 ) -> (Cnf<Variable<T>>, List<Dnf<Variable<T>>>) fails TooLarge {
   spec root = (old named).root
@@ -165,11 +187,15 @@ fn named_cnf<T: Owned + Copy + Key>(
     have_helpers_below(result.0.clauses, circuits.size)
   }
 
-  claim if are_gates(circuits) and fails TooLarge(failure) { has_right_number(failure, limit) }
+  spec has_usual_room = room == room_under(limit)
+  claim if has_usual_room and are_gates(circuits) and fails TooLarge(failure) {
+    has_right_number(failure, limit)
+  }
+
   spec is_small = (old named).is_small()
   spec most = cnf_allowance(max((old named).leaf_count(), 0))
   claim if is_small and succeeds { bulk_of(result.0.clauses).at_most(most) }
-  claim if is_small and most.fits(limit) and fails TooLarge(failure) {
+  claim if has_usual_room and is_small and most.fits(limit) and fails TooLarge(failure) {
     is_for_work(failure, limit.work)
   }
 
@@ -200,101 +226,39 @@ fn named_cnf<T: Owned + Copy + Key>(
 
   // The root may be a constant, and an expansion is only known to fit if none is inside an and.
   whole: Circuit<Variable<T>> = if parts.size == 1 { parts.remove(0) } else { :all_of(parts) }
-  form = fitted_cnf(whole, leading, beside: no_clauses, limit)
+  form = fitted_cnf(whole, leading, beside: no_clauses, limit, room)
   (form, written_out(named.definitions))
 }
 
-pub fn dnf_with_helpers<T: Owned + Copy + Key>(
-  take circuit: Circuit<T>,
-  limit: Limit,
-  plain_limit: Limit,
-  facts: Facts<T>,
-) -> WithHelpers<Dnf<Variable<T>>, T> fails TooLarge {
-  require plain_limit.clauses <= limit.clauses, plain_limit.literals <= limit.literals
-  claim if succeeds { is_met_once(result.definitions) }
-  claim if succeeds {
-    every under: Assignment<T> {
-      every extended: Assignment<Variable<T>> {
-        if facts.allow(under) and extends(extended, under) and meets(extended, result.definitions) {
-          result.form.holds(extended) == (old circuit).holds(under)
-        }
-      }
-    }
-  }
-
-  claim if succeeds { total_bulk(result.form, result.definitions).fits(limit) }
-  claim if succeeds {
-    have_helpers_below(result.form.terms, result.definitions.size)
-  }
-
-  claim if succeeds { is_tidy(result.form.terms) and are_tidy(result.definitions) }
-  claim if is_folded(old circuit)
-      and full_bulk(old circuit, true).fits(plain_limit)
-      and plain_limit.work is none {
-    succeeds and result.definitions.is_empty()
-  }
-
-  claim if is_folded(old circuit) and fails TooLarge(failure) {
-    has_right_number(failure, limit) and failure is not :too_much_work(_)
-  }
-
-  spec most = dnf_allowance((old circuit).leaf_count())
-  claim if is_folded(old circuit) and most.fits(limit) { succeeds }
-  claim if is_folded(old circuit) and succeeds and not result.definitions.is_empty() {
-    total_bulk(result.form, result.definitions).at_most(most)
-  }
-
-  if plain_dnf(circuit, plain_limit, facts) is some(form) {
-    proof met_once<T>([], [])
-    return WithHelpers { form, definitions: [] }
-  }
-
-  opposite = negated(circuit)
-  named = name_subformulas(opposite, is_negated: true)
-  (form, definitions) = named_dnf(named, in_proportion(limit, opposite)) catch :too_much_work(_) {
-    named_dnf(name_every_subformula(opposite, is_negated: true), Limit { ..limit, work: none })
-  }
-
-  WithHelpers { form, definitions }
-}
-
-// A root of one operator has no step that's larger than its form, so the limit's room is enough.
-pub fn last_resort_dnf<T: Owned + Copy + Key>(
-  take circuit: Circuit<T>,
-  limit: Limit,
-) -> WithHelpers<Dnf<Variable<T>>, T> fails TooLarge {
-  named = name_every_subformula(negated(circuit), is_negated: true)
-  (form, definitions) = named_dnf(named, Limit { ..limit, work: none })
-  WithHelpers { form, definitions }
-}
-
-// As named_cnf, for the or of ands of the root's negation.
-fn named_dnf<T: Owned + Copy + Key>(
+// The root's clauses alone, and the definitions, as a DNF has them.
+fn beside_definitions<T: Owned + Copy + Key>(
   named: Named<T>,
   limit: Limit,
-) -> (Dnf<Variable<T>>, List<Dnf<Variable<T>>>) fails TooLarge {
+  room: Limit,
+) -> (Cnf<Variable<T>>, List<Dnf<Variable<T>>>) fails TooLarge {
   claim if succeeds { are_written_out(named.definitions, result.1) }
   claim if succeeds {
     every extended: Assignment<Variable<T>> {
-      result.0.holds(extended) != named.root.holds(extended)
+      result.0.holds(extended) == named.root.holds(extended)
     }
   }
 
   claim if succeeds {
-    total_bulk(result.0, result.1).fits(limit) and is_tidy(result.0.terms)
+    total_bulk(result.0.clauses, result.1).fits(limit) and is_tidy(result.0.clauses)
   }
 
   claim if succeeds and needs_only(named.root, named.definitions.size) {
-    have_helpers_below(result.0.terms, named.definitions.size)
+    have_helpers_below(result.0.clauses, named.definitions.size)
   }
 
-  claim if are_gates(named.definitions) and fails TooLarge(failure) {
+  spec has_usual_room = room == room_under(limit)
+  claim if has_usual_room and are_gates(named.definitions) and fails TooLarge(failure) {
     has_right_number(failure, limit)
   }
 
   spec most = dnf_allowance(max(named.leaf_count(), 0))
-  claim if named.is_small() and succeeds { total_bulk(result.0, result.1).at_most(most) }
-  claim if named.is_small() and most.fits(limit) and fails TooLarge(failure) {
+  claim if named.is_small() and succeeds { total_bulk(result.0.clauses, result.1).at_most(most) }
+  claim if has_usual_room and named.is_small() and most.fits(limit) and fails TooLarge(failure) {
     is_for_work(failure, limit.work)
   }
 
@@ -310,8 +274,8 @@ fn named_dnf<T: Owned + Copy + Key>(
   definitions = written_out(named.definitions)
 
   // This form means nothing without its definitions, so they count towards the limit.
-  form = fitted_cnf(named.root, leading: [], beside: extent_of(definitions), limit)
-  (negation_of(form), definitions)
+  form = fitted_cnf(named.root, leading: [], beside: extent_of(definitions), limit, room)
+  (form, definitions)
 }
 
 // Expands a circuit whose subformulas are named. The variables in `leading` sort before all others,
@@ -321,6 +285,7 @@ fn fitted_cnf<T: Owned + Copy + Key>(
   leading: [T],
   beside: Extent,
   limit: Limit,
+  room: Limit,
 ) -> Cnf<T> fails TooLarge {
   claim if succeeds {
     every under: Assignment<T> { result.holds(under) == named.holds(under) }
@@ -330,8 +295,10 @@ fn fitted_cnf<T: Owned + Copy + Key>(
   claim if succeeds { is_tidy(result.clauses) }
   claim if succeeds { come_from(result.clauses, named, leading) }
   claim if succeeds { bulk_of(result.clauses).at_most(full_bulk(named, false)) }
-  claim if fails TooLarge(failure) { has_right_number(failure, limit) }
-  claim if is_folded(named)
+  spec has_usual_room = room == room_under(limit)
+  claim if has_usual_room and fails TooLarge(failure) { has_right_number(failure, limit) }
+  claim if has_usual_room
+      and is_folded(named)
       and full_bulk(named, false).fits_beside(beside, limit)
       and fails TooLarge(failure) {
     is_for_work(failure, limit.work)
@@ -339,7 +306,7 @@ fn fitted_cnf<T: Owned + Copy + Key>(
 
   var variables = Set.of(leading)
   gather_conditions(named, edit variables)
-  clauses = clauses_of(named, variables, room_under(limit), limit.work) catch failure {
+  clauses = clauses_of(named, variables, room, limit.work) catch failure {
     if failure is :too_much_work(_) { fail failure }
 
     // This form is in proportion to the circuit, so it can be finished, to see whether only that
@@ -366,15 +333,6 @@ fn check_total(clauses: [Clause], beside: Extent, limit: Limit) fails TooLarge {
   )
 }
 
-// A form with helpers isn't charged to the caller's bound, since it's the way out when that's used
-// up. But although it's small, expanding it can take quadratic work. So if there's a bound, it gets
-// that afresh, or work in proportion to the circuit if that's more. Past that every subformula is
-// named, which needs no bound.
-fn in_proportion<T: Owned>(limit: Limit, circuit: Circuit<T>) -> Limit {
-  bound = limit.work else return limit
-  Limit { ..limit, work: max(bound, Size(work_per_condition * input_count(circuit))) }
-}
-
 fn extent_of<T: Owned>(definitions: [Dnf<T>]) -> Extent {
   claim result.clauses == definitions.sum(dnf => dnf.terms.size)
   claim result.literals == definitions.sum(dnf => dnf.terms.sum(term => term.size))
@@ -396,28 +354,30 @@ fn written_out<T: Owned + Copy + Key>(
   }
 
   proof if are_gates(circuits) { gates_are_small(circuits) }
-  definitions = circuits.map(circuit => dnf_of(circuit, no_limit))
+  definitions = circuits.map(circuit => definition_of(circuit))
 
   prove if is_ordered(circuits) { is_met_once(definitions) } by { met_once(circuits, definitions) }
   definitions
 }
 
-fn plain_cnf<T: Owned + Copy + Key>(
-  circuit: Circuit<T>,
-  limit: Limit,
-  facts: Facts<T>,
-) -> Cnf<Variable<T>>? {
-  form = cnf_of(circuit, limit, facts) catch _ { return none }
-  Cnf { clauses: as_variables(form.clauses) }
-}
+fn definition_of<T: Owned + Copy + Key>(circuit: Circuit<Variable<T>>) -> Dnf<Variable<T>>
+    fails TooLarge {
+  claim if is_reduced(circuit) and full_bulk(circuit, true).fits(no_limit) { succeeds }
+  claim if succeeds {
+    every extended: Assignment<Variable<T>> { result.holds(extended) == circuit.holds(extended) }
+  }
 
-fn plain_dnf<T: Owned + Copy + Key>(
-  circuit: Circuit<T>,
-  limit: Limit,
-  facts: Facts<T>,
-) -> Dnf<Variable<T>>? {
-  form = dnf_of(circuit, limit, facts) catch _ { return none }
-  Dnf { terms: as_variables(form.terms) }
+  claim if succeeds {
+    is_tidy(result.terms) and bulk_of(result.terms).at_most(full_bulk(circuit, true))
+  }
+
+  claim if succeeds {
+    every count: Size {
+      if needs_only(circuit, count) { have_helpers_below(result.terms, count) }
+    }
+  }
+
+  dnf_of(circuit, no_limit)
 }
 
 // Each list is dropped as soon as it's converted, so the conditions are never all held twice.
@@ -477,12 +437,52 @@ pub spec fn is_met_once<T: Owned>(definitions: [Dnf<Variable<T>>]) -> Bool {
     }
 }
 
-// The size of an or of ands, along with its helpers' definitions.
-pub spec fn total_bulk<T: Owned>(form: Dnf<T>, definitions: [Dnf<T>]) -> Bulk {
-  bulk_of(form.terms).plus(Bulk {
+// The size of a form's terms, along with its helpers' definitions.
+pub spec fn total_bulk<T: Owned>(terms: [List<Literal<T>>], definitions: [Dnf<T>]) -> Bulk {
+  bulk_of(terms).plus(Bulk {
     clauses: definitions.sum(dnf => dnf.terms.size),
     literals: definitions.sum(dnf => dnf.terms.sum(term => term.size)),
   })
+}
+
+// Whether the draft has the circuit's value, wherever its helpers have those of their definitions.
+// A CNF also has to be false wherever they don't.
+pub spec fn Target.agrees<T: Owned>(
+  self,
+  draft: Draft<T>,
+  circuit: Circuit<T>,
+  under: Assignment<T>,
+) -> Bool {
+  every extended: Assignment<Variable<T>> {
+    if extends(extended, under) and (self is :cnf or meets(extended, draft.definitions)) {
+      draft.form.holds(extended) == (circuit.holds(under) and meets(extended, draft.definitions))
+    }
+  }
+}
+
+// Whether the draft is tidy, and each of its helpers has just one value.
+pub spec fn is_well_formed<T: Owned + Equal>(draft: Draft<T>) -> Bool {
+  is_met_once(draft.definitions)
+    and have_helpers_below(draft.form.clauses, draft.definitions.size)
+    and is_tidy(draft.form.clauses)
+    and are_tidy(draft.definitions)
+}
+
+// What counts towards the limit.
+pub spec fn Target.bulk<T: Owned>(self, draft: Draft<T>) -> Bulk {
+  match self {
+    :cnf => bulk_of(draft.form.clauses)
+    :dnf => total_bulk(draft.form.clauses, draft.definitions)
+  }
+}
+
+pub spec fn Target.allowance(self, conditions: Int) -> Bulk {
+  require conditions >= 0
+
+  match self {
+    :cnf => cnf_allowance(conditions)
+    :dnf => dnf_allowance(conditions)
+  }
 }
 
 // The most that a form with helpers takes, for a formula with this many conditions. The one extra

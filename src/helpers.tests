@@ -1,6 +1,7 @@
 import normalforms { to_cnf_with_helpers, to_dnf_with_helpers }
 import random
 import ../tests/samples { conditions }
+import ./circuit { negated }
 import ./formula { Formula }
 
 type Rule = Formula<Int>
@@ -28,13 +29,12 @@ fn joined(edit rng: random.Rng, parts: [Rule]) -> Rule {
 // Each call's limit is exactly the size of its form with every subformula named.
 fn check_accepted(rule: Rule, work: Size?, within: Limit?) {
   circuit = Circuit.of(rule)
-  (cnf, _) = named_cnf(name_every_subformula(circuit, is_negated: false), no_limit)
+  cnf = all_named_draft(:cnf, circuit, no_limit, room: no_limit).form
   cnf_limit = Limit { clauses: cnf.clauses.size, literals: Size(cnf.literal_count()), work }
   expect to_cnf_with_helpers(rule, cnf_limit, within) succeeds
 
-  (dnf, definitions) =
-    named_dnf(name_every_subformula(negated(circuit), is_negated: true), no_limit)
-  total = extent_of([dnf] + definitions)
+  dnf = negated_draft(all_named_draft(:dnf, negated(circuit), no_limit, room: no_limit))
+  total = extent_of([dnf.form] + dnf.definitions)
   dnf_limit = Limit { clauses: Size(total.clauses), literals: Size(total.literals), work }
   expect to_dnf_with_helpers(rule, dnf_limit, within) succeeds
 }

@@ -39,6 +39,8 @@ pub fn gather_conditions<T: Owned + Copy + Key>(circuit: Circuit<T>, edit condit
 // Each literal gets its own copy of a condition, which may be long. So only call this once the form
 // is known to fit its limit.
 pub fn spelled_out<T: Owned + Copy + Key>(clauses: [Clause], conditions: Set<T>) -> Cnf<T> {
+  claim if are_rising(clauses) and none_absorbed(clauses) { is_tidy(result.clauses) }
+
   lists = clauses.map(clause => literals_of(clause, conditions))
   proof if are_rising(clauses) and none_absorbed(clauses) {
     spelling_keeps_tidy(clauses, lists, conditions)
