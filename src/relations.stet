@@ -1,23 +1,21 @@
-// Reduces clauses by what the facts say of a formula's conditions, or writes that out as clauses.
+// Reduces clauses by what the facts say of a formula's conditions.
 //
 // A reduced list only depends on what its clauses mean. So reducing each step of an expansion gives
 // the same form as reducing once at the end.
-
-part proofs/relations
 
 import ./answers { Answer, Answers, Index, are_consistent, are_paired, clash, differ, condensed }
 import ./budget { Budget, clause_cost }
 import ./bulk { bulk_of }
 import ./clause {
   Clause, Code, Values, all_hold, any_holds, are_rising, clause_of, code_holds, code_of, has_subset,
-  is_rising, none_absorbed, number_of, opposite, opposite_of, without_absorbed,
+  is_rising, none_absorbed, opposite, without_absorbed,
 }
 import ./facts { Facts, answers_for }
-import ./limit { Limit, TooLarge, has_right_number, is_for_work, is_within }
+import ./limit { TooLarge, is_for_work }
 
 // Each literal's stand-in is the first that means the same, or none if it never holds. Both lists
 // are empty if the conditions are unrelated.
-pub type Relations { answers: Answers, stand_ins: List<Code?> }
+pub type Relations { pub readonly answers: Answers, pub readonly stand_ins: List<Code?> }
 
 pub const unrelated = Relations { answers: [], stand_ins: [] }
 
@@ -56,7 +54,7 @@ fn Relations.is_related(self, code: Code) -> Bool {
   not (@answers[code].is_empty() and @answers[opposite(code)].is_empty())
 }
 
-fn Relations.can_hold(self, code: Code) -> Bool { @stand_ins[code] is not none }
+pub fn Relations.can_hold(self, code: Code) -> Bool { @stand_ins[code] is not none }
 
 fn stand_ins_of(answers: Answers, edit budget: Budget) -> List<Code?> fails TooLarge {
   claim budget.bound == (old budget).bound
@@ -291,137 +289,6 @@ fn Relations.widened(self, clause: Clause, index: Index, edit budget: Budget) ->
   }
 
   clause_of(codes)
-}
-
-// Makes a clause against each literal that never holds, and against each two others that clash.
-// They come out sorted, and none is dropped later, so this can stop as soon as they pass the limit.
-pub fn Relations.to_clauses(self, limit: Limit, edit budget: Budget) -> List<Clause>
-    fails TooLarge {
-  claim if budget.bound == limit.work and fails TooLarge(failure) {
-    has_right_number(failure, limit)
-  }
-
-  claim budget.bound == (old budget).bound
-  claim if succeeds { is_within(result, limit) }
-  claim if succeeds { are_rising(result) and none_absorbed(result) }
-  claim if succeeds {
-    every values: Values {
-      if @allow(values) { all_hold(result, values) }
-    }
-  }
-
-  claim if succeeds and @is_complete() {
-    every values: Values {
-      if all_hold(result, values) { are_consistent(@answers, values) }
-    }
-  }
-
-  codes = List.filled_by(@answers.size, code => Code(code))
-  index = Index.new(codes.filter(code => @can_hold(code)), @answers, edit budget)
-
-  var clauses = List<Clause>(), literals = 0
-  for first in 0..@answers.size {
-    invariant literals == clauses.sum(clause => clause.size) and is_within(clauses, limit)
-    invariant every clause in clauses { @is_tidy(clause) and clause[0] < first }
-    invariant none_absorbed(clauses)
-
-    // The clauses so far rule out nothing that's possible, and every clash of the earlier literals.
-    invariant every values: Values {
-      if @allow(values) { all_hold(clauses, values) }
-    }
-
-    invariant every values: Values {
-      every done in 0..first {
-        if all_hold(clauses, values) { @is_settled(opposite_of(done), values) }
-      }
-    }
-
-    found = @clauses_starting_with(first, index, edit budget)
-    literals += found.sum(clause => clause.size)
-    clauses.append(found)
-    limit.check(clauses: clauses.size, literals)
-  }
-
-  prove every values: Values {
-    if @is_complete() and all_hold(clauses, values) { are_consistent(@answers, values) }
-  } by {
-    settled_literals_agree(self, values)
-  }
-
-  clauses
-}
-
-// The index only has literals that can hold, since a clause against any other would be absorbed.
-fn Relations.clauses_starting_with(
-  self,
-  first: Code,
-  index: Index,
-  edit budget: Budget,
-) -> List<Clause> fails TooLarge {
-  claim budget.bound == (old budget).bound
-  claim if fails TooLarge(failure) { is_for_work(failure, budget.bound) }
-  claim if succeeds and @can_all_hold(index) {
-    every clause in result { @is_tidy(clause) and clause[0] == first }
-  }
-
-  claim if succeeds { none_absorbed(result) }
-  claim if succeeds and index.is_from(@answers) {
-    every values: Values {
-      if @allow(values) { all_hold(result, values) }
-    }
-  }
-
-  claim if succeeds and @are_all_in(index) {
-    every values: Values {
-      if all_hold(result, values) { @is_settled(opposite_of(first), values) }
-    }
-  }
-
-  if not @can_hold(opposite(first)) {
-    budget.spend(clause_cost + 1)
-    return [[first]]
-  }
-
-  var seconds = index.clashing(@answers[opposite(first)], edit budget).map(opposite)
-  prove every values: Values {
-    every second in seconds {
-      if index.is_from(@answers) and @allow(values) {
-        code_holds(first, values) or code_holds(second, values)
-      }
-    }
-  }
-
-  prove every other in 0..@answers.size {
-    if @are_all_in(index)
-        and @is_live(other)
-        and clash(@answers[opposite_of(first)], @answers[other]) {
-      any second in seconds { second == opposite_of(other) }
-    }
-  }
-
-  seconds.retain(second => number_of(second) > number_of(first))
-  seconds.sort()
-  seconds.dedup()
-  prove every later in 0..@answers.size {
-    if @are_all_in(index)
-        and later / 2 > first / 2
-        and @is_live(later)
-        and clash(@answers[opposite_of(first)], @answers[later]) {
-      any second in seconds { second == opposite_of(later) }
-    }
-  }
-
-  budget.spend((clause_cost + 2) * seconds.size)
-  paired(first, seconds)
-}
-
-fn paired(first: Code, seconds: [Code]) -> List<Clause> {
-  claim every values: Values {
-    all_hold(result, values)
-      == (code_holds(first, values) or every second in seconds { code_holds(second, values) })
-  }
-
-  seconds.map(second => [first, second])
 }
 
 // Whether the values agree with all that's known of the conditions.
