@@ -67,7 +67,6 @@ fn stand_ins_of(answers: Answers, edit budget: Budget) -> List<Code?> fails TooL
 
   claim if succeeds and are_paired(answers) { rule_out_clashes(result, answers) }
 
-  // Conditions that imply each other lead to the same facts, and so give the same answers.
   var first_to_give = Map<List<Answer>, Code>(), stand_ins = List<Code?>()
   for number in 0..answers.size / 2 {
     invariant stand_ins.size == 2 * number
@@ -78,6 +77,10 @@ fn stand_ins_of(answers: Answers, edit budget: Budget) -> List<Code?> fails TooL
     } else if Index.new([code], answers, edit budget).has_clash() {
       stand_ins.extend([none, opposite(code)])
     } else {
+      // Conditions that imply each other lead to the same facts, and so give the same answers. The
+      // converse holds too, since each answers for itself, so the test below always passes. It's
+      // there for the proof, which then needs to know nothing of the map or of how answers are
+      // made.
       first = first_to_give.get_or_insert(answers[code].sorted(), code)
       same = if implies(code, first, answers) and implies(first, code, answers) {
         first
@@ -201,7 +204,12 @@ fn Relations.without_implied(
   }
 
   index = @index_of(clauses, edit budget)
-  is_safe = @find_safe(clauses, before, edit budget)
+
+  // Only a new clause can imply one from before, and a step often only changes a few. So those from
+  // before are first searched for among the new ones alone, or this would take the square of their
+  // number. If most are new, that search is little shorter, and some would need both.
+  new = clauses.filter(clause => not is_among(clause, before))
+  few_new: Index? = if 2 * new.size <= clauses.size { @index_of(new, edit budget) } else { none }
   var kept = List<Clause>()
   for at, clause in clauses {
     invariant bulk_of(kept).at_most(bulk_of(clauses[..at]))
@@ -212,40 +220,54 @@ fn Relations.without_implied(
       }
     }
 
-    if is_safe[at] {
+    is_still_needed = few_new is some(new_index)
+      and is_among(clause, before)
+      and not @is_implied(clause, new, [], new_index, always_searches: true, edit budget)
+    if is_still_needed
+        or not @is_implied(
+          clause,
+          kept,
+          clauses[at + 1..],
+          index,
+          always_searches: false,
+          edit budget,
+        ) {
       kept.push(clause)
-      continue
     }
-
-    // A clause implies this one if it only has literals that do.
-    wide = @widened(clause, index, edit budget) else continue
-    is_implied = wide.size > clause.size
-      and (has_subset(kept, wide, wide.size, edit budget)
-        or has_subset(clauses[at + 1..], wide, wide.size, edit budget))
-    if not is_implied { kept.push(clause) }
   }
 
   kept
 }
 
-// Finds the clauses that were there before, and that no new one implies. Searching all of the
-// others for each would take the square of their number, though a step often only changes a few.
-fn Relations.find_safe(self, clauses: [Clause], before: [Clause], edit budget: Budget) -> List<Bool>
-    fails TooLarge {
+// Says whether the clause always holds, or is implied by one in either of two sorted lists. The
+// index has their literals, and none of them absorbs this clause.
+fn Relations.is_implied(
+  self,
+  clause: Clause,
+  others: [Clause],
+  more: [Clause],
+  index: Index,
+  always_searches: Bool,
+  edit budget: Budget,
+) -> Bool fails TooLarge {
   claim budget.bound == (old budget).bound
   claim if fails TooLarge(failure) { is_for_work(failure, budget.bound) }
+  claim if succeeds and result and index.is_from(@answers) {
+    every values: Values {
+      if @allow(values) and all_hold(others, values) and all_hold(more, values) {
+        any_holds(clause, values)
+      }
+    }
+  }
 
-  new = clauses.filter(clause => not is_among(clause, before))
+  // A clause implies this one if it only has literals that do.
+  wide = @widened(clause, index, edit budget) else return true
 
-  // If most are new, the search is little shorter, and it would be done twice for some.
-  if 2 * new.size > clauses.size { return List.filled(clauses.size, false) }
-
-  index = @index_of(new, edit budget)
-  clauses.map(
-    clause => is_among(clause, before)
-      and @widened(clause, index, edit budget) is some(wide)
-      and not has_subset(new, wide, wide.size, edit budget)
-  )
+  // With nothing added there's nothing to find. So always_searches never changes the answer, but it
+  // does change the count of work, which users have chosen their bounds by.
+  (always_searches or wide.size > clause.size)
+    and (has_subset(others, wide, wide.size, edit budget)
+      or has_subset(more, wide, wide.size, edit budget))
 }
 
 fn is_among(clause: Clause, sorted: [Clause]) -> Bool {
