@@ -93,7 +93,7 @@ pub fn to_cnf<T: Owned + Copy + Key>(
     }
   }
 
-  claim if succeeds { limits.is_within(result.clauses, limit) }
+  claim if succeeds { bulk_of(result.clauses).fits(limit) }
   claim if succeeds { forms.is_tidy(result.clauses) }
   claim if succeeds { come_from(result.clauses, Circuit.of(formula), []) }
   claim if succeeds { growth.covers(predict(formula).cnf, result.clauses) }
@@ -118,7 +118,7 @@ pub fn to_dnf<T: Owned + Copy + Key>(
     }
   }
 
-  claim if succeeds { limits.is_within(result.terms, limit) }
+  claim if succeeds { bulk_of(result.terms).fits(limit) }
   claim if succeeds { forms.is_tidy(result.terms) }
   claim if succeeds { growth.covers(predict(formula).dnf, result.terms) }
   claim if growth.is_within(predict(formula).dnf, limit) and limit.work is none { succeeds }
@@ -166,7 +166,7 @@ pub fn to_cnf_with_helpers<T: Owned + Copy + Key>(
     }
   }
 
-  claim if succeeds { limits.is_within(result.form.clauses, limit) }
+  claim if succeeds { bulk_of(result.form.clauses).fits(limit) }
   claim if succeeds {
     forms.is_tidy(result.form.clauses) and helpers.are_tidy(result.definitions)
   }
@@ -269,7 +269,7 @@ pub fn facts_to_cnf<T: Owned + Copy + Key>(
     }
   }
 
-  claim if succeeds { limits.is_within(result.clauses, limit) }
+  claim if succeeds { bulk_of(result.clauses).fits(limit) }
   claim if succeeds { forms.is_tidy(result.clauses) }
   claim if succeeds { come_from(result.clauses, Circuit.of(formula), []) }
   claim if fails TooLarge(failure) { limits.has_right_number(failure, limit) }

@@ -53,18 +53,18 @@ pub fn Index.new(codes: [Code], answers: Answers, edit budget: Budget) -> Index 
 pub fn Index.has_clash(self) -> Bool {
   claim if result {
     any a in @entries {
-      any b in @entries { differ(a.answer, b.answer) }
+      any b in @entries { answers_clash(a.answer, b.answer) }
     }
   }
 
   claim if not result {
     every a in @entries {
-      every b in @entries { not differ(a.answer, b.answer) }
+      every b in @entries { not answers_clash(a.answer, b.answer) }
     }
   }
 
   for at in 1..@entries.size {
-    if differ(@entries[at - 1].answer, @entries[at].answer) { return true }
+    if answers_clash(@entries[at - 1].answer, @entries[at].answer) { return true }
   }
 
   false
@@ -77,7 +77,7 @@ pub fn Index.clashing(self, given: [Answer], edit budget: Budget) -> List<Code> 
   claim if succeeds {
     every code in result {
       any entry in @entries {
-        entry.code == code and any answer in given { differ(entry.answer, answer) }
+        entry.code == code and any answer in given { answers_clash(entry.answer, answer) }
       }
     }
   }
@@ -85,7 +85,7 @@ pub fn Index.clashing(self, given: [Answer], edit budget: Budget) -> List<Code> 
   claim if succeeds {
     every entry in @entries {
       every answer in given {
-        if differ(entry.answer, answer) { result.has(entry.code) }
+        if answers_clash(entry.answer, answer) { result.has(entry.code) }
       }
     }
   }
@@ -97,17 +97,17 @@ pub fn Index.clashing(self, given: [Answer], edit budget: Budget) -> List<Code> 
     while at < @entries.size and @entries[at].answer.question == answer.question {
       invariant every entry in @entries {
         every earlier in given[..done] {
-          if differ(entry.answer, earlier) { found.has(entry.code) }
+          if answers_clash(entry.answer, earlier) { found.has(entry.code) }
         }
       }
 
       invariant 0 <= at <= @entries.size and every i in 0..at {
-        if differ(@entries[i].answer, answer) { found.has(@entries[i].code) }
+        if answers_clash(@entries[i].answer, answer) { found.has(@entries[i].code) }
       }
 
       decreases @entries.size - at
 
-      if differ(@entries[at].answer, answer) {
+      if answers_clash(@entries[at].answer, answer) {
         budget.spend(found_cost)
         found.push(@entries[at].code)
         at += 1
@@ -222,7 +222,9 @@ fn split_by(asked: [Entry]) -> Split? {
   sorted
 }
 
-pub fn differ(a: Answer, b: Answer) -> Bool { a.question == b.question and a.choice != b.choice }
+pub fn answers_clash(a: Answer, b: Answer) -> Bool {
+  a.question == b.question and a.choice != b.choice
+}
 
 pub spec fn Index.is_among(self, codes: [Code]) -> Bool {
   every entry in @entries { codes.has(entry.code) }

@@ -1,6 +1,6 @@
 // The arithmetic of flat forms' sizes, for claims. These numbers can't overflow.
 
-import ./circuit { Circuit, is_reduced }
+import ./circuit { Circuit, is_simplified }
 import ./growth { Extent }
 import ./limit { Limit }
 
@@ -69,7 +69,7 @@ pub proof fn times_covers_both(a: Bulk, b: Bulk) {
 
 // Only a constant can have no clauses.
 pub proof fn has_clauses<T: Owned>(circuit: Circuit<T>) {
-  require is_reduced(circuit)
+  require is_simplified(circuit)
   claim full_bulk(circuit, false).clauses >= 1 and full_bulk(circuit, true).clauses >= 1
 
   match circuit {

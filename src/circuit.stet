@@ -1,4 +1,4 @@
-// A formula reduced to three operators, which is what each rewrite starts from.
+// A formula written with just three operators, which is what each rewrite starts from.
 
 import ./formula { Assignment, Formula }
 
@@ -56,7 +56,7 @@ fn flattened<T: Owned>(take circuit: Circuit<T>) -> Circuit<T> {
   claim every under: Assignment<T> { result.holds(under) == (old circuit).holds(under) }
   claim result.leaf_count() == (old circuit).leaf_count()
   claim (result is :negation(_)) == (old circuit is :negation(_))
-  claim if is_reduced(old circuit) { is_reduced(result) }
+  claim if is_simplified(old circuit) { is_simplified(result) }
   claim if is_folded(old circuit) { is_folded(result) }
 
   match take circuit {
@@ -125,7 +125,7 @@ fn conjunction<T: Owned>(take parts: List<Circuit<T>>) -> Circuit<T> {
     }
 
     invariant if every each in old parts { is_folded(each) } {
-      every done in kept { is_reduced(done) }
+      every done in kept { is_simplified(done) }
     }
 
     invariant kept.sum(done => done.leaf_count())
@@ -176,16 +176,16 @@ pub spec fn Circuit.holds(self, under: Assignment<T>) -> Bool {
 
 // Whether the circuit has no constants, unless it is one.
 pub spec fn is_folded<T: Owned>(circuit: Circuit<T>) -> Bool {
-  is_reduced(circuit) or circuit is :all_of([]) | :negation(:all_of([]))
+  is_simplified(circuit) or circuit is :all_of([]) | :negation(:all_of([]))
 }
 
 // Whether the circuit has no constant, no double negation and no and of just one part.
-pub spec fn is_reduced<T: Owned>(circuit: Circuit<T>) -> Bool {
+pub spec fn is_simplified<T: Owned>(circuit: Circuit<T>) -> Bool {
   match circuit {
     :input(_) => true
-    :negation(inner) => inner is not :negation(_) and is_reduced(inner)
-    :all_of(parts) => parts.size >= 2 and every part in parts { is_reduced(part) }
-    :xor(left, right) => is_reduced(left) and is_reduced(right)
+    :negation(inner) => inner is not :negation(_) and is_simplified(inner)
+    :all_of(parts) => parts.size >= 2 and every part in parts { is_simplified(part) }
+    :xor(left, right) => is_simplified(left) and is_simplified(right)
   }
 }
 
@@ -219,8 +219,8 @@ spec fn adds<T: Owned>(parts: [Circuit<T>], before: [Circuit<T>], after: [Circui
     and after.sum(part => part.leaf_count())
       == before.sum(part => part.leaf_count()) + parts.sum(part => part.leaf_count())
     and (if parts.is_empty() { after.size == before.size })
-    and if (every part in before { is_reduced(part) })
-        and every part in parts { is_reduced(part) } {
-          after.size >= before.size + parts.size and every part in after { is_reduced(part) }
+    and if (every part in before { is_simplified(part) })
+        and every part in parts { is_simplified(part) } {
+          after.size >= before.size + parts.size and every part in after { is_simplified(part) }
         }
 }

@@ -165,13 +165,13 @@ pub fn has_subset(sorted: [Clause], clause: [Code], max_size: Int, edit budget: 
   while branches.pop() is some(Branch { from, to, depth, next }) {
     invariant every branch in branches { branch.from < branch.to and branch.next <= clause.size }
     invariant if must_find {
-      any branch in branches { leads_to(branch, sorted, target, clause) }
+      any branch in branches { has_target(branch, sorted, target, clause) }
     }
 
     decreases branches.sum(branch => work_in(branch, clause.size))
 
     spec branch = Branch { from, to, depth, next }
-    spec is_here = must_find and leads_to(branch, sorted, target, clause)
+    spec is_here = must_find and has_target(branch, sorted, target, clause)
     budget.spend(branch_cost)
     first = sorted[from]
     if to - from == 1 or first.size == depth {

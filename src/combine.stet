@@ -314,7 +314,9 @@ fn pass_shared(
   claim if others.is_empty() { all.bulk() == (old all).bulk() }
   claim if succeeds {
     every values: Values {
-      if relations.allow(values) { is_split(clauses, others, result, old all, all, values) }
+      if relations.allow(values) {
+        passes_only_shared(clauses, others, result, old all, all, values)
+      }
     }
   }
 
@@ -322,7 +324,9 @@ fn pass_shared(
   for at, clause in clauses {
     // The prover can find this one, but only by a long search.
     invariant every values: Values {
-      if relations.allow(values) { is_split(clauses[..at], others, rest, old all, all, values) }
+      if relations.allow(values) {
+        passes_only_shared(clauses[..at], others, rest, old all, all, values)
+      }
     }
 
     invariant all.bulk().plus(bulk_of(rest)).at_most((old all).bulk().plus(bulk_of(clauses[..at])))
@@ -355,7 +359,7 @@ pub spec fn Disjunction.holds(self, values: Values) -> Bool {
 
 // Of `clauses`, those that aren't in `rest` were added between `before` and `after`, and follow
 // from `others`.
-spec fn is_split(
+spec fn passes_only_shared(
   clauses: [Clause],
   others: [Clause],
   rest: [Clause],

@@ -6,7 +6,7 @@ import ./budget { Budget }
 import ./bulk {
   Bulk, bulk_of, first_parts_bulk, full_bulk, has_clauses, one_clause, times_covers_both,
 }
-import ./circuit { Circuit, is_folded, is_literal, is_reduced }
+import ./circuit { Circuit, is_folded, is_literal, is_simplified }
 import ./clause { Clause, Values, all_hold, are_rising, code_of, none_absorbed }
 import ./combine { Conjunction, Disjunction, product }
 import ./facts { Facts, values_of }
@@ -264,18 +264,18 @@ fn sides_of_xor(
 ) -> Sides fails TooLarge {
   var sides = Sides {}
   if wanted.positive {
-    sides.positive = differ(a, b.positive, b.negative, room, relations, edit budget)
+    sides.positive = xor_clauses(a, b.positive, b.negative, room, relations, edit budget)
   }
 
   if wanted.negative {
-    sides.negative = differ(a, b.negative, b.positive, room, relations, edit budget)
+    sides.negative = xor_clauses(a, b.negative, b.positive, room, relations, edit budget)
   }
 
   sides
 }
 
 // The clauses of "(a or b) and (not a or not b)".
-fn differ(
+fn xor_clauses(
   a: Sides,
   b: [Clause],
   not_b: [Clause],
@@ -284,9 +284,9 @@ fn differ(
   edit budget: Budget,
 ) -> List<Clause> fails TooLarge {
   claim budget.bound == (old budget).bound
-  spec fits = differ_bulk(a, b, not_b).fits(room)
+  spec fits = xor_bulk(a, b, not_b).fits(room)
   claim if fails TooLarge(failure) { may_stop_step(failure, fits, room, budget.bound) }
-  claim if succeeds { bulk_of(result).at_most(differ_bulk(a, b, not_b)) }
+  claim if succeeds { bulk_of(result).at_most(xor_bulk(a, b, not_b)) }
   claim if succeeds and a.are_tidy() and are_rising(b) and are_rising(not_b) {
     are_rising(result) and none_absorbed(result)
   }

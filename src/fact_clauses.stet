@@ -4,6 +4,7 @@ part proofs/fact_clauses
 
 import ./answers { Index, are_consistent, clash }
 import ./budget { Budget, clause_cost }
+import ./bulk { bulk_of }
 import ./circuit { Circuit }
 import ./clause {
   Clause, Code, Values, all_hold, are_rising, code_holds, none_absorbed, number_of, opposite,
@@ -12,7 +13,7 @@ import ./clause {
 import ./facts { Facts, values_of }
 import ./forms { Cnf, is_tidy }
 import ./formula { Assignment }
-import ./limit { Limit, TooLarge, has_right_number, is_for_work, is_within }
+import ./limit { Limit, TooLarge, has_right_number, is_for_work }
 import ./numbering { come_from, conditions_of, spelled_out }
 import ./relations { Relations }
 
@@ -28,7 +29,7 @@ pub fn cnf_of_facts<T: Owned + Copy + Key>(
     }
   }
 
-  claim if succeeds { is_within(result.clauses, limit) }
+  claim if succeeds { bulk_of(result.clauses).fits(limit) }
   claim if succeeds { is_tidy(result.clauses) }
   claim if succeeds { come_from(result.clauses, circuit, []) }
   claim if fails TooLarge(failure) { has_right_number(failure, limit) }
@@ -59,7 +60,7 @@ fn clauses_against_clashes(relations: Relations, limit: Limit, edit budget: Budg
   }
 
   claim budget.bound == (old budget).bound
-  claim if succeeds { is_within(result, limit) }
+  claim if succeeds { bulk_of(result).fits(limit) }
   claim if succeeds { are_rising(result) and none_absorbed(result) }
   claim if succeeds {
     every values: Values {
@@ -78,7 +79,7 @@ fn clauses_against_clashes(relations: Relations, limit: Limit, edit budget: Budg
 
   var clauses = List<Clause>(), literals = 0
   for first in 0..relations.answers.size {
-    invariant literals == clauses.sum(clause => clause.size) and is_within(clauses, limit)
+    invariant literals == clauses.sum(clause => clause.size) and bulk_of(clauses).fits(limit)
     invariant every clause in clauses { is_tidy_clause(relations, clause) and clause[0] < first }
     invariant none_absorbed(clauses)
 

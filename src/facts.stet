@@ -207,7 +207,7 @@ fn answers_from(
   }
 
   claim if succeeds and start < links.size and stay_inside(links) {
-    leads_to(result, start, links, mentioned)
+    is_answered_onward(result, start, links, mentioned)
   }
 
   var reached = Set.of([start]), answers = List<Answer>()
@@ -251,7 +251,7 @@ fn answers_from(
 
   proof if start < links.size and stay_inside(links) {
     pigeonhole_in_range(reached.keys(), position => position, 0, links.size)
-    reach_leads_to(Reach { positions: reached.keys() }, answers, start, links, mentioned)
+    reach_is_answered(Reach { positions: reached.keys() }, answers, start, links, mentioned)
   }
 
   answers

@@ -3,7 +3,7 @@
 part proofs/helpers
 
 import ./bulk { Bulk, bulk_of, first_parts_bulk, full_bulk }
-import ./circuit { Circuit, is_folded, is_reduced }
+import ./circuit { Circuit, is_folded, is_simplified }
 import ./clause { Clause, literal_count }
 import ./expand { clauses_of }
 import ./facts { Facts }
@@ -11,7 +11,7 @@ import ./flat { cnf_of, dnf_of, negation_of }
 import ./forms { Cnf, Dnf, Literal, is_tidy }
 import ./formula { Assignment }
 import ./growth { Extent, no_clauses }
-import ./limit { Limit, TooLarge, has_right_number, is_for_work, is_within, room_under }
+import ./limit { Limit, TooLarge, has_right_number, is_for_work, room_under }
 import ./naming {
   Named, Variable, agree, are_gates, extends, extension_obeys, gate_bulks, is_ordered, leaves_saved,
   needs_only, name_every_subformula, name_subformulas, obedient_agree, obeys,
@@ -175,7 +175,7 @@ fn with_ties<T: Owned + Copy + Key>(
   }
 
   claim if succeeds {
-    is_within(result.0.clauses, limit) and is_tidy(result.0.clauses)
+    bulk_of(result.0.clauses).fits(limit) and is_tidy(result.0.clauses)
   }
 
   spec is_closed = needs_only(root, circuits.size) and is_ordered(circuits)
@@ -362,7 +362,7 @@ fn written_out<T: Owned + Copy + Key>(
 
 fn definition_of<T: Owned + Copy + Key>(circuit: Circuit<Variable<T>>) -> Dnf<Variable<T>>
     fails TooLarge {
-  claim if is_reduced(circuit) and full_bulk(circuit, true).fits(no_limit) { succeeds }
+  claim if is_simplified(circuit) and full_bulk(circuit, true).fits(no_limit) { succeeds }
   claim if succeeds {
     every extended: Assignment<Variable<T>> { result.holds(extended) == circuit.holds(extended) }
   }

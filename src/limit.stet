@@ -64,10 +64,6 @@ TooLarge is Shown {
   }
 }
 
-pub spec fn is_within<Item: Exact>(clauses: [List<Item>], limit: Limit) -> Bool {
-  clauses.size <= limit.clauses and clauses.sum(clause => clause.size) <= limit.literals
-}
-
 // Whether there's a bound on work, and the failure names it.
 pub spec fn is_for_work(failure: TooLarge, bound: Size?) -> Bool {
   failure is :too_much_work(most) and bound == most

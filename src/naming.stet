@@ -4,7 +4,7 @@
 part proofs/naming, proofs/naming_sizes
 
 import ./bulk { Bulk, first_parts_bulk, full_bulk, one_clause }
-import ./circuit { Circuit, is_folded, is_literal, is_reduced, negated_if }
+import ./circuit { Circuit, is_folded, is_literal, is_simplified, negated_if }
 import ./formula { Assignment }
 import ./growth { predict }
 
@@ -59,19 +59,19 @@ pub fn name_subformulas<T: Owned + Copy + Key>(circuit: Circuit<T>, is_negated: 
         named.push(next)
       }
 
-      proof if is_reduced(circuit) { all_tame(named, named.size) }
-      prove if is_reduced(circuit) { is_tame(Circuit<Variable<T>>.all_of(named)) }
+      proof if is_simplified(circuit) { all_tame(named, named.size) }
+      prove if is_simplified(circuit) { is_tame(Circuit<Variable<T>>.all_of(named)) }
       :all_of(named)
     }
     else => tamed(circuit, is_negated, edit definitions)
   }
 
-  prove if is_reduced(circuit) { is_tame(root) and are_gates(definitions.keys()) }
-  prove if is_reduced(circuit) {
+  prove if is_simplified(circuit) { is_tame(root) and are_gates(definitions.keys()) }
+  prove if is_simplified(circuit) {
     root.leaf_count() + leaves_saved(definitions.keys()) <= circuit.leaf_count()
   }
 
-  prove if is_folded(circuit) and not is_reduced(circuit) {
+  prove if is_folded(circuit) and not is_simplified(circuit) {
     same_shape(root, circuit) and definitions.size == 0
   }
 
@@ -116,16 +116,16 @@ fn tamed<T: Owned + Copy + Key>(
 ) -> Circuit<Variable<T>> {
   claim grew((old definitions).keys(), definitions.keys())
   claim stands_for(result, part, definitions.keys())
-  claim if is_reduced(part) {
+  claim if is_simplified(part) {
     is_tame(result) and keeps_leaves(part, (old definitions).keys(), result, definitions.keys())
   }
 
-  claim if is_folded(part) and not is_reduced(part) {
+  claim if is_folded(part) and not is_simplified(part) {
     same_shape(result, part) and definitions.size == (old definitions).size
   }
 
   if predict(part).cnf is some(size) and size.literals <= harmless_growth * input_count(part) {
-    proof if is_reduced(part) { has_no_empty_clause(part) }
+    proof if is_simplified(part) { has_no_empty_clause(part) }
     return without_helpers(part)
   }
 
@@ -142,13 +142,13 @@ fn with_parts_named<T: Owned + Copy + Key>(
 ) -> Circuit<Variable<T>> {
   claim grew((old definitions).keys(), definitions.keys())
   claim stands_for(result, circuit, definitions.keys())
-  claim if is_reduced(circuit) {
+  claim if is_simplified(circuit) {
     (is_literal(result) or is_gate(result))
       and (result is :negation(_)) == (circuit is :negation(_))
       and keeps_leaves(circuit, (old definitions).keys(), result, definitions.keys())
   }
 
-  claim if is_folded(circuit) and not is_reduced(circuit) {
+  claim if is_folded(circuit) and not is_simplified(circuit) {
     same_shape(result, circuit) and definitions.size == (old definitions).size
   }
 
@@ -159,7 +159,7 @@ fn with_parts_named<T: Owned + Copy + Key>(
       var named = List<Circuit<Variable<T>>>()
       for at, part in parts {
         invariant named.size == at and grew((old definitions).keys(), definitions.keys())
-        invariant if is_reduced(circuit) {
+        invariant if is_simplified(circuit) {
           (every done in named { is_literal(done) })
             and (if are_gates((old definitions).keys()) { are_gates(definitions.keys()) })
             and named.sum(done => done.leaf_count()) + leaves_saved(definitions.keys())
@@ -193,7 +193,7 @@ fn literal_for<T: Owned + Copy + Key>(
 ) -> Circuit<Variable<T>> {
   claim grew((old definitions).keys(), definitions.keys())
   claim stands_for(result, circuit, definitions.keys())
-  claim if is_reduced(circuit) {
+  claim if is_simplified(circuit) {
     is_literal(result)
       and keeps_leaves(circuit, (old definitions).keys(), result, definitions.keys())
   }
@@ -310,7 +310,8 @@ pub spec fn Named.is_small(self) -> Bool {
 // leaves.
 pub spec fn is_tame<T: Owned>(circuit: Circuit<T>) -> Bool {
   most = 2 * circuit.leaf_count()
-  is_reduced(circuit) and full_bulk(circuit, false).at_most(Bulk { clauses: most, literals: most })
+  is_simplified(circuit)
+    and full_bulk(circuit, false).at_most(Bulk { clauses: most, literals: most })
 }
 
 // Whether the circuit is one operator over literals, or the negation of one.
@@ -351,7 +352,7 @@ pub spec fn same_shape<T: Owned>(a: Circuit<Variable<T>>, b: Circuit<T>) -> Bool
   a.leaf_count() == b.leaf_count()
     and (a is :negation(_)) == (b is :negation(_))
     and (a is :all_of([])) == (b is :all_of([]))
-    and is_reduced(a) == is_reduced(b)
+    and is_simplified(a) == is_simplified(b)
     and is_folded(a) == is_folded(b)
     and full_bulk(a, false) == full_bulk(b, false)
     and full_bulk(a, true) == full_bulk(b, true)

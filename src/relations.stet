@@ -3,7 +3,9 @@
 // A reduced list only depends on what its clauses mean. So reducing each step of an expansion gives
 // the same form as reducing once at the end.
 
-import ./answers { Answer, Answers, Index, are_consistent, are_paired, clash, differ, condensed }
+import ./answers {
+  Answer, Answers, Index, are_consistent, are_paired, clash, answers_clash, condensed,
+}
 import ./budget { Budget, clause_cost }
 import ./bulk { bulk_of }
 import ./clause {
@@ -102,7 +104,7 @@ fn implies(premise: Code, conclusion: Code, answers: Answers) -> Bool {
     }
   }
 
-  answers[premise].any(one => answers[opposite(conclusion)].any(other => differ(one, other)))
+  answers[premise].any(one => answers[opposite(conclusion)].any(other => answers_clash(one, other)))
 }
 
 // Sorts the clauses, and drops each clause and literal that isn't needed. It's quicker if many of

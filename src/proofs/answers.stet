@@ -1,4 +1,5 @@
-// Shows that a sorted index misses no clash, and that none is lost with the idle questions.
+// Shows that a sorted index misses no clash, and that none is lost when its questions become
+// splits.
 
 part of answers
 
@@ -17,7 +18,7 @@ spec fn clash_in(entries: [Entry], a: Int, b: Int) -> Bool {
   opaque
   any one in entries {
     any other in entries {
-      one.code == a and other.code == b and differ(one.answer, other.answer)
+      one.code == a and other.code == b and answers_clash(one.answer, other.answer)
     }
   }
 }

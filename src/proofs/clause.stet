@@ -40,7 +40,7 @@ proof fn kept_absorb_all(clauses: [Clause], kept: [Clause], values: Values, at: 
 }
 
 // Whether sorted[target] is in the branch, and the search hasn't passed its next literal.
-spec fn leads_to(branch: Branch, sorted: [Clause], target: Int, clause: [Code]) -> Bool {
+spec fn has_target(branch: Branch, sorted: [Clause], target: Int, clause: [Code]) -> Bool {
   opaque
   branch.from <= target < branch.to
     and branch.to <= sorted.size
@@ -68,19 +68,19 @@ spec fn rises_at_depth(branch: Branch, sorted: [Clause]) -> Bool {
 }
 
 proof fn ends_at_first(branch: Branch, sorted: [Clause], target: Int, clause: [Code]) {
-  require leads_to(branch, sorted, target, clause), absorbs(sorted[target], clause)
+  require has_target(branch, sorted, target, clause), absorbs(sorted[target], clause)
   require branch.to - branch.from == 1 or sorted[branch.from].size == branch.depth
   claim sorted[branch.from].size <= sorted[target].size and absorbs(sorted[branch.from], clause)
 }
 
 proof fn goes_deeper(branch: Branch, sorted: [Clause], target: Int, clause: [Code]) {
-  require leads_to(branch, sorted, target, clause), is_searchable(sorted)
+  require has_target(branch, sorted, target, clause), is_searchable(sorted)
   require sorted[branch.from].size != branch.depth
   claim rises_at_depth(branch, sorted)
 }
 
 proof fn skips_no_match(branch: Branch, sorted: [Clause], target: Int, clause: [Code], at: Int) {
-  require leads_to(branch, sorted, target, clause), rises_at_depth(branch, sorted)
+  require has_target(branch, sorted, target, clause), rises_at_depth(branch, sorted)
   require is_rising(clause), absorbs(sorted[target], clause), branch.next <= at <= clause.size
   require at == branch.next or clause[at - 1] < sorted[branch.from][branch.depth]
   claim at < clause.size and clause[at] <= sorted[target][branch.depth]
@@ -95,7 +95,7 @@ proof fn split_keeps_target(
   start: Size,
   end: Size,
 ) {
-  require leads_to(branch, sorted, target, clause),
+  require has_target(branch, sorted, target, clause),
     rises_at_depth(branch, sorted),
     is_rising(sorted[target])
   require clause.size <= 1 << 48, branch.depth < 1 << 48
@@ -107,7 +107,7 @@ proof fn split_keeps_target(
   require end == branch.to or sorted[end][branch.depth] != clause[at]
   claim start <= target < branch.to
   claim if target < end {
-    leads_to(
+    has_target(
       Branch { from: start, to: end, depth: branch.depth + 1, next: at + 1 },
       sorted,
       target,
@@ -116,7 +116,7 @@ proof fn split_keeps_target(
   }
 
   claim if target >= end {
-    leads_to(Branch { ..branch, from: end, next: at + 1 }, sorted, target, clause)
+    has_target(Branch { ..branch, from: end, next: at + 1 }, sorted, target, clause)
   }
 }
 

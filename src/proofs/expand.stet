@@ -40,7 +40,7 @@ spec fn SidesOfAnd.has(self, room: Limit) -> Bool {
   @positive.room == room and @negative.room == room
 }
 
-spec fn differ_bulk(a: Sides, b: [Clause], not_b: [Clause]) -> Bulk {
+spec fn xor_bulk(a: Sides, b: [Clause], not_b: [Clause]) -> Bulk {
   bulk_of(a.positive).times(bulk_of(b)).plus(bulk_of(a.negative).times(bulk_of(not_b)))
 }
 
@@ -98,7 +98,7 @@ proof fn times_regroups(a: Bulk, b: Bulk, c: Bulk) {
 
 // Without constants, each part can only add to the whole.
 proof fn only_grows<T: Owned>(parts: [Circuit<T>], at: Int) {
-  require 0 <= at <= parts.size, every part in parts { is_reduced(part) }
+  require 0 <= at <= parts.size, every part in parts { is_simplified(part) }
   decreases parts.size - at
   claim bulks_so_far(parts, at).at_most(first_bulks(parts, parts.size))
 
@@ -111,7 +111,7 @@ proof fn only_grows<T: Owned>(parts: [Circuit<T>], at: Int) {
 }
 
 proof fn never_empty<T: Owned>(parts: [Circuit<T>], at: Int) {
-  require 0 <= at <= parts.size, every part in parts { is_reduced(part) }
+  require 0 <= at <= parts.size, every part in parts { is_simplified(part) }
   decreases at
   claim bulks_so_far(parts, at).negative.clauses >= 1
 
@@ -128,12 +128,12 @@ proof fn literal_step<T: Owned>(parts: [Circuit<T>], at: Int) {
   spec after = literal_bulks(parts[..at + 1])
   claim after == if is_literal(parts[at]) { before.and_also(bulks_of(parts[at])) } else { before }
   claim before.at_most(after) and if is_literal(parts[at]) { bulks_of(parts[at]).at_most(after) }
-  claim if every part in parts { is_reduced(part) } {
+  claim if every part in parts { is_simplified(part) } {
     after.at_most(first_bulks(parts, parts.size))
   }
 
   literals_come_first(parts)
-  if every part in parts { is_reduced(part) } { only_grows(parts, 0) }
+  if every part in parts { is_simplified(part) } { only_grows(parts, 0) }
 }
 
 proof fn other_step<T: Owned>(parts: [Circuit<T>], at: Int) {
@@ -143,12 +143,12 @@ proof fn other_step<T: Owned>(parts: [Circuit<T>], at: Int) {
   spec after = bulks_so_far(parts, at + 1)
   spec whole = first_bulks(parts, parts.size)
   claim after == if is_literal(parts[at]) { before } else { before.and_also(bulks_of(parts[at])) }
-  claim if not is_literal(parts[at]) and every part in parts { is_reduced(part) } {
+  claim if not is_literal(parts[at]) and every part in parts { is_simplified(part) } {
     before.at_most(whole) and after.at_most(whole) and bulks_of(parts[at]).at_most(whole)
   }
 
   takes_part(parts, at)
-  if every part in parts { is_reduced(part) } {
+  if every part in parts { is_simplified(part) } {
     only_grows(parts, at + 1)
     never_empty(parts, at)
   }
@@ -161,7 +161,7 @@ proof fn xor_covers_parts<T: Owned>(
   wanted: Wanted,
   room: Limit,
 ) {
-  require is_reduced(left), is_reduced(right), wanted.positive or wanted.negative
+  require is_simplified(left), is_simplified(right), wanted.positive or wanted.negative
   require bulks_of(Circuit<T>.xor(left, right)).fit(wanted, room)
   claim bulks_of(left).fit(both, room) and bulks_of(right).fit(both, room)
 
@@ -176,6 +176,6 @@ proof fn xor_keeps_order<T: Owned>(a: Sides, b: Sides, left: Circuit<T>, right: 
   require a.are_at_most(bulks_of(left), both), b.are_at_most(bulks_of(right), both)
 
   spec whole = bulks_of(Circuit<T>.xor(left, right))
-  claim differ_bulk(a, b.positive, b.negative).at_most(whole.positive)
-  claim differ_bulk(a, b.negative, b.positive).at_most(whole.negative)
+  claim xor_bulk(a, b.positive, b.negative).at_most(whole.positive)
+  claim xor_bulk(a, b.negative, b.positive).at_most(whole.negative)
 }

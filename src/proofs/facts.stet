@@ -188,15 +188,20 @@ spec fn Reach.is_closed(self, given: [Answer], links: [Links], mentioned: Set<In
   }
 }
 
-// Whether that goes for all that it implies too, through any chain.
-spec fn leads_to(given: [Answer], position: Int, links: [Links], mentioned: Set<Int>) -> Bool {
+// Whether the condition is answered, and so is all that it implies, through any chain.
+spec fn is_answered_onward(
+  given: [Answer],
+  position: Int,
+  links: [Links],
+  mentioned: Set<Int>,
+) -> Bool {
   opaque
   any reach: Reach {
     reach.has(position) and reach.is_closed(given, links, mentioned)
   }
 }
 
-proof fn reach_leads_to(
+proof fn reach_is_answered(
   reach: Reach,
   given: [Answer],
   position: Int,
@@ -204,14 +209,14 @@ proof fn reach_leads_to(
   mentioned: Set<Int>,
 ) {
   require reach.has(position), reach.is_closed(given, links, mentioned)
-  claim leads_to(given, position, links, mentioned)
+  claim is_answered_onward(given, position, links, mentioned)
 }
 
-proof fn leads_further(given: [Answer], position: Int, links: [Links], mentioned: Set<Int>) {
-  about leads_to(given, position, links, mentioned)
-  claim if leads_to(given, position, links, mentioned) {
+proof fn answered_further(given: [Answer], position: Int, links: [Links], mentioned: Set<Int>) {
+  about is_answered_onward(given, position, links, mentioned)
+  claim if is_answered_onward(given, position, links, mentioned) {
     is_answered(position, given, links, mentioned)
-      and every to in links[position].implied { leads_to(given, to, links, mentioned) }
+      and every to in links[position].implied { is_answered_onward(given, to, links, mentioned) }
   }
 }
 
@@ -226,7 +231,7 @@ spec fn are_full<T: Owned + Copy + Key>(
     if facts.conditions.position(condition) is some(start) {
       mentioned.has(start)
         and 2 * number + 1 < answers.size
-        and leads_to(answers[2 * number], start, facts.links, mentioned)
+        and is_answered_onward(answers[2 * number], start, facts.links, mentioned)
         and gives(answers[2 * number + 1], start, 0)
     }
   }
@@ -241,7 +246,7 @@ spec fn is_forced(
 ) -> Bool {
   opaque
   any code in 0..answers.size {
-    code_holds(code, values) and leads_to(answers[code], position, links, mentioned)
+    code_holds(code, values) and is_answered_onward(answers[code], position, links, mentioned)
   }
 }
 

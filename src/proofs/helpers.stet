@@ -53,7 +53,7 @@ proof fn ties_are_small<T: Owned>(
   claim saved >= 0
     and whole.clauses <= root.clauses + 4 * saved
     and whole.literals <= root.literals + 12 * saved
-  claim every i in 1..count + 1 { is_reduced(parts[i]) }
+  claim every i in 1..count + 1 { is_simplified(parts[i]) }
 
   if count > 0 {
     ties_are_small(parts, gates, count - 1)
@@ -64,7 +64,7 @@ proof fn ties_are_small<T: Owned>(
 proof fn gates_are_small<T: Owned>(gates: [Circuit<T>]) {
   require are_gates(gates)
   claim every gate in gates {
-    is_reduced(gate)
+    is_simplified(gate)
       and full_bulk(gate, true).fits(no_limit)
       and full_bulk(gate, true).clauses <= 2 * (gate.leaf_count() - 1)
       and full_bulk(gate, true).literals <= 4 * (gate.leaf_count() - 1)

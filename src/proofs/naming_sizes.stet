@@ -25,7 +25,7 @@ proof fn all_tame<T: Owned>(parts: [Circuit<T>], count: Int) {
 spec fn is_dense(bulk: Bulk) -> Bool { bulk.clauses <= bulk.literals }
 
 proof fn has_no_empty_clause<T: Owned>(circuit: Circuit<T>) {
-  require is_reduced(circuit)
+  require is_simplified(circuit)
   claim is_dense(full_bulk(circuit, false)) and is_dense(full_bulk(circuit, true))
 
   match circuit {
@@ -62,7 +62,7 @@ pub proof fn gate_bulks<T: Owned>(gate: Circuit<T>) {
   spec leaves = gate.leaf_count()
   spec plain = full_bulk(gate, false)
   spec negated = full_bulk(gate, true)
-  claim is_reduced(gate) and 2 <= leaves <= 1 << 48
+  claim is_simplified(gate) and 2 <= leaves <= 1 << 48
   claim plain.clauses <= leaves and plain.literals <= max(leaves, 4)
   claim negated.clauses <= leaves and negated.literals <= max(leaves, 4)
 
