@@ -4,6 +4,22 @@
 // holds answers some questions: whether a condition holds, or which member of a list does. Two
 // literals *clash* if they answer a question differently, and one implies another if it clashes
 // with that one's opposite. This way a list of 10,000 takes 10,000 answers, and not all its pairs.
+//
+// Here's an example, which splits.stet continues. Say that p0 implies p1, and so on up to p9, that
+// navy implies blue, and that at most one of red and blue holds. The formula mentions all of those
+// but blue. For each *question* that a literal settles, facts.stet gives it an *answer*, which is
+// that question and its *choice*:
+//
+//   p8      Does p8 hold? Yes.    Does p9 hold? Yes.
+//   not p9  Does p9 hold? No.
+//   navy    Does navy hold? Yes.  Which of red and blue holds? Blue.
+//   red     Does red hold? Yes.   Which of red and blue holds? Red.
+//
+// So navy clashes with red, and p8 with "not p9", which is to say that p8 implies p9.
+//
+// Seen the other way round, a question *splits* the literals that answer it into *camps*, one for
+// each choice. "Does p9 hold?" has p0 to p9 in one camp, and "not p9" in the other. "Does red
+// hold?" only parts red from its own opposite, so `condensed` drops it.
 
 part proofs/answers
 
@@ -160,7 +176,7 @@ fn Index.useful_splits(self) -> List<Split> {
   splits.into_list()
 }
 
-// Each split is a question, and its sides are the choices.
+// Each split is a question, and its camps are the choices.
 fn answers_to(splits: [Split], code_count: Size) -> Answers {
   claim result.size == code_count
   claim every a in 0..code_count {
@@ -168,11 +184,11 @@ fn answers_to(splits: [Split], code_count: Size) -> Answers {
   }
 
   var answers = List.filled(code_count, List<Answer>())
-  for question, sides in splits {
+  for question, camps in splits {
     invariant are_given_up_to(answers, splits, question, 0, 0)
 
-    for choice, side in sides {
-      for at, code in side {
+    for choice, camp in camps {
+      for at, code in camp {
         invariant are_given_up_to(answers, splits, question, choice, at)
 
         answers[code].push(Answer { question, choice })
@@ -197,9 +213,9 @@ fn split_by(asked: [Entry]) -> Split? {
   spec is_one = are_sorted(asked)
     and every entry in asked { entry.answer.question == asked[0].answer.question }
   proof if is_one { runs_are_groups(asked, entry => entry.answer.choice) }
-  sides = asked.chunks_by(entry => entry.answer.choice)
-  if sides.size <= 1 { return none }
-  codes = sides.map(side => side.map(entry => entry.code))
+  camps = asked.chunks_by(entry => entry.answer.choice)
+  if camps.size <= 1 { return none }
+  codes = camps.map(camp => camp.map(entry => entry.code))
   prove if is_one {
     every a: Code {
       every b: Code {

@@ -118,7 +118,11 @@ fn is_kept<T: Owned + Key>(fact: Fact<T>, is_true: fn(T) -> Bool) -> Bool {
 //
 // The questions are whether each of those conditions holds, and then which member of each list
 // does. A condition answers for all that it implies. Its negation only answers for itself, which is
-// enough for the two to clash, and so nothing has to follow an implication backwards.
+// enough for the two to clash, and so nothing has to follow an implication backwards. There's a
+// worked example at the top of answers.stet.
+//
+// A question is numbered by its condition's position, with the choices 1 for yes and 0 for no. The
+// lists' questions come after those, and a choice there is the position of a member.
 pub fn answers_for<T: Owned + Copy + Key>(
   conditions: Set<T>,
   facts: Facts<T>,

@@ -1,7 +1,9 @@
 import random
 import ../tests/samples { Letter, is_set, possible_rows, random_facts, table_where }
+import ../tests/shop { chain, numbered }
 import ./clause { is_negated, number_of }
 import ./facts { Fact }
+import ./forms { Literal }
 
 fn relations_of<T: Owned + Copy + Key>(conditions: [T], stated: List<Fact<T>>) -> Relations {
   var budget = Budget.new(none)
@@ -55,4 +57,28 @@ test "many lists that say the same of the conditions only leave one question" {
     .flat_map(n => [Fact.implies(n, n + 1), Fact.implies(-n - 1, -n), Fact.at_most_one([n, -n])])
 
   expect relations_of([1, -50], stated).answers.map(given => given.size) == [1, 0, 1, 0]
+}
+
+test "the example in answers.stet and splits.stet has the splits that it shows" {
+  conditions = numbered("p", 0, 9) + ["navy", "red"]
+  colours: List<Fact<Text>> = [:implies("navy", "blue"), :at_most_one(["red", "blue"])]
+  var camps = Map<Answer, List<Text>>()
+  for code, given in relations_of(conditions, chain(conditions[..10]) + colours).answers {
+    literal = Literal { condition: conditions[number_of(code)], is_negated: is_negated(code) }
+    for answer in given { camps.get_or_insert(answer, []).push("{literal}") }
+  }
+
+  splits = camps.keys().sorted().chunks_by(answer => answer.question).map(choices => {
+    choices.map(answer => camps[answer].join(", ")).join(" against ")
+  })
+
+  // The questions about p1 to p6 have no long camp, so they stay as they were.
+  up_to = List.filled_by(10, last => conditions[..last + 1].join(", "))
+  expect splits
+    == List.filled_by(6, n => "{up_to[n + 1]} against not p{n + 1}") + [
+      "navy against red",
+      "{up_to[8]} against not p8, not p9",
+      "p9 against not p9",
+      "{up_to[7]} against not p7",
+    ]
 }

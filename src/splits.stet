@@ -1,22 +1,44 @@
 // Rewrites the questions along a chain of facts, so that each literal only answers a few of them.
 //
-// Along a chain, each question has a side that's inside the one before, and the literals at the far
-// end answer them all. Such questions make a *ladder*, where whether two literals clash only
-// depends on which of them is on the higher step. Asking which half of the ladder each is in, and
-// then which half of that, settles this for n steps with at most log n answers from each literal.
+// Along a chain, each question has a camp that's inside the one before, and the literals at the far
+// end answer them all. In the example in answers.stet, three questions have a camp that's long
+// enough to matter. Each makes a *rivalry*, of that camp against the rest of its split:
+//
+//   p0 to p9  against  not p9
+//   p0 to p8  against  not p8
+//   p0 to p7  against  not p7
+//
+// Those make a *ladder*, which holds the camps' literals, or *allies*, and their *rivals*. An ally
+// clashes with just the rivals on lower rungs:
+//
+//   Rung  Allies    Rivals
+//   3     p0 to p7
+//   2     p8        not p7
+//   1     p9        not p8
+//   0               not p9
+//
+// So one question can set the upper half's allies against the lower half's rivals, and then each
+// half is treated alike. That gives three new splits:
+//
+//   p0 to p8  against  not p8, not p9
+//   p9        against  not p9
+//   p0 to p7  against  not p7
+//
+// The same literals clash, but p0 is in two of these, where it was in all three. With n rungs, each
+// literal is in about log n at most.
 
 import ./budget { Budget }
 import ./clause { Code }
 import ./limit { TooLarge, is_for_work }
 
-// The literals that make each choice for one question. Those on different sides clash.
+// The literals that make each choice for one question. Those in different camps clash.
 pub type Split = List<List<Code>>
 
-// Each literal of the side clashes with each of its rivals.
-data Rivalry { side: List<Code>, rivals: List<Code> }
+// Each literal of the camp clashes with each of its rivals.
+data Rivalry { camp: List<Code>, rivals: List<Code> }
 
-// Shorter sides can't be nested deeply enough to matter.
-const long_side = 8
+// Shorter camps can't be nested deeply enough to matter.
+const long_camp = 8
 
 // One round is enough for a plain chain. The others are for what's left where chains cross.
 const most_rounds = 8
@@ -43,7 +65,7 @@ pub fn with_fewer_answers(take splits: List<Split>, edit budget: Budget) -> List
       }
     }
 
-    rest = without_long_sides(split, edit waiting)
+    rest = without_long_camps(split, edit waiting)
     if rest.size > 1 { done.push(rest) }
   }
 
@@ -54,7 +76,7 @@ pub fn with_fewer_answers(take splits: List<Split>, edit budget: Budget) -> List
       }
     }
 
-    budget.spend(ladder_cost * waiting.sum(rivalry => rivalry.side.size + rivalry.rivals.size))
+    budget.spend(ladder_cost * waiting.sum(rivalry => rivalry.camp.size + rivalry.rivals.size))
     groups = grouped(waiting.take())
     for at, group in groups {
       invariant every a: Code {
@@ -74,35 +96,35 @@ pub fn with_fewer_answers(take splits: List<Split>, edit budget: Budget) -> List
   done
 }
 
-// Sets each long side against all that remain. A side that's only a small share of its list stays,
+// Sets each long camp against all that remain. A camp that's only a small share of its list stays,
 // or the list would be taken in pairs.
-fn without_long_sides(take sides: Split, edit rivalries: List<Rivalry>) -> Split {
+fn without_long_camps(take camps: Split, edit rivalries: List<Rivalry>) -> Split {
   claim every a: Code {
     every b: Code {
       (are_split(result, a, b) or are_rivals(rivalries, a, b))
-        == (are_split(old sides, a, b) or are_rivals(old rivalries, a, b))
+        == (are_split(old camps, a, b) or are_rivals(old rivalries, a, b))
     }
   }
 
-  while sides.size > 1 and sides.find_max_by(side => side.size) is some(at) {
+  while camps.size > 1 and camps.find_max_by(camp => camp.size) is some(at) {
     invariant every a: Code {
       every b: Code {
-        (are_split(sides, a, b) or are_rivals(rivalries, a, b))
-          == (are_split(old sides, a, b) or are_rivals(old rivalries, a, b))
+        (are_split(camps, a, b) or are_rivals(rivalries, a, b))
+          == (are_split(old camps, a, b) or are_rivals(old rivalries, a, b))
       }
     }
 
-    decreases sides.size
+    decreases camps.size
 
-    if sides[at].size < max(long_side, sides.sum(side => side.size) / 4) { break }
-    side = sides.remove(at)
-    rivalries.push(Rivalry { side, rivals: sides.flatten() })
+    if camps[at].size < max(long_camp, camps.sum(camp => camp.size) / 4) { break }
+    camp = camps.remove(at)
+    rivalries.push(Rivalry { camp, rivals: camps.flatten() })
   }
 
-  sides
+  camps
 }
 
-// Gathers the sides that share a literal, since those are likely to be nested. Each joins the
+// Gathers the camps that share a literal, since those are likely to be nested. Each joins the
 // largest group that it can, and each group is in order of size.
 fn grouped(take rivalries: List<Rivalry>) -> List<List<Rivalry>> {
   claim every a: Code {
@@ -111,7 +133,7 @@ fn grouped(take rivalries: List<Rivalry>) -> List<List<Rivalry>> {
     }
   }
 
-  rivalries.sort_by(rivalry => (rivalry.side.size, rivalry.side[..], rivalry.rivals[..]))
+  rivalries.sort_by(rivalry => (rivalry.camp.size, rivalry.camp[..], rivalry.rivals[..]))
   var groups = Map<Code, List<Rivalry>>()
   spec sorted = rivalries
   for at, rivalry in take rivalries {
@@ -121,18 +143,17 @@ fn grouped(take rivalries: List<Rivalry>) -> List<List<Rivalry>> {
       }
     }
 
-    // Sides that slide along a chain keep their middle literal for longer than one at an end.
-    side = rivalry.side
-    known = side.filter(code => groups.has(code))
-    shared = known.max_by(code => groups[code].size) else side[side.size / 2]
+    // Camps that slide along a chain keep their middle literal for longer than one at an end.
+    camp = rivalry.camp
+    known = camp.filter(code => groups.has(code))
+    shared = known.max_by(code => groups[code].size) else camp[camp.size / 2]
     groups.get_or_insert(shared, []).push(rivalry)
   }
 
   groups.values()
 }
 
-// Makes a ladder of the group, and leaves what doesn't fit on that for the next round. If that's
-// most of it, the sides weren't nested after all.
+// Makes a ladder of the group, and leaves what doesn't fit on that for the next round.
 fn add_group(group: [Rivalry], edit done: List<Split>, edit waiting: List<Rivalry>) {
   claim every a: Code {
     every b: Code {
@@ -151,17 +172,20 @@ fn add_group(group: [Rivalry], edit done: List<Split>, edit waiting: List<Rivalr
       }
     }
 
-    side = ladder.add_step(rivalry)
-    if not side.is_empty() { left_over.push(Rivalry { side, rivals: rivalry.rivals }) }
+    camp = ladder.add_rung(rivalry)
+    if not camp.is_empty() { left_over.push(Rivalry { camp, rivals: rivalry.rivals }) }
   }
 
+  // What's left over has to be paid for again, and brings more questions. So a ladder is only kept
+  // if it takes a quarter of the camps' literals. Then each round has at most three quarters as
+  // many as the one before, and camps that weren't nested after all are only tried once.
   if 4 * length_of(left_over) > 3 * length_of(group) { return add_unchanged(group, edit done) }
 
-  add_halves(ladder.members.into_list(), ladder.rivals.into_list(), 0, ladder.height + 1, edit done)
+  add_halves(ladder.allies.into_list(), ladder.rivals.into_list(), 0, ladder.height + 1, edit done)
   waiting.append(left_over)
 }
 
-fn length_of(rivalries: [Rivalry]) -> Int { rivalries.sum(rivalry => rivalry.side.size) }
+fn length_of(rivalries: [Rivalry]) -> Int { rivalries.sum(rivalry => rivalry.camp.size) }
 
 fn add_unchanged(rivalries: [Rivalry], edit done: List<Split>) {
   claim every a: Code {
@@ -170,31 +194,31 @@ fn add_unchanged(rivalries: [Rivalry], edit done: List<Split>) {
     }
   }
 
-  for rivalry in rivalries { add_pair(rivalry.side, rivalry.rivals, edit done) }
+  for rivalry in rivalries { add_pair(rivalry.camp, rivalry.rivals, edit done) }
 }
 
-fn add_pair(take side: List<Code>, take rivals: List<Code>, edit done: List<Split>) {
+fn add_pair(take camp: List<Code>, take rivals: List<Code>, edit done: List<Split>) {
   claim every a: Code {
     every b: Code {
-      set_apart(done, a, b) == (set_apart(old done, a, b) or are_across(old side, old rivals, a, b))
+      set_apart(done, a, b) == (set_apart(old done, a, b) or are_across(old camp, old rivals, a, b))
     }
   }
 
-  if not (side.is_empty() or rivals.is_empty()) { done.push([side, rivals]) }
+  if not (camp.is_empty() or rivals.is_empty()) { done.push([camp, rivals]) }
 }
 
-// A member's step is how many sides in a row it was in, and a rival's is how many came before its
-// first. So a member clashes with the rivals that are below it.
-type Ladder { height: Size = 0, members: Map<Code, Size> = Map(), rivals: Map<Code, Size> = Map() }
+// An ally's rung is how many camps in a row it was in, and a rival's is how many came before its
+// first. So an ally clashes with the rivals that are below it.
+type Ladder { height: Size = 0, allies: Map<Code, Size> = Map(), rivals: Map<Code, Size> = Map() }
 
-// Returns the part of the side that doesn't fit, since it wasn't in every side so far.
-fn Ladder.add_step(edit self, rivalry: Rivalry) -> List<Code> {
+// Returns the part of the camp that doesn't fit, since it wasn't in every camp so far.
+fn Ladder.add_rung(edit self, rivalry: Rivalry) -> List<Code> {
   claim if (old self).is_valid() { @is_valid() }
   claim if (old self).is_valid() {
     every a: Code {
       every b: Code {
         (@is_above(a, b) or (result.has(a) and rivalry.rivals.has(b)))
-          == ((old self).is_above(a, b) or (rivalry.side.has(a) and rivalry.rivals.has(b)))
+          == ((old self).is_above(a, b) or (rivalry.camp.has(a) and rivalry.rivals.has(b)))
       }
     }
   }
@@ -213,20 +237,20 @@ fn Ladder.add_step(edit self, rivalry: Rivalry) -> List<Code> {
   }
 
   var left_out = List<Code>()
-  for at, code in rivalry.side {
+  for at, code in rivalry.camp {
     invariant every a: Code {
-      spec is_done = rivalry.side[..at].has(a)
-      spec fits = ((old @members).get(a) else 0) >= @height
+      spec is_done = rivalry.camp[..at].has(a)
+      spec fits = ((old @allies).get(a) else 0) >= @height
       left_out.has(a) == (is_done and not fits)
         and if is_done and fits {
-          @members.get(a) is some(step) and step == @height + 1
+          @allies.get(a) is some(rung) and rung == @height + 1
         } else {
-          @members.get(a) == (old @members).get(a)
+          @allies.get(a) == (old @allies).get(a)
         }
     }
 
-    if (@members.get(code) else 0) >= @height {
-      @members[code] = @height + 1
+    if (@allies.get(code) else 0) >= @height {
+      @allies[code] = @height + 1
     } else {
       left_out.push(code)
     }
@@ -236,72 +260,72 @@ fn Ladder.add_step(edit self, rivalry: Rivalry) -> List<Code> {
   left_out
 }
 
-// Sets each member against the rivals that are below it, where all of their steps are in from..to.
+// Sets each ally against the rivals that are below it, where all of their rungs are in from..to.
 fn add_halves(
-  members: [(Code, Size)],
+  allies: [(Code, Size)],
   rivals: [(Code, Size)],
   from: Size,
   to: Size,
   edit done: List<Split>,
 ) {
   decreases to - from
-  claim if are_within(members, from, to) and are_within(rivals, from, to) {
+  claim if are_within(allies, from, to) and are_within(rivals, from, to) {
     every a: Code {
       every b: Code {
         set_apart(done, a, b)
           == (set_apart(old done, a, b)
-            or is_higher(members, rivals, a, b)
-            or is_higher(members, rivals, b, a))
+            or is_higher(allies, rivals, a, b)
+            or is_higher(allies, rivals, b, a))
       }
     }
   }
 
-  if to - from <= 1 or members.is_empty() or rivals.is_empty() { return }
+  if to - from <= 1 or allies.is_empty() or rivals.is_empty() { return }
 
   middle = (from + to) / 2
-  (low_members, high_members) = cut_at(members, middle)
+  (low_allies, high_allies) = cut_at(allies, middle)
   (low_rivals, high_rivals) = cut_at(rivals, middle)
-  add_pair(high_members.map(member => member.0), low_rivals.map(rival => rival.0), edit done)
-  add_halves(low_members, low_rivals, from, middle, edit done)
-  add_halves(high_members, high_rivals, middle, to, edit done)
+  add_pair(high_allies.map(ally => ally.0), low_rivals.map(rival => rival.0), edit done)
+  add_halves(low_allies, low_rivals, from, middle, edit done)
+  add_halves(high_allies, high_rivals, middle, to, edit done)
 }
 
-fn cut_at(places: [(Code, Size)], step: Size) -> (List<(Code, Size)>, List<(Code, Size)>) {
-  (places.filter(place => place.1 < step), places.filter(place => place.1 >= step))
+fn cut_at(places: [(Code, Size)], rung: Size) -> (List<(Code, Size)>, List<(Code, Size)>) {
+  (places.filter(place => place.1 < rung), places.filter(place => place.1 >= rung))
 }
 
-// Whether they're on different sides.
-pub spec fn are_split(sides: [List<Code>], a: Code, b: Code) -> Bool {
+// Whether they're in different camps.
+pub spec fn are_split(camps: [List<Code>], a: Code, b: Code) -> Bool {
   opaque
-  any i in 0..sides.size {
-    any j in 0..sides.size { i != j and sides[i].has(a) and sides[j].has(b) }
+  any i in 0..camps.size {
+    any j in 0..camps.size { i != j and camps[i].has(a) and camps[j].has(b) }
   }
 }
 
 // Whether one of the questions makes them clash.
 pub spec fn set_apart(splits: [Split], a: Code, b: Code) -> Bool {
-  any sides in splits { are_split(sides, a, b) }
+  any camps in splits { are_split(camps, a, b) }
 }
 
-spec fn are_across(side: [Code], rivals: [Code], a: Code, b: Code) -> Bool {
-  (side.has(a) and rivals.has(b)) or (side.has(b) and rivals.has(a))
+spec fn are_across(camp: [Code], rivals: [Code], a: Code, b: Code) -> Bool {
+  (camp.has(a) and rivals.has(b)) or (camp.has(b) and rivals.has(a))
 }
 
 spec fn are_rivals(rivalries: [Rivalry], a: Code, b: Code) -> Bool {
-  any rivalry in rivalries { are_across(rivalry.side, rivalry.rivals, a, b) }
+  any rivalry in rivalries { are_across(rivalry.camp, rivalry.rivals, a, b) }
 }
 
 spec fn Ladder.is_valid(self) -> Bool {
-  (every _, step in @members { step <= @height }) and every _, step in @rivals { step < @height }
+  (every _, rung in @allies { rung <= @height }) and every _, rung in @rivals { rung < @height }
 }
 
-spec fn Ladder.is_above(self, member: Code, rival: Code) -> Bool {
-  @members.get(member) is some(high) and @rivals.get(rival) is some(low) and low < high
+spec fn Ladder.is_above(self, ally: Code, rival: Code) -> Bool {
+  @allies.get(ally) is some(high) and @rivals.get(rival) is some(low) and low < high
 }
 
-spec fn is_higher(members: [(Code, Size)], rivals: [(Code, Size)], a: Code, b: Code) -> Bool {
-  any member in members {
-    any rival in rivals { member.0 == a and rival.0 == b and rival.1 < member.1 }
+spec fn is_higher(allies: [(Code, Size)], rivals: [(Code, Size)], a: Code, b: Code) -> Bool {
+  any ally in allies {
+    any rival in rivals { ally.0 == a and rival.0 == b and rival.1 < ally.1 }
   }
 }
 

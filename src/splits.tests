@@ -2,13 +2,13 @@ import random
 
 const code_count = 48
 
-// Whether each pair of literals is on different sides of any split.
+// Whether each pair of literals is in different camps of any split.
 fn clashes(splits: [Split]) -> List<Bool> {
   var table = List.filled(code_count * code_count, false)
-  for sides in splits {
-    for i, side in sides {
-      others = (sides[..i] + sides[i + 1..]).flatten()
-      for a in side {
+  for camps in splits {
+    for i, camp in camps {
+      others = (camps[..i] + camps[i + 1..]).flatten()
+      for a in camp {
         for b in others { table[a * code_count + b] = true }
       }
     }
@@ -19,13 +19,13 @@ fn clashes(splits: [Split]) -> List<Bool> {
 
 fn run_of(from: Int, to: Int) -> List<Code> { List.filled_by(to - from, n => Code(from + n)) }
 
-// One side starts at either end of the literals, so many are nested. Some have holes, which keep
-// parts of them off a ladder. The other sides may overlap it, as when a literal never holds.
+// One camp starts at either end of the literals, so many are nested. Some have holes, which keep
+// parts of them off a ladder. The other camps may overlap it, as when a literal never holds.
 fn drawn_split(edit rng: random.Rng) -> Split {
   cut = rng.below(code_count)
-  var side = if rng.below(2) == 0 { run_of(0, cut + 1) } else { run_of(cut, code_count) }
-  if rng.below(4) == 0 { side.retain(_ => rng.below(5) > 0) }
-  [side] + List.filled_by(1 + rng.below(2), _ => {
+  var camp = if rng.below(2) == 0 { run_of(0, cut + 1) } else { run_of(cut, code_count) }
+  if rng.below(4) == 0 { camp.retain(_ => rng.below(5) > 0) }
+  [camp] + List.filled_by(1 + rng.below(2), _ => {
     from = rng.below(code_count)
     run_of(from, min(from + if rng.below(8) == 0 { 12 } else { 1 }, code_count))
   })

@@ -78,10 +78,10 @@ spec fn is_one_question(asked: [Entry], entries: [Entry]) -> Bool {
   }
 }
 
-proof fn sorting_keeps_split(sides: [List<Code>], sorted: [List<Code>]) {
-  require is_permutation(sides, sorted)
+proof fn sorting_keeps_split(camps: [List<Code>], sorted: [List<Code>]) {
+  require is_permutation(camps, sorted)
   claim every a: Code {
-    every b: Code { are_split(sides, a, b) == are_split(sorted, a, b) }
+    every b: Code { are_split(camps, a, b) == are_split(sorted, a, b) }
   }
 }
 
@@ -100,9 +100,9 @@ spec fn are_given_up_to(
         and any own in splits[answer.question][answer.choice] { own == code }
     }
   })
-    and every q, sides in splits {
-      every c, side in sides {
-        every i, code in side {
+    and every q, camps in splits {
+      every c, camp in camps {
+        every i, code in camp {
           if q < question or (q == question and (c < choice or (c == choice and i < at))) {
             code < answers.size
               and any answer in answers[code] { answer.question == q and answer.choice == c }
