@@ -1,14 +1,11 @@
 // Runs each slow or memory-hungry shape through the built package, under the bound that README.md
 // recommends. It checks the answers, and logs the times for README.md's table. To measure the
 // memory of one shape, give its name as the argument.
-import normalforms {
-  Formula, Limit, TooLarge, to_cnf, to_cnf_with_helpers, to_dnf, to_dnf_with_helpers,
-}
+import normalforms { Formula, Limit, to_cnf, to_cnf_with_helpers, to_dnf, to_dnf_with_helpers }
 import random
+import ./timing { chosen, timed }
 
 type Rule = Formula<Int>
-
-data WrongAnswer { name: Text, expected: Text, found: Text }
 
 const recommended = 50_000_000
 const bounded = Limit { work: recommended }
@@ -53,30 +50,29 @@ type Shape =
   | held_levels
   | overlapping
 
-fn Shape.timed(self, expected: Str, answer: fn() -> Text fails TooLarge) {
-  start = Clock.monotonic()
-  found = answer() catch e { "{e}" }
-  Log.line("{self}: {found} in {(Clock.monotonic() - start).ms()} ms")
-  if found != expected { fail WrongAnswer { name: @name, expected, found } }
-}
-
 fn Shape.run(self) {
   match self {
     :ordinary => {
       (pairs, branches) = (to_cnf(any_pair(13)), to_dnf(if_else(200)))
-      @timed(
+      timed(
+        self,
         "true",
         () => "{to_cnf(any_pair(13), bounded) == pairs and pairs.clauses.size == 8192}",
       )
-      @timed(
+      timed(
+        self,
         "true",
         () => "{to_dnf(if_else(200), bounded) == branches and branches.terms.size == 201}",
       )
     }
     :if_else => {
       rule = if_else(2000)
-      @timed(out_of_work, () => "{to_dnf(rule, bounded).terms.size} terms")
-      @timed("5997 helpers", () => "{to_dnf_with_helpers(rule, bounded).definitions.size} helpers")
+      timed(self, out_of_work, () => "{to_dnf(rule, bounded).terms.size} terms")
+      timed(
+        self,
+        "5997 helpers",
+        () => "{to_dnf_with_helpers(rule, bounded).definitions.size} helpers",
+      )
     }
     :in_turn => {
       rule = chain(4000, (take inner, n) => {
@@ -84,9 +80,10 @@ fn Shape.run(self) {
         if n % 2 == 0 { :all_of(parts) } else { :any_of(parts) }
       })
 
-      @timed(out_of_work, () => cnf(rule))
-      @timed(too_large, () => named_cnf(rule))
-      @timed(
+      timed(self, out_of_work, () => cnf(rule))
+      timed(self, too_large, () => named_cnf(rule))
+      timed(
+        self,
         "3998 helpers, 11995 clauses",
         () => named_cnf(rule, Limit { clauses: 100_000 }, Limit { work: 0 }),
       )
@@ -94,25 +91,25 @@ fn Shape.run(self) {
     :ten_starts => {
       rule: Rule =
         :any_of(List.filled_by(1000, n => Rule.all_of([:condition(n % 10), :condition(10 + n)])))
-      @timed(out_of_work, () => cnf(rule))
-      @timed("1000 helpers, 3001 clauses", () => named_cnf(rule))
+      timed(self, out_of_work, () => cnf(rule))
+      timed(self, "1000 helpers, 3001 clauses", () => named_cnf(rule))
     }
     :similar_halves => {
       rule: Rule = :any_of(conditions(-2, 0)
         .map(own => Rule.all_of([:any_of([any_pair(13), own]), :condition(-3)])))
-      @timed(out_of_work, () => cnf(rule))
-      @timed("17 helpers, 76 clauses", () => named_cnf(rule))
+      timed(self, out_of_work, () => cnf(rule))
+      timed(self, "17 helpers, 76 clauses", () => named_cnf(rule))
     }
     :canceling => {
       parity = chain(14, (take rule, n) => :xor(rule, :condition(n)))
       rule: Rule = :xor(parity, :negation(parity))
-      @timed("expanding would pass the bound of 500,000 units of work", () => cnf(rule, Limit {
+      timed(self, "expanding would pass the bound of 500,000 units of work", () => cnf(rule, Limit {
         work: recommended / 100,
       }))
 
       // Its two sides fit this bound, so only the merges that cancel can pass it.
-      @timed(out_of_work, () => cnf(rule))
-      @timed("14 helpers, 58 clauses", () => named_cnf(rule))
+      timed(self, out_of_work, () => cnf(rule))
+      timed(self, "14 helpers, 58 clauses", () => named_cnf(rule))
     }
     :held_levels => {
       // Each level holds 8,192 clauses while those inside it are expanded.
@@ -120,8 +117,8 @@ fn Shape.run(self) {
         any_pair(13, first: 26 * n),
         :any_of([:condition(-n), inner]),
       ]))
-      @timed(out_of_work, () => cnf(rule))
-      @timed(too_large, () => named_cnf(rule))
+      timed(self, out_of_work, () => cnf(rule))
+      timed(self, too_large, () => named_cnf(rule))
     }
     :overlapping => {
       // It's flat already, but each long clause has all but one literal of every other.
@@ -131,14 +128,12 @@ fn Shape.run(self) {
         Rule.any_of(shared + conditions(24 + n, 25 + n))
       }))
 
-      @timed(out_of_work, () => cnf(rule))
-      @timed("4000 helpers, 8000 clauses", () => named_cnf(rule))
+      timed(self, out_of_work, () => cnf(rule))
+      timed(self, "4000 helpers, 8000 clauses", () => named_cnf(rule))
     }
   }
 }
 
 fn main() {
-  for shape in Shape.all {
-    if Env.args().all(wanted => "{wanted}" == shape.name) { shape.run() }
-  }
+  for shape in chosen(Shape.all) { shape.run() }
 }

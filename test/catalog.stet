@@ -1,12 +1,11 @@
 // Runs filters beside large facts through the built package, under the bound that README.md
 // recommends. It checks the answers, and logs the times. To measure the memory of one shape, give
 // its name as the argument.
-import normalforms { Fact, Facts, Formula, Limit, TooLarge, facts_to_cnf, to_cnf, to_dnf }
+import normalforms { Fact, Facts, Formula, Limit, facts_to_cnf, to_cnf, to_dnf }
 import random
+import ./timing { chosen, timed }
 
 type Filter = Formula<Text>
-
-data WrongAnswer { name: Text, expected: Text, found: Text }
 
 const bounded = Limit { work: 50_000_000 }
 const out_of_work = "expanding would pass the bound of 50,000,000 units of work"
@@ -74,13 +73,6 @@ type Shape =
   | told_most_brands
   | told_overlapping_lists
 
-fn Shape.timed(self, expected: Str, answer: fn() -> Text fails TooLarge) {
-  start = Clock.monotonic()
-  found = answer() catch e { "{e}" }
-  Log.line("{self}: {found} in {(Clock.monotonic() - start).ms()} ms")
-  if found != expected { fail WrongAnswer { name: @name, expected, found } }
-}
-
 fn Shape.run(self) {
   match self {
     :small_filter => {
@@ -89,51 +81,51 @@ fn Shape.run(self) {
         [any_of(["red", "blue"]), any_of(["blue", "green"])]
           + each_of(["price<10", "price<50", "weight1"])
       )
-      @timed("1000 times", () => {
+      timed(self, "1000 times", () => {
         forms = List.filled_by(1000, _ => to_dnf(filter, bounded, facts))
         "{forms.count(form => "{form}" == "blue and price<10 and weight1")} times"
       })
     }
     :pairs => {
       (facts, usual) = (Facts.new(catalog()), to_cnf(thirteen_pairs()))
-      @timed("true", () => {
+      timed(self, "true", () => {
         "{to_cnf(thirteen_pairs(), bounded, facts) == usual and usual.clauses.size == 8192}"
       })
 
       // Each of its conditions is related to another, but no clause to another clause.
       related = Facts<Text>.new([:at_most_one(numbered("a", 13) + numbered("b", 13))])
-      @timed("8192 clauses", () => cnf(thirteen_pairs(), related))
+      timed(self, "8192 clauses", () => cnf(thirteen_pairs(), related))
     }
     :every_brand => {
       (filter, facts) = (any_of(numbered("brand", 10_000)), Facts.new(catalog()))
-      @timed("10000 terms", () => dnf(filter, facts))
-      @timed("10000 clauses", () => cnf(:negation(filter), facts))
-      @timed("1 clauses", () => cnf(filter, facts))
+      timed(self, "10000 terms", () => dnf(filter, facts))
+      timed(self, "10000 clauses", () => cnf(:negation(filter), facts))
+      timed(self, "1 clauses", () => cnf(filter, facts))
     }
     :every_weight => {
       (filter, facts) = (any_of(numbered("weight", 1000)), Facts.new(catalog()))
-      @timed("weight1000", () => "{to_dnf(filter, bounded, facts)}")
-      @timed("weight1000", () => "{to_cnf(filter, bounded, facts)}")
-      @timed(too_many, () => told(filter, facts))
+      timed(self, "weight1000", () => "{to_dnf(filter, bounded, facts)}")
+      timed(self, "weight1000", () => "{to_cnf(filter, bounded, facts)}")
+      timed(self, too_many, () => told(filter, facts))
     }
     :brand_pairs => {
       // Of its 25 million merges, none can hold.
       (brands, facts) = (numbered("brand", 10_000), Facts.new(catalog()))
       filter: Filter = :all_of([any_of(brands[..5000]), any_of(brands[5000..])])
-      @timed(out_of_work, () => dnf(filter, facts))
+      timed(self, out_of_work, () => dnf(filter, facts))
     }
     :brands_both_ways => {
       // Each brand implies that 9,999 others don't hold.
       facts = Facts.new(catalog())
       filter: Filter = :xor(any_of(numbered("brand", 10_000)), :condition("sale"))
-      @timed(out_of_work, () => dnf(filter, facts))
+      timed(self, out_of_work, () => dnf(filter, facts))
     }
     :long_chain => {
       weights = numbered("weight", 100_000)
       (filter, facts) = (any_of(weights), Facts.new(chain(weights)))
-      @timed(out_of_work, () => dnf(filter, facts))
-      @timed(out_of_work, () => dnf(any_of(weights.last_items(1900)), facts))
-      @timed(out_of_work, () => told(filter, facts))
+      timed(self, out_of_work, () => dnf(filter, facts))
+      timed(self, out_of_work, () => dnf(any_of(weights.last_items(1900)), facts))
+      timed(self, out_of_work, () => told(filter, facts))
     }
     :shared_chain => {
       // Each of the filter's conditions leads to a million others, which are scattered in memory.
@@ -142,8 +134,8 @@ fn Shape.run(self) {
       stated.append(starts.map(start => Fact<Text>.implies(start, "link1")))
       rng.shuffle(edit stated)
       facts = Facts.new(stated)
-      @timed(out_of_work, () => dnf(any_of(starts), facts))
-      @timed(out_of_work, () => told(any_of(starts), facts))
+      timed(self, out_of_work, () => dnf(any_of(starts), facts))
+      timed(self, out_of_work, () => told(any_of(starts), facts))
     }
     :many_lists => {
       // Each "a" leads to 100,000 lists, and so does each "b", which it rules out.
@@ -153,9 +145,9 @@ fn Shape.run(self) {
           + chain(numbered("b", 13) + highs)
           + List.filled_by(lows.size, at => Fact<Text>.at_most_one([lows[at], highs[at]]))
       )
-      @timed("0 terms", () => dnf(:all_of(each_of(["a1", "b1"])), facts))
-      @timed(out_of_work, () => dnf(thirteen_pairs(), facts))
-      @timed("1 clauses of facts", () => told(any_of(["a1", "b1"]), facts))
+      timed(self, "0 terms", () => dnf(:all_of(each_of(["a1", "b1"])), facts))
+      timed(self, out_of_work, () => dnf(thirteen_pairs(), facts))
+      timed(self, "1 clauses of facts", () => told(any_of(["a1", "b1"]), facts))
     }
     :tangle => {
       // Each of 300 conditions implies about a third of 300 others, in no pattern.
@@ -170,28 +162,28 @@ fn Shape.run(self) {
         Filter.all_of(List.filled_by(8, _ => Filter.condition(side[rng.below(300)])))
       }))
 
-      @timed(out_of_work, () => dnf(filter, facts))
+      timed(self, out_of_work, () => dnf(filter, facts))
     }
     :told_small_filter => {
       facts = Facts.new(catalog())
       filter: Filter = :all_of(
         [any_of(["red", "blue"]), any_of(["blue", "green"])] + each_of(["price<10", "price<50"])
       )
-      @timed("1000 times", () => {
+      timed(self, "1000 times", () => {
         forms = List.filled_by(1000, _ => facts_to_cnf(filter, facts, bounded))
         "{forms.count(form => form.clauses.size == 4)} times"
       })
     }
     :told_brands => {
       (brands, facts) = (numbered("brand", 10_000), Facts.new(catalog()))
-      @timed("9870 clauses of facts", () => told(any_of(brands[..141]), facts))
-      @timed(too_many, () => told(any_of(brands), facts))
-      @timed(too_many, () => told(any_of(brands), facts, Limit {}))
+      timed(self, "9870 clauses of facts", () => told(any_of(brands[..141]), facts))
+      timed(self, too_many, () => told(any_of(brands), facts))
+      timed(self, too_many, () => told(any_of(brands), facts, Limit {}))
     }
     :told_most_brands => {
       (brands, facts) = (numbered("brand", 10_000), Facts.new(catalog()))
-      @timed("2643850 clauses of facts", () => told(any_of(brands[..2300]), facts, roomy))
-      @timed(out_of_work, () => told(any_of(brands), facts, roomy))
+      timed(self, "2643850 clauses of facts", () => told(any_of(brands[..2300]), facts, roomy))
+      timed(self, out_of_work, () => told(any_of(brands), facts, roomy))
     }
     :told_overlapping_lists => {
       // Each of 5,000 lists has about half of 140 brands, so each pair is found many times over.
@@ -201,13 +193,11 @@ fn Shape.run(self) {
         Fact<Text>.at_most_one(brands.filter(_ => rng.below(2) == 0))
       }))
 
-      @timed(out_of_work, () => told(any_of(brands), facts))
+      timed(self, out_of_work, () => told(any_of(brands), facts))
     }
   }
 }
 
 fn main() {
-  for shape in Shape.all {
-    if Env.args().all(wanted => "{wanted}" == shape.name) { shape.run() }
-  }
+  for shape in chosen(Shape.all) { shape.run() }
 }

@@ -2,10 +2,9 @@
 import normalforms {
   Formula, Limit, predict, to_cnf, to_cnf_with_helpers, to_dnf, to_dnf_with_helpers, to_nnf,
 }
+import ./timing { timed }
 
 type Rule = Formula<Int>
-
-data WrongSize { name: Text, expected: Int, found: Int }
 
 const roomy = Limit { clauses: 1 << 20, literals: 1 << 25 }
 
@@ -22,13 +21,6 @@ fn chain(length: Size, join: fn(take Rule, Int) -> Rule) -> Rule {
   var rule: Rule = :condition(0)
   for n in 1..length { rule = join(take rule, n) }
   rule
-}
-
-fn timed(name: Str, expected: Int, size: fn() -> Int fails normalforms.TooLarge) {
-  start = Clock.monotonic()
-  found = size()
-  Log.line("{name}: {found} in {(Clock.monotonic() - start).ms()} ms")
-  if found != expected { fail WrongSize { name, expected, found } }
 }
 
 fn main() {

@@ -3,11 +3,10 @@
 // argument.
 //
 // Each call has a bound on work that a few seconds use up, so a slow machine gives the same answer.
-import normalforms { Fact, Facts, Formula, Limit, TooLarge, to_cnf, to_dnf }
+import normalforms { Fact, Facts, Formula, Limit, to_cnf, to_dnf }
+import ./timing { chosen, timed }
 
 type Filter = Formula<Text>
-
-data WrongAnswer { name: Text, expected: Text, found: Text }
 
 const recommended = Limit { work: 50_000_000 }
 const a_few_seconds = Limit { work: 1_500_000_000 }
@@ -48,27 +47,15 @@ fn any_booking(count: Size, days: Size) -> Filter {
 
 type Shape = few_bands | bands | overlapping_bands | bookings | most_that_fit
 
-fn Shape.timed(self, expected: Str, answer: fn() -> Text fails TooLarge) {
-  start = Clock.monotonic()
-  found = answer() catch e { "{e}" }
-  Log.line("{self}: {found.first_bytes(80)} in {(Clock.monotonic() - start).ms()} ms")
-  if found != expected {
-    fail WrongAnswer {
-      name: @name,
-      expected: expected.first_bytes(80),
-      found: found.first_bytes(80),
-    }
-  }
-}
-
 fn Shape.check_bands(self, count: Size, limit: Limit) {
   (filter, facts) = (any_band(count), thresholds(2 * count))
   gaps = List.filled_by(count - 1, n => "(not p{2 * n + 1} and p{2 * n + 2})").join(" or ")
-  @timed(
+  timed(
+    self,
     "p0 or {gaps} or not p{2 * count - 1}",
     () => "{to_dnf(Filter.negation(filter), limit, facts)}",
   )
-  @timed("{count + 1} clauses, {2 * count} literals", () => {
+  timed(self, "{count + 1} clauses, {2 * count} literals", () => {
     cnf = to_cnf(filter, limit, facts)
     "{cnf.clauses.size} clauses, {cnf.literal_count()} literals"
   })
@@ -80,13 +67,13 @@ fn Shape.check_overlaps(self, count: Size, limit: Limit) {
   }))
 
   overlaps = List.filled_by(count, n => "(p{4 * n + 2} and not p{4 * n + 1})").join(" or ")
-  @timed(overlaps, () => "{to_dnf(filter, limit, thresholds(4 * count))}")
+  timed(self, overlaps, () => "{to_dnf(filter, limit, thresholds(4 * count))}")
 }
 
 fn Shape.check_bookings(self, count: Size, days: Size, limit: Limit) {
   (filter, facts) = (any_booking(count, days), calendar(days))
   usual = to_dnf(filter)
-  @timed("{count} terms, {3 * count} literals, as without facts: true", () => {
+  timed(self, "{count} terms, {3 * count} literals, as without facts: true", () => {
     dnf = to_dnf(filter, limit, facts)
     "{dnf.terms.size} terms, {dnf.literal_count()} literals, as without facts: {dnf == usual}"
   })
@@ -106,13 +93,11 @@ fn Shape.run(self) {
       @check_overlaps(260, recommended)
       @check_bookings(6000, days: 365, recommended)
       any_price: Filter = :any_of(List.filled_by(1300, n => has("p", n)))
-      @timed("p1299", () => "{to_dnf(any_price, recommended, thresholds(1300))}")
+      timed(self, "p1299", () => "{to_dnf(any_price, recommended, thresholds(1300))}")
     }
   }
 }
 
 fn main() {
-  for shape in Shape.all {
-    if Env.args().all(wanted => "{wanted}" == shape.name) { shape.run() }
-  }
+  for shape in chosen(Shape.all) { shape.run() }
 }
