@@ -1,6 +1,6 @@
 import normalforms { to_cnf_with_helpers, to_dnf_with_helpers }
 import random
-import ../tests/samples { conditions }
+import ../tests/shapes { conditions }
 import ./circuit { negated }
 import ./formula { Formula }
 

@@ -2,7 +2,10 @@
 // recommends. It checks the answers, and logs the times for README.md's table. To measure the
 // memory of one shape, give its name as the argument.
 import normalforms { Formula, Limit, to_cnf, to_cnf_with_helpers, to_dnf, to_dnf_with_helpers }
-import random
+import ../tests/shapes {
+  any_pair, any_pair_of, falling_if_else, in_turn, nested, overlapping_clauses, parity,
+  similar_halves,
+}
 import ./timing { chosen, timed }
 
 type Rule = Formula<Int>
@@ -11,27 +14,6 @@ const recommended = 50_000_000
 const bounded = Limit { work: recommended }
 const out_of_work = "expanding would pass the bound of 50,000,000 units of work"
 const too_large = "the form would pass the limit of 10,000 clauses"
-
-fn conditions(from: Int, to: Int) -> List<Rule> {
-  List.filled_by(to - from, n => Rule.condition(from + n))
-}
-
-fn any_pair(count: Size, first: Int = 0) -> Rule {
-  :any_of(List.filled_by(count, n => Rule.all_of(conditions(first + 2 * n, first + 2 * n + 2))))
-}
-
-fn chain(length: Size, join: fn(take Rule, Int) -> Rule) -> Rule {
-  var rule: Rule = :condition(0)
-  for n in 1..length { rule = join(take rule, n) }
-  rule
-}
-
-fn if_else(branches: Size) -> Rule {
-  chain(branches + 1, (take rest, n) => :any_of([
-    :all_of(conditions(2 * n, 2 * n + 2)),
-    :all_of([:negation(:condition(2 * n)), rest]),
-  ]))
-}
 
 fn cnf(rule: Rule, limit: Limit = bounded) -> Text { "{to_cnf(rule, limit).clauses.size} clauses" }
 
@@ -53,7 +35,7 @@ type Shape =
 fn Shape.run(self) {
   match self {
     :ordinary => {
-      (pairs, branches) = (to_cnf(any_pair(13)), to_dnf(if_else(200)))
+      (pairs, branches) = (to_cnf(any_pair(13)), to_dnf(falling_if_else(200)))
       timed(
         self,
         "true",
@@ -62,11 +44,11 @@ fn Shape.run(self) {
       timed(
         self,
         "true",
-        () => "{to_dnf(if_else(200), bounded) == branches and branches.terms.size == 201}",
+        () => "{to_dnf(falling_if_else(200), bounded) == branches and branches.terms.size == 201}",
       )
     }
     :if_else => {
-      rule = if_else(2000)
+      rule = falling_if_else(2000)
       timed(self, out_of_work, () => "{to_dnf(rule, bounded).terms.size} terms")
       timed(
         self,
@@ -75,11 +57,7 @@ fn Shape.run(self) {
       )
     }
     :in_turn => {
-      rule = chain(4000, (take inner, n) => {
-        parts: List<Rule> = [inner, :condition(n)]
-        if n % 2 == 0 { :all_of(parts) } else { :any_of(parts) }
-      })
-
+      rule = in_turn(4000)
       timed(self, out_of_work, () => cnf(rule))
       timed(self, too_large, () => named_cnf(rule))
       timed(
@@ -89,20 +67,17 @@ fn Shape.run(self) {
       )
     }
     :ten_starts => {
-      rule: Rule =
-        :any_of(List.filled_by(1000, n => Rule.all_of([:condition(n % 10), :condition(10 + n)])))
+      rule = any_pair_of(1000, n => (n % 10, 10 + n))
       timed(self, out_of_work, () => cnf(rule))
       timed(self, "1000 helpers, 3001 clauses", () => named_cnf(rule))
     }
     :similar_halves => {
-      rule: Rule = :any_of(conditions(-2, 0)
-        .map(own => Rule.all_of([:any_of([any_pair(13), own]), :condition(-3)])))
+      rule = similar_halves(13)
       timed(self, out_of_work, () => cnf(rule))
       timed(self, "17 helpers, 76 clauses", () => named_cnf(rule))
     }
     :canceling => {
-      parity = chain(14, (take rule, n) => :xor(rule, :condition(n)))
-      rule: Rule = :xor(parity, :negation(parity))
+      rule: Rule = :xor(parity(14), :negation(parity(14)))
       timed(self, "expanding would pass the bound of 500,000 units of work", () => cnf(rule, Limit {
         work: recommended / 100,
       }))
@@ -113,7 +88,7 @@ fn Shape.run(self) {
     }
     :held_levels => {
       // Each level holds 8,192 clauses while those inside it are expanded.
-      rule = chain(1000, (take inner, n) => :all_of([
+      rule = nested(1000, (take inner, n) => :all_of([
         any_pair(13, first: 26 * n),
         :any_of([:condition(-n), inner]),
       ]))
@@ -121,13 +96,7 @@ fn Shape.run(self) {
       timed(self, too_large, () => named_cnf(rule))
     }
     :overlapping => {
-      // It's flat already, but each long clause has all but one literal of every other.
-      var rng = random.new(1)
-      rule: Rule = :all_of(List.filled_by(4000, n => {
-        shared = conditions(0, 24).filter(_ => n % 2 == 0 or rng.below(2) == 0)
-        Rule.any_of(shared + conditions(24 + n, 25 + n))
-      }))
-
+      rule = overlapping_clauses(4000)
       timed(self, out_of_work, () => cnf(rule))
       timed(self, "4000 helpers, 8000 clauses", () => named_cnf(rule))
     }

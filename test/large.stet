@@ -2,26 +2,12 @@
 import normalforms {
   Formula, Limit, predict, to_cnf, to_cnf_with_helpers, to_dnf, to_dnf_with_helpers, to_nnf,
 }
+import ../tests/shapes { any_pair, any_pair_of, conditions, in_turn, nested, parity }
 import ./timing { timed }
 
 type Rule = Formula<Int>
 
 const roomy = Limit { clauses: 1 << 20, literals: 1 << 25 }
-
-fn conditions(from: Int, to: Int) -> List<Rule> {
-  List.filled_by(to - from, n => Rule.condition(from + n))
-}
-
-fn any_pair(count: Size) -> Rule {
-  :any_of(List.filled_by(count, n => Rule.all_of(conditions(2 * n, 2 * n + 2))))
-}
-
-// Nests to the left, as a parser of binary operators does.
-fn chain(length: Size, join: fn(take Rule, Int) -> Rule) -> Rule {
-  var rule: Rule = :condition(0)
-  for n in 1..length { rule = join(take rule, n) }
-  rule
-}
 
 fn main() {
   timed("2^18 clauses of one size", 1 << 18, () => to_cnf(any_pair(18), roomy).clauses.size)
@@ -65,30 +51,21 @@ fn main() {
     ).definitions.size,
   )
 
-  shared: Rule = :any_of(List.filled_by(5000, n => Rule.all_of([:condition(0), :condition(n + 1)])))
+  shared = any_pair_of(5000, n => (0, n + 1))
   timed("5,000 alternatives that share a condition", 2, () => to_cnf(shared).clauses.size)
 
-  parity = chain(14, (take rule, n) => :xor(rule, :condition(n)))
-  timed(
-    "2^27 merges that all cancel",
-    0,
-    () => to_cnf(Rule.xor(parity, :negation(parity))).clauses.size,
-  )
+  canceling: Rule = :xor(parity(14), :negation(parity(14)))
+  timed("2^27 merges that all cancel", 0, () => to_cnf(canceling).clauses.size)
 
   depth = 50_000
-  ands = chain(depth, (take rule, n) => :all_of([rule, :condition(n)]))
+  ands = nested(depth, (take rule, n) => :all_of([rule, :condition(n)]))
   timed("deep ands", depth, () => to_cnf(ands, roomy).clauses.size)
-  xors = chain(depth, (take rule, n) => :xor(rule, :condition(n)))
+  xors = parity(depth)
   timed(
     "deep exclusive-ors",
     depth - 2,
     () => to_cnf_with_helpers(xors, roomy, expand_within: Limit {}).definitions.size,
   )
-  turns = chain(1000, (take rule, n) => if n % 2 == 0 {
-    :all_of([rule, :condition(n)])
-  } else {
-    :any_of([rule, :condition(n)])
-  })
-
+  turns = in_turn(1000)
   timed("deep ands and ors in turn", 500, () => to_cnf(turns).clauses.size)
 }

@@ -3,10 +3,9 @@
 // argument.
 //
 // Each call has a bound on work that a few seconds use up, so a slow machine gives the same answer.
-import normalforms { Fact, Facts, Formula, Limit, to_cnf, to_dnf }
+import normalforms { Fact, Facts, Limit, to_cnf, to_dnf }
+import ../tests/shop { Filter, chain, numbered }
 import ./timing { chosen, timed }
-
-type Filter = Formula<Text>
 
 const recommended = Limit { work: 50_000_000 }
 const a_few_seconds = Limit { work: 1_500_000_000 }
@@ -16,9 +15,7 @@ fn has(name: Str, n: Int) -> Filter { :condition("{name}{n}") }
 fn lacks(name: Str, n: Int) -> Filter { :negation(has(name, n)) }
 
 // p0 implies p1, which implies p2, and so on.
-fn thresholds(count: Size) -> Facts<Text> {
-  Facts.new(List.filled_by(count - 1, n => Fact<Text>.implies("p{n}", "p{n + 1}")))
-}
+fn thresholds(count: Size) -> Facts<Text> { Facts.new(chain(numbered("p", 0, count - 1))) }
 
 fn band(low: Int, high: Int) -> Filter { :all_of([lacks("p", low), has("p", high)]) }
 

@@ -3,6 +3,7 @@ import normalforms {
   Formula, Limit, Literal, Nnf, Variable, to_cnf, to_cnf_with_helpers, to_dnf, to_dnf_with_helpers,
   to_nnf,
 }
+import ./shapes { any_pair_of }
 
 type Rule = Formula<Text>
 
@@ -22,9 +23,7 @@ fn tags(name: Str, count: Size) -> List<Rule> {
   List.filled_by(count, n => Rule.condition("{name}{n}"))
 }
 
-fn any_pair(count: Size) -> Rule {
-  :any_of(List.filled_by(count, n => :all_of(tags("p{n}_", 2))))
-}
+fn tag_pairs(count: Size) -> Rule { any_pair_of(count, n => ("p{n}_0", "p{n}_1")) }
 
 // It hardly grows, so it's expanded even beside helpers.
 fn spread(long: Rule, count: Size) -> Rule { :any_of([long, :all_of(tags("id", count))]) }
@@ -32,16 +31,16 @@ fn spread(long: Rule, count: Size) -> Rule { :any_of([long, :all_of(tags("id", c
 // The rule, its limit and its expand_within.
 fn Route.input(self, long: Rule) -> (Rule, Limit, Limit?) {
   match self {
-    :plain => (:any_of([long, any_pair(9)]), Limit {}, none)
+    :plain => (:any_of([long, tag_pairs(9)]), Limit {}, none)
     :back_to_plain => (
-      :all_of([spread(long, 500), any_pair(2), any_pair(3)]),
+      :all_of([spread(long, 500), tag_pairs(2), tag_pairs(3)]),
       Limit { clauses: 504 },
       Limit { work: 0 },
     )
-    :named => (:all_of([spread(long, 500), any_pair(14)]), Limit {}, none)
+    :named => (:all_of([spread(long, 500), tag_pairs(14)]), Limit {}, none)
     :too_many_clauses => (spread(long, 500), Limit { clauses: 499 }, none)
     :too_many_with_definitions =>
-      (:all_of([spread(long, 500), any_pair(14)]), Limit { clauses: 501 }, none)
+      (:all_of([spread(long, 500), tag_pairs(14)]), Limit { clauses: 501 }, none)
     :too_large_step => (spread(long, 10_001), Limit {}, none)
     :absorbed_step => {
       others: Rule = :any_of([:condition("own"), :all_of(tags("other", 10_001))])

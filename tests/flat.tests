@@ -1,8 +1,6 @@
 import normalforms { Extent, Formula, Limit, Literal, TooLarge, predict, to_cnf, to_dnf }
-import ./samples {
-  Letter, a, any_pair, b, c, conditions, d, extent_of, is_tidy, parity, random_formulas,
-  truth_table,
-}
+import ./samples { Letter, a, b, c, d, extent_of, is_tidy, random_formulas, truth_table }
+import ./shapes { any_pair, conditions, parity }
 import ./shop { Filter, has_all, numbered }
 
 fn check_flat_forms(formula: Formula<Letter>) {

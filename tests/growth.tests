@@ -5,19 +5,15 @@ import normalforms {
   to_nnf,
 }
 import random
-import ./samples { conditions, if_else, in_turn, overlapping_clauses, parity, similar_halves }
+import ./shapes {
+  conditions, falling_if_else, if_else, in_turn, overlapping_clauses, parity, similar_halves,
+}
 
 type Rule = Formula<Int>
 
-// "If 2 then 3, else if 4 then 5, else ...", whose or of ands has a term for each branch.
+// Its or of ands has a term for each outcome.
 fn expands_if_else(length: Size) -> Bool {
-  var rule: Rule = :condition(0)
-  for n in 1..length {
-    guard: Rule = :condition(2 * n)
-    rule = :any_of([:all_of([guard, :condition(2 * n + 1)]), :all_of([:negation(guard), rule])])
-  }
-
-  to_dnf(rule).terms.size == length
+  to_dnf(falling_if_else(length - 1)).terms.size == length
 }
 
 expect expands_if_else(10)

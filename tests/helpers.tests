@@ -4,9 +4,9 @@ import normalforms {
 }
 import random
 import ./samples {
-  Letter, a, any_pair, assignment_count, b, c, conditions, d, e, extent_of, is_set, is_tidy, parity,
-  random_formulas, truth_table,
+  Letter, a, assignment_count, b, c, d, e, extent_of, is_set, is_tidy, random_formulas, truth_table,
 }
+import ./shapes { any_pair, conditions, parity }
 import ./shop { Filter, has_any }
 
 const no_expansion = Limit { clauses: 0, literals: 0 }

@@ -1,5 +1,6 @@
 import normalforms { Formula, Limit, Nnf, TooLarge, predict, to_nnf }
-import ./samples { Letter, a, b, c, parity, random_formulas, truth_table }
+import ./samples { Letter, a, b, c, random_formulas, truth_table }
+import ./shapes { parity }
 
 fn literal_count(nnf: Nnf<Letter>) -> Int {
   match nnf {

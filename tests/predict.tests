@@ -1,5 +1,5 @@
 import normalforms { Extent, Formula, Prediction, predict }
-import ./samples { any_pair, parity }
+import ./shapes { any_pair, parity }
 
 test "an or of pairs doubles its and of ors with each pair" {
   expect predict(any_pair(10)) == Prediction {

@@ -3,7 +3,8 @@ import normalforms {
   Extent, Facts, Formula, Limit, TooLarge, to_cnf, to_cnf_with_helpers, to_dnf, to_dnf_with_helpers,
 }
 import random
-import ./samples { any_pair, conditions, extent_of }
+import ./samples { extent_of }
+import ./shapes { any_pair, conditions }
 
 type Rule = Formula<Int>
 

@@ -101,62 +101,6 @@ pub fn possible_rows(stated: [Fact<Letter>]) -> u32 {
   }))
 }
 
-pub fn conditions(from: Int, to: Int) -> List<Formula<Int>> {
-  List.filled_by(to - from, n => Formula<Int>.condition(from + n))
-}
-
-// "(0 and 1) or (2 and 3) or ...", whose and of ors has 2^count clauses.
-pub fn any_pair(count: Size) -> Formula<Int> {
-  :any_of(List.filled_by(count, n => :all_of([:condition(2 * n), :condition(2 * n + 1)])))
-}
-
-// "((0 xor 1) xor 2) xor ...", for which every normal form doubles with each condition.
-pub fn parity(count: Size) -> Formula<Int> {
-  var formula: Formula<Int> = :condition(0)
-  for n in 1..count { formula = :xor(formula, :condition(n)) }
-  formula
-}
-
-// "If 2 then 3, else if 4 then 5, else ... 0", whose or of ands has a term for each outcome.
-pub fn if_else(branches: Size) -> Formula<Int> {
-  var formula: Formula<Int> = :condition(0)
-  for n in reverse 1..=branches {
-    guard: Formula<Int> = :condition(2 * n)
-    formula =
-      :any_of([:all_of([guard, :condition(2 * n + 1)]), :all_of([:negation(guard), formula])])
-  }
-
-  formula
-}
-
-// "((0 or 1) and 2) or 3", and so on.
-pub fn in_turn(count: Size) -> Formula<Int> {
-  var formula: Formula<Int> = :condition(0)
-  for n in 1..count {
-    parts: List<Formula<Int>> = [formula, :condition(n)]
-    formula = if n % 2 == 0 { :all_of(parts) } else { :any_of(parts) }
-  }
-
-  formula
-}
-
-// "((pairs or p) and r) or ((pairs or q) and r)", which merges two lists of similar clauses.
-pub fn similar_halves(pair_count: Size) -> Formula<Int> {
-  :any_of(conditions(-2, 0).map(own => {
-    Formula<Int>.all_of([:any_of([any_pair(pair_count), own]), :condition(-3)])
-  }))
-}
-
-// An and of ors that's flat already. Each long clause has all but the last literal of every other
-// clause, so it takes a long search to find that none is absorbed.
-pub fn overlapping_clauses(count: Size) -> Formula<Int> {
-  var rng = random.new(1)
-  :all_of(List.filled_by(count, n => {
-    shared = conditions(0, 24).filter(_ => n % 2 == 0 or rng.below(2) == 0)
-    Formula<Int>.any_of(shared + conditions(24 + n, 25 + n))
-  }))
-}
-
 pub fn extent_of<T: Owned>(lists: [List<Literal<T>>]) -> Extent {
   Extent { clauses: lists.size, literals: lists.sum(list => list.size) }
 }

@@ -4,10 +4,8 @@ import normalforms {
   to_dnf_with_helpers, to_nnf,
 }
 import random
-import ./samples {
-  Letter, any_pair, conditions, if_else, in_turn, parity, random_facts, random_formulas,
-  similar_halves,
-}
+import ./samples { Letter, random_facts, random_formulas }
+import ./shapes { any_pair, conditions, if_else, in_turn, parity, similar_halves }
 import ./shop { Filter, chain, has, lacks, numbered }
 
 type Rule = Formula<Int>

@@ -1,4 +1,4 @@
-// The facts of a shop, and a way to write its filters.
+// The facts of a shop, and a way to write its filters, for the tests here and the scripts in test/.
 import normalforms { Fact, Facts, Formula }
 
 pub type Filter = Formula<Text>
@@ -22,11 +22,11 @@ pub fn has(condition: Str) -> Filter { :condition(condition) }
 
 pub fn lacks(condition: Str) -> Filter { :negation(:condition(condition)) }
 
-pub fn has_all(conditions: List<Text>) -> Filter {
+pub fn has_all(conditions: [Text]) -> Filter {
   :all_of(conditions.map(condition => has(condition)))
 }
 
-pub fn has_any(conditions: List<Text>) -> Filter {
+pub fn has_any(conditions: [Text]) -> Filter {
   :any_of(conditions.map(condition => has(condition)))
 }
 
@@ -36,7 +36,7 @@ pub fn numbered(name: Str, first: Int, last: Int) -> List<Text> {
 }
 
 // Each condition implies the next.
-pub fn chain(conditions: List<Text>) -> List<Fact<Text>> {
+pub fn chain(conditions: [Text]) -> List<Fact<Text>> {
   List.filled_by(conditions.size - 1, at => Fact.implies(conditions[at], conditions[at + 1]))
 }
 
