@@ -6,8 +6,8 @@ status=0
 
 # Each copy takes 16,384 more bytes at the second length than at the first.
 check() {
-  stet eval tests/copies.tests --cost "long_literals(:$1, :$2, each(16384, 32768))" |
-    awk -v spare=$spare -v name="$1, $2" '
+  stet eval tests/copies.tests --cost "$1" |
+    awk -v spare=$spare -v name="$1" '
       { printed = printed $0 "\n" }
       / => [0-9]+ \(all 2 cases\)$/ { literals = $(NF - 3) }
       /^ *cost for [0-9]+: / { heap[++count] = $9 }
@@ -20,10 +20,12 @@ check() {
     ' || status=1
 }
 
-for call in nnf cnf dnf cnf_with_helpers dnf_with_helpers; do
-  for route in plain back_to_plain named too_many_clauses too_many_with_definitions too_large_step \
-    absorbed_step; do
-    check $call $route
+lengths='each(16384, 32768)'
+for route in plain back_to_plain named too_many_clauses too_many_with_definitions too_large_step \
+  absorbed_step; do
+  check "long_literals_in_nnf(:$route, $lengths)"
+  for call in cnf dnf cnf_with_helpers dnf_with_helpers; do
+    check "long_literals(:$call, :$route, $lengths)"
   done
 done
 

@@ -3,11 +3,10 @@ import normalforms {
   Formula, Limit, Literal, Nnf, Variable, to_cnf, to_cnf_with_helpers, to_dnf, to_dnf_with_helpers,
   to_nnf,
 }
+import ./samples { FlatCall }
 import ./shapes { any_pair_of }
 
 type Rule = Formula<Text>
-
-type Call = nnf | cnf | dnf | cnf_with_helpers | dnf_with_helpers
 
 // How a call with helpers ends. On each route, the long condition is in hundreds of clauses.
 type Route =
@@ -50,17 +49,12 @@ fn Route.input(self, long: Rule) -> (Rule, Limit, Limit?) {
 }
 
 // How many literals of the long condition are in the call's result. A refusal has none.
-fn long_literals(call: Call, route: Route, length: Size) -> Int {
+fn long_literals(call: FlatCall, route: Route, length: Size) -> Int {
   long = "x".repeat(length)
   (rule, limit, within) = route.input(:condition(long))
   named: Variable<Text> = :condition(long)
   {
     match call {
-      :nnf => {
-        var chain = rule
-        for tag in tags("link", 8) { chain = :xor(chain, tag) }
-        count_in_tree(to_nnf(chain, Limit { literals: 200_000 }), long)
-      }
       :cnf => count_in(to_cnf(rule, limit).clauses, long)
       :dnf => count_in(to_dnf(:negation(rule), limit).terms, long)
       :cnf_with_helpers => {
@@ -79,6 +73,13 @@ fn long_literals(call: Call, route: Route, length: Size) -> Int {
   }
 }
 
+fn long_literals_in_nnf(route: Route, length: Size) -> Int {
+  long = "x".repeat(length)
+  var rule = route.input(:condition(long)).0
+  for tag in tags("link", 8) { rule = :xor(rule, tag) }
+  count_in_tree(to_nnf(rule, Limit { literals: 200_000 }), long) catch _ { 0 }
+}
+
 fn count_in<T: Owned + Equal>(lists: [List<Literal<T>>], condition: T) -> Int {
   lists.sum(list => list.count(literal => literal.condition == condition))
 }
@@ -91,7 +92,7 @@ fn count_in_tree(nnf: Nnf<Text>, condition: Str) -> Int {
 }
 
 test "each route gives a form with hundreds of the long condition's literals, or a refusal" {
-  call = each(Call.cnf_with_helpers, Call.dnf_with_helpers)
+  call = each(FlatCall.cnf_with_helpers, FlatCall.dnf_with_helpers)
   expect Route.all.map(route => long_literals(call, route, length: 1))
     == [512, 500, 500, 0, 0, 0, 0]
 }

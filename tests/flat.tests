@@ -1,5 +1,7 @@
-import normalforms { Extent, Formula, Limit, Literal, TooLarge, predict, to_cnf, to_dnf }
-import ./samples { Letter, a, b, c, d, extent_of, is_tidy, random_formulas, truth_table }
+import normalforms { Extent, Formula, Limit, predict, to_cnf, to_dnf }
+import ./samples {
+  Letter, a, b, c, check_limits, d, extent_of, is_tidy, random_formulas, truth_table,
+}
 import ./shapes { any_pair, conditions, parity }
 import ./shop { Filter, has_all, numbered }
 
@@ -17,22 +19,6 @@ fn check_flat_forms(formula: Formula<Letter>) {
 
   check_limits(cnf.clauses, limit => to_cnf(formula, limit).clauses)
   check_limits(dnf.terms, limit => to_dnf(formula, limit).terms)
-}
-
-// The whole form comes back at exactly its own size, and nothing does at one less.
-fn check_limits(
-  whole: List<List<Literal<Letter>>>,
-  expand: fn(Limit) -> List<List<Literal<Letter>>> fails TooLarge,
-) {
-  size = extent_of(whole)
-  expect expand(Limit { clauses: size.clauses, literals: size.literals }) == whole
-  if Size.of(size.clauses - 1) is some(clauses) {
-    expect expand(Limit { clauses }) fails :too_many_clauses(_)
-  }
-
-  if Size.of(size.literals - 1) is some(literals) {
-    expect expand(Limit { literals }) fails :too_many_literals(_)
-  }
 }
 
 test "flat forms agree with the formula, are tidy, and keep to the prediction and the limit" (

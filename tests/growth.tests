@@ -5,6 +5,7 @@ import normalforms {
   to_nnf,
 }
 import random
+import ./samples { FlatCall }
 import ./shapes {
   conditions, falling_if_else, if_else, in_turn, overlapping_clauses, parity, similar_halves,
 }
@@ -37,8 +38,6 @@ fn decision_list(seed: u64, length: Size) -> Rule {
 
   rule
 }
-
-type FlatCall = cnf | dnf | cnf_with_helpers | dnf_with_helpers
 
 // The terms of the rule, or the clauses of its negation, which are as many.
 fn term_count(call: FlatCall, rule: Rule, limit: Limit = Limit {}) -> Int {

@@ -5,7 +5,7 @@ import normalforms {
 }
 import random
 import ./samples {
-  Letter, extent_of, letters_of, possible_rows, random_facts, random_formulas, truth_table,
+  Letter, check_limits, letters_of, possible_rows, random_facts, random_formulas, truth_table,
 }
 
 type Literals = List<Literal<Letter>>
@@ -68,18 +68,7 @@ fn check_reduced(formula: Formula<Letter>, stated: List<Fact<Letter>>) {
   expect (truth_table(to_dnf(formula, facts: facts).to_formula()) & possible) == rows
 
   for kind in Kind.all {
-    // The whole form comes back at exactly its own size, and nothing does at one less.
-    whole = model(kind, formula, possible)
-    size = extent_of(whole)
-    exact = Limit { clauses: size.clauses, literals: size.literals }
-    expect kind.form(formula, exact, facts) == whole
-    if Size.of(size.clauses - 1) is some(clauses) {
-      expect kind.form(formula, Limit { clauses }, facts) fails :too_many_clauses(_)
-    }
-
-    if Size.of(size.literals - 1) is some(literals) {
-      expect kind.form(formula, Limit { literals }, facts) fails :too_many_literals(_)
-    }
+    check_limits(model(kind, formula, possible), limit => kind.form(formula, limit, facts))
   }
 }
 

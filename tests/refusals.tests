@@ -3,7 +3,7 @@ import normalforms {
   Extent, Facts, Formula, Limit, TooLarge, to_cnf, to_cnf_with_helpers, to_dnf, to_dnf_with_helpers,
 }
 import random
-import ./samples { extent_of }
+import ./samples { FlatCall, extent_of }
 import ./shapes { any_pair, conditions }
 
 type Rule = Formula<Int>
@@ -56,10 +56,8 @@ test "so is an or of ands that only its definitions take past the limit" {
   expect to_dnf_with_helpers(rule, Limit { clauses: 42 }) fails :too_many_clauses_in_step(10_000)
 }
 
-type Call = cnf | dnf | cnf_with_helpers | dnf_with_helpers
-
 // The size of the rule's and of ors, or of its negation's or of ands. Helpers are wanted at once.
-fn extent_from(call: Call, rule: Rule, limit: Limit) -> Extent fails TooLarge {
+fn extent_from(call: FlatCall, rule: Rule, limit: Limit) -> Extent fails TooLarge {
   at_once = Limit { clauses: 0 }
   match call {
     :cnf => extent_of(to_cnf(rule, limit).clauses)
@@ -82,7 +80,7 @@ fn with_large_part(edit rng: random.Rng) -> Rule {
 
 test "a form is only said to pass the limit if it really does" {
   var rng = random.new(u64(each(0..12)))
-  (call, rule) = (each(Call.all), with_large_part(edit rng))
+  (call, rule) = (each(FlatCall.all), with_large_part(edit rng))
   limit = Limit {
     clauses: [30, 200, 10_000, 11_000][rng.below(4)],
     literals: [40, 25_000, 1_000_000][rng.below(3)],

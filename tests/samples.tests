@@ -1,5 +1,5 @@
-// Formulas for the other tests, and a plain model of what they mean.
-import normalforms { Extent, Fact, Formula, Literal, Nnf, to_nnf }
+// Formulas for the other tests, a plain model of what they mean, and the checks that several share.
+import normalforms { Extent, Fact, Formula, Limit, Literal, Nnf, TooLarge, to_nnf }
 import random
 
 // With so few conditions they often repeat, and a test can try every assignment.
@@ -101,6 +101,9 @@ pub fn possible_rows(stated: [Fact<Letter>]) -> u32 {
   }))
 }
 
+// The calls that expand a formula, for the tests that try each of them.
+pub type FlatCall = cnf | dnf | cnf_with_helpers | dnf_with_helpers
+
 pub fn extent_of<T: Owned>(lists: [List<Literal<T>>]) -> Extent {
   Extent { clauses: lists.size, literals: lists.sum(list => list.size) }
 }
@@ -113,4 +116,20 @@ pub fn is_tidy<T: Owned + Equal>(lists: [List<Literal<T>>]) -> Bool {
   }
 
   true
+}
+
+// The whole form comes back at exactly its own size, and nothing does at one less.
+pub fn check_limits(
+  whole: List<List<Literal<Letter>>>,
+  expand: fn(Limit) -> List<List<Literal<Letter>>> fails TooLarge,
+) {
+  size = extent_of(whole)
+  expect expand(Limit { clauses: size.clauses, literals: size.literals }) == whole
+  if Size.of(size.clauses - 1) is some(clauses) {
+    expect expand(Limit { clauses }) fails :too_many_clauses(_)
+  }
+
+  if Size.of(size.literals - 1) is some(literals) {
+    expect expand(Limit { literals }) fails :too_many_literals(_)
+  }
 }

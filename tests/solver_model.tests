@@ -1,8 +1,8 @@
 // Compares the facts' clauses with a slow model, which tries each clause against a truth table.
-import normalforms { Fact, Facts, Formula, Limit, Literal, facts_to_cnf }
+import normalforms { Fact, Facts, Formula, Literal, facts_to_cnf }
 import random
 import ./samples {
-  Letter, assignment_count, extent_of, is_set, is_tidy, letters_of, possible_rows, random_facts,
+  Letter, assignment_count, check_limits, is_set, is_tidy, letters_of, possible_rows, random_facts,
   random_formulas, table_where, truth_table,
 }
 
@@ -49,17 +49,7 @@ fn check_clauses(formula: Formula<Letter>, stated: List<Fact<Letter>>) {
     expect form.evaluate(letter => is_set(assignment, letter)) == ((agreeing & possible) != 0)
   }
 
-  // The whole form comes back at exactly its own size, and nothing does at one less.
-  size = extent_of(form.clauses)
-  expect facts_to_cnf(formula, facts, Limit { clauses: size.clauses, literals: size.literals })
-    == form
-  if Size.of(size.clauses - 1) is some(clauses) {
-    expect facts_to_cnf(formula, facts, Limit { clauses }) fails :too_many_clauses(_)
-  }
-
-  if Size.of(size.literals - 1) is some(literals) {
-    expect facts_to_cnf(formula, facts, Limit { literals }) fails :too_many_literals(_)
-  }
+  check_limits(form.clauses, limit => facts_to_cnf(formula, facts, limit).clauses)
 }
 
 test "the clauses say all that the facts do of a formula's conditions, and no more" (
