@@ -355,6 +355,12 @@ fn written_out<T: Owned + Copy + Key>(
 
   proof if are_gates(circuits) { gates_are_small(circuits) }
   definitions = circuits.map(circuit => definition_of(circuit))
+  prove if are_gates(circuits) {
+    every at in 0..circuits.size {
+      definitions[at].terms.size <= 2 * (circuits[at].leaf_count() - 1)
+        and definitions[at].terms.sum(term => term.size) <= 4 * (circuits[at].leaf_count() - 1)
+    }
+  }
 
   prove if is_ordered(circuits) { is_met_once(definitions) } by { met_once(circuits, definitions) }
   definitions

@@ -1,8 +1,11 @@
 // Numbers a circuit's conditions, so that clauses can be lists of codes, and turns those back into
 // the literals that users get.
 
+import ./bulk { bulk_of }
 import ./circuit { Circuit }
-import ./clause { Clause, absorbs, any_holds, are_rising, is_negated, none_absorbed, number_of }
+import ./clause {
+  Clause, absorbs, all_hold, any_holds, are_rising, is_negated, none_absorbed, number_of,
+}
 import ./facts { values_of }
 import ./forms { Cnf, Literal, is_part_of, is_tidy }
 import ./formula { Assignment }
@@ -40,6 +43,16 @@ pub fn gather_conditions<T: Owned + Copy + Key>(circuit: Circuit<T>, edit condit
 // is known to fit its limit.
 pub fn spelled_out<T: Owned + Copy + Key>(clauses: [Clause], conditions: Set<T>) -> Cnf<T> {
   claim if are_rising(clauses) and none_absorbed(clauses) { is_tidy(result.clauses) }
+  claim bulk_of(result.clauses) == bulk_of(clauses)
+  claim every under: Assignment<T> {
+    result.holds(under) == all_hold(clauses, values_of(conditions, under))
+  }
+
+  claim every list in result.clauses {
+    every literal in list {
+      any known in conditions.keys() { identical(known, literal.condition) }
+    }
+  }
 
   lists = clauses.map(clause => literals_of(clause, conditions))
   proof if are_rising(clauses) and none_absorbed(clauses) {
