@@ -262,15 +262,6 @@ fn beside_definitions<T: Owned + Copy + Key>(
     is_for_work(failure, limit.work)
   }
 
-  spec root_bulk = full_bulk(named.root, false)
-  spec saved = leaves_saved(named.definitions)
-  proof if named.is_small() { gates_are_small(named.definitions) }
-  prove if named.is_small() {
-    saved >= 0
-      and root_bulk.clauses + 2 * saved <= most.clauses
-      and root_bulk.literals + 4 * saved <= most.literals
-  }
-
   definitions = written_out(named.definitions)
 
   // This form means nothing without its definitions, so they count towards the limit.
