@@ -1,5 +1,5 @@
 // Runs each slow or memory-hungry shape through the built package, under the bound that README.md
-// recommends. It checks the answers, and logs the times for README.md's table. To measure the
+// recommends. It checks the answers, and logs the times for MEASUREMENTS.md. To measure the
 // memory of one shape, give its name as the argument.
 import normalforms { Formula, Limit, to_cnf, to_cnf_with_helpers, to_dnf, to_dnf_with_helpers }
 import ../tests/shapes {

@@ -1,5 +1,5 @@
 // Runs filters of ranges along chains of facts through the built package. It checks the answers,
-// and logs the times for README.md. To measure the memory of one shape, give its name as the
+// and logs the times for MEASUREMENTS.md. To measure the memory of one shape, give its name as the
 // argument.
 //
 // Each call has a bound on work that a few seconds use up, so a slow machine gives the same answer.

@@ -71,7 +71,7 @@ test "nor of a larger formula" {
 }
 
 test "the count is the same on every machine" {
-  // Callers have chosen their bounds by these. If they change, measure README.md's table again.
+  // Callers have chosen their bounds by these. If they change, update MEASUREMENTS.md.
   expect [any_pair(5), parity(6), Rule.negation(if_else(20)), similar_halves(4)].map(
     rule => work_of(rule)
   ) == [1703, 3978, 35_437, 16_150]
